@@ -1,0 +1,19 @@
+# Notes
+
+## Open questions
+- **What counts as a loop?** The spec leaves the test to the builder. A clothoid never crosses
+  itself, so a test for crossings would refuse nothing. Here a curve loops if its headings at any
+  two points, followed along the curve, are more than 180 degrees apart. So an exact U-turn passes,
+  and a cloverleaf's 270-degree loop ramp is refused. Should those be allowed?
+- **Which six digits?** They're taken to be six significant digits. Six decimal places would show a
+  nearly straight ramp's curvature as zero.
+- **Whose miss is measured?** It's that of the fitted curve, which is the one in the table. A curve
+  that's rebuilt from the rounded curvatures may end a few millionths of its length away.
+
+## Rules that must always hold
+1. Every digit that I'm shown is right, even on a nearly straight ramp or beside an inflection.
+2. I'm never given a ramp that loops.
+3. I'm never given a ramp that's sharper than my limit anywhere, even between the table's rows.
+4. The ramp starts where I said, and ends within my tolerance, with the headings that I gave.
+5. If a clothoid that keeps those rules joins my two ends, I get it.
+6. A refusal tells me why, and prints no table.
