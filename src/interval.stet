@@ -1,0 +1,140 @@
+// Interval arithmetic at any precision. An Interval stands for a number that's only known to lie
+// between two bounds. Each operation rounds its bounds outward, so the true answer is never lost,
+// and the width of a result shows how many of its digits can be trusted.
+import big { Integer }
+import ./fraction { Fraction }
+
+// The failure of a step that can't be sure of its answer. More bits may settle it.
+pub data Imprecise {}
+
+// How many bits are kept after the binary point.
+pub type Bits = Int where 1 <= it <= 1 << 20
+
+// The bounds are counted in steps of 2^-bits.
+pub type Interval { low_steps: Integer, high_steps: Integer, pub readonly bits: Bits }
+
+fn steps_in_one(bits: Bits) -> Integer { Integer.from_int(1).shl(bits) }
+
+fn divide_down(n: Integer, divisor: Integer) -> Integer {
+  (n.div_rem_floor(divisor) else panic("a denominator is never zero")).quotient
+}
+
+fn divide_up(n: Integer, divisor: Integer) -> Integer { divide_down(n.neg(), divisor).neg() }
+
+fn least(take a: Integer, take b: Integer) -> Integer {
+  if a.compare(b) <= 0 { a } else { b }
+}
+
+fn greatest(take a: Integer, take b: Integer) -> Integer {
+  if a.compare(b) >= 0 { a } else { b }
+}
+
+pub fn between(low: Fraction, high: Fraction, bits: Bits) -> Interval {
+  Interval {
+    low_steps: divide_down(low.numerator.shl(bits), low.denominator),
+    high_steps: divide_up(high.numerator.shl(bits), high.denominator),
+    bits,
+  }
+}
+
+pub fn around(x: Fraction, bits: Bits) -> Interval { between(x, x, bits) }
+
+pub fn zero(bits: Bits) -> Interval { around(fraction.whole(0), bits) }
+
+pub fn Interval.low(self) -> Fraction {
+  Fraction { numerator: @low_steps, denominator: steps_in_one(@bits) }
+}
+
+pub fn Interval.high(self) -> Fraction {
+  Fraction { numerator: @high_steps, denominator: steps_in_one(@bits) }
+}
+
+pub fn Interval.width(self) -> Fraction {
+  Fraction { numerator: @high_steps.sub(@low_steps), denominator: steps_in_one(@bits) }
+}
+
+// Returns a number that's within half a step of the middle.
+pub fn Interval.middle(self) -> Fraction {
+  Fraction { numerator: @low_steps.add(@high_steps).shr(1), denominator: steps_in_one(@bits) }
+}
+
+// Fails if the interval has numbers on both sides of the question.
+pub fn Interval.is_above(self, limit: Fraction) -> Bool {
+  if @low().is_above(limit) { return true }
+  if @high().is_above(limit) { fail Imprecise {} }
+  false
+}
+
+// Returns true if the number is at most one step from zero. A series is cut off at such terms.
+pub fn Interval.is_negligible(self) -> Bool {
+  @low_steps.magnitude.bit_length() <= 1 and @high_steps.magnitude.bit_length() <= 1
+}
+
+// Returns the interval of the numbers that `is_negligible` allows.
+pub fn negligible(bits: Bits) -> Interval {
+  Interval { low_steps: Integer.from_int(-1), high_steps: Integer.from_int(1), bits }
+}
+
+pub fn Interval.negated(self) -> Interval {
+  Interval { low_steps: @high_steps.neg(), high_steps: @low_steps.neg(), bits: @bits }
+}
+
+pub fn Interval.abs(self) -> Interval {
+  Interval {
+    low_steps: greatest(greatest(@low_steps, @high_steps.neg()), Integer.from_int(0)),
+    high_steps: greatest(@high_steps, @low_steps.neg()),
+    bits: @bits,
+  }
+}
+
+pub fn Interval.plus(self, other: Interval) -> Interval {
+  require @bits == other.bits
+
+  Interval {
+    low_steps: @low_steps.add(other.low_steps),
+    high_steps: @high_steps.add(other.high_steps),
+    bits: @bits,
+  }
+}
+
+pub fn Interval.minus(self, other: Interval) -> Interval {
+  require @bits == other.bits
+
+  @plus(other.negated())
+}
+
+pub fn Interval.times(self, other: Interval) -> Interval {
+  require @bits == other.bits
+
+  a = @low_steps.mul(other.low_steps)
+  b = @low_steps.mul(other.high_steps)
+  c = @high_steps.mul(other.low_steps)
+  d = @high_steps.mul(other.high_steps)
+  lowest = least(least(a, b), least(c, d))
+  highest = greatest(greatest(a, b), greatest(c, d))
+  Interval { low_steps: lowest.shr(@bits), high_steps: highest.neg().shr(@bits).neg(), bits: @bits }
+}
+
+// Multiplies by an exact number.
+pub fn Interval.scaled(self, factor: Fraction) -> Interval {
+  a = @low_steps.mul(factor.numerator)
+  b = @high_steps.mul(factor.numerator)
+  (lowest, highest) = if factor.sign() >= 0 { (a, b) } else { (b, a) }
+  Interval {
+    low_steps: divide_down(lowest, factor.denominator),
+    high_steps: divide_up(highest, factor.denominator),
+    bits: @bits,
+  }
+}
+
+// Returns one over a positive number. Fails if the interval reaches down to zero.
+pub fn Interval.reciprocal(self) -> Interval {
+  if @low_steps.sign() <= 0 { fail Imprecise {} }
+
+  square = steps_in_one(@bits).shl(@bits)
+  Interval {
+    low_steps: divide_down(square, @high_steps),
+    high_steps: divide_up(square, @low_steps),
+    bits: @bits,
+  }
+}
