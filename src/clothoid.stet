@@ -1,0 +1,133 @@
+// Fits a clothoid to two ends by Newton iteration.
+//
+// At the share t of its length, a clothoid's heading is
+//
+//     start heading + turn * t + bend * (t^2 - t)
+//
+// That has both of the ends' headings for any bend, and the length only scales the curve. So
+// there's one equation to solve, for the bend that puts the far end on the chord's line. This is
+// the method of Bertolazzi and Frego, "G1 fitting with clothoids" (2015).
+import ./ends { Ends, Pose }
+import ./fraction { Fraction, whole }
+import ./interval { Bits, Imprecise, Interval }
+import ./series { Point, Tangent }
+
+// Newton iteration doubles the correct digits at each step, so it's lost if it needs this many.
+const max_steps = 50
+
+// The same goes for a bend this large, in degrees. One above 720 is already sure to loop.
+const max_bend = 3600
+
+pub data Diverged {}
+
+// The turn and the bend are in degrees, and `degree` is one of those in radians.
+pub type Clothoid {
+  pub readonly turn: Fraction,
+  pub readonly bend: Interval,
+  pub readonly length: Interval,
+  start: Pose,
+  tangent: Tangent,
+  degree: Interval,
+}
+
+// The curves of length 1 that have the ends' headings. There's one for each bend.
+type Family { start_direction: Point, turn: Fraction, aim: (Fraction, Fraction), degree: Interval }
+
+fn Family.new(ramp_ends: Ends, bits: Bits) -> Family {
+  degree = series.degree(bits)
+  start_direction = series.direction(degree.scaled(ends.wrapped(ramp_ends.start.heading)))
+  Family { start_direction, turn: ramp_ends.turn(), aim: ramp_ends.aim(), degree }
+}
+
+fn Family.around(self, x: Fraction) -> Interval { interval.around(x, @degree.bits) }
+
+fn Family.tangent(self, bend: Interval) -> Tangent {
+  Tangent(@start_direction, @around(@turn).minus(bend).times(@degree), bend.times(@degree))
+}
+
+// Returns how far a point is to the left of the chord, times the length of `aim`.
+fn Family.across(self, point: Point) -> Interval {
+  point.y.scaled(@aim.0).minus(point.x.scaled(@aim.1))
+}
+
+// Returns the far end's `across`, which the right bend makes zero.
+fn Family.offset(self, bend: Fraction) -> Interval {
+  @across(@tangent(@around(bend)).integral(whole(1)))
+}
+
+// Returns an interval that holds the right bend.
+fn Family.solve(self, guess: Fraction) -> Interval {
+  var bend = guess
+  for _ in 0..max_steps {
+    tangent = @tangent(@around(bend))
+    offset = @across(tangent.integral(whole(1)))
+    slope = @across(tangent.response_to_bend()).times(@degree).middle()
+    if slope.sign() == 0 { break }
+
+    // Once the offset is lost in its own rounding error, another step wouldn't help.
+    if not offset.middle().abs().is_above(offset.width()) {
+      return @bracket(bend, offset.width().times(whole(4)).over(slope.abs()))
+    }
+
+    bend = @around(bend.minus(offset.middle().over(slope))).middle()
+    if bend.abs().is_above(whole(max_bend)) { break }
+  }
+
+  fail Diverged {}
+}
+
+// Small steps don't show that there's a root nearby. But there has to be one between two bends
+// whose far ends are on opposite sides of the chord.
+fn Family.bracket(self, bend: Fraction, margin: Fraction) -> Interval {
+  (low, high) = (bend.minus(margin), bend.plus(margin))
+  if @offset(low).is_above(whole(0)) == @offset(high).is_above(whole(0)) { fail Imprecise {} }
+
+  interval.between(low, high, @degree.bits)
+}
+
+// The ends mustn't coincide.
+pub fn fit(ramp_ends: Ends, bits: Bits) -> Clothoid {
+  family = Family(ramp_ends, bits)
+
+  // No interval from the iteration could show that a straight ramp's curvature is exactly zero.
+  bend = if ramp_ends.make_an_arc() {
+    interval.zero(bits)
+  } else {
+    family.solve(ramp_ends.guess_bend())
+  }
+
+  tangent = family.tangent(bend)
+  far_end = tangent.integral(whole(1))
+  (chord_x, chord_y) = ramp_ends.chord()
+  (aim_x, aim_y) = family.aim
+  reach = far_end.x.scaled(aim_x).plus(far_end.y.scaled(aim_y))
+  if not reach.is_above(whole(0)) { fail Diverged {} }  // This root has a negative length.
+
+  length = reach.reciprocal().scaled(chord_x.times(aim_x).plus(chord_y.times(aim_y)))
+  Clothoid {
+    turn: family.turn,
+    bend,
+    length,
+    start: ramp_ends.start,
+    tangent,
+    degree: family.degree,
+  }
+}
+
+fn Clothoid.around(self, x: Fraction) -> Interval { interval.around(x, @degree.bits) }
+
+// In these, t is the share of the length, from 0 to 1.
+pub fn Clothoid.position(self, t: Fraction) -> Point {
+  @tangent.integral(t).times(@length).plus(Point { x: @around(@start.x), y: @around(@start.y) })
+}
+
+pub fn Clothoid.heading(self, t: Fraction) -> Interval {
+  @around(@start.heading.plus(@turn.times(t))).plus(@bend.scaled(t.squared().minus(t)))
+}
+
+// This is positive in a left turn. It's exactly zero halfway along an S-curve between parallel
+// ends.
+pub fn Clothoid.curvature(self, t: Fraction) -> Interval {
+  degrees_per_share = @around(@turn).plus(@bend.scaled(t.times(whole(2)).minus(whole(1))))
+  degrees_per_share.times(@degree).times(@length.reciprocal())
+}

@@ -1,0 +1,71 @@
+import ./digits
+import ./fraction { ratio }
+import ./helpers { ends_at, number }
+
+fn curve(start: Str, end: Str, bits: Bits = 256) -> Clothoid { fit(ends_at(start, end), bits) }
+
+// Returns the curvatures at the start, the middle and the end.
+fn Clothoid.curvatures(self) -> Text {
+  var texts = List<Text>()
+  for half in 0..=2 {
+    texts.push(digits.to_six_digits(@curvature(ratio(half, 2))).scientific())
+  }
+
+  texts.join(" ")
+}
+
+// The expected numbers in this file come from mpmath's quadrature, at 100 digits.
+test "an ordinary ramp" {
+  ramp = curve("0 0 0", "100 30 40")
+  expect digits.to_places(ramp.length, 24).fixed() == "106.588171380857113145614514"
+  expect ramp.curvatures() == "3.33345e-03 6.54980e-03 9.76616e-03"
+
+  middle = ramp.position(ratio(1, 2))
+  expect digits.to_places(middle.x, 10).fixed() == "52.7734718888"
+  expect digits.to_places(middle.y, 10).fixed() == "6.2230884070"
+  expect digits.to_places(ramp.heading(ratio(1, 2)), 10).fixed() == "15.0893808925"
+}
+
+test "a straight line, a circle and an S-curve" {
+  expect curve("1 1 225", "-2 -2 -135").curvatures() == "0.00000e+00 0.00000e+00 0.00000e+00"
+  expect curve("0 0 0", "100 -100 270").curvatures() == "-1.00000e-02 -1.00000e-02 -1.00000e-02"
+  expect curve("0 0 0", "200 20 0").curvatures() == "2.97199e-03 0.00000e+00 -2.97199e-03"
+}
+
+test "nearly straight ramps" {
+  expect curve("0 0 0", "1000 1e-30 0").curvatures() == "6.00000e-36 0.00000e+00 -6.00000e-36"
+
+  // Here the terms of first order cancel at the start.
+  expect curve("0 0 -1e-6", "1000 0 2e-6").curvatures() == "2.43044e-27 5.23599e-11 1.04720e-10"
+
+  expect curve("500000.1 5400000.2 36.869897645844", "500400.1 5400300.2 36.869897645844")
+      .curvatures()
+    == "4.46040e-18 0.00000e+00 -4.46040e-18"
+}
+
+test "too few bits give no digits, and never wrong ones" {
+  expect curve("0 0 0", "1000 1e-30 0", bits: 100).curvatures() fails Imprecise {}
+}
+
+test "a bracket has to have the root in it" {
+  family = Family(ends_at("0 0 0", "100 30 40"), 128)
+  expect family.bracket(number("19.64"), number("0.01")).is_above(whole(19))
+  expect family.bracket(number("19.62"), number("0.01")) fails Imprecise {}
+}
+
+test "an iteration that runs away is given up" {
+  // The offset is at its peak near this guess, so the first step is huge.
+  expect Family(ends_at("0 0 0", "1 0 0"), 128).solve(whole(446)) fails Diverged {}
+}
+
+test "the iteration converges from any two headings that turn by 180 degrees at most" {
+  start = 20 * each(-9..=9)
+  end = start + 30 * each(-6..=6)
+  if end.abs() > 180 or ends_at("0 0 {start}", "1 0 {end}").turn().abs().is_above(whole(180)) {
+    return
+  }
+
+  far_end = curve("0 0 {start}", "1 0 {end}").position(whole(1))
+  expect digits.to_places(far_end.x, 12).fixed() == "1.000000000000"
+  expect digits.to_places(far_end.y, 12).fixed() == "0.000000000000"
+}
