@@ -87,6 +87,16 @@ pub fn Interval.abs(self) -> Interval {
   }
 }
 
+pub fn Interval.larger(self, other: Interval) -> Interval {
+  require @bits == other.bits
+
+  Interval {
+    low_steps: greatest(@low_steps, other.low_steps),
+    high_steps: greatest(@high_steps, other.high_steps),
+    bits: @bits,
+  }
+}
+
 pub fn Interval.plus(self, other: Interval) -> Interval {
   require @bits == other.bits
 

@@ -1,0 +1,99 @@
+import ./helpers { ends_at, number }
+
+fn limits_of(max_curvature: Str, tolerance: Str) -> Limits {
+  Limits { max_curvature: number(max_curvature), tolerance: number(tolerance) }
+}
+
+// Judges the ramp from the origin, heading along the x axis.
+fn judge(end: Str, max_curvature: Str = "1") {
+  ramp_ends = ends_at("0 0 0", end)
+  check_ends(ramp_ends)
+  check_curve(clothoid.fit(ramp_ends, 256), ramp_ends, limits_of(max_curvature, "0.001"))
+}
+
+test "ends at the same place are refused" { expect judge("0 0 {each(0, 90)}") fails :ends_coincide }
+
+test "a U-turn doesn't loop, and anything more does" {
+  judge("0 100 180")
+  judge("50 100 180")
+  expect judge("0 100 180.00000000000000000000000001") fails :loops
+  expect judge("-50 50 270") fails :loops
+}
+
+test "a curve can loop between two ends that turn very little" {
+  judge("0 100 0")
+  expect judge("-100 10 0") fails :loops
+  expect judge("-100 0 0") fails :loops
+  expect judge("300 100 180") fails :loops
+}
+
+test "the loop rule agrees with sampling the heading" (turn: i16, bend: i16) {
+  (turn_degrees, bend_degrees) = (Int(turn) % 200, Int(bend) % 900)
+  var lowest = 0.0, highest = 0.0
+  for i in 0..=1000 {
+    t = F64(i) / 1000.0
+    heading = F64(turn_degrees) * t + F64(bend_degrees) * (t * t - t)
+    lowest = min(lowest, heading)
+    highest = max(highest, heading)
+  }
+
+  // Sampling may fall short of the extreme by a thousandth of a degree.
+  if (highest - lowest - 180.0).abs() < 0.001 { return }
+  expect loops(whole(turn_degrees), interval.around(whole(bend_degrees), 64))
+    == (highest - lowest > 180.0)
+}
+
+test "the limit holds at either end, and in either direction" {
+  // The peak curvature is 0.009766164239996608 in the first two, and at the start in the others.
+  (end, allowed, refused) = each(
+    ("100 30 40", "0.009766164239997", "0.009766164239996"),
+    ("100 -30 -40", "0.009766164239997", "0.009766164239996"),
+    ("100 30 15", "0.02", "0.01"),
+    ("100 -30 -15", "0.02", "0.01"),
+  )
+
+  judge(end, allowed)
+  expect judge(end, refused) fails :too_sharp(_)
+}
+
+test "an arc may be exactly as sharp as the limit" {
+  // Each of these has a radius of 100.
+  (start, end) = each(("0 0 -30", "100 0 30"), ("0 0 0", "100 -100 -90"), ("0 0 0", "0 200 180"))
+
+  ramp_ends = ends_at(start, end)
+  curve = clothoid.fit(ramp_ends, 128)
+  check_curve(curve, ramp_ends, limits_of("0.01", "0.001"))
+  expect check_curve(
+    curve,
+    ramp_ends,
+    limits_of("0.00{"9".repeat(300)}", "0.001"),
+  ) fails :too_sharp(_)
+}
+
+test "the exact arcs agree with the cosine" {
+  degrees = each(-180..=180)
+  if exact_arc_sharpness(whole(degrees)) is some(sharpness) {
+    expect sharpness.to_float().is_near(2.0 - 2.0 * F64(degrees).to_radians().cos(), 1e-12)
+  }
+}
+
+test "a limit of zero allows only a straight line" {
+  judge("100 0 0", "0")
+  expect judge("100 1e-20 0", "0") fails :too_sharp(_)
+}
+
+test "a curve that converged on another point is refused" {
+  curve = clothoid.fit(ends_at("0 0 0", "100 30 40"), 128)
+  half_a_millimeter_away = ends_at("0 0 0", "100.0003 29.9996 40")
+  check_curve(curve, half_a_millimeter_away, limits_of("1", "0.000501"))
+  expect check_curve(curve, half_a_millimeter_away, limits_of("1", "0.000499")) fails :misses
+}
+
+test "a curve isn't accepted while it may be outside the tolerance" {
+  ramp_ends = ends_at("0 0 0", "100 30 40")
+  expect check_curve(
+    clothoid.fit(ramp_ends, 128),
+    ramp_ends,
+    limits_of("1", "1e-60"),
+  ) fails Imprecise {}
+}
