@@ -1,0 +1,134 @@
+// Compares the fitter with a plain model, which drives along a curve in floats and shares no
+// mathematics with it.
+import ./helpers { ends_at, number }
+import ./ramp { Ramp, Request }
+import ./refusal { Limits, Refusal }
+
+// A clothoid from the origin. The heading is in radians.
+data Road { heading: F64, start_curvature: F64, end_curvature: F64, length: F64 }
+
+fn Road.curvature_at(self, distance: F64) -> F64 {
+  @start_curvature + (@end_curvature - @start_curvature) * distance / @length
+}
+
+fn Road.heading_at(self, distance: F64) -> F64 {
+  @heading + distance * (@start_curvature + @curvature_at(distance)) / 2.0
+}
+
+// Integrates by Simpson's rule.
+fn Road.position_at(self, distance: F64, steps: Int = 2000) -> (F64, F64) {
+  var x = 0.0, y = 0.0
+  for i in 0..=steps {
+    weight = if i == 0 or i == steps { 1.0 } else if i % 2 == 1 { 4.0 } else { 2.0 }
+    heading = @heading_at(distance * F64(i) / F64(steps))
+    x += weight * heading.cos()
+    y += weight * heading.sin()
+  }
+
+  (x * distance / F64(3 * steps), y * distance / F64(3 * steps))
+}
+
+// Returns the largest difference between two headings, in degrees. It may be 0.001 short.
+fn Road.swing(self) -> F64 {
+  var lowest = @heading, highest = @heading
+  for i in 0..=1000 {
+    heading = @heading_at(@length * F64(i) / 1000.0)
+    lowest = min(lowest, heading)
+    highest = max(highest, heading)
+  }
+
+  (highest - lowest).to_degrees()
+}
+
+fn design(start: Str, end: Str, max_curvature: Str) -> Ramp {
+  limits = Limits { max_curvature: number(max_curvature), tolerance: number("1e-6") }
+  ramp.design(Request { ends: ends_at(start, end), limits, points: 5 })
+}
+
+// Asks for the ramp between a road's two ends.
+fn Road.refit(self, max_curvature: F64) -> Ramp {
+  (x, y) = @position_at(@length)
+  end_heading = @heading_at(@length).to_degrees().floor_mod(360.0)
+  design("0 0 {@heading.to_degrees()}", "{x} {y} {end_heading}", "{max_curvature}")
+}
+
+// These give roads of up to 265 meters, with any heading, that turn by up to 720 degrees.
+fn road_of(heading: i8, start: i8, end: i8, length: u8) -> Road {
+  meters = 10.0 + F64(length)
+  Road {
+    heading: F64(heading) / 20.0,
+    start_curvature: F64(start) / 10.0 / meters,
+    end_curvature: F64(end) / 10.0 / meters,
+    length: meters,
+  }
+}
+
+fn expect_found(road: Road) {
+  peak = max(road.start_curvature.abs(), road.end_curvature.abs())
+  found = road.refit(max_curvature: peak + 1e-9)
+  expect found.length.number().to_float().is_near(road.length, 0.51e-6)
+  for i, row in found.rows {
+    distance = road.length * F64(i) / 4.0
+    (x, y) = road.position_at(distance)
+    expect (row.distance.number().to_float() - distance).abs() <= 0.51e-6
+    expect (row.x.number().to_float() - x).abs() <= 0.51e-6
+    expect (row.y.number().to_float() - y).abs() <= 0.51e-6
+    expect (row.heading.number().to_float() - road.heading_at(distance).to_degrees()).abs()
+      <= 0.51e-6
+
+    // The model's own rounding moves the end, and so the curvature, a little.
+    half_digit = 0.5 * 10.0.powi(row.curvature.exponent)
+    expect (row.curvature.number().to_float() - road.curvature_at(distance)).abs()
+      <= half_digit + 1e-11
+  }
+
+  if peak > 0.0 {
+    expect road.refit(max_curvature: peak - 1e-9) fails Refusal.too_sharp(_)
+  }
+}
+
+test "any road that doesn't loop is found from its ends, and only if the limit allows it" (
+  heading: i8,
+  start: i8,
+  end: i8,
+  length: u8,
+) {
+  road = road_of(heading, start, end, length)
+  if road.swing() < 179.999 { expect_found(road) }
+}
+
+test "so is each road on a grid that reaches past the edge of looping" {
+  road = road_of(7, i8(9 * each(-14..=14)), i8(9 * each(-14..=14)), 90)
+  if road.swing() < 179.999 { expect_found(road) }
+}
+
+test "whatever the ends, a ramp that's given joins them, doesn't loop and keeps the limit" (
+  x: i8,
+  y: i8,
+  start_heading: i16,
+  end_heading: i16,
+) {
+  found = design("0 0 {start_heading}", "{x} {y} {end_heading}", "0.2") catch refused {
+    expect refused is :ends_coincide | :loops | :too_sharp(_)
+    return
+  }
+
+  // This is the road that a reader would build from the printed numbers.
+  (first, last) = (found.rows[0], found.rows[4])
+  road = Road {
+    heading: first.heading.number().to_float().to_radians(),
+    start_curvature: first.curvature.number().to_float(),
+    end_curvature: last.curvature.number().to_float(),
+    length: found.length.number().to_float(),
+  }
+
+  (end_x, end_y) = road.position_at(road.length)
+  expect (end_x - F64(x)).hypot(end_y - F64(y)) <= 5e-5 * road.length
+  expect road.swing() <= 180.005
+  expect road.start_curvature.abs() <= 0.2 and road.end_curvature.abs() <= 0.2
+
+  expect first.x.fixed() == "0.000000" and first.y.fixed() == "0.000000"
+  expect first.heading.fixed() == "{start_heading}.000000"
+  expect last.x.fixed() == "{x}.000000" and last.y.fixed() == "{y}.000000"
+  expect (last.heading.number().to_float() - F64(end_heading)).floor_mod(360.0) == 0.0
+}
