@@ -10,6 +10,19 @@ pub const max_digits = 400
 pub data Fraction { numerator: Integer, denominator: Integer }
   where not denominator.negative and not denominator.is_zero()
 
+// The numerator and the denominator, for claims.
+pub spec fn Fraction.top(self) -> Int { @numerator.value() }
+
+pub spec fn Fraction.bottom(self) -> Int {
+  claim result > 0
+
+  @denominator.value()
+}
+
+pub spec fn Fraction.exceeds(self, other: Fraction) -> Bool {
+  @top() * other.bottom() > other.top() * @bottom()
+}
+
 pub fn whole(n: Int) -> Fraction { ratio(n, 1) }
 
 pub fn ratio(numerator: Int, denominator: Int) -> Fraction {
@@ -82,6 +95,8 @@ pub fn Fraction.over(self, divisor: Fraction) -> Fraction {
 }
 
 pub fn Fraction.is_above(self, other: Fraction) -> Bool {
+  claim result == @exceeds(other)
+
   @numerator.mul(other.denominator).compare(other.numerator.mul(@denominator)) > 0
 }
 

@@ -1,6 +1,8 @@
 // Interval arithmetic at any precision. An Interval stands for a number that's only known to lie
 // between two bounds. Each operation rounds its bounds outward, so the true answer is never lost,
 // and the width of a result shows how many of its digits can be trusted.
+part proofs/interval
+
 import big { Integer }
 import ./fraction { Fraction }
 
@@ -13,13 +15,26 @@ pub type Bits = Int where 1 <= it <= 1 << 20
 // The bounds are counted in steps of 2^-bits.
 pub type Interval { low_steps: Integer, high_steps: Integer, pub readonly bits: Bits }
 
+// Returns true if top / bottom is between the bounds. `bottom` has to be positive.
+pub spec fn Interval.holds_ratio(self, top: Int, bottom: Int) -> Bool {
+  @low_steps.value() * bottom <= top * big.power(2, @bits) <= @high_steps.value() * bottom
+}
+
+pub spec fn Interval.holds(self, x: Fraction) -> Bool { @holds_ratio(x.top(), x.bottom()) }
+
 fn steps_in_one(bits: Bits) -> Integer { Integer.from_int(1).shl(bits) }
 
 fn divide_down(n: Integer, divisor: Integer) -> Integer {
+  claim if divisor.value() > 0 { result.value() * divisor.value() <= n.value() }
+
   (n.div_rem_floor(divisor) else panic("a denominator is never zero")).quotient
 }
 
-fn divide_up(n: Integer, divisor: Integer) -> Integer { divide_down(n.neg(), divisor).neg() }
+fn divide_up(n: Integer, divisor: Integer) -> Integer {
+  claim if divisor.value() > 0 { result.value() * divisor.value() >= n.value() }
+
+  divide_down(n.neg(), divisor).neg()
+}
 
 fn least(take a: Integer, take b: Integer) -> Integer {
   if a.compare(b) <= 0 { a } else { b }
@@ -37,7 +52,11 @@ pub fn between(low: Fraction, high: Fraction, bits: Bits) -> Interval {
   }
 }
 
-pub fn around(x: Fraction, bits: Bits) -> Interval { between(x, x, bits) }
+pub fn around(x: Fraction, bits: Bits) -> Interval {
+  claim result.holds(x)
+
+  between(x, x, bits)
+}
 
 pub fn zero(bits: Bits) -> Interval { around(fraction.whole(0), bits) }
 
@@ -60,6 +79,12 @@ pub fn Interval.middle(self) -> Fraction {
 
 // Fails if the interval has numbers on both sides of the question.
 pub fn Interval.is_above(self, limit: Fraction) -> Bool {
+  claim every x: Fraction {
+    if succeeds and @holds(x) { result == x.exceeds(limit) }
+  } by {
+    comparison_holds(self, x, limit)
+  }
+
   if @low().is_above(limit) { return true }
   if @high().is_above(limit) { fail Imprecise {} }
   false
@@ -76,10 +101,18 @@ pub fn negligible(bits: Bits) -> Interval {
 }
 
 pub fn Interval.negated(self) -> Interval {
+  claim every x: Fraction {
+    if @holds(x) { result.holds(x.negated()) }
+  }
+
   Interval { low_steps: @high_steps.neg(), high_steps: @low_steps.neg(), bits: @bits }
 }
 
 pub fn Interval.abs(self) -> Interval {
+  claim every x: Fraction {
+    if @holds(x) { result.holds(x.abs()) }
+  }
+
   Interval {
     low_steps: greatest(greatest(@low_steps, @high_steps.neg()), Integer.from_int(0)),
     high_steps: greatest(@high_steps, @low_steps.neg()),
@@ -89,6 +122,12 @@ pub fn Interval.abs(self) -> Interval {
 
 pub fn Interval.larger(self, other: Interval) -> Interval {
   require @bits == other.bits
+
+  claim every x: Fraction, y: Fraction {
+    if @holds(x) and other.holds(y) { result.holds(fraction.larger(x, y)) }
+  } by {
+    larger_holds(self, other, x, y)
+  }
 
   Interval {
     low_steps: greatest(@low_steps, other.low_steps),
@@ -100,6 +139,14 @@ pub fn Interval.larger(self, other: Interval) -> Interval {
 pub fn Interval.plus(self, other: Interval) -> Interval {
   require @bits == other.bits
 
+  claim every x: Fraction, y: Fraction {
+    if @holds(x) and other.holds(y) {
+      result.holds_ratio(x.top() * y.bottom() + y.top() * x.bottom(), x.bottom() * y.bottom())
+    }
+  } by {
+    sum_holds(self, other, x, y)
+  }
+
   Interval {
     low_steps: @low_steps.add(other.low_steps),
     high_steps: @high_steps.add(other.high_steps),
@@ -110,11 +157,25 @@ pub fn Interval.plus(self, other: Interval) -> Interval {
 pub fn Interval.minus(self, other: Interval) -> Interval {
   require @bits == other.bits
 
+  claim every x: Fraction, y: Fraction {
+    if @holds(x) and other.holds(y) {
+      result.holds_ratio(x.top() * y.bottom() - y.top() * x.bottom(), x.bottom() * y.bottom())
+    }
+  }
+
   @plus(other.negated())
 }
 
 pub fn Interval.times(self, other: Interval) -> Interval {
   require @bits == other.bits
+
+  claim every x: Fraction, y: Fraction {
+    if @holds(x) and other.holds(y) {
+      result.holds_ratio(x.top() * y.top(), x.bottom() * y.bottom())
+    }
+  } by {
+    product_holds(self, other, x, y, result.low_steps.value(), result.high_steps.value())
+  }
 
   a = @low_steps.mul(other.low_steps)
   b = @low_steps.mul(other.high_steps)
@@ -127,6 +188,15 @@ pub fn Interval.times(self, other: Interval) -> Interval {
 
 // Multiplies by an exact number.
 pub fn Interval.scaled(self, factor: Fraction) -> Interval {
+  claim every x: Fraction {
+    if @holds(x) {
+      result.holds_ratio(x.top() * factor.top(), x.bottom() * factor.bottom())
+    }
+  } by {
+    prove @low_steps.value() <= @high_steps.value()
+    multiple_holds(self, x, factor, result.low_steps.value(), result.high_steps.value())
+  }
+
   a = @low_steps.mul(factor.numerator)
   b = @high_steps.mul(factor.numerator)
   (lowest, highest) = if factor.sign() >= 0 { (a, b) } else { (b, a) }
@@ -139,6 +209,12 @@ pub fn Interval.scaled(self, factor: Fraction) -> Interval {
 
 // Returns one over a positive number. Fails if the interval reaches down to zero.
 pub fn Interval.reciprocal(self) -> Interval {
+  claim every x: Fraction {
+    if succeeds and @holds(x) { x.top() > 0 and result.holds_ratio(x.bottom(), x.top()) }
+  } by {
+    reciprocal_holds(self, x, result.low_steps.value(), result.high_steps.value())
+  }
+
   if @low_steps.sign() <= 0 { fail Imprecise {} }
 
   square = steps_in_one(@bits).shl(@bits)
