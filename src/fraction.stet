@@ -31,8 +31,11 @@ pub fn ratio(numerator: Int, denominator: Int) -> Fraction {
   Fraction { numerator: Integer.from_int(numerator), denominator: Integer.from_int(denominator) }
 }
 
-// Returns units * 10^exponent.
+// Returns units * 10^exponent. In the claims, `big.power` is 1 for an exponent below zero.
 pub fn decimal(units: Integer, exponent: Int) -> Fraction {
+  claim result.top() == units.value() * big.power(10, exponent)
+  claim result.bottom() == big.power(10, -exponent)
+
   ten = Integer.from_int(10)
   Fraction {
     numerator: units.mul(ten.pow(max(exponent, 0))),
@@ -40,7 +43,11 @@ pub fn decimal(units: Integer, exponent: Int) -> Fraction {
   }
 }
 
-pub fn power_of_ten(exponent: Int) -> Fraction { decimal(Integer.from_int(1), exponent) }
+pub fn power_of_ten(exponent: Int) -> Fraction {
+  claim result.top() == big.power(10, exponent) and result.bottom() == big.power(10, -exponent)
+
+  decimal(Integer.from_int(1), exponent)
+}
 
 // Reads a number such as -12.5, .5 or 1e-6. Returns none for anything else, or if it has more than
 // `max_digits` on one side of its point.
@@ -77,6 +84,8 @@ pub fn Fraction.plus(self, other: Fraction) -> Fraction {
 pub fn Fraction.minus(self, other: Fraction) -> Fraction { @plus(other.negated()) }
 
 pub fn Fraction.times(self, other: Fraction) -> Fraction {
+  claim result.top() == @top() * other.top() and result.bottom() == @bottom() * other.bottom()
+
   Fraction {
     numerator: @numerator.mul(other.numerator),
     denominator: @denominator.mul(other.denominator),
