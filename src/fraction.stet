@@ -23,7 +23,11 @@ pub spec fn Fraction.exceeds(self, other: Fraction) -> Bool {
   @top() * other.bottom() > other.top() * @bottom()
 }
 
-pub fn whole(n: Int) -> Fraction { ratio(n, 1) }
+pub fn whole(n: Int) -> Fraction {
+  claim result.top() == n and result.bottom() == 1
+
+  ratio(n, 1)
+}
 
 pub fn ratio(numerator: Int, denominator: Int) -> Fraction {
   require denominator > 0
@@ -72,16 +76,28 @@ pub fn Fraction.sign(self) -> Int { @numerator.sign() }
 
 pub fn Fraction.negated(self) -> Fraction { Fraction { ..self, numerator: @numerator.neg() } }
 
-pub fn Fraction.abs(self) -> Fraction { Fraction { ..self, numerator: @numerator.abs() } }
+pub fn Fraction.abs(self) -> Fraction {
+  claim result.top() == max(@top(), -@top()) and result.bottom() == @bottom()
+
+  Fraction { ..self, numerator: @numerator.abs() }
+}
 
 pub fn Fraction.plus(self, other: Fraction) -> Fraction {
+  claim result.top() == @top() * other.bottom() + other.top() * @bottom()
+  claim result.bottom() == @bottom() * other.bottom()
+
   Fraction {
     numerator: @numerator.mul(other.denominator).add(other.numerator.mul(@denominator)),
     denominator: @denominator.mul(other.denominator),
   }
 }
 
-pub fn Fraction.minus(self, other: Fraction) -> Fraction { @plus(other.negated()) }
+pub fn Fraction.minus(self, other: Fraction) -> Fraction {
+  claim result.top() == @top() * other.bottom() - other.top() * @bottom()
+  claim result.bottom() == @bottom() * other.bottom()
+
+  @plus(other.negated())
+}
 
 pub fn Fraction.times(self, other: Fraction) -> Fraction {
   claim result.top() == @top() * other.top() and result.bottom() == @bottom() * other.bottom()

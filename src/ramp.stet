@@ -56,6 +56,11 @@ fn design_with(request: Request, bits: Bits) -> Ramp {
 }
 
 pub fn design(request: Request) -> Ramp {
+  // Each row comes from a curve that has passed the checks, against the designer's ends and limits.
+  claim before row_at(curve, _, _) {
+    refusal.check_curve(curve, request.ends, request.limits) returned _
+  }
+
   refusal.check_ends(request.ends)
   for bits in precisions {
     return design_with(request, bits) catch Imprecise(_) { continue }

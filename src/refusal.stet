@@ -1,10 +1,13 @@
 // The rules that a curve has to keep, and the reasons for refusing one. A rule that can't tell from
 // its intervals fails with Imprecise, so no curve gets the benefit of a doubt.
+part proofs/refusal
+
 import ./clothoid { Clothoid }
 import ./digits { Rounded }
 import ./ends { Ends, Pose }
 import ./fraction { Fraction, whole }
 import ./interval { Imprecise, Interval }
+import ./proofs/algebra { cancel_factor, chain_fractions, multiply_inequality }
 import ./series { Point }
 
 pub data Limits { max_curvature: Fraction, tolerance: Fraction }
@@ -35,16 +38,59 @@ const max_swing = 180
 
 fn ends_swing_too_far(turn: Fraction) -> Bool { turn.abs().is_above(whole(max_swing)) }
 
-// If the bend is larger than the turn, the curve has an inflection, where its heading is at an
-// extreme. That's (|bend| + |turn|)^2 / (4 |bend|) away from the heading at the sharper end.
+// Returns true if the heading rises by 180 degrees at most, from `from` steps along the curve to
+// `to` steps along it. This goes by the heading's formula, and not by the rule below.
+spec fn rises_by_half_a_turn_at_most(
+  turn: Fraction,
+  bend: Fraction,
+  from: Int,
+  to: Int,
+  steps: Int,
+) -> Bool {
+  rise_from_turn = turn.top() * bend.bottom() * (to - from) * steps
+  rise_from_bend = bend.top() * turn.bottom() * (to * (to - steps) - from * (from - steps))
+  rise_from_turn + rise_from_bend <= 180 * turn.bottom() * bend.bottom() * steps * steps
+}
+
+// The headings that are farthest apart are at the ends, unless the bend is larger than the turn.
+// Then there's an inflection, whose heading is (turn + bend)^2 / (4 bend) from the sharper end's.
+// Both are taken without their signs.
+fn inflection_swings_too_far(turn: Fraction, bend: Fraction) -> Bool {
+  claim result or is_close_to_inflection(turn, bend)
+
+  if not bend.is_above(turn) { return false }
+
+  sum = turn.plus(bend)
+  (square, allowed) = (sum.times(sum), bend.times(whole(4 * max_swing)))
+  if square.is_above(allowed) { return true }
+
+  prove square.top() == sum.top() * sum.top() and square.bottom() == sum.bottom() * sum.bottom()
+  prove allowed.top() == 720 * bend.top() and allowed.bottom() == bend.bottom()
+  prove sum.top() * sum.top() * bend.bottom() <= 720 * bend.top() * sum.bottom() * sum.bottom()
+  proof clear_denominators(turn.top(), turn.bottom(), bend.top(), bend.bottom())
+  false
+}
+
 fn loops(turn: Fraction, bend: Interval) -> Bool {
-  if ends_swing_too_far(turn) { return true }
+  // On a curve that passes, no two points have headings that are more than 180 degrees apart.
+  claim every exact: Fraction, from: Int, to: Int, steps: Int {
+    if succeeds and not result and bend.holds(exact) and 0 <= from <= steps and 0 <= to <= steps {
+      rises_by_half_a_turn_at_most(turn, exact, from, to, steps)
+    }
+  } by {
+    prove magnitude(turn.top()) <= 180 * turn.bottom()
+    prove magnitude(exact.top()) * bend.abs().high().bottom()
+      <= bend.abs().high().top() * exact.bottom()
+    swing_is_bounded(turn, exact, turn.abs(), bend.abs().high(), from, to, steps)
+  }
 
-  size = bend.abs()
-  if not size.is_above(turn.abs()) { return false }
+  // The swing grows with the size of the bend.
+  if ends_swing_too_far(turn) or inflection_swings_too_far(turn.abs(), bend.abs().low()) {
+    return true
+  }
 
-  sum = size.plus(interval.around(turn.abs(), bend.bits))
-  sum.times(sum).minus(size.scaled(whole(4 * max_swing))).is_above(whole(0))
+  if inflection_swings_too_far(turn.abs(), bend.abs().high()) { fail Imprecise {} }
+  false
 }
 
 // Returns (curvature * chord)^2 for a circular arc, which is 2 - 2 cos(turn), if that's a fraction.
@@ -70,9 +116,40 @@ fn is_too_sharp(ramp_ends: Ends, peak: Interval, limit: Fraction) -> Bool {
   peak.is_above(limit)
 }
 
+fn gap(bounds: Interval, target: Fraction) -> Interval {
+  claim every exact: Fraction {
+    if bounds.holds(exact) { result.holds(exact.minus(target).abs()) }
+  } by {
+    prove bounds.minus(interval.around(target, bounds.bits)).holds(exact.minus(target))
+  }
+
+  bounds.minus(interval.around(target, bounds.bits)).abs()
+}
+
 fn misses(far_end: Point, target: Pose, tolerance: Fraction) -> Bool {
-  x = far_end.x.minus(interval.around(target.x, far_end.x.bits)).abs()
-  y = far_end.y.minus(interval.around(target.y, far_end.y.bits)).abs()
+  claim every exact_x: Fraction, exact_y: Fraction {
+    if succeeds and not result and far_end.x.holds(exact_x) and far_end.y.holds(exact_y) {
+      not exact_x.minus(target.x)
+        .abs()
+        .squared()
+        .plus(exact_y.minus(target.y).abs().squared())
+        .exceeds(tolerance.squared())
+    }
+  } by {
+    spec x = gap(far_end.x, target.x)
+    spec y = gap(far_end.y, target.y)
+    prove x.holds(exact_x.minus(target.x).abs())
+    prove y.holds(exact_y.minus(target.y).abs())
+    nearer_is_within(
+      exact_x.minus(target.x).abs(),
+      exact_y.minus(target.y).abs(),
+      x.high(),
+      y.high(),
+      tolerance.squared(),
+    )
+  }
+
+  (x, y) = (gap(far_end.x, target.x), gap(far_end.y, target.y))
 
   // The squares are exact, since rounding them would take twice the bits.
   if x.low().squared().plus(y.low().squared()).is_above(tolerance.squared()) { return true }
@@ -89,6 +166,12 @@ pub fn check_ends(ramp_ends: Ends) {
 
 // Judges the curve itself, whatever the iteration made of it.
 pub fn check_curve(curve: Clothoid, ramp_ends: Ends, limits: Limits) {
+  claim if succeeds {
+    loops(curve.turn, curve.bend) returned false
+      and is_too_sharp(ramp_ends, _, limits.max_curvature) returned false
+      and misses(_, ramp_ends.end, limits.tolerance) returned false
+  }
+
   if loops(curve.turn, curve.bend) { fail Refusal.loops }
 
   peak = peak_curvature(curve)

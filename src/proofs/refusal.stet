@@ -1,0 +1,145 @@
+// The algebra behind refusal.stet's claims.
+part of refusal
+
+// Says that there's no inflection, or that its heading is within `limit` of both ends'.
+spec fn is_close_in_whole_numbers(turn: Int, bend: Int, limit: Int) -> Bool {
+  bend <= turn or (turn + bend) * (turn + bend) <= 4 * bend * limit
+}
+
+spec fn is_close_to_inflection(turn: Fraction, bend: Fraction) -> Bool {
+  is_close_in_whole_numbers(
+    turn.top() * bend.bottom(),
+    bend.top() * turn.bottom(),
+    180 * turn.bottom() * bend.bottom(),
+  )
+}
+
+// The turn is a / b, and the bend is c / d.
+proof fn clear_denominators(a: Int, b: Int, c: Int, d: Int) {
+  require b > 0, d > 0, (a * d + c * b) * (a * d + c * b) * d <= 720 * c * (b * d) * (b * d)
+
+  claim is_close_in_whole_numbers(a * d, c * b, 180 * b * d)
+
+  cancel_factor((a * d + c * b) * (a * d + c * b), 4 * (c * b) * (180 * b * d), d)
+}
+
+proof fn square_is_not_negative(n: Int) { claim n * n >= 0 }
+
+// Between two points that are `apart` steps apart, the heading changes by no more than this claim's
+// left side, which is largest for a stretch that begins at the sharper end.
+proof fn swing_between_points(turn: Int, bend: Int, limit: Int, apart: Int, steps: Int) {
+  require 0 <= turn <= limit, bend >= 0, 0 <= apart <= steps
+  require is_close_in_whole_numbers(turn, bend, limit)
+
+  claim turn * apart * steps + bend * apart * (steps - apart) <= limit * steps * steps
+
+  square_is_not_negative(steps)
+  if bend <= turn {
+    multiply_inequality(bend, turn, apart * (steps - apart))
+    square_is_not_negative(steps - apart)
+    multiply_inequality(0, turn, (steps - apart) * (steps - apart))
+    multiply_inequality(turn, limit, steps * steps)
+  } else {
+    square_is_not_negative((turn + bend) * steps - 2 * bend * apart)
+    multiply_inequality((turn + bend) * (turn + bend), 4 * bend * limit, steps * steps)
+    cancel_factor(
+      turn * apart * steps + bend * apart * (steps - apart),
+      limit * steps * steps,
+      4 * bend,
+    )
+  }
+}
+
+spec fn magnitude(n: Int) -> Int { max(n, -n) }
+
+proof fn product_is_bounded(a: Int, b: Int, a_bound: Int, b_bound: Int) {
+  require magnitude(a) <= a_bound, magnitude(b) <= b_bound
+
+  claim magnitude(a * b) <= a_bound * b_bound
+}
+
+// What holds for the largest bend, without its sign, holds for any smaller one.
+proof fn swing_is_bounded(
+  turn: Fraction,
+  bend: Fraction,
+  turn_size: Fraction,
+  largest: Fraction,
+  from: Int,
+  to: Int,
+  steps: Int,
+) {
+  require 0 <= from <= steps, 0 <= to <= steps, magnitude(turn.top()) <= 180 * turn.bottom()
+  require turn_size.top() == magnitude(turn.top()), turn_size.bottom() == turn.bottom()
+  require magnitude(bend.top()) * largest.bottom() <= largest.top() * bend.bottom()
+  require is_close_to_inflection(turn_size, largest)
+
+  claim rises_by_half_a_turn_at_most(turn, bend, from, to, steps)
+
+  spec (a, b, c, d) = (turn_size.top(), turn.bottom(), largest.top(), largest.bottom())
+  spec (e, f) = (magnitude(bend.top()), bend.bottom())
+  spec apart = magnitude(to - from)
+  spec (by_turn, by_bend) = (apart * steps, apart * (steps - apart))
+
+  // First for the largest bend, which is c / d.
+  cancel_factor(0, c, f)
+  multiply_inequality(a, 180 * b, d)
+  swing_between_points(a * d, c * b, 180 * b * d, apart, steps)
+
+  // Then for this bend's size, which is e / f.
+  multiply_inequality(a * d * by_turn + c * b * by_bend, 180 * b * d * steps * steps, f)
+  multiply_inequality(e * d, c * f, b * by_bend)
+  cancel_factor(a * f * by_turn + e * b * by_bend, 180 * b * f * steps * steps, d)
+
+  // And then with the signs.
+  product_is_bounded(to - from, steps, apart, steps)
+  product_is_bounded(turn.top() * f, (to - from) * steps, a * f, by_turn)
+  product_is_bounded(to - from, to + from - steps, apart, steps - apart)
+  product_is_bounded(bend.top() * b, (to - from) * (to + from - steps), e * b, by_bend)
+}
+
+// If a / b <= c / d and e / f <= g / h, then the sums are in the same order.
+proof fn add_fractions(a: Int, b: Int, c: Int, d: Int, e: Int, f: Int, g: Int, h: Int) {
+  require b > 0, d > 0, f > 0, h > 0, a * d <= c * b, e * h <= g * f
+
+  claim (a * f + e * b) * (d * h) <= (c * h + g * d) * (b * f)
+
+  multiply_inequality(a * d, c * b, f * h)
+  multiply_inequality(e * h, g * f, b * d)
+}
+
+proof fn sums_keep_order(a: Fraction, b: Fraction, c: Fraction, d: Fraction) {
+  require not a.exceeds(b), not c.exceeds(d)
+
+  claim not a.plus(c).exceeds(b.plus(d))
+
+  add_fractions(a.top(), a.bottom(), b.top(), b.bottom(), c.top(), c.bottom(), d.top(), d.bottom())
+}
+
+proof fn squares_keep_order(a: Fraction, b: Fraction) {
+  require a.top() >= 0, not a.exceeds(b)
+
+  claim not a.squared().exceeds(b.squared())
+
+  spec (small, large) = (a.top() * b.bottom(), b.top() * a.bottom())
+  product_is_bounded(small, small, large, large)
+}
+
+proof fn nearer_is_within(
+  x: Fraction,
+  y: Fraction,
+  far_x: Fraction,
+  far_y: Fraction,
+  limit: Fraction,
+) {
+  require x.top() >= 0, y.top() >= 0, not x.exceeds(far_x), not y.exceeds(far_y)
+  require not far_x.squared().plus(far_y.squared()).exceeds(limit)
+
+  claim not x.squared().plus(y.squared()).exceeds(limit)
+
+  squares_keep_order(x, far_x)
+  squares_keep_order(y, far_y)
+  sums_keep_order(x.squared(), far_x.squared(), y.squared(), far_y.squared())
+  spec near = x.squared().plus(y.squared())
+  spec far = far_x.squared().plus(far_y.squared())
+  chain_fractions(near.top(), near.bottom(), far.top(), far.bottom(), limit.top(), limit.bottom())
+}
