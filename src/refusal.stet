@@ -103,12 +103,40 @@ fn exact_arc_sharpness(turn: Fraction) -> Fraction? {
   none
 }
 
+// Returns true if a curvature that goes steadily from `start` to `end` in `steps` steps is within
+// the limit after `step` of them, in either direction.
+spec fn is_within_on_the_way(
+  start: Fraction,
+  end: Fraction,
+  step: Int,
+  steps: Int,
+  limit: Fraction,
+) -> Bool {
+  top = start.top() * end.bottom() * (steps - step) + end.top() * start.bottom() * step
+  magnitude(top) * limit.bottom() <= limit.top() * start.bottom() * end.bottom() * steps
+}
+
 // Curvature changes at a steady rate, so it's greatest at one of the ends.
-fn peak_curvature(curve: Clothoid) -> Interval {
-  curve.curvature(whole(0)).abs().larger(curve.curvature(whole(1)).abs())
+fn peak_curvature(at_start: Interval, at_end: Interval) -> Interval {
+  // The curvature at any step along the curve is within the peak's upper bound.
+  claim every start: Fraction, end: Fraction, step: Int, steps: Int {
+    if at_start.holds(start) and at_end.holds(end) and 0 <= step <= steps {
+      is_within_on_the_way(start, end, step, steps, result.high())
+    }
+  } by {
+    prove at_start.abs().holds(start.abs()) and at_end.abs().holds(end.abs())
+    prove not start.abs().exceeds(result.high()) and not end.abs().exceeds(result.high())
+    ends_bound_the_rest(start, end, step, steps, result.high())
+  }
+
+  at_start.abs().larger(at_end.abs())
 }
 
 fn is_too_sharp(ramp_ends: Ends, peak: Interval, limit: Fraction) -> Bool {
+  claim if succeeds and not result and not ramp_ends.make_an_arc() {
+    not peak.high().exceeds(limit)
+  }
+
   if ramp_ends.make_an_arc() and exact_arc_sharpness(ramp_ends.turn()) is some(sharpness) {
     return sharpness.is_above(limit.squared().times(ramp_ends.chord_squared()))
   }
@@ -174,7 +202,7 @@ pub fn check_curve(curve: Clothoid, ramp_ends: Ends, limits: Limits) {
 
   if loops(curve.turn, curve.bend) { fail Refusal.loops }
 
-  peak = peak_curvature(curve)
+  peak = peak_curvature(curve.curvature(whole(0)), curve.curvature(whole(1)))
   if is_too_sharp(ramp_ends, peak, limits.max_curvature) {
     fail Refusal.too_sharp(digits.to_six_digits(peak))
   }

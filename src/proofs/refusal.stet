@@ -97,6 +97,29 @@ proof fn swing_is_bounded(
   product_is_bounded(bend.top() * b, (to - from) * (to + from - steps), e * b, by_bend)
 }
 
+proof fn ends_bound_the_rest(
+  start: Fraction,
+  end: Fraction,
+  step: Int,
+  steps: Int,
+  limit: Fraction,
+) {
+  require 0 <= step <= steps
+  require magnitude(start.top()) * limit.bottom() <= limit.top() * start.bottom()
+  require magnitude(end.top()) * limit.bottom() <= limit.top() * end.bottom()
+
+  claim is_within_on_the_way(start, end, step, steps, limit)
+
+  spec (start_weight, end_weight) = (end.bottom() * (steps - step), start.bottom() * step)
+  product_is_bounded(
+    start.top() * limit.bottom(),
+    start_weight,
+    limit.top() * start.bottom(),
+    start_weight,
+  )
+  product_is_bounded(end.top() * limit.bottom(), end_weight, limit.top() * end.bottom(), end_weight)
+}
+
 // If a / b <= c / d and e / f <= g / h, then the sums are in the same order.
 proof fn add_fractions(a: Int, b: Int, c: Int, d: Int, e: Int, f: Int, g: Int, h: Int) {
   require b > 0, d > 0, f > 0, h > 0, a * d <= c * b, e * h <= g * f
