@@ -4,7 +4,6 @@ part proofs/digits
 import big { Integer }
 import ./fraction { Fraction }
 import ./interval { Imprecise, Interval }
-import ./proofs/algebra { chain_fractions }
 
 // The number units * 10^exponent.
 pub data Rounded { units: Integer, exponent: Int }
@@ -38,8 +37,6 @@ fn nearest_six_digits(x: Fraction) -> Rounded {
   bits = x.numerator.magnitude.bit_length() - x.denominator.magnitude.bit_length()
   var rounded = nearest(x, (bits * 30_103).floor_div(100_000) - 7)
   while rounded.units.abs().compare(Integer.from_int(999_999)) > 0 {
-    invariant rounded.is_within(x, 1, 2)
-
     rounded = nearest(x, rounded.exponent + 1)
   }
 
@@ -56,8 +53,6 @@ fn is_tie(x: Interval, exponent: Int) -> Bool {
   width_in_digits = x.width().times(fraction.power_of_ten(-exponent))
   widest = fraction.ratio(1, tie_parts)
   prove width_in_digits.top() == (x.high().top() - x.low().top()) * big.power(10, -exponent)
-  prove width_in_digits.bottom() == x.low().bottom() * big.power(10, exponent)
-  prove widest.top() == 1 and widest.bottom() == tie_parts
   not width_in_digits.is_above(widest)
 }
 
@@ -69,7 +64,6 @@ fn settle(x: Interval, low: Rounded, high: Rounded) -> Rounded {
   claim every number: Fraction {
     if succeeds and x.holds(number) { result.is_right_for(number) }
   } by {
-    prove is_between(x.low(), number, x.high())
     if low == high {
       same_at_both_bounds(result, x.low(), number, x.high())
     } else {

@@ -5,7 +5,7 @@ part proofs/interval
 
 import big { Integer }
 import ./fraction { Fraction }
-import ./proofs/algebra { cancel_factor, chain_fractions, multiply_inequality }
+import ./proofs/algebra { chain_fractions, multiply_inequality }
 
 // The failure of a step that can't be sure of its answer. More bits may settle it.
 pub data Imprecise {}

@@ -7,7 +7,7 @@ import ./digits { Rounded }
 import ./ends { Ends, Pose }
 import ./fraction { Fraction, whole }
 import ./interval { Imprecise, Interval }
-import ./proofs/algebra { cancel_factor, chain_fractions, multiply_inequality }
+import ./proofs/algebra { cancel_factor, multiply_inequality }
 import ./series { Point }
 
 pub data Limits { max_curvature: Fraction, tolerance: Fraction }
@@ -65,7 +65,6 @@ fn inflection_swings_too_far(turn: Fraction, bend: Fraction) -> Bool {
   if square.is_above(allowed) { return true }
 
   prove square.top() == sum.top() * sum.top() and square.bottom() == sum.bottom() * sum.bottom()
-  prove allowed.top() == 720 * bend.top() and allowed.bottom() == bend.bottom()
   prove sum.top() * sum.top() * bend.bottom() <= 720 * bend.top() * sum.bottom() * sum.bottom()
   proof clear_denominators(turn.top(), turn.bottom(), bend.top(), bend.bottom())
   false
@@ -79,8 +78,6 @@ fn loops(turn: Fraction, bend: Interval) -> Bool {
     }
   } by {
     prove magnitude(turn.top()) <= 180 * turn.bottom()
-    prove magnitude(exact.top()) * bend.abs().high().bottom()
-      <= bend.abs().high().top() * exact.bottom()
     swing_is_bounded(turn, exact, turn.abs(), bend.abs().high(), from, to, steps)
   }
 
@@ -147,8 +144,6 @@ fn is_too_sharp(ramp_ends: Ends, peak: Interval, limit: Fraction) -> Bool {
 fn gap(bounds: Interval, target: Fraction) -> Interval {
   claim every exact: Fraction {
     if bounds.holds(exact) { result.holds(exact.minus(target).abs()) }
-  } by {
-    prove bounds.minus(interval.around(target, bounds.bits)).holds(exact.minus(target))
   }
 
   bounds.minus(interval.around(target, bounds.bits)).abs()

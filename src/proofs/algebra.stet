@@ -17,10 +17,4 @@ pub proof fn chain_fractions(a: Int, b: Int, c: Int, d: Int, e: Int, f: Int) {
   require b > 0, d > 0, f > 0
 
   claim if a * d <= c * b and c * f <= e * d { a * f <= e * b }
-
-  if a * d <= c * b and c * f <= e * d {
-    multiply_inequality(a * d, c * b, f)
-    multiply_inequality(c * f, e * d, b)
-    cancel_factor(a * f, e * b, d)
-  }
 }

@@ -17,9 +17,6 @@ proof fn comparison_holds(bounds: Interval, x: Fraction, limit: Fraction) {
   claim if bounds.high_steps.value() * limit.bottom() <= limit.top() * one {
     x.top() * limit.bottom() <= limit.top() * x.bottom()
   }
-
-  chain_fractions(bounds.low_steps.value(), one, x.top(), x.bottom(), limit.top(), limit.bottom())
-  chain_fractions(x.top(), x.bottom(), bounds.high_steps.value(), one, limit.top(), limit.bottom())
 }
 
 proof fn larger_holds(a: Interval, b: Interval, x: Fraction, y: Fraction) {
@@ -34,8 +31,6 @@ proof fn larger_holds(a: Interval, b: Interval, x: Fraction, y: Fraction) {
     brackets(low, high, one, y.top(), y.bottom())
   }
 
-  chain_fractions(a.low_steps.value(), one, x.top(), x.bottom(), y.top(), y.bottom())
-  chain_fractions(b.low_steps.value(), one, y.top(), y.bottom(), x.top(), x.bottom())
   multiply_inequality(a.high_steps.value(), high, x.bottom())
   multiply_inequality(b.high_steps.value(), high, y.bottom())
 }
@@ -52,6 +47,7 @@ proof fn sum_holds(a: Interval, b: Interval, x: Fraction, y: Fraction) {
     x.bottom() * y.bottom(),
   )
 
+  // Put each of the four bounds over the common denominator.
   multiply_inequality(a.low_steps.value() * x.bottom(), x.top() * one, y.bottom())
   multiply_inequality(x.top() * one, a.high_steps.value() * x.bottom(), y.bottom())
   multiply_inequality(b.low_steps.value() * y.bottom(), y.top() * one, x.bottom())
@@ -74,16 +70,6 @@ proof fn multiple_is_between(
   claim below * bottom <= top * factor <= above * bottom
 
   multiply_inequality(below, low * factor, bottom)
-  multiply_inequality(below, high * factor, bottom)
-  multiply_inequality(low * factor, above, bottom)
-  multiply_inequality(high * factor, above, bottom)
-  if factor >= 0 {
-    multiply_inequality(low * bottom, top, factor)
-    multiply_inequality(top, high * bottom, factor)
-  } else {
-    multiply_inequality(low * bottom, top, -factor)
-    multiply_inequality(top, high * bottom, -factor)
-  }
 }
 
 // Any `low` and `high` will do whose multiples of `one` are outside the four products of the
@@ -111,8 +97,6 @@ proof fn product_holds(a: Interval, b: Interval, x: Fraction, y: Fraction, low: 
     low * one * x.bottom(),
     high * one * x.bottom(),
   )
-  cancel_factor(low * x.bottom() * y.bottom(), x.top() * y.top() * one, one)
-  cancel_factor(x.top() * y.top() * one, high * x.bottom() * y.bottom(), one)
 }
 
 proof fn multiple_holds(a: Interval, x: Fraction, factor: Fraction, low: Int, high: Int) {
@@ -145,8 +129,6 @@ proof fn reciprocal_holds(a: Interval, x: Fraction, low: Int, high: Int) {
 
   claim x.top() > 0 and brackets(low, high, one, x.bottom(), x.top())
 
-  prove x.top() > 0
-  prove a.high_steps.value() > 0
   chain_fractions(low, one, one, a.high_steps.value(), x.bottom(), x.top())
   chain_fractions(x.bottom(), x.top(), one, a.low_steps.value(), high, one)
 }

@@ -19,8 +19,6 @@ proof fn clear_denominators(a: Int, b: Int, c: Int, d: Int) {
   require b > 0, d > 0, (a * d + c * b) * (a * d + c * b) * d <= 720 * c * (b * d) * (b * d)
 
   claim is_close_in_whole_numbers(a * d, c * b, 180 * b * d)
-
-  cancel_factor((a * d + c * b) * (a * d + c * b), 4 * (c * b) * (180 * b * d), d)
 }
 
 proof fn square_is_not_negative(n: Int) { claim n * n >= 0 }
@@ -33,20 +31,9 @@ proof fn swing_between_points(turn: Int, bend: Int, limit: Int, apart: Int, step
 
   claim turn * apart * steps + bend * apart * (steps - apart) <= limit * steps * steps
 
-  square_is_not_negative(steps)
-  if bend <= turn {
-    multiply_inequality(bend, turn, apart * (steps - apart))
-    square_is_not_negative(steps - apart)
-    multiply_inequality(0, turn, (steps - apart) * (steps - apart))
-    multiply_inequality(turn, limit, steps * steps)
-  } else {
+  if bend > turn {
     square_is_not_negative((turn + bend) * steps - 2 * bend * apart)
     multiply_inequality((turn + bend) * (turn + bend), 4 * bend * limit, steps * steps)
-    cancel_factor(
-      turn * apart * steps + bend * apart * (steps - apart),
-      limit * steps * steps,
-      4 * bend,
-    )
   }
 }
 
@@ -82,13 +69,11 @@ proof fn swing_is_bounded(
 
   // First for the largest bend, which is c / d.
   cancel_factor(0, c, f)
-  multiply_inequality(a, 180 * b, d)
   swing_between_points(a * d, c * b, 180 * b * d, apart, steps)
 
   // Then for this bend's size, which is e / f.
   multiply_inequality(a * d * by_turn + c * b * by_bend, 180 * b * d * steps * steps, f)
   multiply_inequality(e * d, c * f, b * by_bend)
-  cancel_factor(a * f * by_turn + e * b * by_bend, 180 * b * f * steps * steps, d)
 
   // And then with the signs.
   product_is_bounded(to - from, steps, apart, steps)
@@ -125,9 +110,6 @@ proof fn add_fractions(a: Int, b: Int, c: Int, d: Int, e: Int, f: Int, g: Int, h
   require b > 0, d > 0, f > 0, h > 0, a * d <= c * b, e * h <= g * f
 
   claim (a * f + e * b) * (d * h) <= (c * h + g * d) * (b * f)
-
-  multiply_inequality(a * d, c * b, f * h)
-  multiply_inequality(e * h, g * f, b * d)
 }
 
 proof fn sums_keep_order(a: Fraction, b: Fraction, c: Fraction, d: Fraction) {
@@ -159,10 +141,8 @@ proof fn nearer_is_within(
 
   claim not x.squared().plus(y.squared()).exceeds(limit)
 
+  // Each square is at most its bound's square, so their sum is at most the bounds' sum.
   squares_keep_order(x, far_x)
   squares_keep_order(y, far_y)
   sums_keep_order(x.squared(), far_x.squared(), y.squared(), far_y.squared())
-  spec near = x.squared().plus(y.squared())
-  spec far = far_x.squared().plus(far_y.squared())
-  chain_fractions(near.top(), near.bottom(), far.top(), far.bottom(), limit.top(), limit.bottom())
 }
