@@ -17,3 +17,19 @@
 4. The ramp starts where I said, and ends within my tolerance, with the headings that I gave.
 5. If a clothoid that keeps those rules joins my two ends, I get it.
 6. A refusal tells me why, and prints no table.
+
+## Other rules
+- A curvature that's exactly the limit is allowed. The limit may be 0, and the tolerance has to be
+  above 0.
+- Ends at the same place are refused, whatever their headings.
+- A curve that breaks several rules is refused for the first of looping, sharpness and missing.
+- Whole turns in a heading make no difference. The table's headings carry on from the start's with no
+  jump, so the last may differ from the one that was given by a multiple of 360.
+- Headings have six decimal places. So do lengths and positions, unless the tolerance is finer than
+  1e-6, when they have enough for the last place to be within it.
+- A number that's halfway between two roundings goes away from zero. A curvature is printed as zero
+  only if it's exactly zero.
+- A number may have 400 digits on each side of its point, when it's written out in full. The spec
+  gives no limit, but without one an exponent could use up the memory.
+- A ramp is also refused if Newton iteration doesn't converge, or if 16,384 bits don't settle a digit
+  or a check. No input is known to do either.

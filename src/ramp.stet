@@ -8,7 +8,7 @@ import ./interval { Bits, Imprecise }
 import ./refusal { Limits, Refusal }
 
 // An ordinary ramp needs only the first of these. The last is some 4,900 digits. Of the inputs that
-// `fraction.max_digits` allows, the hardest that's known has a curvature near 1e-2800.
+// `fraction.max_digits` allows, the hardest that's known has a curvature near 1e-1605.
 const precisions: List<Bits> = [128, 256, 512, 1024, 2048, 4096, 8192, 16_384]
 
 const usual_places = 6

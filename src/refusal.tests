@@ -97,3 +97,5 @@ test "a curve isn't accepted while it may be outside the tolerance" {
     limits_of("1", "1e-60"),
   ) fails Imprecise {}
 }
+
+expect Refusal.misses.reason() == "the curve misses the endpoint by more than the tolerance"
