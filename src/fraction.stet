@@ -1,6 +1,7 @@
 // Exact fractions. The designer's numbers are kept in this form, because rounding a survey
 // coordinate to a float can change every digit of a nearly straight ramp's curvature.
 import big { Integer }
+import ./rational { Rational }
 
 // How many digits a number may have on each side of its point, when it's written out in full. This
 // covers any float, and keeps an exponent such as 1e999999999 from using up the memory.
@@ -10,21 +11,13 @@ pub const max_digits = 400
 pub data Fraction { numerator: Integer, denominator: Integer }
   where not denominator.negative and not denominator.is_zero()
 
-// The numerator and the denominator, for claims.
-pub spec fn Fraction.top(self) -> Int { @numerator.value() }
-
-pub spec fn Fraction.bottom(self) -> Int {
-  claim result > 0
-
-  @denominator.value()
-}
-
-pub spec fn Fraction.exceeds(self, other: Fraction) -> Bool {
-  @top() * other.bottom() > other.top() * @bottom()
+// The number that this stands for, in claims.
+pub spec fn Fraction.value(self) -> Rational {
+  Rational { top: @numerator.value(), bottom: @denominator.value() }
 }
 
 pub fn whole(n: Int) -> Fraction {
-  claim result.top() == n and result.bottom() == 1
+  claim result.value() == rational.of(n)
 
   ratio(n, 1)
 }
@@ -32,13 +25,14 @@ pub fn whole(n: Int) -> Fraction {
 pub fn ratio(numerator: Int, denominator: Int) -> Fraction {
   require denominator > 0
 
+  claim result.value() == Rational { top: numerator, bottom: denominator }
+
   Fraction { numerator: Integer.from_int(numerator), denominator: Integer.from_int(denominator) }
 }
 
-// Returns units * 10^exponent. In the claims, `big.power` is 1 for an exponent below zero.
+// Returns units * 10^exponent.
 pub fn decimal(units: Integer, exponent: Int) -> Fraction {
-  claim result.top() == units.value() * big.power(10, exponent)
-  claim result.bottom() == big.power(10, -exponent)
+  claim result.value() == rational.decimal(units.value(), exponent)
 
   ten = Integer.from_int(10)
   Fraction {
@@ -48,7 +42,7 @@ pub fn decimal(units: Integer, exponent: Int) -> Fraction {
 }
 
 pub fn power_of_ten(exponent: Int) -> Fraction {
-  claim result.top() == big.power(10, exponent) and result.bottom() == big.power(10, -exponent)
+  claim result.value() == rational.decimal(1, exponent)
 
   decimal(Integer.from_int(1), exponent)
 }
@@ -77,14 +71,13 @@ pub fn Fraction.sign(self) -> Int { @numerator.sign() }
 pub fn Fraction.negated(self) -> Fraction { Fraction { ..self, numerator: @numerator.neg() } }
 
 pub fn Fraction.abs(self) -> Fraction {
-  claim result.top() == max(@top(), -@top()) and result.bottom() == @bottom()
+  claim result.value() == @value().abs()
 
   Fraction { ..self, numerator: @numerator.abs() }
 }
 
 pub fn Fraction.plus(self, other: Fraction) -> Fraction {
-  claim result.top() == @top() * other.bottom() + other.top() * @bottom()
-  claim result.bottom() == @bottom() * other.bottom()
+  claim result.value() == @value().plus(other.value())
 
   Fraction {
     numerator: @numerator.mul(other.denominator).add(other.numerator.mul(@denominator)),
@@ -93,14 +86,13 @@ pub fn Fraction.plus(self, other: Fraction) -> Fraction {
 }
 
 pub fn Fraction.minus(self, other: Fraction) -> Fraction {
-  claim result.top() == @top() * other.bottom() - other.top() * @bottom()
-  claim result.bottom() == @bottom() * other.bottom()
+  claim result.value() == @value().minus(other.value())
 
   @plus(other.negated())
 }
 
 pub fn Fraction.times(self, other: Fraction) -> Fraction {
-  claim result.top() == @top() * other.top() and result.bottom() == @bottom() * other.bottom()
+  claim result.value() == @value().times(other.value())
 
   Fraction {
     numerator: @numerator.mul(other.numerator),
@@ -108,7 +100,11 @@ pub fn Fraction.times(self, other: Fraction) -> Fraction {
   }
 }
 
-pub fn Fraction.squared(self) -> Fraction { @times(self) }
+pub fn Fraction.squared(self) -> Fraction {
+  claim result.value() == @value().squared()
+
+  @times(self)
+}
 
 pub fn Fraction.over(self, divisor: Fraction) -> Fraction {
   require divisor.sign() != 0
@@ -120,12 +116,16 @@ pub fn Fraction.over(self, divisor: Fraction) -> Fraction {
 }
 
 pub fn Fraction.is_above(self, other: Fraction) -> Bool {
-  claim result == @exceeds(other)
+  claim result == @value().exceeds(other.value())
 
   @numerator.mul(other.denominator).compare(other.numerator.mul(@denominator)) > 0
 }
 
-pub fn Fraction.equals(self, other: Fraction) -> Bool { @minus(other).sign() == 0 }
+pub fn Fraction.equals(self, other: Fraction) -> Bool {
+  claim result == @value().equals(other.value())
+
+  @minus(other).sign() == 0
+}
 
 pub fn larger(a: Fraction, b: Fraction) -> Fraction {
   if a.is_above(b) { a } else { b }

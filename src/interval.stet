@@ -6,6 +6,7 @@ part proofs/interval
 import big { Integer }
 import ./fraction { Fraction }
 import ./proofs/algebra { chain_fractions, multiply_inequality }
+import ./rational { Rational }
 
 // The failure of a step that can't be sure of its answer. More bits may settle it.
 pub data Imprecise {}
@@ -16,12 +17,10 @@ pub type Bits = Int where 1 <= it <= 1 << 20
 // The bounds are counted in steps of 2^-bits.
 pub type Interval { low_steps: Integer, high_steps: Integer, pub readonly bits: Bits }
 
-// Returns true if top / bottom is between the bounds. `bottom` has to be positive.
-pub spec fn Interval.holds_ratio(self, top: Int, bottom: Int) -> Bool {
-  @low_steps.value() * bottom <= top * big.power(2, @bits) <= @high_steps.value() * bottom
+// Returns true if `x` is between the bounds.
+pub spec fn Interval.holds(self, x: Rational) -> Bool {
+  @low_steps.value() * x.bottom <= x.top * big.power(2, @bits) <= @high_steps.value() * x.bottom
 }
-
-pub spec fn Interval.holds(self, x: Fraction) -> Bool { @holds_ratio(x.top(), x.bottom()) }
 
 fn steps_in_one(bits: Bits) -> Integer { Integer.from_int(1).shl(bits) }
 
@@ -54,7 +53,7 @@ pub fn between(low: Fraction, high: Fraction, bits: Bits) -> Interval {
 }
 
 pub fn around(x: Fraction, bits: Bits) -> Interval {
-  claim result.holds(x)
+  claim result.holds(x.value())
 
   between(x, x, bits)
 }
@@ -80,10 +79,10 @@ pub fn Interval.middle(self) -> Fraction {
 
 // Fails if the interval has numbers on both sides of the question.
 pub fn Interval.is_above(self, limit: Fraction) -> Bool {
-  claim every x: Fraction {
-    if succeeds and @holds(x) { result == x.exceeds(limit) }
+  claim every x: Rational {
+    if succeeds and @holds(x) { result == x.exceeds(limit.value()) }
   } by {
-    comparison_holds(self, x, limit)
+    comparison_holds(self, x, limit.value())
   }
 
   if @low().is_above(limit) { return true }
@@ -102,7 +101,7 @@ pub fn negligible(bits: Bits) -> Interval {
 }
 
 pub fn Interval.negated(self) -> Interval {
-  claim every x: Fraction {
+  claim every x: Rational {
     if @holds(x) { result.holds(x.negated()) }
   }
 
@@ -110,7 +109,7 @@ pub fn Interval.negated(self) -> Interval {
 }
 
 pub fn Interval.abs(self) -> Interval {
-  claim every x: Fraction {
+  claim every x: Rational {
     if @holds(x) { result.holds(x.abs()) }
   }
 
@@ -124,8 +123,8 @@ pub fn Interval.abs(self) -> Interval {
 pub fn Interval.larger(self, other: Interval) -> Interval {
   require @bits == other.bits
 
-  claim every x: Fraction, y: Fraction {
-    if @holds(x) and other.holds(y) { result.holds(fraction.larger(x, y)) }
+  claim every x: Rational, y: Rational {
+    if @holds(x) and other.holds(y) { result.holds(x.larger(y)) }
   } by {
     larger_holds(self, other, x, y)
   }
@@ -140,10 +139,8 @@ pub fn Interval.larger(self, other: Interval) -> Interval {
 pub fn Interval.plus(self, other: Interval) -> Interval {
   require @bits == other.bits
 
-  claim every x: Fraction, y: Fraction {
-    if @holds(x) and other.holds(y) {
-      result.holds_ratio(x.top() * y.bottom() + y.top() * x.bottom(), x.bottom() * y.bottom())
-    }
+  claim every x: Rational, y: Rational {
+    if @holds(x) and other.holds(y) { result.holds(x.plus(y)) }
   } by {
     sum_holds(self, other, x, y)
   }
@@ -158,10 +155,8 @@ pub fn Interval.plus(self, other: Interval) -> Interval {
 pub fn Interval.minus(self, other: Interval) -> Interval {
   require @bits == other.bits
 
-  claim every x: Fraction, y: Fraction {
-    if @holds(x) and other.holds(y) {
-      result.holds_ratio(x.top() * y.bottom() - y.top() * x.bottom(), x.bottom() * y.bottom())
-    }
+  claim every x: Rational, y: Rational {
+    if @holds(x) and other.holds(y) { result.holds(x.minus(y)) }
   }
 
   @plus(other.negated())
@@ -170,10 +165,8 @@ pub fn Interval.minus(self, other: Interval) -> Interval {
 pub fn Interval.times(self, other: Interval) -> Interval {
   require @bits == other.bits
 
-  claim every x: Fraction, y: Fraction {
-    if @holds(x) and other.holds(y) {
-      result.holds_ratio(x.top() * y.top(), x.bottom() * y.bottom())
-    }
+  claim every x: Rational, y: Rational {
+    if @holds(x) and other.holds(y) { result.holds(x.times(y)) }
   } by {
     product_holds(self, other, x, y, result.low_steps.value(), result.high_steps.value())
   }
@@ -189,13 +182,11 @@ pub fn Interval.times(self, other: Interval) -> Interval {
 
 // Multiplies by an exact number.
 pub fn Interval.scaled(self, factor: Fraction) -> Interval {
-  claim every x: Fraction {
-    if @holds(x) {
-      result.holds_ratio(x.top() * factor.top(), x.bottom() * factor.bottom())
-    }
+  claim every x: Rational {
+    if @holds(x) { result.holds(x.times(factor.value())) }
   } by {
     prove @low_steps.value() <= @high_steps.value()
-    multiple_holds(self, x, factor, result.low_steps.value(), result.high_steps.value())
+    multiple_holds(self, x, factor.value(), result.low_steps.value(), result.high_steps.value())
   }
 
   a = @low_steps.mul(factor.numerator)
@@ -210,8 +201,8 @@ pub fn Interval.scaled(self, factor: Fraction) -> Interval {
 
 // Returns one over a positive number. Fails if the interval reaches down to zero.
 pub fn Interval.reciprocal(self) -> Interval {
-  claim every x: Fraction {
-    if succeeds and @holds(x) { x.top() > 0 and result.holds_ratio(x.bottom(), x.top()) }
+  claim every x: Rational {
+    if succeeds and @holds(x) { x.top > 0 and result.holds(x.reciprocal()) }
   } by {
     reciprocal_holds(self, x, result.low_steps.value(), result.high_steps.value())
   }

@@ -8,6 +8,7 @@ import ./ends { Ends, Pose }
 import ./fraction { Fraction, whole }
 import ./interval { Imprecise, Interval }
 import ./proofs/algebra { cancel_factor, multiply_inequality }
+import ./rational { Rational }
 import ./series { Point }
 
 pub data Limits { max_curvature: Fraction, tolerance: Fraction }
@@ -41,22 +42,22 @@ fn ends_swing_too_far(turn: Fraction) -> Bool { turn.abs().is_above(whole(max_sw
 // Returns true if the heading rises by 180 degrees at most, from `from` steps along the curve to
 // `to` steps along it. This goes by the heading's formula, and not by the rule below.
 spec fn rises_by_half_a_turn_at_most(
-  turn: Fraction,
-  bend: Fraction,
+  turn: Rational,
+  bend: Rational,
   from: Int,
   to: Int,
   steps: Int,
 ) -> Bool {
-  rise_from_turn = turn.top() * bend.bottom() * (to - from) * steps
-  rise_from_bend = bend.top() * turn.bottom() * (to * (to - steps) - from * (from - steps))
-  rise_from_turn + rise_from_bend <= 180 * turn.bottom() * bend.bottom() * steps * steps
+  rise_from_turn = turn.top * bend.bottom * (to - from) * steps
+  rise_from_bend = bend.top * turn.bottom * (to * (to - steps) - from * (from - steps))
+  rise_from_turn + rise_from_bend <= 180 * turn.bottom * bend.bottom * steps * steps
 }
 
 // The headings that are farthest apart are at the ends, unless the bend is larger than the turn.
 // Then there's an inflection, whose heading is (turn + bend)^2 / (4 bend) from the sharper end's.
 // Both are taken without their signs.
 fn inflection_swings_too_far(turn: Fraction, bend: Fraction) -> Bool {
-  claim result or is_close_to_inflection(turn, bend)
+  claim result or is_close_to_inflection(turn.value(), bend.value())
 
   if not bend.is_above(turn) { return false }
 
@@ -64,21 +65,30 @@ fn inflection_swings_too_far(turn: Fraction, bend: Fraction) -> Bool {
   (square, allowed) = (sum.times(sum), bend.times(whole(4 * max_swing)))
   if square.is_above(allowed) { return true }
 
-  prove square.top() == sum.top() * sum.top() and square.bottom() == sum.bottom() * sum.bottom()
-  prove sum.top() * sum.top() * bend.bottom() <= 720 * bend.top() * sum.bottom() * sum.bottom()
-  proof clear_denominators(turn.top(), turn.bottom(), bend.top(), bend.bottom())
+  spec (exact_turn, exact_bend, exact_sum) = (turn.value(), bend.value(), sum.value())
+  prove exact_sum.top * exact_sum.top * exact_bend.bottom
+    <= 720 * exact_bend.top * exact_sum.bottom * exact_sum.bottom
+  proof clear_denominators(exact_turn.top, exact_turn.bottom, exact_bend.top, exact_bend.bottom)
   false
 }
 
 fn loops(turn: Fraction, bend: Interval) -> Bool {
   // On a curve that passes, no two points have headings that are more than 180 degrees apart.
-  claim every exact: Fraction, from: Int, to: Int, steps: Int {
+  claim every exact: Rational, from: Int, to: Int, steps: Int {
     if succeeds and not result and bend.holds(exact) and 0 <= from <= steps and 0 <= to <= steps {
-      rises_by_half_a_turn_at_most(turn, exact, from, to, steps)
+      rises_by_half_a_turn_at_most(turn.value(), exact, from, to, steps)
     }
   } by {
-    prove magnitude(turn.top()) <= 180 * turn.bottom()
-    swing_is_bounded(turn, exact, turn.abs(), bend.abs().high(), from, to, steps)
+    prove magnitude(turn.value().top) <= 180 * turn.value().bottom
+    swing_is_bounded(
+      turn.value(),
+      exact,
+      turn.value().abs(),
+      bend.abs().high().value(),
+      from,
+      to,
+      steps,
+    )
   }
 
   // The swing grows with the size of the bend.
@@ -103,27 +113,28 @@ fn exact_arc_sharpness(turn: Fraction) -> Fraction? {
 // Returns true if a curvature that goes steadily from `start` to `end` in `steps` steps is within
 // the limit after `step` of them, in either direction.
 spec fn is_within_on_the_way(
-  start: Fraction,
-  end: Fraction,
+  start: Rational,
+  end: Rational,
   step: Int,
   steps: Int,
-  limit: Fraction,
+  limit: Rational,
 ) -> Bool {
-  top = start.top() * end.bottom() * (steps - step) + end.top() * start.bottom() * step
-  magnitude(top) * limit.bottom() <= limit.top() * start.bottom() * end.bottom() * steps
+  top = start.top * end.bottom * (steps - step) + end.top * start.bottom * step
+  magnitude(top) * limit.bottom <= limit.top * start.bottom * end.bottom * steps
 }
 
 // Curvature changes at a steady rate, so it's greatest at one of the ends.
 fn peak_curvature(at_start: Interval, at_end: Interval) -> Interval {
   // The curvature at any step along the curve is within the peak's upper bound.
-  claim every start: Fraction, end: Fraction, step: Int, steps: Int {
+  claim every start: Rational, end: Rational, step: Int, steps: Int {
     if at_start.holds(start) and at_end.holds(end) and 0 <= step <= steps {
-      is_within_on_the_way(start, end, step, steps, result.high())
+      is_within_on_the_way(start, end, step, steps, result.high().value())
     }
   } by {
     prove at_start.abs().holds(start.abs()) and at_end.abs().holds(end.abs())
-    prove not start.abs().exceeds(result.high()) and not end.abs().exceeds(result.high())
-    ends_bound_the_rest(start, end, step, steps, result.high())
+    prove not start.abs().exceeds(result.high().value())
+      and not end.abs().exceeds(result.high().value())
+    ends_bound_the_rest(start, end, step, steps, result.high().value())
   }
 
   at_start.abs().larger(at_end.abs())
@@ -131,7 +142,7 @@ fn peak_curvature(at_start: Interval, at_end: Interval) -> Interval {
 
 fn is_too_sharp(ramp_ends: Ends, peak: Interval, limit: Fraction) -> Bool {
   claim if succeeds and not result and not ramp_ends.make_an_arc() {
-    not peak.high().exceeds(limit)
+    not peak.high().value().exceeds(limit.value())
   }
 
   if ramp_ends.make_an_arc() and exact_arc_sharpness(ramp_ends.turn()) is some(sharpness) {
@@ -142,33 +153,33 @@ fn is_too_sharp(ramp_ends: Ends, peak: Interval, limit: Fraction) -> Bool {
 }
 
 fn gap(bounds: Interval, target: Fraction) -> Interval {
-  claim every exact: Fraction {
-    if bounds.holds(exact) { result.holds(exact.minus(target).abs()) }
+  claim every exact: Rational {
+    if bounds.holds(exact) { result.holds(exact.minus(target.value()).abs()) }
   }
 
   bounds.minus(interval.around(target, bounds.bits)).abs()
 }
 
 fn misses(far_end: Point, target: Pose, tolerance: Fraction) -> Bool {
-  claim every exact_x: Fraction, exact_y: Fraction {
+  claim every exact_x: Rational, exact_y: Rational {
     if succeeds and not result and far_end.x.holds(exact_x) and far_end.y.holds(exact_y) {
-      not exact_x.minus(target.x)
+      not exact_x.minus(target.x.value())
         .abs()
         .squared()
-        .plus(exact_y.minus(target.y).abs().squared())
-        .exceeds(tolerance.squared())
+        .plus(exact_y.minus(target.y.value()).abs().squared())
+        .exceeds(tolerance.value().squared())
     }
   } by {
     spec x = gap(far_end.x, target.x)
     spec y = gap(far_end.y, target.y)
-    prove x.holds(exact_x.minus(target.x).abs())
-    prove y.holds(exact_y.minus(target.y).abs())
+    prove x.holds(exact_x.minus(target.x.value()).abs())
+    prove y.holds(exact_y.minus(target.y.value()).abs())
     nearer_is_within(
-      exact_x.minus(target.x).abs(),
-      exact_y.minus(target.y).abs(),
-      x.high(),
-      y.high(),
-      tolerance.squared(),
+      exact_x.minus(target.x.value()).abs(),
+      exact_y.minus(target.y.value()).abs(),
+      x.high().value(),
+      y.high().value(),
+      tolerance.value().squared(),
     )
   }
 

@@ -6,11 +6,11 @@ spec fn is_close_in_whole_numbers(turn: Int, bend: Int, limit: Int) -> Bool {
   bend <= turn or (turn + bend) * (turn + bend) <= 4 * bend * limit
 }
 
-spec fn is_close_to_inflection(turn: Fraction, bend: Fraction) -> Bool {
+spec fn is_close_to_inflection(turn: Rational, bend: Rational) -> Bool {
   is_close_in_whole_numbers(
-    turn.top() * bend.bottom(),
-    bend.top() * turn.bottom(),
-    180 * turn.bottom() * bend.bottom(),
+    turn.top * bend.bottom,
+    bend.top * turn.bottom,
+    180 * turn.bottom * bend.bottom,
   )
 }
 
@@ -47,23 +47,23 @@ proof fn product_is_bounded(a: Int, b: Int, a_bound: Int, b_bound: Int) {
 
 // What holds for the largest bend, without its sign, holds for any smaller one.
 proof fn swing_is_bounded(
-  turn: Fraction,
-  bend: Fraction,
-  turn_size: Fraction,
-  largest: Fraction,
+  turn: Rational,
+  bend: Rational,
+  turn_size: Rational,
+  largest: Rational,
   from: Int,
   to: Int,
   steps: Int,
 ) {
-  require 0 <= from <= steps, 0 <= to <= steps, magnitude(turn.top()) <= 180 * turn.bottom()
-  require turn_size.top() == magnitude(turn.top()), turn_size.bottom() == turn.bottom()
-  require magnitude(bend.top()) * largest.bottom() <= largest.top() * bend.bottom()
+  require 0 <= from <= steps, 0 <= to <= steps, magnitude(turn.top) <= 180 * turn.bottom
+  require turn_size.top == magnitude(turn.top), turn_size.bottom == turn.bottom
+  require magnitude(bend.top) * largest.bottom <= largest.top * bend.bottom
   require is_close_to_inflection(turn_size, largest)
 
   claim rises_by_half_a_turn_at_most(turn, bend, from, to, steps)
 
-  spec (a, b, c, d) = (turn_size.top(), turn.bottom(), largest.top(), largest.bottom())
-  spec (e, f) = (magnitude(bend.top()), bend.bottom())
+  spec (a, b, c, d) = (turn_size.top, turn.bottom, largest.top, largest.bottom)
+  spec (e, f) = (magnitude(bend.top), bend.bottom)
   spec apart = magnitude(to - from)
   spec (by_turn, by_bend) = (apart * steps, apart * (steps - apart))
 
@@ -77,32 +77,27 @@ proof fn swing_is_bounded(
 
   // And then with the signs.
   product_is_bounded(to - from, steps, apart, steps)
-  product_is_bounded(turn.top() * f, (to - from) * steps, a * f, by_turn)
+  product_is_bounded(turn.top * f, (to - from) * steps, a * f, by_turn)
   product_is_bounded(to - from, to + from - steps, apart, steps - apart)
-  product_is_bounded(bend.top() * b, (to - from) * (to + from - steps), e * b, by_bend)
+  product_is_bounded(bend.top * b, (to - from) * (to + from - steps), e * b, by_bend)
 }
 
 proof fn ends_bound_the_rest(
-  start: Fraction,
-  end: Fraction,
+  start: Rational,
+  end: Rational,
   step: Int,
   steps: Int,
-  limit: Fraction,
+  limit: Rational,
 ) {
   require 0 <= step <= steps
-  require magnitude(start.top()) * limit.bottom() <= limit.top() * start.bottom()
-  require magnitude(end.top()) * limit.bottom() <= limit.top() * end.bottom()
+  require magnitude(start.top) * limit.bottom <= limit.top * start.bottom
+  require magnitude(end.top) * limit.bottom <= limit.top * end.bottom
 
   claim is_within_on_the_way(start, end, step, steps, limit)
 
-  spec (start_weight, end_weight) = (end.bottom() * (steps - step), start.bottom() * step)
-  product_is_bounded(
-    start.top() * limit.bottom(),
-    start_weight,
-    limit.top() * start.bottom(),
-    start_weight,
-  )
-  product_is_bounded(end.top() * limit.bottom(), end_weight, limit.top() * end.bottom(), end_weight)
+  spec (start_weight, end_weight) = (end.bottom * (steps - step), start.bottom * step)
+  product_is_bounded(start.top * limit.bottom, start_weight, limit.top * start.bottom, start_weight)
+  product_is_bounded(end.top * limit.bottom, end_weight, limit.top * end.bottom, end_weight)
 }
 
 // If a / b <= c / d and e / f <= g / h, then the sums are in the same order.
@@ -112,31 +107,31 @@ proof fn add_fractions(a: Int, b: Int, c: Int, d: Int, e: Int, f: Int, g: Int, h
   claim (a * f + e * b) * (d * h) <= (c * h + g * d) * (b * f)
 }
 
-proof fn sums_keep_order(a: Fraction, b: Fraction, c: Fraction, d: Fraction) {
+proof fn sums_keep_order(a: Rational, b: Rational, c: Rational, d: Rational) {
   require not a.exceeds(b), not c.exceeds(d)
 
   claim not a.plus(c).exceeds(b.plus(d))
 
-  add_fractions(a.top(), a.bottom(), b.top(), b.bottom(), c.top(), c.bottom(), d.top(), d.bottom())
+  add_fractions(a.top, a.bottom, b.top, b.bottom, c.top, c.bottom, d.top, d.bottom)
 }
 
-proof fn squares_keep_order(a: Fraction, b: Fraction) {
-  require a.top() >= 0, not a.exceeds(b)
+proof fn squares_keep_order(a: Rational, b: Rational) {
+  require a.top >= 0, not a.exceeds(b)
 
   claim not a.squared().exceeds(b.squared())
 
-  spec (small, large) = (a.top() * b.bottom(), b.top() * a.bottom())
+  spec (small, large) = (a.top * b.bottom, b.top * a.bottom)
   product_is_bounded(small, small, large, large)
 }
 
 proof fn nearer_is_within(
-  x: Fraction,
-  y: Fraction,
-  far_x: Fraction,
-  far_y: Fraction,
-  limit: Fraction,
+  x: Rational,
+  y: Rational,
+  far_x: Rational,
+  far_y: Rational,
+  limit: Rational,
 ) {
-  require x.top() >= 0, y.top() >= 0, not x.exceeds(far_x), not y.exceeds(far_y)
+  require x.top >= 0, y.top >= 0, not x.exceeds(far_x), not y.exceeds(far_y)
   require not far_x.squared().plus(far_y.squared()).exceeds(limit)
 
   claim not x.squared().plus(y.squared()).exceeds(limit)

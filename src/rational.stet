@@ -1,0 +1,46 @@
+// Rational numbers, for claims only. They have no limit on their size, and none of this is built
+// into the program, so a slip in the code's own arithmetic can't change what a claim means.
+import big
+
+// These aren't reduced, so compare their values with `equals`.
+pub spec data Rational { top: Int, bottom: Int } where bottom > 0
+
+pub spec fn of(n: Int) -> Rational { Rational { top: n, bottom: 1 } }
+
+// Returns units * 10^exponent. `big.power` is 1 for an exponent below zero.
+pub spec fn decimal(units: Int, exponent: Int) -> Rational {
+  Rational { top: units * big.power(10, exponent), bottom: big.power(10, -exponent) }
+}
+
+pub spec fn Rational.negated(self) -> Rational { Rational { top: -@top, bottom: @bottom } }
+
+pub spec fn Rational.abs(self) -> Rational { Rational { top: max(@top, -@top), bottom: @bottom } }
+
+pub spec fn Rational.plus(self, other: Rational) -> Rational {
+  Rational { top: @top * other.bottom + other.top * @bottom, bottom: @bottom * other.bottom }
+}
+
+pub spec fn Rational.minus(self, other: Rational) -> Rational { @plus(other.negated()) }
+
+pub spec fn Rational.times(self, other: Rational) -> Rational {
+  Rational { top: @top * other.top, bottom: @bottom * other.bottom }
+}
+
+pub spec fn Rational.squared(self) -> Rational { @times(self) }
+
+// Returns one over a positive number. Nothing is claimed about what it gives for the others.
+pub spec fn Rational.reciprocal(self) -> Rational {
+  Rational { top: @bottom, bottom: max(@top, 1) }
+}
+
+pub spec fn Rational.exceeds(self, other: Rational) -> Bool {
+  @top * other.bottom > other.top * @bottom
+}
+
+pub spec fn Rational.equals(self, other: Rational) -> Bool {
+  @top * other.bottom == other.top * @bottom
+}
+
+pub spec fn Rational.larger(self, other: Rational) -> Rational {
+  if @exceeds(other) { self } else { other }
+}
