@@ -50,8 +50,8 @@ on every run, but no input is known that's refused for it.
 Proved, for any fractions that lie in the intervals:
 - Adding, subtracting, multiplying and inverting intervals never loses the true answer, and a
   comparison is only answered if it's right.
-- A rounded number is within half of its last digit (plus 1e-18 of that digit, for a tie) of
-  everything in its interval.
+- A rounded number is the nearest to everything in its interval, or to its exact value if that's
+  known. Only a true tie goes away from zero.
 - On a curve that passes the loop check, no two headings are more than 180 degrees apart.
 - A curve that passes the curvature check is within the limit all along, given the intervals for
   the curvature at its ends. The check of exact circular arcs and straight lines is only tested.

@@ -7,7 +7,9 @@
 // That has both of the ends' headings for any bend, and the length only scales the curve. So
 // there's one equation to solve, for the bend that puts the far end on the chord's line. This is
 // the method of Bertolazzi and Frego, "G1 fitting with clothoids" (2015).
-import ./ends { Ends, Pose }
+import ./ends { Ends }
+import ./estimate { Estimate }
+import ./exact { Facts }
 import ./fraction { Fraction, whole }
 import ./interval { Bits, Imprecise, Interval }
 import ./series { Point, Tangent }
@@ -20,12 +22,11 @@ const max_bend = 3600
 
 pub data Diverged {}
 
-// The turn and the bend are in degrees, and `degree` is one of those in radians.
+// The bend is in degrees, and `degree` is one of those in radians.
 pub type Clothoid {
-  pub readonly turn: Fraction,
+  pub readonly facts: Facts,
   pub readonly bend: Interval,
   pub readonly length: Interval,
-  start: Pose,
   tangent: Tangent,
   degree: Interval,
 }
@@ -87,14 +88,10 @@ fn Family.bracket(self, bend: Fraction, margin: Fraction) -> Interval {
 
 // The ends mustn't coincide.
 pub fn fit(ramp_ends: Ends, bits: Bits) -> Clothoid {
-  family = Family(ramp_ends, bits)
+  (facts, family) = (Facts(ramp_ends), Family(ramp_ends, bits))
 
   // No interval from the iteration could show that a straight ramp's curvature is exactly zero.
-  bend = if ramp_ends.make_an_arc() {
-    interval.zero(bits)
-  } else {
-    family.solve(ramp_ends.guess_bend())
-  }
+  bend = if facts.is_arc { interval.zero(bits) } else { family.solve(ramp_ends.guess_bend()) }
 
   tangent = family.tangent(bend)
   far_end = tangent.integral(whole(1))
@@ -104,30 +101,31 @@ pub fn fit(ramp_ends: Ends, bits: Bits) -> Clothoid {
   if not reach.is_above(whole(0)) { fail Diverged {} }  // This root has a negative length.
 
   length = reach.reciprocal().scaled(chord_x.times(aim_x).plus(chord_y.times(aim_y)))
-  Clothoid {
-    turn: family.turn,
-    bend,
-    length,
-    start: ramp_ends.start,
-    tangent,
-    degree: family.degree,
-  }
+  Clothoid { facts, bend, length, tangent, degree: family.degree }
 }
 
 fn Clothoid.around(self, x: Fraction) -> Interval { interval.around(x, @degree.bits) }
 
 // In these, t is the share of the length, from 0 to 1.
 pub fn Clothoid.position(self, t: Fraction) -> Point {
-  @tangent.integral(t).times(@length).plus(Point { x: @around(@start.x), y: @around(@start.y) })
+  start = @facts.ends.start
+  @tangent.integral(t).times(@length).plus(Point { x: @around(start.x), y: @around(start.y) })
 }
 
-pub fn Clothoid.heading(self, t: Fraction) -> Interval {
-  @around(@start.heading.plus(@turn.times(t))).plus(@bend.scaled(t.squared().minus(t)))
+pub fn Clothoid.distance(self, t: Fraction) -> Estimate {
+  estimate.of(@length.scaled(t), @facts.length.map(length => length.times(t)))
+}
+
+pub fn Clothoid.heading(self, t: Fraction) -> Estimate {
+  on_arc = @facts.ends.start.heading.plus(@facts.turn.times(t))
+  bulge = t.squared().minus(t)
+  is_exact = @facts.is_arc or bulge.sign() == 0
+  estimate.of(@around(on_arc).plus(@bend.scaled(bulge)), if is_exact { on_arc } else { none })
 }
 
 // This is positive in a left turn. It's exactly zero halfway along an S-curve between parallel
 // ends.
 pub fn Clothoid.curvature(self, t: Fraction) -> Interval {
-  degrees_per_share = @around(@turn).plus(@bend.scaled(t.times(whole(2)).minus(whole(1))))
+  degrees_per_share = @around(@facts.turn).plus(@bend.scaled(t.times(whole(2)).minus(whole(1))))
   degrees_per_share.times(@degree).times(@length.reciprocal())
 }

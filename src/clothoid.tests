@@ -8,7 +8,7 @@ fn curve(start: Str, end: Str, bits: Bits = 256) -> Clothoid { fit(ends_at(start
 fn Clothoid.curvatures(self) -> Text {
   var texts = List<Text>()
   for half in 0..=2 {
-    texts.push(digits.to_six_digits(@curvature(ratio(half, 2))).scientific())
+    texts.push(digits.to_six_digits(estimate.of(@curvature(ratio(half, 2)))).scientific())
   }
 
   texts.join(" ")
@@ -17,12 +17,12 @@ fn Clothoid.curvatures(self) -> Text {
 // The expected numbers in this file come from mpmath's quadrature, at 100 digits.
 test "an ordinary ramp" {
   ramp = curve("0 0 0", "100 30 40")
-  expect digits.to_places(ramp.length, 24).fixed() == "106.588171380857113145614514"
+  expect digits.to_places(estimate.of(ramp.length), 24).fixed() == "106.588171380857113145614514"
   expect ramp.curvatures() == "3.33345e-03 6.54980e-03 9.76616e-03"
 
   middle = ramp.position(ratio(1, 2))
-  expect digits.to_places(middle.x, 10).fixed() == "52.7734718888"
-  expect digits.to_places(middle.y, 10).fixed() == "6.2230884070"
+  expect digits.to_places(estimate.of(middle.x), 10).fixed() == "52.7734718888"
+  expect digits.to_places(estimate.of(middle.y), 10).fixed() == "6.2230884070"
   expect digits.to_places(ramp.heading(ratio(1, 2)), 10).fixed() == "15.0893808925"
 }
 
@@ -66,6 +66,6 @@ test "the iteration converges from any two headings that turn by 180 degrees at 
   }
 
   far_end = curve("0 0 {start}", "1 0 {end}").position(whole(1))
-  expect digits.to_places(far_end.x, 12).fixed() == "1.000000000000"
-  expect digits.to_places(far_end.y, 12).fixed() == "0.000000000000"
+  expect digits.to_places(estimate.of(far_end.x), 12).fixed() == "1.000000000000"
+  expect digits.to_places(estimate.of(far_end.y), 12).fixed() == "0.000000000000"
 }

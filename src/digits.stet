@@ -1,9 +1,10 @@
-// Rounds a number for printing, but only if its interval is narrow enough to settle the digits.
+// Rounds a number for printing, but only if its estimate is narrow enough to settle the digits.
 part proofs/digits
 
 import big { Integer }
+import ./estimate { Estimate }
 import ./fraction { Fraction }
-import ./interval { Imprecise, Interval }
+import ./interval { Imprecise }
 import ./rational { Rational }
 
 // The number units * 10^exponent.
@@ -11,95 +12,104 @@ pub data Rounded { units: Integer, exponent: Int }
 
 pub fn Rounded.number(self) -> Fraction { fraction.decimal(@units, @exponent) }
 
-// Returns true if `x` differs from this by at most top / bottom of the last digit.
-pub spec fn Rounded.is_within(self, x: Rational, top: Int, bottom: Int) -> Bool {
+// Returns true if this is the nearest number to `x` that ends at its last digit. If two are equally
+// near, it has to be the one that's farther from zero.
+pub spec fn Rounded.is_rounding_of(self, x: Rational) -> Bool {
   last_digit = x.bottom * big.power(10, @exponent)
-  error = x.top * big.power(10, -@exponent) - @units.value() * last_digit
-  -top * last_digit <= error * bottom <= top * last_digit
+  error = @units.value() * last_digit - x.top * big.power(10, -@exponent)
+  outward_error = if x.top < 0 { -error } else { error }
+  -last_digit < 2 * outward_error <= last_digit
 }
 
-// Right digits are off by at most half of the last one, and 1e-18 of it for a tie.
-pub spec fn Rounded.is_right_for(self, x: Rational) -> Bool {
-  @is_within(x, 500_000_000_000_000_001, 1_000_000_000_000_000_000)
+// Returns true if `x` rounds to at least a million of 10^exponent.
+pub spec fn has_seven_digits(x: Rational, exponent: Int) -> Bool {
+  2 * x.abs().top * big.power(10, -exponent) >= 1_999_999 * x.bottom * big.power(10, exponent)
+}
+
+// Returns true if this is `x` to six significant digits. It has to end at the finest place that
+// can, or 1.00000 would do for 0.999996.
+pub spec fn Rounded.is_six_digits_of(self, x: Rational) -> Bool {
+  if x.top == 0 { return @units.value() == 0 }
+
+  @is_rounding_of(x)
+    and 100_000 <= max(@units.value(), -@units.value()) <= 999_999
+    and has_seven_digits(x, @exponent - 1)
 }
 
 fn nearest(x: Fraction, exponent: Int) -> Rounded {
-  claim result.exponent == exponent and result.is_within(x.value(), 1, 2)
+  claim result.exponent == exponent and result.is_rounding_of(x.value())
 
   Rounded { units: x.times(fraction.power_of_ten(-exponent)).rounded(:half_up), exponent }
 }
 
-fn nearest_six_digits(x: Fraction) -> Rounded {
-  require x.sign() != 0
-
-  claim result.is_within(x.value(), 1, 2)
-
-  // Start with an exponent that's sure to give too many digits. A bit is 0.30103 of a digit.
-  bits = x.numerator.magnitude.bit_length() - x.denominator.magnitude.bit_length()
-  var rounded = nearest(x, (bits * 30_103).floor_div(100_000) - 7)
-  while rounded.units.abs().compare(Integer.from_int(999_999)) > 0 {
-    rounded = nearest(x, rounded.exponent + 1)
+fn Rounded.is_too_long(self) -> Bool {
+  claim every x: Rational {
+    if @is_rounding_of(x) { result == has_seven_digits(x, @exponent) }
+  } by {
+    seven_digits_show(self, x)
   }
 
+  claim result == not (-999_999 <= @units.value() <= 999_999)
+
+  @units.abs().compare(Integer.from_int(999_999)) > 0
+}
+
+fn nearest_six_digits(x: Fraction) -> Rounded {
+  claim result.is_six_digits_of(x.value())
+
+  if x.sign() == 0 { return Rounded { units: Integer.from_int(0), exponent: -5 } }
+
+  // Find an exponent that gives too many digits, and then the first that doesn't. A bit is 0.30103
+  // of a digit.
+  bits = x.numerator.magnitude.bit_length() - x.denominator.magnitude.bit_length()
+  var rounded = nearest(x, (bits * 30_103).floor_div(100_000) - 6)
+  while not rounded.is_too_long() {
+    invariant rounded.is_rounding_of(x.value())
+
+    rounded = nearest(x, rounded.exponent - 1)
+  }
+
+  loop {
+    invariant has_seven_digits(x.value(), rounded.exponent)
+
+    rounded = nearest(x, rounded.exponent + 1)
+    if not rounded.is_too_long() {
+      proof keeps_six_digits(rounded, x.value())
+      return rounded
+    }
+  }
+}
+
+// In these two, the bounds have to round alike. An interval around a tie never does, however narrow
+// it is, and nor can it be told from one that's just beside a tie. So a tie has to be known
+// exactly.
+pub fn to_places(x: Estimate, places: Size) -> Rounded {
+  claim if succeeds { result.exponent == -places }
+  claim every number: Rational {
+    if succeeds and x.holds(number) { result.is_rounding_of(number) }
+  } by {
+    same_at_both_bounds(result, x.low.value(), number, x.high.value())
+  }
+
+  claim if x.low == x.high { succeeds }
+
+  rounded = nearest(x.low, -places)
+  if rounded != nearest(x.high, -places) { fail Imprecise {} }
   rounded
 }
 
-const tie_parts = 1_000_000_000_000_000_000
-
-// No precision can settle a number that's exactly halfway, such as the curvature 0.001953125 of a
-// circle of radius 512. So an interval narrower than 1e-18 of the last digit counts as a tie.
-fn is_tie(x: Interval, exponent: Int) -> Bool {
-  claim result == is_narrow(x.low().value(), x.high().value(), exponent)
-
-  width_in_digits = x.width().times(fraction.power_of_ten(-exponent))
-  widest = fraction.ratio(1, tie_parts)
-  prove width_in_digits.value().top
-    == (x.high().value().top - x.low().value().top) * big.power(10, -exponent)
-  not width_in_digits.is_above(widest)
-}
-
-// Chooses the digits for `x`, given those of its two bounds. A tie goes away from zero.
-fn settle(x: Interval, low: Rounded, high: Rounded) -> Rounded {
-  proved require low.is_within(x.low().value(), 1, 2), high.is_within(x.high().value(), 1, 2)
-
-  claim if succeeds { result == low or result == high }
+pub fn to_six_digits(x: Estimate) -> Rounded {
   claim every number: Rational {
-    if succeeds and x.holds(number) { result.is_right_for(number) }
+    if succeeds and x.holds(number) { result.is_six_digits_of(number) }
   } by {
-    if low == high {
-      same_at_both_bounds(result, x.low().value(), number, x.high().value())
-    } else {
-      tie_is_close(result, x.low().value(), number, x.high().value())
-    }
+    six_digits_at_both_bounds(result, x.low.value(), number, x.high.value())
   }
 
-  if low == high { return low }
+  claim if x.low == x.high { succeeds }
 
-  outer = if x.low().sign() > 0 { high } else { low }
-  if not is_tie(x, outer.exponent) { fail Imprecise {} }
-  outer
-}
-
-pub fn to_places(x: Interval, places: Size) -> Rounded {
-  claim if succeeds { result.exponent == -places }
-  claim every number: Rational {
-    if succeeds and x.holds(number) { result.is_right_for(number) }
-  }
-
-  settle(x, nearest(x.low(), -places), nearest(x.high(), -places))
-}
-
-// Rounds to six significant digits. The answer is zero only if `x` is exactly zero.
-pub fn to_six_digits(x: Interval) -> Rounded {
-  claim every number: Rational {
-    if succeeds and x.holds(number) { result.is_right_for(number) }
-  }
-
-  (low, high) = (x.low(), x.high())
-  if low.sign() != high.sign() { fail Imprecise {} }
-  if low.sign() == 0 { return Rounded { units: Integer.from_int(0), exponent: -5 } }
-
-  settle(x, nearest_six_digits(low), nearest_six_digits(high))
+  rounded = nearest_six_digits(x.low)
+  if rounded != nearest_six_digits(x.high) { fail Imprecise {} }
+  rounded
 }
 
 fn with_point(units: Integer, places: Int) -> Text {

@@ -1,11 +1,16 @@
 import printf
+import ./helpers { number }
+import ./interval
 
-fn span(low: Str, high: Str) -> Interval {
-  (some(from), some(to)) = (fraction.parse(low), fraction.parse(high)) else panic("not numbers")
-  interval.between(from, to, 512)
+fn span(low: Str, high: Str) -> Estimate {
+  estimate.of(interval.between(number(low), number(high), 512))
 }
 
-fn near(number: Str) -> Interval { span(number, number) }
+fn near(text: Str) -> Estimate { span(text, text) }
+
+fn exactly(text: Str) -> Estimate {
+  estimate.of(interval.around(number(text), 512), number(text))
+}
 
 test "decimal places" {
   expect to_places(near("-12.5"), 6).fixed() == "-12.500000"
@@ -35,15 +40,20 @@ test "digits that the bounds don't settle aren't given" {
 }
 
 test "a tie goes away from zero" {
-  expect to_places(near("0.0000005"), 6).fixed() == "0.000001"
-  expect to_places(near("-0.0000005"), 6).fixed() == "-0.000001"
-  expect to_six_digits(near("0.001953125")).scientific() == "1.95313e-03"
-  expect to_six_digits(near("-0.009999995")).scientific() == "-1.00000e-02"
+  expect to_places(exactly("0.0000005"), 6).fixed() == "0.000001"
+  expect to_places(exactly("-0.0000005"), 6).fixed() == "-0.000001"
+  expect to_six_digits(exactly("0.001953125")).scientific() == "1.95313e-03"
+  expect to_six_digits(exactly("-0.009999995")).scientific() == "-1.00000e-02"
+}
+
+test "an interval isn't taken for a tie, however narrow it is" {
+  expect to_places(near(each("0.0000005", "-0.0000005")), 6) fails Imprecise {}
+  expect to_six_digits(near(each("0.01234565", "-0.009999995"))) fails Imprecise {}
 }
 
 // A number of sevenths is never close to a tie, so a float rounds in the same way.
 test "six digits agree with printf" (sevenths: i16, exponent: i8) {
   exact = fraction.ratio(sevenths, 7).times(fraction.power_of_ten(exponent))
-  expect to_six_digits(interval.around(exact, 512)).scientific()
+  expect to_six_digits(estimate.of(interval.around(exact, 512))).scientific()
     == printf.format_double(exact.to_float(), 'e', 5)
 }

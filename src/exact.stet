@@ -12,7 +12,7 @@ pub type Facts {
   pub readonly curvature: Fraction?,
 }
 
-// The ends mustn't coincide, and mustn't turn by more than 180 degrees.
+// The ends mustn't coincide.
 pub fn Facts.new(ramp_ends: Ends) -> Facts {
   (turn, is_arc) = (ramp_ends.turn(), ramp_ends.make_an_arc())
   (x, y) = ramp_ends.chord()

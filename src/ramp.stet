@@ -3,6 +3,7 @@
 import ./clothoid { Clothoid, Diverged }
 import ./digits { Rounded }
 import ./ends { Ends }
+import ./estimate
 import ./fraction { Fraction }
 import ./interval { Bits, Imprecise }
 import ./refusal { Limits, Refusal }
@@ -32,11 +33,11 @@ fn places_for(tolerance: Fraction) -> Size {
 fn row_at(curve: Clothoid, t: Fraction, places: Size) -> Row {
   position = curve.position(t)
   Row {
-    distance: digits.to_places(curve.length.scaled(t), places),
-    x: digits.to_places(position.x, places),
-    y: digits.to_places(position.y, places),
+    distance: digits.to_places(curve.distance(t), places),
+    x: digits.to_places(estimate.of(position.x, curve.facts.x(t)), places),
+    y: digits.to_places(estimate.of(position.y, curve.facts.y(t)), places),
     heading: digits.to_places(curve.heading(t), usual_places),
-    curvature: digits.to_six_digits(curve.curvature(t)),
+    curvature: digits.to_six_digits(estimate.of(curve.curvature(t), curve.facts.curvature)),
   }
 }
 
@@ -46,7 +47,7 @@ fn tabulate(curve: Clothoid, points: PointCount, places: Size) -> Ramp {
     rows.push(row_at(curve, fraction.ratio(i, points - 1), places))
   }
 
-  Ramp { length: digits.to_places(curve.length, places), rows }
+  Ramp { length: digits.to_places(curve.distance(fraction.whole(1)), places), rows }
 }
 
 fn design_with(request: Request, bits: Bits) -> Ramp {

@@ -47,6 +47,43 @@ test "a curvature that's exactly halfway between two roundings is still printed"
   expect ramp("0 0 0", "512 512 90").curvatures() == "1.95313e-03 1.95313e-03 1.95313e-03"
 }
 
+test "an end that's a tie goes away from zero, and one that's just short of it doesn't" {
+  (given, printed) = each(
+    ("100.0000005", "100.000001"),
+    ("100.00000049999999999999999999999999999999999999999", "100.000000"),
+    ("100.0000004{"9".repeat(393)}", "100.000000"),
+  )
+
+  first = ramp("-{given} -{given} -{given}", "0 -300 -30").rows[0]
+  last = ramp("0 0 30", "{given} {given} {given}").rows[2]
+  expect [first.x, first.y, first.heading].all(cell => cell.fixed() == "-{printed}")
+  expect [last.x, last.y, last.heading].all(cell => cell.fixed() == printed)
+}
+
+// The second order makes these curvatures smaller than 6 d / L^2, by some 1e-66 or 1e-792 of it.
+test "a nearly straight ramp's curvature that's just short of a tie isn't rounded up" {
+  exponent = each(30, 393)
+  expect ramp("0 0 0", "1000 1.0000025e-{exponent} 0").rows[0].curvature.scientific()
+    == "6.00001e-{exponent + 6}"
+}
+
+test "ties between the ends go away from zero" {
+  expect ramp("0 0 0", "100.000001 0 0").rows[1].distance.fixed() == "50.000001"
+  expect ramp("0 0 0", "100.0000005 0 0").length.fixed() == "100.000001"
+  expect ramp("0 0 225", "-3.000001 -3.000001 225").rows[1].y.fixed() == "-1.500001"
+  expect ramp("0 0 0", "100 20.000001 0").rows[1].y.fixed() == "10.000001"
+  expect ramp("0 0 0", "100.000001 100.000001 90", points: 4).rows[1].x.fixed() == "50.000001"
+  expect ramp("0 0 0", "100 100 90", points: 257).rows[1].heading.fixed() == "0.351563"
+}
+
+// By mpmath, x is 9e-84 past its tie a quarter of the way along, and as far short at three
+// quarters.
+test "a number beside one of those ties goes to the nearer side" {
+  expect ramp("0 0 0", "100.000001 1e-40 0", points: 5).rows[2].distance.fixed() == "50.000001"
+  expect ramp("0 0 0", "100.000002 1e-40 0", points: 5).rows[1].x.fixed() == "25.000001"
+  expect ramp("0 0 0", "100.000002 1e-40 0", points: 5).rows[3].x.fixed() == "75.000001"
+}
+
 test "headings carry on from the start's, with no jump" {
   expect ramp("0 0 350", "100 0 10").rows.map(row => row.heading.fixed()).join(" ")
     == "350.000000 360.000000 370.000000"

@@ -5,6 +5,7 @@ part proofs/refusal
 import ./clothoid { Clothoid }
 import ./digits { Rounded }
 import ./ends { Ends, Pose }
+import ./estimate
 import ./fraction { Fraction, whole }
 import ./interval { Imprecise, Interval }
 import ./proofs/algebra { cancel_factor, multiply_inequality }
@@ -100,16 +101,6 @@ fn loops(turn: Fraction, bend: Interval) -> Bool {
   false
 }
 
-// Returns (curvature * chord)^2 for a circular arc, which is 2 - 2 cos(turn), if that's a fraction.
-// Only these arcs can have a curvature that's exactly the limit, which no interval could show.
-fn exact_arc_sharpness(turn: Fraction) -> Fraction? {
-  for sharpness, degrees in [0, 60, 90, 120, 180] {
-    if turn.abs().equals(whole(degrees)) { return whole(sharpness) }
-  }
-
-  none
-}
-
 // Returns true if a curvature that goes steadily from `start` to `end` in `steps` steps is within
 // the limit after `step` of them, in either direction.
 spec fn is_within_on_the_way(
@@ -138,18 +129,6 @@ fn peak_curvature(at_start: Interval, at_end: Interval) -> Interval {
   }
 
   at_start.abs().larger(at_end.abs())
-}
-
-fn is_too_sharp(ramp_ends: Ends, peak: Interval, limit: Fraction) -> Bool {
-  claim if succeeds and not result and not ramp_ends.make_an_arc() {
-    not peak.high().value().exceeds(limit.value())
-  }
-
-  if ramp_ends.make_an_arc() and exact_arc_sharpness(ramp_ends.turn()) is some(sharpness) {
-    return sharpness.is_above(limit.squared().times(ramp_ends.chord_squared()))
-  }
-
-  peak.is_above(limit)
 }
 
 fn gap(bounds: Interval, target: Fraction) -> Interval {
@@ -201,17 +180,18 @@ pub fn check_ends(ramp_ends: Ends) {
 // Judges the curve itself, whatever the iteration made of it.
 pub fn check_curve(curve: Clothoid, ramp_ends: Ends, limits: Limits) {
   claim if succeeds {
-    loops(curve.turn, curve.bend) returned false
-      and is_too_sharp(ramp_ends, _, limits.max_curvature) returned false
+    loops(curve.facts.turn, curve.bend) returned false
+      and estimate.Estimate.is_above(_, limits.max_curvature) returned false
       and misses(_, ramp_ends.end, limits.tolerance) returned false
   }
 
-  if loops(curve.turn, curve.bend) { fail Refusal.loops }
+  if loops(curve.facts.turn, curve.bend) { fail Refusal.loops }
 
-  peak = peak_curvature(curve.curvature(whole(0)), curve.curvature(whole(1)))
-  if is_too_sharp(ramp_ends, peak, limits.max_curvature) {
-    fail Refusal.too_sharp(digits.to_six_digits(peak))
-  }
+  peak = estimate.of(
+    peak_curvature(curve.curvature(whole(0)), curve.curvature(whole(1))),
+    curve.facts.curvature.map(curvature => curvature.abs()),
+  )
+  if peak.is_above(limits.max_curvature) { fail Refusal.too_sharp(digits.to_six_digits(peak)) }
 
   if misses(curve.position(whole(1)), ramp_ends.end, limits.tolerance) { fail Refusal.misses }
 }

@@ -70,11 +70,21 @@ test "an arc may be exactly as sharp as the limit" {
   ) fails :too_sharp(_)
 }
 
-test "the exact arcs agree with the cosine" {
-  degrees = each(-180..=180)
-  if exact_arc_sharpness(whole(degrees)) is some(sharpness) {
-    expect sharpness.to_float().is_near(2.0 - 2.0 * F64(degrees).to_radians().cos(), 1e-12)
-  }
+test "an arc whose curvature isn't a fraction is judged to the limit's last digit" {
+  // The curvature is the square root of 3, over 100.
+  ramp_ends = ends_at("0 0 -60", "100 0 60")
+  curve = clothoid.fit(ramp_ends, 256)
+  check_curve(curve, ramp_ends, limits_of("0.0173205080756887729352744634150587236695", "0.001"))
+  expect check_curve(
+    curve,
+    ramp_ends,
+    limits_of("0.0173205080756887729352744634150587236694", "0.001"),
+  ) fails :too_sharp(_)
+}
+
+test "a refusal can name a curvature that's a tie" {
+  expect judge("512 -512 -90", "0.001") fails :too_sharp(peak)
+    and peak.scientific() == "1.95313e-03"
 }
 
 test "a limit of zero allows only a straight line" {

@@ -1,4 +1,5 @@
 import ./digits
+import ./estimate
 
 fn exactly(numerator: Int, denominator: Int, bits: Bits = 256) -> Interval {
   interval.around(ratio(numerator, denominator), bits)
@@ -6,7 +7,7 @@ fn exactly(numerator: Int, denominator: Int, bits: Bits = 256) -> Interval {
 
 fn east(bits: Bits = 256) -> Point { Point { x: exactly(1, 1, bits), y: exactly(0, 1, bits) } }
 
-fn forty_places(x: Interval) -> Text { digits.to_places(x, 40).fixed() }
+fn forty_places(x: Interval) -> Text { digits.to_places(estimate.of(x), 40).fixed() }
 
 test "180 degrees are pi" {
   expect forty_places(degree(256).scaled(whole(180)))

@@ -1,25 +1,60 @@
 // The algebra behind digits.stet's claims.
 part of digits
 
-// Says that low <= x <= high, where the bounds have one denominator.
-spec fn is_between(low: Rational, x: Rational, high: Rational) -> Bool {
-  low.bottom == high.bottom and not low.exceeds(x) and not x.exceeds(high)
-}
+// If a / b <= c / d, then a bound on either is a bound on the other.
+proof fn pass_bound(a: Rational, b: Rational, scale: Int, bound: Int) {
+  require not a.exceeds(b), scale > 0
 
-spec fn is_narrow(low: Rational, high: Rational, exponent: Int) -> Bool {
-  (high.top - low.top) * big.power(10, -exponent) * tie_parts
-    <= low.bottom * big.power(10, exponent)
+  claim if a.top * scale >= bound * a.bottom { b.top * scale >= bound * b.bottom }
+  claim if a.top * scale > bound * a.bottom { b.top * scale > bound * b.bottom }
+  claim if b.top * scale <= bound * b.bottom { a.top * scale <= bound * a.bottom }
+  claim if b.top * scale < bound * b.bottom { a.top * scale < bound * a.bottom }
 }
 
 proof fn same_at_both_bounds(rounded: Rounded, low: Rational, x: Rational, high: Rational) {
-  require is_between(low, x, high), rounded.is_within(low, 1, 2), rounded.is_within(high, 1, 2)
+  require not low.exceeds(x), not x.exceeds(high)
+  require rounded.is_rounding_of(low), rounded.is_rounding_of(high)
 
-  claim rounded.is_right_for(x)
+  claim rounded.is_rounding_of(x)
+
+  spec (scale, digit) = (2 * big.power(10, -rounded.exponent), big.power(10, rounded.exponent))
+  pass_bound(low, x, scale, (2 * rounded.units.value() - 1) * digit)
+  pass_bound(x, high, scale, (2 * rounded.units.value() + 1) * digit)
+  pass_bound(low, x, 1, 0)
+  pass_bound(x, high, 1, 0)
 }
 
-proof fn tie_is_close(rounded: Rounded, low: Rational, x: Rational, high: Rational) {
-  require is_between(low, x, high), rounded.is_within(low, 1, 2) or rounded.is_within(high, 1, 2)
-  require is_narrow(low, high, rounded.exponent)
+proof fn six_digits_at_both_bounds(rounded: Rounded, low: Rational, x: Rational, high: Rational) {
+  require not low.exceeds(x), not x.exceeds(high)
+  require rounded.is_six_digits_of(low), rounded.is_six_digits_of(high)
 
-  claim rounded.is_right_for(x)
+  claim rounded.is_six_digits_of(x)
+
+  pass_bound(low, x, 1, 0)
+  pass_bound(x, high, 1, 0)
+  if low.top != 0 {
+    same_at_both_bounds(rounded, low, x, high)
+    spec finer = rounded.exponent - 1
+    pass_bound(low, x, 2 * big.power(10, -finer), 1_999_999 * big.power(10, finer))
+    pass_bound(x, high, 2 * big.power(10, -finer), -1_999_999 * big.power(10, finer))
+  }
+}
+
+// What has seven digits in one place has at least six in the next.
+proof fn keeps_six_digits(rounded: Rounded, x: Rational) {
+  require rounded.is_rounding_of(x), has_seven_digits(x, rounded.exponent - 1)
+
+  claim rounded.units.value() <= -100_000 or 100_000 <= rounded.units.value()
+
+  if rounded.exponent > 0 {
+    prove big.power(10, rounded.exponent) == 10 * big.power(10, rounded.exponent - 1)
+  } else {
+    prove big.power(10, 1 - rounded.exponent) == 10 * big.power(10, -rounded.exponent)
+  }
+}
+
+proof fn seven_digits_show(rounded: Rounded, x: Rational) {
+  require rounded.is_rounding_of(x)
+
+  claim has_seven_digits(x, rounded.exponent) == not (-999_999 <= rounded.units.value() <= 999_999)
 }

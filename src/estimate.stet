@@ -1,0 +1,39 @@
+// What's known of a number that's about to be printed, or compared with a limit.
+import ./fraction { Fraction }
+import ./interval { Imprecise, Interval }
+import ./proofs/algebra { keep_order }
+import ./rational { Rational }
+
+// The number is between these. They're the same if it's known exactly.
+pub type Estimate { pub readonly low: Fraction, pub readonly high: Fraction }
+
+pub spec fn Estimate.holds(self, x: Rational) -> Bool {
+  not @low.value().exceeds(x) and not x.exceeds(@high.value())
+}
+
+// An exact value is worked out apart from its interval, so each is a check on the other.
+pub fn of(bounds: Interval, exact: Fraction? = none) -> Estimate {
+  claim every x: Rational {
+    result.holds(x) == if exact is some(known) { x.equals(known.value()) } else { bounds.holds(x) }
+  }
+
+  (low, high) = (bounds.low(), bounds.high())
+  known = exact else return Estimate { low, high }
+  if low.is_above(known) or known.is_above(high) { panic("an exact value is outside its interval") }
+
+  Estimate { low: known, high: known }
+}
+
+// Fails if there are numbers on both sides of the question.
+pub fn Estimate.is_above(self, limit: Fraction) -> Bool {
+  claim every x: Rational {
+    if succeeds and @holds(x) { result == x.exceeds(limit.value()) }
+  } by {
+    keep_order(@low.value(), x, limit.value())
+    keep_order(x, @high.value(), limit.value())
+  }
+
+  if @low.is_above(limit) { return true }
+  if @high.is_above(limit) { fail Imprecise {} }
+  false
+}

@@ -1,0 +1,23 @@
+import sim
+import tasks
+import ./fraction { ratio, whole }
+
+fn zero_to_one() -> Interval { interval.between(whole(0), whole(1), 4) }
+
+test "a comparison is only answered if all of the estimate agrees" {
+  expect of(zero_to_one()).is_above(ratio(-1, 100))
+  expect not of(zero_to_one()).is_above(whole(1))
+  expect of(zero_to_one()).is_above(each(whole(0), ratio(99, 100))) fails Imprecise {}
+}
+
+test "an exact value settles a comparison with itself" {
+  third = of(zero_to_one(), ratio(1, 3))
+  expect not third.is_above(ratio(2, 6))
+  expect third.is_above(ratio(333, 1000))
+}
+
+test "an exact value that's outside its interval is never used" {
+  wrong = each(ratio(-1, 100), ratio(101, 100))
+  sim.allow_panics(1)
+  expect tasks.isolated(() => of(zero_to_one(), wrong)) fails tasks.StopReport { .. }
+}
