@@ -22,6 +22,8 @@ pub spec fn Interval.holds(self, x: Rational) -> Bool {
   @low_steps.value() * x.bottom <= x.top * big.power(2, @bits) <= @high_steps.value() * x.bottom
 }
 
+pub spec fn step(bits: Int) -> Rational { Rational { top: 1, bottom: big.power(2, bits) } }
+
 fn steps_in_one(bits: Bits) -> Integer { Integer.from_int(1).shl(bits) }
 
 fn divide_down(n: Integer, divisor: Integer) -> Integer {
@@ -58,7 +60,11 @@ pub fn around(x: Fraction, bits: Bits) -> Interval {
   between(x, x, bits)
 }
 
-pub fn zero(bits: Bits) -> Interval { around(fraction.whole(0), bits) }
+pub fn zero(bits: Bits) -> Interval {
+  claim result.holds(rational.of(0))
+
+  around(fraction.whole(0), bits)
+}
 
 pub fn Interval.low(self) -> Fraction {
   Fraction { numerator: @low_steps, denominator: steps_in_one(@bits) }
@@ -92,11 +98,19 @@ pub fn Interval.is_above(self, limit: Fraction) -> Bool {
 
 // Returns true if the number is at most one step from zero. A series is cut off at such terms.
 pub fn Interval.is_negligible(self) -> Bool {
+  claim every x: Rational {
+    if result and @holds(x) { x.is_within(step(@bits)) }
+  }
+
   @low_steps.magnitude.bit_length() <= 1 and @high_steps.magnitude.bit_length() <= 1
 }
 
 // Returns the interval of the numbers that `is_negligible` allows.
 pub fn negligible(bits: Bits) -> Interval {
+  claim every x: Rational {
+    if x.is_within(step(bits)) { result.holds(x) }
+  }
+
   Interval { low_steps: Integer.from_int(-1), high_steps: Integer.from_int(1), bits }
 }
 

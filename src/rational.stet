@@ -41,6 +41,26 @@ pub spec fn Rational.equals(self, other: Rational) -> Bool {
   @top * other.bottom == other.top * @bottom
 }
 
+pub spec fn Rational.is_within(self, bound: Rational) -> Bool { not @abs().exceeds(bound) }
+
 pub spec fn Rational.larger(self, other: Rational) -> Rational {
   if @exceeds(other) { self } else { other }
+}
+
+pub spec data Vector { x: Rational, y: Rational }
+
+pub spec fn origin() -> Vector { Vector { x: of(0), y: of(0) } }
+
+pub spec fn Vector.plus(self, other: Vector) -> Vector {
+  Vector { x: @x.plus(other.x), y: @y.plus(other.y) }
+}
+
+pub spec fn Vector.times(self, factor: Rational) -> Vector {
+  Vector { x: @x.times(factor), y: @y.times(factor) }
+}
+
+pub spec fn Vector.turned_left(self) -> Vector { Vector { x: @y.negated(), y: @x } }
+
+pub spec fn Vector.is_within(self, bound: Rational) -> Bool {
+  @x.is_within(bound) and @y.is_within(bound)
 }

@@ -8,7 +8,9 @@ import ./ends { Ends, Pose }
 import ./estimate
 import ./fraction { Fraction, whole }
 import ./interval { Imprecise, Interval }
-import ./proofs/algebra { cancel_factor, multiply_inequality }
+import ./proofs/algebra {
+  cancel_factor, magnitude, multiply_inequality, product_is_bounded, sums_keep_order,
+}
 import ./rational { Rational }
 import ./series { Point }
 

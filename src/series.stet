@@ -2,84 +2,256 @@
 //
 // Unlike the Fresnel integrals, the series divides by nothing that vanishes on a straight line or a
 // circle. And unlike a quadrature rule's error, the part that's cut off has a simple bound.
+part proofs/series
+
 import ./fraction { Fraction, ratio, whole }
 import ./interval { Bits, Interval }
+import ./proofs/algebra {
+  cancel_factor, keep_order, multiply_inequality, product_is_within, sum_is_within,
+}
+import ./rational { Rational, Vector }
 
 pub data Point { x: Interval, y: Interval }
 
+pub spec fn Point.holds(self, v: Vector) -> Bool { @x.holds(v.x) and @y.holds(v.y) }
+
 pub fn Point.plus(self, other: Point) -> Point {
+  claim every v: Vector, w: Vector {
+    if @holds(v) and other.holds(w) { result.holds(v.plus(w)) }
+  }
+
   Point { x: @x.plus(other.x), y: @y.plus(other.y) }
 }
 
 pub fn Point.times(self, factor: Interval) -> Point {
+  claim every v: Vector, k: Rational {
+    if @holds(v) and factor.holds(k) { result.holds(v.times(k)) }
+  }
+
   Point { x: @x.times(factor), y: @y.times(factor) }
 }
 
 fn Point.scaled(self, factor: Fraction) -> Point {
+  claim every v: Vector {
+    if @holds(v) { result.holds(v.times(factor.value())) }
+  }
+
   Point { x: @x.scaled(factor), y: @y.scaled(factor) }
 }
 
-fn Point.turned_left(self) -> Point { Point { x: @y.negated(), y: @x } }
+fn Point.turned_left(self) -> Point {
+  claim every v: Vector {
+    if @holds(v) { result.holds(v.turned_left()) }
+  }
 
-fn Point.is_negligible(self) -> Bool { @x.is_negligible() and @y.is_negligible() }
+  Point { x: @y.negated(), y: @x }
+}
+
+fn Point.is_negligible(self, bits: Bits) -> Bool {
+  require @x.bits == bits, @y.bits == bits
+
+  claim every v: Vector {
+    if result and @holds(v) { v.is_within(interval.step(bits)) }
+  }
+
+  @x.is_negligible() and @y.is_negligible()
+}
 
 fn origin(bits: Bits) -> Point { Point { x: interval.zero(bits), y: interval.zero(bits) } }
 
-// The unit tangent along a curve, as the sum of terms[n] * t^n for t from 0 to 1. The terms that
-// were cut off add up to a negligible number, even without their signs.
-pub type Tangent { terms: List<Point>, bits: Bits }
+// The first `count` terms of the power series of a tangent that begins as `start`, and has turned
+// by linear * t + quadratic * t^2 radians at t.
+pub spec data Series { start: Vector, linear: Rational, quadratic: Rational, count: Int }
 
-// Expands the tangent that begins as `start`, and has turned by linear * t + quadratic * t^2
-// radians at t.
-//
-// Its derivative is itself, turned left and multiplied by linear + 2 * quadratic * t. So each term
-// follows from the two before it.
-pub fn Tangent.new(start: Point, linear: Interval, quadratic: Interval) -> Tangent {
-  bits = linear.bits
-  doubled = quadratic.scaled(whole(2))
+pub spec fn Series.doubled(self) -> Rational { @quadratic.times(rational.of(2)) }
 
-  // From here on, a term is at most a third of the larger of the two before it. So all of the terms
-  // after two negligible ones add up to no more than that larger one: 2/3 + 2/9 + ... = 1.
-  shrinks_from = linear.abs().plus(doubled.abs()).high().times(whole(3))
+// Returns the coefficient of t^n. The tangent's derivative is itself, turned left and multiplied by
+// linear + 2 * quadratic * t. So each term follows from the two before it.
+pub spec fn Series.term(self, n: Int) -> Vector {
+  decreases max(n + 1, 0)
 
-  var terms = List<Point>(), previous = origin(bits), term = start
-  loop {
-    terms.push(term)
-    n = terms.size
-    if term.is_negligible() and previous.is_negligible() and whole(n).is_above(shrinks_from) {
-      return Tangent { terms, bits }
-    }
+  if n < 0 { return rational.origin() }
+  if n == 0 { return @start }
 
-    next = term.times(linear).plus(previous.times(doubled)).turned_left().scaled(ratio(1, n))
-    previous = replace(edit term, next)
+  derivative = @term(n - 1).times(@linear).plus(@term(n - 2).times(@doubled())).turned_left()
+  derivative.times(Rational { top: 1, bottom: n })
+}
+
+// What each term is multiplied by in a sum.
+pub type Weight = plain | integral | response
+
+pub spec fn Weight.value(self, n: Int) -> Rational {
+  if n < 0 { return rational.of(0) }
+
+  match self {
+    :plain => rational.of(1)
+    :integral => Rational { top: 1, bottom: n + 1 }
+    :response => Rational { top: -1, bottom: (n + 2) * (n + 3) }
   }
 }
 
-// Returns the sum of terms[n] * weight(n) * t^n, and allows for the terms that were cut off. No
-// weight may be above 1.
-fn Tangent.sum(self, t: Fraction, weight: fn(Int) -> Fraction) -> Point {
+fn Weight.of_term(self, n: Size) -> Fraction {
+  claim result.value() == @value(n)
+
+  match self {
+    :plain => whole(1)
+    :integral => ratio(1, n + 1)
+    :response => ratio(-1, (n + 2) * (n + 3))
+  }
+}
+
+// Returns the sum of term(n) * weight(n) * t^(n - from), for each n in from..count.
+pub spec fn Series.sum(self, t: Rational, weight: Weight, from: Int) -> Vector {
+  decreases max(@count - from, 0)
+
+  if from >= @count { return rational.origin() }
+
+  @sum(t, weight, from + 1).times(t).plus(@term(from).times(weight.value(from)))
+}
+
+// Returns the integral from 0 to t.
+pub spec fn Series.integral(self, t: Rational) -> Vector { @sum(t, :integral, 0).times(t) }
+
+// From here on, a term is at most a third of the larger of the two before it.
+spec fn Series.shrinks_at(self, n: Int) -> Bool {
+  n > 0 and not @linear.abs().plus(@doubled().abs()).times(rational.of(3)).exceeds(rational.of(n))
+}
+
+// The first terms of a series, as many as it takes for the rest to be negligible.
+pub type Tangent { terms: List<Point>, bits: Bits }
+
+pub spec fn Tangent.size(self) -> Int { @terms.size }
+
+// A Tangent holds a series of any count from its own size up, and so it holds their limit.
+pub spec fn Tangent.holds(self, series: Series) -> Bool {
+  opaque
+
+  series.count >= @size() and @terms_hold(series) and @is_cut_late_enough(series)
+}
+
+spec fn Tangent.terms_hold(self, series: Series) -> Bool {
+  every n in 0..@terms.size { @terms[n].holds(series.term(n)) }
+}
+
+spec fn Tangent.is_cut_late_enough(self, series: Series) -> Bool {
+  series.shrinks_at(@terms.size)
+    and series.term(@terms.size - 1).is_within(interval.step(@bits))
+    and series.term(@terms.size - 2).is_within(interval.step(@bits))
+}
+
+pub fn Tangent.new(start: Point, linear: Interval, quadratic: Interval) -> Tangent {
+  claim every series: Series {
+    if is_given(series, start, linear, quadratic) and series.count >= result.size() {
+      result.holds(series)
+    }
+  }
+
+  bits = linear.bits
+  doubled = quadratic.scaled(whole(2))
+  rate = linear.abs().plus(doubled.abs())
+
+  var terms = List<Point>(), previous = origin(bits), term = start
+  loop {
+    invariant every series: Series {
+      if is_given(series, start, linear, quadratic) {
+        term.holds(series.term(terms.size)) and previous.holds(series.term(terms.size - 1))
+      }
+    }
+
+    invariant every series: Series {
+      if is_given(series, start, linear, quadratic) {
+        every i in 0..terms.size { terms[i].holds(series.term(i)) }
+      }
+    }
+
+    terms.push(term)
+    n = terms.size
+    if term.is_negligible(bits) and previous.is_negligible(bits) and is_at_least_triple(n, rate) {
+      return Tangent { terms, bits }
+    }
+
+    previous = replace(edit term, next_term(term, previous, linear, doubled, n))
+  }
+}
+
+pub spec fn is_given(series: Series, start: Point, linear: Interval, quadratic: Interval) -> Bool {
+  start.holds(series.start) and linear.holds(series.linear) and quadratic.holds(series.quadratic)
+}
+
+fn is_at_least_triple(n: Int, rate: Interval) -> Bool {
+  claim every exact: Rational {
+    if result and rate.holds(exact) { not exact.times(rational.of(3)).exceeds(rational.of(n)) }
+  } by {
+    keep_order(exact, rate.high().value(), Rational { top: n, bottom: 3 })
+  }
+
+  ratio(n, 3).is_above(rate.high())
+}
+
+fn next_term(
+  last: Point,
+  before_last: Point,
+  linear: Interval,
+  doubled: Interval,
+  n: Int,
+) -> Point {
+  require n > 0
+
+  claim every series: Series {
+    if last.holds(series.term(n - 1))
+        and before_last.holds(series.term(n - 2))
+        and linear.holds(series.linear)
+        and doubled.holds(series.doubled()) {
+      result.holds(series.term(n))
+    }
+  }
+
+  last.times(linear).plus(before_last.times(doubled)).turned_left().scaled(ratio(1, n))
+}
+
+fn Tangent.sum(self, t: Fraction, weight: Weight) -> Point {
   require t.sign() >= 0, not t.is_above(whole(1))
 
-  var total = origin(@bits)
-  for n, term in reverse @terms { total = total.scaled(t).plus(term.scaled(weight(n))) }
+  claim every series: Series {
+    if @holds(series) { result.holds(series.sum(t.value(), weight, 0)) }
+  }
 
   cut_off = interval.negligible(@bits)
-  total.plus(Point { x: cut_off, y: cut_off })
+  var total = Point { x: cut_off, y: cut_off }
+  prove every series: Series {
+    if @holds(series) { total.holds(series.sum(t.value(), weight, @size())) }
+  } by {
+    tail_is_small(series, t.value(), weight, @size(), interval.step(@bits))
+  }
+
+  for n, term in reverse @terms {
+    invariant every series: Series {
+      if @holds(series) { total.holds(series.sum(t.value(), weight, n)) }
+    }
+
+    total = total.scaled(t).plus(term.scaled(weight.of_term(n)))
+  }
+
+  total
 }
 
 // Returns the integral from 0 to t, which is the position on a curve of length 1.
-pub fn Tangent.integral(self, t: Fraction) -> Point { @sum(t, n => ratio(1, n + 1)).scaled(t) }
+pub fn Tangent.integral(self, t: Fraction) -> Point {
+  claim every series: Series {
+    if @holds(series) { result.holds(series.integral(t.value())) }
+  }
+
+  @sum(t, :integral).scaled(t)
+}
 
 // Returns how fast the far end moves as t^2 - t radians are added to the heading.
-pub fn Tangent.response_to_bend(self) -> Point {
-  @sum(whole(1), n => ratio(-1, (n + 2) * (n + 3))).turned_left()
-}
+pub fn Tangent.response_to_bend(self) -> Point { @sum(whole(1), :response).turned_left() }
 
 // Returns the cosine and sine of an angle of a few radians at most.
 pub fn direction(radians: Interval) -> Point {
   zero = interval.zero(radians.bits)
   east = Point { x: interval.around(whole(1), radians.bits), y: zero }
-  Tangent(east, radians, zero).sum(whole(1), _ => whole(1))
+  Tangent(east, radians, zero).sum(whole(1), :plain)
 }
 
 // Returns the arctangent of 1/k. Its series alternates, so what's cut off is less than its first

@@ -25,3 +25,48 @@ pub proof fn keep_order(a: Rational, b: Rational, c: Rational) {
 
   chain_fractions(a.top, a.bottom, b.top, b.bottom, c.top, c.bottom)
 }
+
+pub spec fn magnitude(n: Int) -> Int { max(n, -n) }
+
+pub proof fn product_is_bounded(a: Int, b: Int, a_bound: Int, b_bound: Int) {
+  require magnitude(a) <= a_bound, magnitude(b) <= b_bound
+
+  claim magnitude(a * b) <= a_bound * b_bound
+}
+
+// If a / b <= c / d and e / f <= g / h, then the sums are in the same order.
+proof fn add_fractions(a: Int, b: Int, c: Int, d: Int, e: Int, f: Int, g: Int, h: Int) {
+  require b > 0, d > 0, f > 0, h > 0, a * d <= c * b, e * h <= g * f
+
+  claim (a * f + e * b) * (d * h) <= (c * h + g * d) * (b * f)
+}
+
+pub proof fn sums_keep_order(a: Rational, b: Rational, c: Rational, d: Rational) {
+  require not a.exceeds(b), not c.exceeds(d)
+
+  claim not a.plus(c).exceeds(b.plus(d))
+
+  add_fractions(a.top, a.bottom, b.top, b.bottom, c.top, c.bottom, d.top, d.bottom)
+}
+
+pub proof fn product_is_within(a: Rational, b: Rational, a_bound: Rational, b_bound: Rational) {
+  require a.is_within(a_bound), b.is_within(b_bound)
+
+  claim a.times(b).is_within(a_bound.times(b_bound))
+
+  product_is_bounded(
+    a.top * a_bound.bottom,
+    b.top * b_bound.bottom,
+    a_bound.top * a.bottom,
+    b_bound.top * b.bottom,
+  )
+}
+
+pub proof fn sum_is_within(a: Rational, b: Rational, a_bound: Rational, b_bound: Rational) {
+  require a.is_within(a_bound), b.is_within(b_bound)
+
+  claim a.plus(b).is_within(a_bound.plus(b_bound))
+
+  sums_keep_order(a, a_bound, b, b_bound)
+  sums_keep_order(a.negated(), a_bound, b.negated(), b_bound)
+}

@@ -37,14 +37,6 @@ proof fn swing_between_points(turn: Int, bend: Int, limit: Int, apart: Int, step
   }
 }
 
-spec fn magnitude(n: Int) -> Int { max(n, -n) }
-
-proof fn product_is_bounded(a: Int, b: Int, a_bound: Int, b_bound: Int) {
-  require magnitude(a) <= a_bound, magnitude(b) <= b_bound
-
-  claim magnitude(a * b) <= a_bound * b_bound
-}
-
 // What holds for the largest bend, without its sign, holds for any smaller one.
 proof fn swing_is_bounded(
   turn: Rational,
@@ -98,21 +90,6 @@ proof fn ends_bound_the_rest(
   spec (start_weight, end_weight) = (end.bottom * (steps - step), start.bottom * step)
   product_is_bounded(start.top * limit.bottom, start_weight, limit.top * start.bottom, start_weight)
   product_is_bounded(end.top * limit.bottom, end_weight, limit.top * end.bottom, end_weight)
-}
-
-// If a / b <= c / d and e / f <= g / h, then the sums are in the same order.
-proof fn add_fractions(a: Int, b: Int, c: Int, d: Int, e: Int, f: Int, g: Int, h: Int) {
-  require b > 0, d > 0, f > 0, h > 0, a * d <= c * b, e * h <= g * f
-
-  claim (a * f + e * b) * (d * h) <= (c * h + g * d) * (b * f)
-}
-
-proof fn sums_keep_order(a: Rational, b: Rational, c: Rational, d: Rational) {
-  require not a.exceeds(b), not c.exceeds(d)
-
-  claim not a.plus(c).exceeds(b.plus(d))
-
-  add_fractions(a.top, a.bottom, b.top, b.bottom, c.top, c.bottom, d.top, d.bottom)
 }
 
 proof fn squares_keep_order(a: Rational, b: Rational) {
