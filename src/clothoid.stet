@@ -12,7 +12,10 @@ import ./estimate { Estimate }
 import ./exact { Facts }
 import ./fraction { Fraction, whole }
 import ./interval { Bits, Imprecise, Interval }
+import ./proofs/algebra { add_nothing, equal_products }
+import ./rational { Rational }
 import ./series { Point, Tangent }
+import ./shape { Shape }
 
 // Newton iteration doubles the correct digits at each step, so it's lost if it needs this many.
 const max_steps = 50
@@ -27,8 +30,40 @@ pub type Clothoid {
   pub readonly facts: Facts,
   pub readonly bend: Interval,
   pub readonly length: Interval,
+  start_direction: Point,
   tangent: Tangent,
   degree: Interval,
+}
+  // Positions come from the same turn and bend as headings and curvatures do.
+  claim every curve: Shape {
+    if curve.turn == @facts.turn.value()
+        and @bend.holds(curve.bend)
+        and @degree.holds(curve.degree)
+        and @start_direction.holds(curve.direction)
+        and curve.count >= @tangent.size() {
+      @tangent.holds(curve.tangent())
+    }
+  }
+  claim every bend: Rational {
+    if @facts.is_arc and @bend.holds(bend) { bend.top == 0 }
+  }
+
+// Returns true if a shape agrees with all that's known of this curve.
+pub spec fn Clothoid.may_be(self, curve: Shape) -> Bool {
+  curve.start == @facts.ends.start.point()
+    and curve.start_heading == @facts.ends.start.heading.value()
+    and curve.turn == @facts.turn.value()
+    and @start_direction.holds(curve.direction)
+    and @bend.holds(curve.bend)
+    and @length.holds(curve.length)
+    and @degree.holds(curve.degree)
+    and curve.count >= @tangent.size()
+    and agrees(curve.length, @facts.length)
+    and agrees(curve.curvature(rational.of(0)), @facts.curvature)
+}
+
+pub spec fn agrees(x: Rational, exact: Fraction?) -> Bool {
+  if exact is some(known) { x.equals(known.value()) } else { true }
 }
 
 // The curves of length 1 that have the ends' headings. There's one for each bend.
@@ -43,6 +78,16 @@ fn Family.new(ramp_ends: Ends, bits: Bits) -> Family {
 fn Family.around(self, x: Fraction) -> Interval { interval.around(x, @degree.bits) }
 
 fn Family.tangent(self, bend: Interval) -> Tangent {
+  claim every curve: Shape {
+    if curve.turn == @turn.value()
+        and bend.holds(curve.bend)
+        and @degree.holds(curve.degree)
+        and @start_direction.holds(curve.direction)
+        and curve.count >= result.size() {
+      result.holds(curve.tangent())
+    }
+  }
+
   Tangent(@start_direction, @around(@turn).minus(bend).times(@degree), bend.times(@degree))
 }
 
@@ -88,6 +133,8 @@ fn Family.bracket(self, bend: Fraction, margin: Fraction) -> Interval {
 
 // The ends mustn't coincide.
 pub fn fit(ramp_ends: Ends, bits: Bits) -> Clothoid {
+  claim if succeeds { result.facts.ends == ramp_ends }
+
   (facts, family) = (Facts(ramp_ends), Family(ramp_ends, bits))
 
   // No interval from the iteration could show that a straight ramp's curvature is exactly zero.
@@ -101,22 +148,48 @@ pub fn fit(ramp_ends: Ends, bits: Bits) -> Clothoid {
   if not reach.is_above(whole(0)) { fail Diverged {} }  // This root has a negative length.
 
   length = reach.reciprocal().scaled(chord_x.times(aim_x).plus(chord_y.times(aim_y)))
-  Clothoid { facts, bend, length, tangent, degree: family.degree }
+  Clothoid {
+    facts,
+    bend,
+    length,
+    start_direction: family.start_direction,
+    tangent,
+    degree: family.degree,
+  }
 }
 
 fn Clothoid.around(self, x: Fraction) -> Interval { interval.around(x, @degree.bits) }
 
 // In these, t is the share of the length, from 0 to 1.
 pub fn Clothoid.position(self, t: Fraction) -> Point {
+  claim every curve: Shape {
+    if @may_be(curve) { result.holds(curve.position(t.value())) }
+  }
+
   start = @facts.ends.start
   @tangent.integral(t).times(@length).plus(Point { x: @around(start.x), y: @around(start.y) })
 }
 
 pub fn Clothoid.distance(self, t: Fraction) -> Estimate {
+  claim every curve: Shape {
+    if @may_be(curve) { result.holds(curve.distance(t.value())) }
+  } by {
+    if @facts.length is some(length) { equal_products(curve.length, length.value(), t.value()) }
+  }
+
   estimate.of(@length.scaled(t), @facts.length.map(length => length.times(t)))
 }
 
 pub fn Clothoid.heading(self, t: Fraction) -> Estimate {
+  claim every curve: Shape {
+    if @may_be(curve) { result.holds(curve.heading(t.value())) }
+  } by {
+    spec on_arc = curve.start_heading.plus(curve.turn.times(t.value()))
+    spec bulge = t.value().squared().minus(t.value())
+    prove if @facts.is_arc or bulge.top == 0 { curve.bend.times(bulge).top == 0 }
+    add_nothing(on_arc, curve.bend.times(bulge))
+  }
+
   on_arc = @facts.ends.start.heading.plus(@facts.turn.times(t))
   bulge = t.squared().minus(t)
   is_exact = @facts.is_arc or bulge.sign() == 0
@@ -126,6 +199,10 @@ pub fn Clothoid.heading(self, t: Fraction) -> Estimate {
 // This is positive in a left turn. It's exactly zero halfway along an S-curve between parallel
 // ends.
 pub fn Clothoid.curvature(self, t: Fraction) -> Interval {
+  claim every curve: Shape {
+    if succeeds and @may_be(curve) { result.holds(curve.curvature(t.value())) }
+  }
+
   degrees_per_share = @around(@facts.turn).plus(@bend.scaled(t.times(whole(2)).minus(whole(1))))
   degrees_per_share.times(@degree).times(@length.reciprocal())
 }

@@ -1,15 +1,32 @@
 // A ramp's two ends, and what can be worked out about them before there's a curve.
+import big { Integer }
 import ./fraction { Fraction, ratio, whole }
+import ./rational { Rational, Vector }
 
 // The heading is in degrees, counterclockwise from the x axis.
 pub data Pose { x: Fraction, y: Fraction, heading: Fraction }
 
+pub spec fn Pose.point(self) -> Vector { Vector { x: @x.value(), y: @y.value() } }
+
 pub data Ends { start: Pose, end: Pose }
+
+pub spec data Turns { count: Int }
+
+pub spec fn is_same_direction(a: Rational, b: Rational) -> Bool {
+  any turns: Turns { differ_by(a, b, turns) }
+}
+
+pub spec fn differ_by(a: Rational, b: Rational, turns: Turns) -> Bool {
+  a.equals(b.plus(rational.of(360 * turns.count)))
+}
+
+fn whole_turns(degrees: Fraction) -> Integer { degrees.over(whole(360)).rounded(:half_down) }
 
 // Returns the same direction as an angle from -180 to 180 degrees.
 pub fn wrapped(degrees: Fraction) -> Fraction {
-  turns = degrees.over(whole(360)).rounded(:half_down)
-  degrees.minus(fraction.decimal(turns.mul_int(360), 0))
+  claim result.value() == degrees.value().minus(rational.of(360 * whole_turns(degrees).value()))
+
+  degrees.minus(fraction.decimal(whole_turns(degrees).mul_int(360), 0))
 }
 
 // Returns the straight line from the start to the end.
@@ -36,7 +53,11 @@ fn Ends.angle_from_chord(self, heading: Fraction) -> F64 {
   angle - 360.0 * (angle / 360.0).round()
 }
 
-fn nearest_whole(x: F64) -> Fraction { whole(x.round().to_int() else panic("an angle is finite")) }
+fn nearest_whole(x: F64) -> Fraction {
+  claim result.value().bottom == 1
+
+  whole(x.round().to_int() else panic("an angle is finite"))
+}
 
 // Returns exactly how many degrees the ramp turns to the left, from one end to the other.
 //
@@ -45,9 +66,25 @@ fn nearest_whole(x: F64) -> Fraction { whole(x.round().to_int() else panic("an a
 // Floats only choose the number of whole turns. They could be wrong about an end that points almost
 // straight back, and then the curve loops either way.
 pub fn Ends.turn(self) -> Fraction {
+  claim is_same_direction(@start.heading.value().plus(result.value()), @end.heading.value())
+
   shortest = wrapped(@end.heading.minus(@start.heading))
   rough = @angle_from_chord(@end.heading) - @angle_from_chord(@start.heading)
-  shortest.plus(nearest_whole((rough - shortest.to_float()) / 360.0).times(whole(360)))
+  turns = nearest_whole((rough - shortest.to_float()) / 360.0)
+  proof whole_turns_cancel(
+    @start.heading.value(),
+    @end.heading.value(),
+    whole_turns(@end.heading.minus(@start.heading)).value(),
+    turns.value().top,
+  )
+  shortest.plus(turns.times(whole(360)))
+}
+
+proof fn whole_turns_cancel(start: Rational, end: Rational, removed: Int, added: Int) {
+  spec turn = end.minus(start).minus(rational.of(360 * removed)).plus(rational.of(360 * added))
+  claim is_same_direction(start.plus(turn), end)
+
+  prove differ_by(start.plus(turn), end, Turns { count: added - removed })
 }
 
 // Returns the bend (see Clothoid) that would be right if each angle's sine were the angle itself,

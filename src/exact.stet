@@ -1,7 +1,10 @@
 // The numbers along a curve that are exactly fractions. Only these can be halfway between two
 // roundings, or equal to the designer's limit, and no interval could show that.
+part proofs/exact
+
 import ./ends { Ends }
 import ./fraction { Fraction, ratio, whole }
+import ./rational { Rational, Vector }
 
 // The turn is in degrees. A straight line counts as an arc.
 pub type Facts {
@@ -11,43 +14,110 @@ pub type Facts {
   pub readonly length: Fraction?,
   pub readonly curvature: Fraction?,
 }
+  claim ends.is_same_direction(
+    @ends.start.heading.value().plus(@turn.value()),
+    @ends.end.heading.value(),
+  )
+  claim if @length is some(length) {
+    @is_arc and is_length_of_line(length.value(), @turn.value(), chord_of(@ends))
+  }
+  claim if @curvature is some(curvature) {
+    @is_arc and is_curvature_of_arc(curvature.value(), @turn.value(), chord_of(@ends))
+  }
+
+pub spec fn chord_of(ramp_ends: Ends) -> Vector {
+  ramp_ends.end.point().minus(ramp_ends.start.point())
+}
+
+pub spec fn is_length_of_line(length: Rational, turn: Rational, chord: Vector) -> Bool {
+  turn.top == 0 and length.top >= 0 and length.squared().equals(chord.length_squared())
+}
+
+// By the law of cosines, an arc has (curvature * chord)^2 == 2 - 2 cos(turn).
+pub spec fn is_curvature_of_arc(curvature: Rational, turn: Rational, chord: Vector) -> Bool {
+  if turn.top == 0 { return curvature.top == 0 }
+
+  twice_cosine(turn) is some(twice)
+    and curvature.squared().times(chord.length_squared()).equals(rational.of(2 - twice))
+    and (curvature.top > 0) == (turn.top > 0)
+}
+
+pub spec fn twice_cosine(degrees: Rational) -> Int? {
+  if degrees.abs().equals(rational.of(60)) { return 1 }
+  if degrees.abs().equals(rational.of(90)) { return 0 }
+  if degrees.abs().equals(rational.of(180)) { return -2 }
+  none
+}
 
 // The ends mustn't coincide.
 pub fn Facts.new(ramp_ends: Ends) -> Facts {
+  claim result.ends == ramp_ends
+
   (turn, is_arc) = (ramp_ends.turn(), ramp_ends.make_an_arc())
   (x, y) = ramp_ends.chord()
   Facts {
     ends: ramp_ends,
     turn,
     is_arc,
-    length: if is_arc { arc_length(turn, x.abs(), y.abs()) } else { none },
-    curvature: if is_arc { arc_curvature(turn, x.abs(), y.abs()) } else { none },
+    length: if is_arc { arc_length(turn, x, y) } else { none },
+    curvature: if is_arc { arc_curvature(turn, x, y) } else { none },
   }
 }
 
-// In these two, the chord is the diagonal of a box of this width and height.
-fn arc_length(turn: Fraction, width: Fraction, height: Fraction) -> Fraction? {
+// In these two, x and y are the chord's.
+fn arc_length(turn: Fraction, x: Fraction, y: Fraction) -> Fraction? {
+  claim if result is some(length) {
+    is_length_of_line(length.value(), turn.value(), Vector { x: x.value(), y: y.value() })
+  }
+
   if turn.sign() != 0 { return none }
 
-  if height.sign() == 0 { width } else if width.sign() == 0 { height } else { none }
+  if y.sign() == 0 { x.abs() } else if x.sign() == 0 { y.abs() } else { none }
 }
 
-fn arc_curvature(turn: Fraction, width: Fraction, height: Fraction) -> Fraction? {
-  if turn.sign() == 0 { return whole(0) }
-
-  side = fraction.larger(width, height)
-  is_along_axis = width.sign() == 0 or height.sign() == 0
-  radii_in_side = if is_along_axis and turn.abs().equals(whole(60)) {
-    1
-  } else if is_along_axis and turn.abs().equals(whole(180)) {
-    2
-  } else if width.equals(height) and turn.abs().equals(whole(90)) {
-    1
-  } else {
-    return none
+fn arc_curvature(turn: Fraction, x: Fraction, y: Fraction) -> Fraction? {
+  claim if result is some(curvature) {
+    is_curvature_of_arc(curvature.value(), turn.value(), Vector { x: x.value(), y: y.value() })
   }
 
-  whole(radii_in_side * turn.sign()).over(side)
+  if turn.sign() == 0 { return whole(0) }
+
+  if x.sign() == 0 or y.sign() == 0 {
+    (along, _across) = if y.sign() == 0 { (x, y) } else { (y, x) }
+    radii = try radii_in_chord(turn)
+    curvature = over_side(radii, along)
+    proof along_axis(curvature.value(), along.value(), _across.value(), radii * radii)
+    return curvature
+  }
+
+  // A quarter circle's radius is the side of the square that it crosses.
+  if x.abs().equals(y.abs()) and turn.abs().equals(whole(90)) {
+    curvature = over_side(turn.sign(), x)
+    proof diagonal_of_square(curvature.value(), x.value(), y.value())
+    return curvature
+  }
+
+  none
+}
+
+// Returns curvature * chord, if that's a whole number.
+fn radii_in_chord(turn: Fraction) -> Int? {
+  claim if result is some(radii) {
+    twice_cosine(turn.value()) == 2 - radii * radii
+      and radii != 0
+      and (radii > 0) == (turn.value().top > 0)
+  }
+
+  if turn.abs().equals(whole(60)) { return turn.sign() }
+  if turn.abs().equals(whole(180)) { return 2 * turn.sign() }
+  none
+}
+
+fn over_side(radii: Int, side: Fraction) -> Fraction {
+  claim (result.value().top > 0) == (radii > 0)
+  claim result.value().squared().times(side.value().squared()).equals(rational.of(radii * radii))
+
+  whole(radii).over(side.abs())
 }
 
 // In these, t is the share of the length, from 0 to 1.

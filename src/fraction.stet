@@ -109,6 +109,10 @@ pub fn Fraction.squared(self) -> Fraction {
 pub fn Fraction.over(self, divisor: Fraction) -> Fraction {
   require divisor.sign() != 0
 
+  claim if divisor.value().top > 0 {
+    result.value() == @value().times(divisor.value().reciprocal())
+  }
+
   Fraction {
     numerator: @numerator.mul(divisor.denominator).mul_int(divisor.sign()),
     denominator: @denominator.mul(divisor.numerator.abs()),

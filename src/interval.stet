@@ -61,7 +61,7 @@ pub fn around(x: Fraction, bits: Bits) -> Interval {
 }
 
 pub fn zero(bits: Bits) -> Interval {
-  claim result.holds(rational.of(0))
+  claim every x: Rational { result.holds(x) == (x.top == 0) }
 
   around(fraction.whole(0), bits)
 }

@@ -64,3 +64,9 @@ pub spec fn Vector.turned_left(self) -> Vector { Vector { x: @y.negated(), y: @x
 pub spec fn Vector.is_within(self, bound: Rational) -> Bool {
   @x.is_within(bound) and @y.is_within(bound)
 }
+
+pub spec fn Vector.minus(self, other: Vector) -> Vector {
+  Vector { x: @x.minus(other.x), y: @y.minus(other.y) }
+}
+
+pub spec fn Vector.length_squared(self) -> Rational { @x.squared().plus(@y.squared()) }

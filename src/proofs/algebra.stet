@@ -70,3 +70,38 @@ pub proof fn sum_is_within(a: Rational, b: Rational, a_bound: Rational, b_bound:
   sums_keep_order(a, a_bound, b, b_bound)
   sums_keep_order(a.negated(), a_bound, b.negated(), b_bound)
 }
+
+pub proof fn chain_equals(a: Rational, b: Rational, c: Rational) {
+  require a.equals(b), b.equals(c)
+
+  claim a.equals(c)
+
+  keep_order(a, b, c)
+  keep_order(c, b, a)
+}
+
+pub proof fn equal_products(a: Rational, b: Rational, factor: Rational) {
+  require a.equals(b)
+
+  claim a.times(factor).equals(b.times(factor))
+}
+
+pub proof fn equal_sums(a: Rational, b: Rational, c: Rational, d: Rational) {
+  require a.equals(b), c.equals(d)
+
+  claim a.plus(c).equals(b.plus(d))
+
+  sums_keep_order(a, b, c, d)
+  sums_keep_order(b, a, d, c)
+}
+
+pub proof fn add_nothing(a: Rational, b: Rational) {
+  claim if b.top == 0 { a.plus(b).equals(a) }
+}
+
+// Shows that two numbers are equal, without multiplying each by the other's denominator.
+pub proof fn cancel_common(a: Rational, lowest: Rational, factor: Int) {
+  require a.top == lowest.top * factor, a.bottom == lowest.bottom * factor
+
+  claim a.equals(lowest)
+}

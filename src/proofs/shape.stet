@@ -1,0 +1,74 @@
+// The algebra behind shape.stet's claims, in pieces that are small enough to multiply out.
+part of shape
+
+proof fn scale_mixture(
+  a: Rational,
+  b: Rational,
+  u: Rational,
+  c: Rational,
+  v: Rational,
+  k: Rational,
+) {
+  require a.equals(b.times(u).plus(c.times(v)))
+
+  claim a.times(k).equals(b.times(k).times(u).plus(c.times(k).times(v)))
+
+  equal_products(a, b.times(u).plus(c.times(v)), k)
+  cancel_common(
+    b.times(k).times(u).plus(c.times(k).times(v)),
+    b.times(u).plus(c.times(v)).times(k),
+    k.bottom,
+  )
+  chain_equals(
+    a.times(k),
+    b.times(u).plus(c.times(v)).times(k),
+    b.times(k).times(u).plus(c.times(k).times(v)),
+  )
+}
+
+proof fn cancel_start(start: Rational, a: Rational, b: Rational) {
+  claim start.plus(a).plus(b).minus(start).equals(a.plus(b))
+}
+
+// This is turn * t + bend * (t^2 - t), over its least denominator.
+spec fn degrees_turned(shape: Shape, t: Rational) -> Rational {
+  (turn, bend) = (shape.turn.top * shape.bend.bottom, shape.bend.top * shape.turn.bottom)
+  Rational {
+    top: turn * t.top * t.bottom + bend * t.top * (t.top - t.bottom),
+    bottom: shape.turn.bottom * shape.bend.bottom * t.bottom * t.bottom,
+  }
+}
+
+// The radians turned at t are the degree times a mixture of `first` and `second`.
+proof fn turned_by(
+  shape: Shape,
+  t: Rational,
+  first: Rational,
+  u: Rational,
+  second: Rational,
+  v: Rational,
+) {
+  spec (by_turn, by_bend) = (shape.turn.times(t), shape.bend.times(t.squared().minus(t)))
+
+  require first.times(u).plus(second.times(v)).equals(degrees_turned(shape, t))
+
+  claim shape.radians_turned(t)
+    .equals(first.times(shape.degree).times(u).plus(second.times(shape.degree).times(v)))
+
+  spec turned = shape.heading(t).minus(shape.start_heading)
+  cancel_common(by_turn.plus(by_bend), degrees_turned(shape, t), t.bottom * t.bottom)
+  chain_equals(
+    by_turn.plus(by_bend),
+    degrees_turned(shape, t),
+    first.times(u).plus(second.times(v)),
+  )
+  cancel_start(shape.start_heading, by_turn, by_bend)
+  chain_equals(turned, by_turn.plus(by_bend), first.times(u).plus(second.times(v)))
+  scale_mixture(turned, first, u, second, v, shape.degree)
+}
+
+proof fn cancel_length(a: Rational, length: Rational, share: Rational) {
+  require length.top > 0
+
+  claim a.times(share).equals(a.times(length.reciprocal()).times(length.times(share)))
+}
