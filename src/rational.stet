@@ -43,6 +43,9 @@ pub spec fn Rational.equals(self, other: Rational) -> Bool {
 
 pub spec fn Rational.is_within(self, bound: Rational) -> Bool { not @abs().exceeds(bound) }
 
+// Returns true if this is from 0 to 1.
+pub spec fn Rational.is_share(self) -> Bool { 0 <= @top <= @bottom }
+
 pub spec fn Rational.larger(self, other: Rational) -> Rational {
   if @exceeds(other) { self } else { other }
 }
@@ -70,3 +73,7 @@ pub spec fn Vector.minus(self, other: Vector) -> Vector {
 }
 
 pub spec fn Vector.length_squared(self) -> Rational { @x.squared().plus(@y.squared()) }
+
+pub spec fn Vector.is_near(self, other: Vector, distance: Rational) -> Bool {
+  not @minus(other).length_squared().exceeds(distance.squared())
+}

@@ -5,14 +5,16 @@ part proofs/refusal
 import ./clothoid { Clothoid }
 import ./digits { Rounded }
 import ./ends { Ends, Pose }
-import ./estimate
+import ./estimate { Estimate }
 import ./fraction { Fraction, whole }
 import ./interval { Imprecise, Interval }
 import ./proofs/algebra {
-  cancel_factor, magnitude, multiply_inequality, product_is_bounded, sums_keep_order,
+  cancel_common, cancel_factor, chain_equals, equal_products, equal_sums, keep_order, magnitude,
+  multiply_inequality, product_is_bounded, product_is_within, sum_is_within, sums_keep_order,
 }
-import ./rational { Rational }
+import ./rational { Rational, Vector }
 import ./series { Point }
+import ./shape { Shape, curvature_changes_steadily, degrees_turned, heading_rises_by }
 
 pub data Limits { max_curvature: Fraction, tolerance: Fraction }
   where max_curvature.sign() >= 0, tolerance.sign() > 0
@@ -42,20 +44,6 @@ const max_swing = 180
 
 fn ends_swing_too_far(turn: Fraction) -> Bool { turn.abs().is_above(whole(max_swing)) }
 
-// Returns true if the heading rises by 180 degrees at most, from `from` steps along the curve to
-// `to` steps along it. This goes by the heading's formula, and not by the rule below.
-spec fn rises_by_half_a_turn_at_most(
-  turn: Rational,
-  bend: Rational,
-  from: Int,
-  to: Int,
-  steps: Int,
-) -> Bool {
-  rise_from_turn = turn.top * bend.bottom * (to - from) * steps
-  rise_from_bend = bend.top * turn.bottom * (to * (to - steps) - from * (from - steps))
-  rise_from_turn + rise_from_bend <= 180 * turn.bottom * bend.bottom * steps * steps
-}
-
 // The headings that are farthest apart are at the ends, unless the bend is larger than the turn.
 // Then there's an inflection, whose heading is (turn + bend)^2 / (4 bend) from the sharper end's.
 // Both are taken without their signs.
@@ -76,22 +64,18 @@ fn inflection_swings_too_far(turn: Fraction, bend: Fraction) -> Bool {
 }
 
 fn loops(turn: Fraction, bend: Interval) -> Bool {
-  // On a curve that passes, no two points have headings that are more than 180 degrees apart.
-  claim every exact: Rational, from: Int, to: Int, steps: Int {
-    if succeeds and not result and bend.holds(exact) and 0 <= from <= steps and 0 <= to <= steps {
-      rises_by_half_a_turn_at_most(turn.value(), exact, from, to, steps)
+  claim every shape: Shape, from: Rational, to: Rational {
+    if succeeds
+        and not result
+        and shape.turn == turn.value()
+        and bend.holds(shape.bend)
+        and from.is_share()
+        and to.is_share() {
+      not shape.heading(to).minus(shape.heading(from)).exceeds(rational.of(180))
     }
   } by {
     prove magnitude(turn.value().top) <= 180 * turn.value().bottom
-    swing_is_bounded(
-      turn.value(),
-      exact,
-      turn.value().abs(),
-      bend.abs().high().value(),
-      from,
-      to,
-      steps,
-    )
+    headings_are_close(shape, bend.abs().high().value(), from, to)
   }
 
   // The swing grows with the size of the bend.
@@ -103,34 +87,46 @@ fn loops(turn: Fraction, bend: Interval) -> Bool {
   false
 }
 
-// Returns true if a curvature that goes steadily from `start` to `end` in `steps` steps is within
-// the limit after `step` of them, in either direction.
-spec fn is_within_on_the_way(
-  start: Rational,
-  end: Rational,
-  step: Int,
-  steps: Int,
-  limit: Rational,
-) -> Bool {
-  top = start.top * end.bottom * (steps - step) + end.top * start.bottom * step
-  magnitude(top) * limit.bottom <= limit.top * start.bottom * end.bottom * steps
-}
-
 // Curvature changes at a steady rate, so it's greatest at one of the ends.
-fn peak_curvature(at_start: Interval, at_end: Interval) -> Interval {
-  // The curvature at any step along the curve is within the peak's upper bound.
-  claim every start: Rational, end: Rational, step: Int, steps: Int {
-    if at_start.holds(start) and at_end.holds(end) and 0 <= step <= steps {
-      is_within_on_the_way(start, end, step, steps, result.high().value())
-    }
+fn peak_curvature(curve: Clothoid) -> Estimate {
+  claim every shape: Shape {
+    if succeeds and curve.may_be(shape) { result.holds(sharper_end(shape)) }
   } by {
-    prove at_start.abs().holds(start.abs()) and at_end.abs().holds(end.abs())
-    prove not start.abs().exceeds(result.high().value())
-      and not end.abs().exceeds(result.high().value())
-    ends_bound_the_rest(start, end, step, steps, result.high().value())
+    if curve.facts.curvature is some(exact) { arc_is_steady(shape, exact.value()) }
   }
 
-  at_start.abs().larger(at_end.abs())
+  claim if succeeds and curve.facts.curvature is some(exact) { result.holds(exact.value().abs()) }
+
+  bounds = curve.curvature(whole(0)).abs().larger(curve.curvature(whole(1)).abs())
+  estimate.of(bounds, curve.facts.curvature.map(exact => exact.abs()))
+}
+
+fn check_curvature(curve: Clothoid, limit: Fraction) {
+  claim every shape: Shape, t: Rational {
+    if succeeds and curve.may_be(shape) and t.is_share() {
+      shape.curvature(t).is_within(limit.value())
+    }
+  } by {
+    ends_bound_the_rest(shape, t, limit.value())
+  }
+
+  claim if succeeds and curve.facts.curvature is some(exact) {
+    exact.value().is_within(limit.value())
+  }
+
+  // A refusal is deserved, and names the right curvature.
+  claim every shape: Shape {
+    if fails Refusal.too_sharp(named) and curve.may_be(shape) {
+      sharper_end(shape).exceeds(limit.value()) and named.is_six_digits_of(sharper_end(shape))
+    }
+  }
+
+  peak = peak_curvature(curve)
+  if peak.is_above(limit) { fail Refusal.too_sharp(digits.to_six_digits(peak)) }
+}
+
+spec fn sharper_end(shape: Shape) -> Rational {
+  shape.curvature(rational.of(0)).abs().larger(shape.curvature(rational.of(1)).abs())
 }
 
 fn gap(bounds: Interval, target: Fraction) -> Interval {
@@ -142,26 +138,16 @@ fn gap(bounds: Interval, target: Fraction) -> Interval {
 }
 
 fn misses(far_end: Point, target: Pose, tolerance: Fraction) -> Bool {
-  claim every exact_x: Rational, exact_y: Rational {
-    if succeeds and not result and far_end.x.holds(exact_x) and far_end.y.holds(exact_y) {
-      not exact_x.minus(target.x.value())
-        .abs()
-        .squared()
-        .plus(exact_y.minus(target.y.value()).abs().squared())
-        .exceeds(tolerance.value().squared())
+  claim every exact: Vector {
+    if succeeds and not result and far_end.holds(exact) {
+      exact.is_near(target.point(), tolerance.value())
     }
   } by {
-    spec x = gap(far_end.x, target.x)
-    spec y = gap(far_end.y, target.y)
-    prove x.holds(exact_x.minus(target.x.value()).abs())
-    prove y.holds(exact_y.minus(target.y.value()).abs())
-    nearer_is_within(
-      exact_x.minus(target.x.value()).abs(),
-      exact_y.minus(target.y.value()).abs(),
-      x.high().value(),
-      y.high().value(),
-      tolerance.value().squared(),
-    )
+    spec (x, y) = (gap(far_end.x, target.x), gap(far_end.y, target.y))
+    spec miss = exact.minus(target.point())
+    prove x.holds(miss.x.abs())
+    prove y.holds(miss.y.abs())
+    nearer_is_within(miss, x.high().value(), y.high().value(), tolerance.value().squared())
   }
 
   (x, y) = (gap(far_end.x, target.x), gap(far_end.y, target.y))
@@ -179,21 +165,22 @@ pub fn check_ends(ramp_ends: Ends) {
   if ends_swing_too_far(ramp_ends.turn()) { fail Refusal.loops }
 }
 
+// Says that no shape that the curve may be loops, is too sharp anywhere or misses the target.
+pub spec fn keeps_rules(curve: Clothoid, target: Pose, limits: Limits) -> Bool {
+  every shape: Shape, t: Rational, other: Rational {
+    if curve.may_be(shape) and t.is_share() and other.is_share() {
+      not shape.heading(t).minus(shape.heading(other)).exceeds(rational.of(180))
+        and shape.curvature(t).is_within(limits.max_curvature.value())
+        and shape.position(rational.of(1)).is_near(target.point(), limits.tolerance.value())
+    }
+  }
+}
+
 // Judges the curve itself, whatever the iteration made of it.
 pub fn check_curve(curve: Clothoid, ramp_ends: Ends, limits: Limits) {
-  claim if succeeds {
-    loops(curve.facts.turn, curve.bend) returned false
-      and estimate.Estimate.is_above(_, limits.max_curvature) returned false
-      and misses(_, ramp_ends.end, limits.tolerance) returned false
-  }
+  claim if succeeds { keeps_rules(curve, ramp_ends.end, limits) }
 
   if loops(curve.facts.turn, curve.bend) { fail Refusal.loops }
-
-  peak = estimate.of(
-    peak_curvature(curve.curvature(whole(0)), curve.curvature(whole(1))),
-    curve.facts.curvature.map(curvature => curvature.abs()),
-  )
-  if peak.is_above(limits.max_curvature) { fail Refusal.too_sharp(digits.to_six_digits(peak)) }
-
+  check_curvature(curve, limits.max_curvature)
   if misses(curve.position(whole(1)), ramp_ends.end, limits.tolerance) { fail Refusal.misses }
 }

@@ -56,6 +56,16 @@ test "the limit holds at either end, and in either direction" {
   expect judge(end, refused) fails :too_sharp(_)
 }
 
+test "a refusal names the curvature at the sharper end" {
+  (start, end) = each(("0 0 0", "100 30 40"), ("100 30 220", "0 0 180"))
+  ramp_ends = ends_at(start, end)
+  expect check_curve(
+    clothoid.fit(ramp_ends, 128),
+    ramp_ends,
+    limits_of("0.005", "0.001"),
+  ) fails :too_sharp(peak) and peak.scientific() == "9.76616e-03"
+}
+
 test "an arc may be exactly as sharp as the limit" {
   // Each of these has a radius of 100.
   (start, end) = each(("0 0 -30", "100 0 30"), ("0 0 0", "100 -100 -90"), ("0 0 0", "0 200 180"))

@@ -21,8 +21,6 @@ pub spec data Shape {
 }
 
 // In these, t is the share of the length.
-pub spec fn is_share(t: Rational) -> Bool { 0 <= t.top <= t.bottom }
-
 pub spec fn Shape.distance(self, t: Rational) -> Rational { @length.times(t) }
 
 pub spec fn Shape.heading(self, t: Rational) -> Rational {

@@ -37,6 +37,15 @@ proof fn swing_between_points(turn: Int, bend: Int, limit: Int, apart: Int, step
   }
 }
 
+// Returns how far the heading rises from `from` steps along the curve to `to` steps along it.
+spec fn rise(turn: Rational, bend: Rational, from: Int, to: Int, steps: Int) -> Rational {
+  require steps > 0
+
+  from_turn = turn.top * bend.bottom * (to - from) * steps
+  from_bend = bend.top * turn.bottom * (to * (to - steps) - from * (from - steps))
+  Rational { top: from_turn + from_bend, bottom: turn.bottom * bend.bottom * steps * steps }
+}
+
 // What holds for the largest bend, without its sign, holds for any smaller one.
 proof fn swing_is_bounded(
   turn: Rational,
@@ -47,12 +56,12 @@ proof fn swing_is_bounded(
   to: Int,
   steps: Int,
 ) {
-  require 0 <= from <= steps, 0 <= to <= steps, magnitude(turn.top) <= 180 * turn.bottom
+  require steps > 0, 0 <= from <= steps, 0 <= to <= steps, magnitude(turn.top) <= 180 * turn.bottom
   require turn_size.top == magnitude(turn.top), turn_size.bottom == turn.bottom
   require magnitude(bend.top) * largest.bottom <= largest.top * bend.bottom
   require is_close_to_inflection(turn_size, largest)
 
-  claim rises_by_half_a_turn_at_most(turn, bend, from, to, steps)
+  claim not rise(turn, bend, from, to, steps).exceeds(rational.of(180))
 
   spec (a, b, c, d) = (turn_size.top, turn.bottom, largest.top, largest.bottom)
   spec (e, f) = (magnitude(bend.top), bend.bottom)
@@ -74,22 +83,134 @@ proof fn swing_is_bounded(
   product_is_bounded(bend.top * b, (to - from) * (to + from - steps), e * b, by_bend)
 }
 
-proof fn ends_bound_the_rest(
-  start: Rational,
-  end: Rational,
-  step: Int,
-  steps: Int,
+proof fn cancel_start(start: Rational, a: Rational, b: Rational) {
+  claim a.minus(start).minus(b.minus(start)).equals(a.minus(b))
+
+  cancel_common(a.minus(start).minus(b.minus(start)), a.minus(b), start.bottom * start.bottom)
+}
+
+proof fn count_in_steps(
+  turn: Int,
+  bend: Int,
+  early: Int,
+  late: Int,
+  rise: Int,
+  from: Rational,
+  to: Rational,
+) {
+  spec (first, last, steps) = (from.top * to.bottom, to.top * from.bottom, from.bottom * to.bottom)
+
+  require early == turn * from.top * from.bottom + bend * from.top * (from.top - from.bottom)
+  require late == turn * to.top * to.bottom + bend * to.top * (to.top - to.bottom)
+  require rise
+    == turn * (last - first) * steps + bend * (last * (last - steps) - first * (first - steps))
+
+  claim late * from.bottom * from.bottom - early * to.bottom * to.bottom == rise
+}
+
+proof fn headings_are_close(shape: Shape, largest: Rational, from: Rational, to: Rational) {
+  require from.is_share(), to.is_share(), magnitude(shape.turn.top) <= 180 * shape.turn.bottom
+  require not shape.bend.abs().exceeds(largest), is_close_to_inflection(shape.turn.abs(), largest)
+
+  claim not shape.heading(to).minus(shape.heading(from)).exceeds(rational.of(180))
+
+  // Count both points in steps of one size.
+  spec (first, last, steps) = (from.top * to.bottom, to.top * from.bottom, from.bottom * to.bottom)
+  swing_is_bounded(shape.turn, shape.bend, shape.turn.abs(), largest, first, last, steps)
+
+  spec in_steps = rise(shape.turn, shape.bend, first, last, steps)
+  spec by_shares = degrees_turned(shape, to).minus(degrees_turned(shape, from))
+  spec turn = shape.turn.top * shape.bend.bottom
+  spec bend = shape.bend.top * shape.turn.bottom
+  count_in_steps(
+    turn,
+    bend,
+    degrees_turned(shape, from).top,
+    degrees_turned(shape, to).top,
+    in_steps.top,
+    from,
+    to,
+  )
+  prove by_shares.top
+    == shape.turn.bottom * shape.bend.bottom * (
+      degrees_turned(shape, to).top * from.bottom * from.bottom
+        - degrees_turned(shape, from).top * to.bottom * to.bottom
+    )
+  cancel_common(by_shares, in_steps, shape.turn.bottom * shape.bend.bottom)
+
+  spec (start, early, late) = (shape.start_heading, shape.heading(from), shape.heading(to))
+  spec from_start = late.minus(start).minus(early.minus(start))
+  heading_rises_by(shape, from)
+  heading_rises_by(shape, to)
+  equal_sums(
+    late.minus(start),
+    degrees_turned(shape, to),
+    early.minus(start).negated(),
+    degrees_turned(shape, from).negated(),
+  )
+  cancel_start(start, late, early)
+  chain_equals(late.minus(early), from_start, by_shares)
+  chain_equals(late.minus(early), by_shares, in_steps)
+  keep_order(late.minus(early), in_steps, rational.of(180))
+}
+
+proof fn mixture_is_within(
+  x: Rational,
+  first: Rational,
+  last: Rational,
+  t: Rational,
   limit: Rational,
 ) {
-  require 0 <= step <= steps
-  require magnitude(start.top) * limit.bottom <= limit.top * start.bottom
-  require magnitude(end.top) * limit.bottom <= limit.top * end.bottom
+  spec rest = rational.of(1).minus(t)
 
-  claim is_within_on_the_way(start, end, step, steps, limit)
+  require t.is_share(), x.equals(first.times(rest).plus(last.times(t)))
+  require not first.abs().larger(last.abs()).exceeds(limit)
 
-  spec (start_weight, end_weight) = (end.bottom * (steps - step), start.bottom * step)
-  product_is_bounded(start.top * limit.bottom, start_weight, limit.top * start.bottom, start_weight)
-  product_is_bounded(end.top * limit.bottom, end_weight, limit.top * end.bottom, end_weight)
+  claim x.is_within(limit)
+
+  keep_order(first.abs(), last.abs(), limit)
+  keep_order(last.abs(), first.abs(), limit)
+  product_is_within(first, rest, limit, rest)
+  product_is_within(last, t, limit, t)
+
+  spec (mixture, bound) =
+    (first.times(rest).plus(last.times(t)), limit.times(rest).plus(limit.times(t)))
+  sum_is_within(first.times(rest), last.times(t), limit.times(rest), limit.times(t))
+  cancel_common(bound, limit, limit.bottom * t.bottom * t.bottom)
+  keep_order(mixture.abs(), bound, limit)
+  equal_sizes(x, mixture)
+  keep_order(x.abs(), mixture.abs(), limit)
+}
+
+proof fn equal_sizes(a: Rational, b: Rational) {
+  require a.equals(b)
+
+  claim a.abs().equals(b.abs())
+}
+
+proof fn ends_bound_the_rest(shape: Shape, t: Rational, limit: Rational) {
+  require t.is_share(), not sharper_end(shape).exceeds(limit)
+
+  claim shape.curvature(t).is_within(limit)
+
+  curvature_changes_steadily(shape, t)
+  mixture_is_within(
+    shape.curvature(t),
+    shape.curvature(rational.of(0)),
+    shape.curvature(rational.of(1)),
+    t,
+    limit,
+  )
+}
+
+proof fn arc_is_steady(shape: Shape, exact: Rational) {
+  require shape.bend.top == 0, shape.curvature(rational.of(0)).equals(exact)
+
+  claim sharper_end(shape).equals(exact.abs())
+
+  prove shape.degrees_per_share(rational.of(1)) == shape.degrees_per_share(rational.of(0))
+
+  equal_sizes(shape.curvature(rational.of(0)), exact)
 }
 
 proof fn squares_keep_order(a: Rational, b: Rational) {
@@ -101,17 +222,15 @@ proof fn squares_keep_order(a: Rational, b: Rational) {
   product_is_bounded(small, small, large, large)
 }
 
-proof fn nearer_is_within(
-  x: Rational,
-  y: Rational,
-  far_x: Rational,
-  far_y: Rational,
-  limit: Rational,
-) {
-  require x.top >= 0, y.top >= 0, not x.exceeds(far_x), not y.exceeds(far_y)
+proof fn nearer_is_within(miss: Vector, far_x: Rational, far_y: Rational, limit: Rational) {
+  spec (x, y) = (miss.x.abs(), miss.y.abs())
+
+  require not x.exceeds(far_x), not y.exceeds(far_y)
   require not far_x.squared().plus(far_y.squared()).exceeds(limit)
 
-  claim not x.squared().plus(y.squared()).exceeds(limit)
+  claim not miss.length_squared().exceeds(limit)
+
+  prove x.squared() == miss.x.squared() and y.squared() == miss.y.squared()
 
   // Each square is at most its bound's square, so their sum is at most the bounds' sum.
   squares_keep_order(x, far_x)

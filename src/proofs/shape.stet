@@ -31,12 +31,22 @@ proof fn cancel_start(start: Rational, a: Rational, b: Rational) {
 }
 
 // This is turn * t + bend * (t^2 - t), over its least denominator.
-spec fn degrees_turned(shape: Shape, t: Rational) -> Rational {
+pub spec fn degrees_turned(shape: Shape, t: Rational) -> Rational {
   (turn, bend) = (shape.turn.top * shape.bend.bottom, shape.bend.top * shape.turn.bottom)
   Rational {
     top: turn * t.top * t.bottom + bend * t.top * (t.top - t.bottom),
     bottom: shape.turn.bottom * shape.bend.bottom * t.bottom * t.bottom,
   }
+}
+
+pub proof fn heading_rises_by(shape: Shape, t: Rational) {
+  spec turned = shape.heading(t).minus(shape.start_heading)
+  claim turned.equals(degrees_turned(shape, t))
+
+  spec (by_turn, by_bend) = (shape.turn.times(t), shape.bend.times(t.squared().minus(t)))
+  cancel_start(shape.start_heading, by_turn, by_bend)
+  cancel_common(by_turn.plus(by_bend), degrees_turned(shape, t), t.bottom * t.bottom)
+  chain_equals(turned, by_turn.plus(by_bend), degrees_turned(shape, t))
 }
 
 // The radians turned at t are the degree times a mixture of `first` and `second`.
@@ -48,22 +58,14 @@ proof fn turned_by(
   second: Rational,
   v: Rational,
 ) {
-  spec (by_turn, by_bend) = (shape.turn.times(t), shape.bend.times(t.squared().minus(t)))
-
   require first.times(u).plus(second.times(v)).equals(degrees_turned(shape, t))
 
   claim shape.radians_turned(t)
     .equals(first.times(shape.degree).times(u).plus(second.times(shape.degree).times(v)))
 
   spec turned = shape.heading(t).minus(shape.start_heading)
-  cancel_common(by_turn.plus(by_bend), degrees_turned(shape, t), t.bottom * t.bottom)
-  chain_equals(
-    by_turn.plus(by_bend),
-    degrees_turned(shape, t),
-    first.times(u).plus(second.times(v)),
-  )
-  cancel_start(shape.start_heading, by_turn, by_bend)
-  chain_equals(turned, by_turn.plus(by_bend), first.times(u).plus(second.times(v)))
+  heading_rises_by(shape, t)
+  chain_equals(turned, degrees_turned(shape, t), first.times(u).plus(second.times(v)))
   scale_mixture(turned, first, u, second, v, shape.degree)
 }
 
