@@ -12,10 +12,10 @@ import ./estimate { Estimate }
 import ./exact { Facts }
 import ./fraction { Fraction, whole }
 import ./interval { Bits, Imprecise, Interval }
-import ./proofs/algebra { add_nothing, equal_products }
+import ./proofs/algebra { add_nothing, chain_equals, equal_products }
 import ./rational { Rational }
 import ./series { Point, Tangent }
-import ./shape { Shape }
+import ./shape { Shape, arc_has_one_curvature, heading_at_ends }
 
 // Newton iteration doubles the correct digits at each step, so it's lost if it needs this many.
 const max_steps = 50
@@ -181,18 +181,26 @@ pub fn Clothoid.distance(self, t: Fraction) -> Estimate {
 }
 
 pub fn Clothoid.heading(self, t: Fraction) -> Estimate {
+  spec first = @facts.ends.start.heading.value()
   claim every curve: Shape {
     if @may_be(curve) { result.holds(curve.heading(t.value())) }
   } by {
-    spec on_arc = curve.start_heading.plus(curve.turn.times(t.value()))
     spec bulge = t.value().squared().minus(t.value())
     prove if @facts.is_arc or bulge.top == 0 { curve.bend.times(bulge).top == 0 }
-    add_nothing(on_arc, curve.bend.times(bulge))
+    add_nothing(first.plus(curve.turn.times(t.value())), curve.bend.times(bulge))
   }
+
+  claim if t.value().top == 0 { result.holds(first) }
+  claim if t.value().equals(rational.of(1)) { result.holds(first.plus(@facts.turn.value())) }
 
   on_arc = @facts.ends.start.heading.plus(@facts.turn.times(t))
   bulge = t.squared().minus(t)
   is_exact = @facts.is_arc or bulge.sign() == 0
+  proof heading_at_ends(first, @facts.turn.value(), t.value())
+  prove if t.value().equals(rational.of(1)) {
+    is_exact and first.plus(@facts.turn.value()).equals(on_arc.value())
+  }
+
   estimate.of(@around(on_arc).plus(@bend.scaled(bulge)), if is_exact { on_arc } else { none })
 }
 
@@ -205,4 +213,18 @@ pub fn Clothoid.curvature(self, t: Fraction) -> Interval {
 
   degrees_per_share = @around(@facts.turn).plus(@bend.scaled(t.times(whole(2)).minus(whole(1))))
   degrees_per_share.times(@degree).times(@length.reciprocal())
+}
+
+// This is the curvature again, with its exact value if it has one.
+pub fn Clothoid.best_curvature(self, t: Fraction) -> Estimate {
+  claim every curve: Shape {
+    if succeeds and @may_be(curve) { result.holds(curve.curvature(t.value())) }
+  } by {
+    if @facts.curvature is some(exact) {
+      arc_has_one_curvature(curve, t.value())
+      chain_equals(curve.curvature(t.value()), curve.curvature(rational.of(0)), exact.value())
+    }
+  }
+
+  estimate.of(@curvature(t), @facts.curvature)
 }

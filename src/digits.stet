@@ -12,6 +12,8 @@ pub data Rounded { units: Integer, exponent: Int }
 
 pub fn Rounded.number(self) -> Fraction { fraction.decimal(@units, @exponent) }
 
+pub spec fn Rounded.value(self) -> Rational { rational.decimal(@units.value(), @exponent) }
+
 // Returns true if this is the nearest number to `x` that ends at its last digit. If two are equally
 // near, it has to be the one that's farther from zero.
 pub spec fn Rounded.is_rounding_of(self, x: Rational) -> Bool {

@@ -8,6 +8,8 @@ import ./rational { Rational }
 pub type Estimate { pub readonly low: Fraction, pub readonly high: Fraction }
 
 pub spec fn Estimate.holds(self, x: Rational) -> Bool {
+  opaque
+
   not @low.value().exceeds(x) and not x.exceeds(@high.value())
 }
 

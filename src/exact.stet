@@ -122,10 +122,16 @@ fn over_side(radii: Int, side: Fraction) -> Fraction {
 
 // In these, t is the share of the length, from 0 to 1.
 pub fn Facts.x(self, t: Fraction) -> Fraction? {
+  claim if t.value().top == 0 { result == @ends.start.x }
+  claim if t.value().equals(rational.of(1)) { result == @ends.end.x }
+
   @coordinate(@ends.start.x, @ends.end.x, @ends.start.heading, t)
 }
 
 pub fn Facts.y(self, t: Fraction) -> Fraction? {
+  claim if t.value().top == 0 { result == @ends.start.y }
+  claim if t.value().equals(rational.of(1)) { result == @ends.end.y }
+
   @coordinate(@ends.start.y, @ends.end.y, @ends.start.heading.minus(whole(90)), t)
 }
 

@@ -1,12 +1,17 @@
 // Fits a ramp, judges it and works out its table, with as many bits as it takes to be sure of each
 // verdict and each digit.
+part proofs/ramp
+
 import ./clothoid { Clothoid, Diverged }
 import ./digits { Rounded }
-import ./ends { Ends }
+import ./ends { Ends, Pose }
 import ./estimate
 import ./fraction { Fraction }
 import ./interval { Bits, Imprecise }
+import ./proofs/algebra { keep_order, magnitude, product_is_within, sum_is_within }
+import ./rational { Rational, Vector }
 import ./refusal { Limits, Refusal }
+import ./shape { Shape }
 
 // An ordinary ramp needs only the first of these. The last is some 4,900 digits. Of the inputs that
 // `fraction.max_digits` allows, the hardest that's known has a curvature near 1e-1605.
@@ -20,43 +25,150 @@ pub data Request { ends: Ends, limits: Limits, points: PointCount }
 
 pub data Row { distance: Rounded, x: Rounded, y: Rounded, heading: Rounded, curvature: Rounded }
 
-pub data Ramp { length: Rounded, rows: List<Row> }
+pub data Ramp { length: Rounded, rows: List<Row>, curve: ProofOnly<Clothoid> }
+
+// Says that a row is the curve's at the share t of its length, to the last digit.
+pub spec fn Row.is_at(self, curve: Clothoid, t: Fraction) -> Bool {
+  opaque
+
+  every shape: Shape {
+    if curve.may_be(shape) {
+      @distance.is_rounding_of(shape.distance(t.value()))
+        and @x.is_rounding_of(exact_or(curve.facts.x(t), shape.position(t.value()).x))
+        and @y.is_rounding_of(exact_or(curve.facts.y(t), shape.position(t.value()).y))
+        and @heading.is_rounding_of(shape.heading(t.value()))
+        and @curvature.is_six_digits_of(shape.curvature(t.value()))
+    }
+  }
+}
+
+// No partial sum of a series is exactly its limit, so it may round the other way at a tie.
+pub spec fn exact_or(exact: Fraction?, from_series: Rational) -> Rational {
+  if exact is some(known) { known.value() } else { from_series }
+}
+
+pub spec fn Row.has_places(self, places: Int) -> Bool {
+  @distance.exponent == -places
+    and @x.exponent == -places
+    and @y.exponent == -places
+    and @heading.exponent == -6
+}
+
+pub spec fn Row.shows(self, point: Vector, heading: Rational) -> Bool {
+  opaque
+
+  @x.is_rounding_of(point.x) and @y.is_rounding_of(point.y) and @heading.is_rounding_of(heading)
+}
+
+pub spec fn Row.point(self) -> Vector { Vector { x: @x.value(), y: @y.value() } }
+
+// Says that the rows are evenly spaced along the curve, from its start to its end.
+pub spec fn Ramp.is_table_of_curve(self, points: Int) -> Bool {
+  @rows.size == points
+    and points >= 2
+    and (every i in 0..@rows.size { @rows[i].is_at(@curve, fraction.ratio(i, @rows.size - 1)) })
+    and (every row in @rows { row.has_places(-@length.exponent) })
+    and @length == @rows[points - 1].distance
+}
+
+// Says that the first and last rows are the designer's two ends, without looking at the curve. The
+// last heading may differ by whole turns.
+pub spec fn Ramp.joins(self, given: Ends) -> Bool {
+  last_heading = given.start.heading.value().plus(@curve.facts.turn.value())
+  @rows.size >= 2
+    and @rows[0].shows(given.start.point(), given.start.heading.value())
+    and @rows[@rows.size - 1].shows(given.end.point(), last_heading)
+    and ends.is_same_direction(last_heading, given.end.heading.value())
+}
 
 // Returns how many decimal places a length or a position needs, so that rounding it can't take the
 // table's last point outside the tolerance.
 fn places_for(tolerance: Fraction) -> Size {
+  claim result >= 6 and not rational.decimal(1, -result).exceeds(tolerance.value())
+  claim result == 6 or rational.decimal(1, 1 - result).exceeds(tolerance.value())
+
   var places: Size = usual_places
   while fraction.power_of_ten(-places).is_above(tolerance) { places += 1 }
   places
 }
 
 fn row_at(curve: Clothoid, t: Fraction, places: Size) -> Row {
+  spec start = curve.facts.ends.start
+  spec end = curve.facts.ends.end
+  claim if succeeds { result.is_at(curve, t) and result.has_places(places) }
+  claim if succeeds and t.value().top == 0 { result.shows(start.point(), start.heading.value()) }
+  claim if succeeds and t.value().equals(rational.of(1)) {
+    result.shows(end.point(), start.heading.value().plus(curve.facts.turn.value()))
+  }
+
   position = curve.position(t)
   Row {
     distance: digits.to_places(curve.distance(t), places),
     x: digits.to_places(estimate.of(position.x, curve.facts.x(t)), places),
     y: digits.to_places(estimate.of(position.y, curve.facts.y(t)), places),
     heading: digits.to_places(curve.heading(t), usual_places),
-    curvature: digits.to_six_digits(estimate.of(curve.curvature(t), curve.facts.curvature)),
+    curvature: digits.to_six_digits(curve.best_curvature(t)),
   }
 }
 
 fn tabulate(curve: Clothoid, points: PointCount, places: Size) -> Ramp {
+  claim if succeeds {
+    result.curve == curve
+      and result.length.exponent == -places
+      and result.is_table_of_curve(points)
+      and result.joins(curve.facts.ends)
+  }
+
+  spec start = curve.facts.ends.start
+  spec end = curve.facts.ends.end
   var rows = List<Row>()
   for i in 0..points {
+    invariant rows.size == i
+    invariant every done in 0..i { rows[done].is_at(curve, fraction.ratio(done, points - 1)) }
+    invariant every row in rows { row.has_places(places) }
+    invariant if i > 0 { rows[0].shows(start.point(), start.heading.value()) }
+    invariant if i == points {
+      rows[i - 1].shows(end.point(), start.heading.value().plus(curve.facts.turn.value()))
+    }
+
     rows.push(row_at(curve, fraction.ratio(i, points - 1), places))
   }
 
-  Ramp { length: digits.to_places(curve.distance(fraction.whole(1)), places), rows }
+  Ramp { length: rows[points - 1].distance, rows, curve: proof_only(curve) }
+}
+
+// Says all that's claimed of a ramp that's given to the designer.
+pub spec fn Ramp.answers(self, request: Request) -> Bool {
+  opaque
+
+  @curve.facts.ends == request.ends
+    and refusal.keeps_rules(@curve, request.ends.end, request.limits)
+    and @is_table_of_curve(request.points)
+    and @joins(request.ends)
+    and @length.exponent <= -6
+    and @rows[request.points - 1].point()
+      .is_near(request.ends.end.point(), request.limits.tolerance.value())
 }
 
 fn design_with(request: Request, bits: Bits) -> Ramp {
+  claim if succeeds { result.answers(request) }
+
   curve = clothoid.fit(request.ends, bits) catch Diverged(_) { fail Refusal.diverged }
   refusal.check_curve(curve, request.ends, request.limits)
-  tabulate(curve, request.points, places_for(request.limits.tolerance))
+  accepted = tabulate(curve, request.points, places_for(request.limits.tolerance))
+  spec last = accepted.rows[request.points - 1]
+  proof rounding_stays_near(
+    last.x,
+    last.y,
+    request.ends.end.point(),
+    request.limits.tolerance.value(),
+  )
+  accepted
 }
 
 pub fn design(request: Request) -> Ramp {
+  claim if succeeds { result.answers(request) }
+
   // Each row comes from a curve that has passed the checks, against the designer's ends and limits.
   claim before row_at(curve, _, _) {
     refusal.check_curve(curve, request.ends, request.limits) returned _

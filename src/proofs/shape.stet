@@ -74,3 +74,20 @@ proof fn cancel_length(a: Rational, length: Rational, share: Rational) {
 
   claim a.times(share).equals(a.times(length.reciprocal()).times(length.times(share)))
 }
+
+pub proof fn arc_has_one_curvature(shape: Shape, t: Rational) {
+  require shape.bend.top == 0
+
+  claim shape.curvature(t).equals(shape.curvature(of(0)))
+
+  spec (here, first) = (shape.degrees_per_share(t), shape.degrees_per_share(of(0)))
+  cancel_common(here, first, t.bottom)
+  equal_products(here, first, shape.degree)
+  equal_products(here.times(shape.degree), first.times(shape.degree), shape.length.reciprocal())
+}
+
+pub proof fn heading_at_ends(first: Rational, turn: Rational, t: Rational) {
+  claim if t.top == 0 or t.equals(of(1)) { t.squared().minus(t).top == 0 }
+  claim if t.top == 0 { first.equals(first.plus(turn.times(t))) }
+  claim if t.equals(of(1)) { first.plus(turn).equals(first.plus(turn.times(t))) }
+}
