@@ -1,7 +1,10 @@
 // Exact fractions. The designer's numbers are kept in this form, because rounding a survey
 // coordinate to a float can change every digit of a nearly straight ramp's curvature.
+part proofs/fraction
+
 import big { Integer }
 import ./rational { Rational }
+import ./spelling { Spelling }
 
 // How many digits a number may have on each side of its point, when it's written out in full. This
 // covers any float, and keeps an exponent such as 1e999999999 from using up the memory.
@@ -50,6 +53,25 @@ pub fn power_of_ten(exponent: Int) -> Fraction {
 // Reads a number such as -12.5, .5 or 1e-6. Returns none for anything else, or if it has more than
 // `max_digits` on one side of its point.
 pub fn parse(text: Str) -> Fraction? {
+  // A number is read as exactly what it spells, and is only rejected if it's too long.
+  claim every spelled: Spelling {
+    if spelled.is_of(text.lower_ascii()) {
+      if spelled.whole.size + spelled.scale() <= 400
+          and spelled.fraction.size - spelled.scale() <= 400 {
+        result is some(number) and number.value() == spelled.value()
+      } else {
+        result is none
+      }
+    }
+  } by {
+    finds_parts(spelled)
+  }
+
+  // Nothing else is read as a number.
+  claim if result is not none {
+    any spelled: Spelling { spelled.is_of(text.lower_ascii()) }
+  }
+
   lowered = text.lower_ascii()
   (signed, exponent_text) = lowered.cut('e')
   exponent = Int(try i32.of(try (exponent_text else "0").to_int()))
@@ -62,6 +84,14 @@ pub fn parse(text: Str) -> Fraction? {
   }
 
   magnitude = try big.Nat.parse_decimal(before_point + after_point)
+  prove Spelling {
+    sign: signed.bytes[..signed.size - unsigned.size],
+    whole: before_point,
+    has_point: rest is not none,
+    fraction: after_point,
+    exponent: if exponent_text is some(written) { written.bytes } else { none },
+  }.is_of(lowered)
+
   units = Integer.from_sign_and_magnitude(signed.starts_with("-"), magnitude)
   decimal(units, exponent - after_point.size)
 }
