@@ -6,6 +6,7 @@ import ./estimate { Estimate }
 import ./fraction { Fraction }
 import ./interval { Imprecise }
 import ./rational { Rational }
+import ./spelling { Spelling }
 
 // The number units * 10^exponent.
 pub data Rounded { units: Integer, exponent: Int }
@@ -114,8 +115,13 @@ pub fn to_six_digits(x: Estimate) -> Rounded {
   rounded
 }
 
-fn with_point(units: Integer, places: Int) -> Text {
-  figures = units.abs().decimal().pad_start(places + 1, '0')
+fn with_point(units: Integer, places: Size) -> Text {
+  claim result == spelling_of(units.value(), places).text()
+
+  unpadded = units.abs().decimal()
+  figures = unpadded.pad_start(places + 1, '0')
+  proof digits_are_characters(unpadded)
+  prove figures == zero_padded(max(units.value(), -units.value()), places + 1)
   point = figures.size - places
   sign = if units.negative { "-" } else { "" }
   "{sign}{figures[..point]}.{figures[point..]}"
@@ -125,6 +131,11 @@ fn with_point(units: Integer, places: Int) -> Text {
 pub fn Rounded.fixed(self) -> Text {
   require @exponent < 0
 
+  claim spelling.is_fixed(result, @value(), -@exponent) by {
+    spells_units(@units.value(), -@exponent)
+    prove spelling_of(@units.value(), -@exponent).shows(result, @value(), -@exponent)
+  }
+
   with_point(@units, -@exponent)
 }
 
@@ -132,7 +143,21 @@ pub fn Rounded.fixed(self) -> Text {
 pub fn Rounded.scientific(self) -> Text {
   require @units.is_zero() or @units.abs().decimal().size == 6
 
+  claim spelling.is_scientific(result, @value())
+
   exponent = @exponent + 5
   sign = if exponent < 0 { "-" } else { "+" }
-  "{with_point(@units, 5)}e{sign}{exponent.abs().zero_pad(2)}"
+  power = "{sign}{exponent.abs().zero_pad(2)}"
+  text = "{with_point(@units, 5)}e{power}"
+  proof {
+    spells_units(@units.value(), 5)
+    exponent_reads_back(exponent)
+    prove Spelling { ..spelling_of(@units.value(), 5), exponent: power.bytes }.shows(
+      text,
+      @value(),
+      5,
+    )
+  }
+
+  text
 }

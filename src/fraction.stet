@@ -1,7 +1,5 @@
 // Exact fractions. The designer's numbers are kept in this form, because rounding a survey
 // coordinate to a float can change every digit of a nearly straight ramp's curvature.
-part proofs/fraction
-
 import big { Integer }
 import ./rational { Rational }
 import ./spelling { Spelling }
@@ -64,7 +62,7 @@ pub fn parse(text: Str) -> Fraction? {
       }
     }
   } by {
-    finds_parts(spelled)
+    spelling.finds_parts(spelled)
   }
 
   // Nothing else is read as a number.

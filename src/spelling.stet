@@ -1,4 +1,6 @@
 // What a written number means, for claims only. Reading and writing are both judged by this.
+part proofs/spelling
+
 import ./rational { Rational }
 
 // The parts of a number such as -12.5e-3.
@@ -48,3 +50,37 @@ pub spec fn Spelling.value(self) -> Rational {
 }
 
 pub spec fn Spelling.is_of(self, text: [u8]) -> Bool { @is_valid() and text == @text() }
+
+// No text can be taken for two different numbers.
+pub proof fn has_one_meaning(a: Spelling, b: Spelling) {
+  require a.is_valid(), b.is_of(a.text())
+
+  claim a.value() == b.value()
+
+  finds_parts(a)
+  finds_parts(b)
+  prove a.sign == b.sign
+  prove a.unsigned() == (a.sign + a.unsigned())[a.sign.size..]
+  prove a.unsigned() == b.unsigned()
+}
+
+// Says that this is `text`, and spells x with this many places. Only a negative number has a sign.
+pub spec fn Spelling.shows(self, text: [u8], x: Rational, places: Int) -> Bool {
+  @is_of(text)
+    and @value() == x
+    and @sign == (if x.top < 0 { "-" } else { "" })
+    and @whole.size > 0
+    and @fraction.size == places
+}
+
+// Says that the text is x, written as in -12.500000.
+pub spec fn is_fixed(text: [u8], x: Rational, places: Int) -> Bool {
+  any spelled: Spelling { spelled.shows(text, x, places) and spelled.exponent is none }
+}
+
+// Says that the text is x, written as in -1.25000e-03.
+pub spec fn is_scientific(text: [u8], x: Rational) -> Bool {
+  any spelled: Spelling {
+    spelled.shows(text, x, 5) and spelled.whole.size == 1 and spelled.exponent is not none
+  }
+}

@@ -58,3 +58,47 @@ proof fn seven_digits_show(rounded: Rounded, x: Rational) {
 
   claim has_seven_digits(x, rounded.exponent) == not (-999_999 <= rounded.units.value() <= 999_999)
 }
+
+// Returns the parts of what `with_point` writes.
+spec fn spelling_of(units: Int, places: Int) -> Spelling {
+  require places >= 0
+
+  figures = zero_padded(max(units, -units), places + 1)
+  point = max(figures.size - places, 0)
+  Spelling {
+    sign: if units < 0 { "-" } else { "" },
+    whole: figures[..point],
+    has_point: true,
+    fraction: figures[point..],
+    exponent: none,
+  }
+}
+
+proof fn spells_units(units: Int, places: Int) {
+  require places >= 0
+
+  spec spelled = spelling_of(units, places)
+  claim spelled.is_valid() and spelled.units() == units
+  claim spelled.fraction.size == places
+    and spelled.whole.size == max(decimal(max(units, -units)).size - places, 1)
+
+  spec figures = zero_padded(max(units, -units), places + 1)
+  int_reads_back(max(units, -units), places + 1)
+  prove spelling.are_digits(figures)
+  prove spelled.whole + spelled.fraction == figures
+}
+
+proof fn exponent_reads_back(exponent: Int) {
+  claim parsed_int(
+    (if exponent < 0 { "-" } else { "+" }) + zero_padded(max(exponent, -exponent), 2)
+  ) == exponent
+
+  int_reads_back(max(exponent, -exponent), 2)
+  prove spelling.are_digits(zero_padded(max(exponent, -exponent), 2))
+}
+
+proof fn digits_are_characters(text: [u8]) {
+  require spelling.are_digits(text)
+
+  claim text.char_count() == text.size
+}

@@ -1,5 +1,5 @@
-// Why `parse` finds the parts of a spelling.
-part of fraction
+// Why cutting a spelling's text gives back its parts.
+part of spelling
 
 proof fn cuts_between(before: [u8], mark: u8, after: [u8]) {
   require not before.has(mark)
@@ -10,7 +10,7 @@ proof fn cuts_between(before: [u8], mark: u8, after: [u8]) {
   prove (before + [mark] + after).find(mark) == before.size
 }
 
-proof fn finds_parts(spelled: Spelling) {
+pub proof fn finds_parts(spelled: Spelling) {
   require spelled.is_valid()
 
   spec signed = spelled.sign + spelled.unsigned()
