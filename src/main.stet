@@ -12,6 +12,7 @@ import ./refusal { Limits }
 import ./report
 
 type Number { as_typed: Text, exact: Fraction }
+  claim fraction.parse(@as_typed) == @exact
 
 Number is Shown, FromText {
   misfit =
@@ -47,7 +48,15 @@ fn pose(numbers: (Number, Number, Number)) -> Pose {
   Pose { x: x.exact, y: y.exact, heading: heading.exact }
 }
 
+spec fn is_at(given: Pose, numbers: (Number, Number, Number)) -> Bool {
+  given.x == numbers.0.exact and given.y == numbers.1.exact and given.heading == numbers.2.exact
+}
+
 fn Options.request(self) -> Request {
+  claim is_at(result.ends.start, @start) and is_at(result.ends.end, @end)
+  claim result.limits.max_curvature == @max_curvature.exact
+  claim result.limits.tolerance == @tolerance.exact and result.points == @points
+
   Request {
     ends: Ends { start: pose(@start), end: pose(@end) },
     limits: Limits { max_curvature: @max_curvature.exact, tolerance: @tolerance.exact },
@@ -63,9 +72,19 @@ fn report_usage(error: cli.Error) -> u8 {
   cli.report(cli.invalid("clothoid", "--start and --end take three numbers, and other options one"))
 }
 
-fn main() -> u8 {
-  options = cli.read<Options>("clothoid") catch e { return report_usage(e) }
-  accepted = ramp.design(options.request()) catch refused {
+// Prints the table, or else why there's none.
+fn run(request: Request) -> u8 {
+  claim if result == 0 {
+    any ramp.design(_) returned accepted {
+      accepted.answers(request)
+        and io.printed() is some(output)
+        and report.is_report_of(output, accepted)
+    }
+  }
+
+  claim if ramp.design failed _ { result == 1 and io.printed() == "" }
+
+  accepted = ramp.design(request) catch refused {
     return io.report(1, "clothoid: refused: {system.unquoted_line(refused.reason())}")
   }
 
@@ -74,4 +93,15 @@ fn main() -> u8 {
   }
 
   0
+}
+
+fn main() -> u8 {
+  claim before run(request) {
+    any cli.read<Options>(_, _, _, _, _) returned options { request == options.request() }
+  }
+
+  claim never uses report.text except [run]
+
+  options = cli.read<Options>("clothoid") catch e { return report_usage(e) }
+  run(options.request())
 }

@@ -41,6 +41,16 @@ test "it takes negative numbers, and prints 11 rows by default" with scenarios {
   })
 }
 
+test "an end that's just short of halfway isn't rounded up" with scenarios {
+  (x, printed) = each(
+    ("100.00000049999999999999999999999999999999999999999", "100.000000"),
+    ("100.0000005", "100.000001"),
+  )
+  with_tool(() => {
+    expect run_to("{x} 30 40").stdout.lines()[13].words().get(1) == printed
+  })
+}
+
 test "a refusal gives its reason, and no table" with scenarios {
   with_tool(() => {
     expect run_to("-100 100 270")
