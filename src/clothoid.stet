@@ -103,6 +103,10 @@ fn Family.offset(self, bend: Fraction) -> Interval {
 
 // Returns an interval that holds the right bend.
 fn Family.solve(self, guess: Fraction) -> Interval {
+  claim if succeeds {
+    last Family.bracket returned bracketed and result == bracketed
+  }
+
   var bend = guess
   for _ in 0..max_steps {
     tangent = @tangent(@around(bend))
@@ -125,6 +129,15 @@ fn Family.solve(self, guess: Fraction) -> Interval {
 // Small steps don't show that there's a root nearby. But there has to be one between two bends
 // whose far ends are on opposite sides of the chord.
 fn Family.bracket(self, bend: Fraction, margin: Fraction) -> Interval {
+  // Wherever the root is between the two, it's in the answer.
+  claim every root: Rational {
+    if succeeds
+        and not bend.value().minus(margin.value()).exceeds(root)
+        and not root.exceeds(bend.value().plus(margin.value())) {
+      result.holds(root)
+    }
+  }
+
   (low, high) = (bend.minus(margin), bend.plus(margin))
   if @offset(low).is_above(whole(0)) == @offset(high).is_above(whole(0)) { fail Imprecise {} }
 

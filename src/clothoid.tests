@@ -1,6 +1,6 @@
 import ./digits
 import ./fraction { ratio }
-import ./helpers { ends_at, number }
+import ./helpers { encloses, ends_at, number }
 
 fn curve(start: Str, end: Str, bits: Bits = 256) -> Clothoid { fit(ends_at(start, end), bits) }
 
@@ -45,6 +45,18 @@ test "nearly straight ramps" {
 
 test "too few bits give no digits, and never wrong ones" {
   expect curve("0 0 0", "1000 1e-30 0", bits: 100).curvatures() fails Imprecise {}
+}
+
+// A bound that is drawn too tightly anywhere in the fit is likely to lose the curve.
+test "a rough fit holds the precise one" (start: i8, end: i8, rise: i8, few: u8) {
+  (from, to) = ("3 -7 {start / 2}.1", "203 {rise} {end / 2}")
+  (rough, precise) = (curve(from, to, bits: 80 + Int(few) % 24), curve(from, to))
+  expect encloses(rough.bend, precise.bend) and encloses(rough.length, precise.length)
+
+  t = ratio(2, 7)
+  expect encloses(rough.position(t).x, precise.position(t).x)
+  expect encloses(rough.position(t).y, precise.position(t).y)
+  expect encloses(rough.curvature(t), precise.curvature(t))
 }
 
 test "a bracket has to have the root in it" {

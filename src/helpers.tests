@@ -1,5 +1,6 @@
 import ./ends { Ends, Pose }
 import ./fraction { Fraction }
+import ./interval { Interval }
 
 pub fn number(text: Str) -> Fraction { fraction.parse(text) else panic("not a number") }
 
@@ -10,3 +11,7 @@ fn pose(text: Str) -> Pose {
 
 // Each end is written as "X Y HEADING".
 pub fn ends_at(start: Str, end: Str) -> Ends { Ends { start: pose(start), end: pose(end) } }
+
+pub fn encloses(outer: Interval, inner: Interval) -> Bool {
+  not outer.low().is_above(inner.low()) and not inner.high().is_above(outer.high())
+}

@@ -5,7 +5,7 @@ part proofs/interval
 
 import big { Integer }
 import ./fraction { Fraction }
-import ./proofs/algebra { chain_fractions, multiply_inequality }
+import ./proofs/algebra { chain_fractions, keep_order, multiply_inequality }
 import ./rational { Rational }
 
 // The failure of a step that can't be sure of its answer. More bits may settle it.
@@ -47,6 +47,13 @@ fn greatest(take a: Integer, take b: Integer) -> Integer {
 }
 
 pub fn between(low: Fraction, high: Fraction, bits: Bits) -> Interval {
+  claim every x: Rational {
+    if not low.value().exceeds(x) and not x.exceeds(high.value()) { result.holds(x) }
+  } by {
+    keep_order(result.low().value(), low.value(), x)
+    keep_order(x, high.value(), result.high().value())
+  }
+
   Interval {
     low_steps: divide_down(low.numerator.shl(bits), low.denominator),
     high_steps: divide_up(high.numerator.shl(bits), high.denominator),

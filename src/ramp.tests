@@ -89,6 +89,28 @@ test "headings carry on from the start's, with no jump" {
     == "350.000000 360.000000 370.000000"
 }
 
+// By mpmath, these swing through 180 degrees where the headings go on with 097 and 169.
+test "the edge of looping is found to the headings' last digit" {
+  (start, end, inside, outside) = each(
+    (
+      "126.530062091992888879618501072766385524523939604672",
+      "126.530062091992888879618501072766385524523939604672",
+      "09",
+      "10",
+    ),
+    (
+      "39.965158717973639180705884464351655869854936592420",
+      "139.965158717973639180705884464351655869854936592420",
+      "16",
+      "17",
+    ),
+  )
+
+  sign = each("", "-")
+  expect ramp("0 0 {sign}{start}{inside}", "100 0 {sign}{end}{inside}") succeeds
+  expect ramp("0 0 {sign}{start}{outside}", "100 0 {sign}{end}{outside}") fails Refusal.loops
+}
+
 test "a refusal reaches the caller" {
   expect ramp("0 0 0", "0 0 0") fails Refusal.ends_coincide
   expect ramp("0 0 180", "100 0 -180") fails Refusal.loops

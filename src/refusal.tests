@@ -109,6 +109,20 @@ test "a curve that converged on another point is refused" {
   expect check_curve(curve, half_a_millimeter_away, limits_of("1", "0.000499")) fails :misses
 }
 
+test "a curve that breaks several rules is refused for the first of looping, sharpness and missing" {
+  (elsewhere, limits) = (ends_at("0 0 0", "7 7 7"), limits_of("0", "0.001"))
+  expect check_curve(
+    clothoid.fit(ends_at("0 0 0", "-100 10 0"), 128),
+    elsewhere,
+    limits,
+  ) fails :loops
+  expect check_curve(
+    clothoid.fit(ends_at("0 0 0", "100 30 40"), 128),
+    elsewhere,
+    limits,
+  ) fails :too_sharp(_)
+}
+
 test "a curve isn't accepted while it may be outside the tolerance" {
   ramp_ends = ends_at("0 0 0", "100 30 40")
   expect check_curve(

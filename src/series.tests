@@ -1,5 +1,6 @@
 import ./digits
 import ./estimate
+import ./helpers { encloses }
 
 fn exactly(numerator: Int, denominator: Int, bits: Bits = 256) -> Interval {
   interval.around(ratio(numerator, denominator), bits)
@@ -59,4 +60,19 @@ test "rough bounds hold the precise answer" (linear: i8, quadratic: i8, few: u8)
   for (outer, inner) in [(rough.x, precise.x), (rough.y, precise.y)] {
     expect not outer.low().is_above(inner.low()) and not inner.high().is_above(outer.high())
   }
+}
+
+test "a rough degree holds the precise one" { expect encloses(degree(each(1..=130)), degree(256)) }
+
+test "a rough direction holds the precise one" (degrees: i16, few: u8) {
+  angle = whole(Int(degrees) % 181)
+  rough = direction(degree(12 + Int(few) % 32).scaled(angle))
+  precise = direction(degree(128).scaled(angle))
+  expect encloses(rough.x, precise.x) and encloses(rough.y, precise.y)
+}
+
+// The tests of ramps rely on pi to thousands of digits. This angle's sine is exactly a half.
+test "the degree is right at the highest precision" {
+  half = direction(degree(16_384).scaled(whole(30))).y
+  expect digits.to_places(estimate.of(half), 4900).fixed() == "0.5{"0".repeat(4899)}"
 }

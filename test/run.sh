@@ -44,6 +44,10 @@ expect_text out ' 9.76616e-400'
 expect_exit 0 --start 0 0 -1e-400 --end 1e399 0 2e-400 --max-curvature 1 --tolerance 1e-400
 expect_text out ' 2.43044e-1605'
 
+# This curvature is short of a tie by some 1e-1584 of itself, which takes the highest precision.
+expect_exit 0 --start 0 0 0 --end 1e399 1.0000025e-393 0 --max-curvature 1 --tolerance 1e-400
+expect_text out ' 6.00001e-1191'
+
 # Output that's lost isn't a success.
 if [ -w /dev/full ]; then
   code=0
