@@ -97,7 +97,7 @@ pub fn to_places(x: Estimate, places: Size) -> Rounded {
   claim if x.low == x.high { succeeds }
 
   rounded = nearest(x.low, -places)
-  if rounded != nearest(x.high, -places) { fail Imprecise {} }
+  if x.high != x.low and rounded != nearest(x.high, -places) { fail Imprecise {} }
   rounded
 }
 
@@ -111,7 +111,7 @@ pub fn to_six_digits(x: Estimate) -> Rounded {
   claim if x.low == x.high { succeeds }
 
   rounded = nearest_six_digits(x.low)
-  if rounded != nearest_six_digits(x.high) { fail Imprecise {} }
+  if x.high != x.low and rounded != nearest_six_digits(x.high) { fail Imprecise {} }
   rounded
 }
 
