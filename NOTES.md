@@ -27,9 +27,11 @@
   jump, so the last may differ from the one that was given by a multiple of 360.
 - Headings have six decimal places. So do lengths and positions, unless the tolerance is finer than
   1e-6, when they have enough for the last place to be within it.
-- A number that's halfway between two roundings goes away from zero. A curvature is printed as zero
-  only if it's exactly zero.
-- A number may have 400 digits on each side of its point, when it's written out in full. The spec
-  gives no limit, but without one an exponent could use up the memory.
+- A number that's exactly halfway between two roundings goes away from zero. Any other goes to the
+  nearer one, however close to halfway it is. A curvature is printed as zero only if it's exactly
+  zero.
+- A number may have 400 digits on each side of its point, when it's written out in full, counting
+  any zeros that were typed. The spec gives no limit, but without one an exponent could use up the
+  memory.
 - A ramp is also refused if Newton iteration doesn't converge, or if 16,384 bits don't settle a digit
   or a check. No input is known to do either.

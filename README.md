@@ -41,29 +41,53 @@ Your numbers are read exactly, so large survey coordinates lose nothing. The cos
 heading are integrated by their power series, with a bound on the part that's cut off. Newton
 iteration starts from the small-angle solution, and its root is then bracketed by a change of sign.
 Each result is an interval around the true value. If one is too wide to settle a digit or a refusal,
-the work is done again with twice the bits.
+the work is done again with twice the bits. No interval can settle a number that's exactly halfway
+between two roundings, so the numbers that could be are worked out as exact fractions: those at the
+two ends, on straight lines, at the middle of an S-curve and at a few points of circular arcs.
 
-That also refines the curve until it meets the tolerance, however fine. The miss is still measured
+Doubling also refines the curve until it meets the tolerance, however fine. The miss is still measured
 on every run, but no input is known that's refused for it.
 
 ## What's proved, and what's tested
-Proved, for any fractions that lie in the intervals:
-- Adding, subtracting, multiplying and inverting intervals never loses the true answer, and a
-  comparison is only answered if it's right.
-- A rounded number is the nearest to everything in its interval, or to its exact value if that's
-  known. Only a true tie goes away from zero.
-- On a curve that passes the loop check, no two headings are more than 180 degrees apart.
-- A curve that passes the curvature check is within the limit all along, given the intervals for
-  the curvature at its ends. The check of exact circular arcs and straight lines is only tested.
-- A point that passes the endpoint check is within the tolerance of the endpoint.
-- No row is worked out from a curve that hasn't passed all three checks.
+The fit finds intervals for a curve's length and its bend, for one degree in radians, and for the
+cosine and sine of the start's heading. **The proofs about "the curve" are about every clothoid whose
+numbers are fractions in those intervals,** and that has the exact length or curvature, if one was
+found. That the intervals hold the true ramp is only tested. The proofs cover the runs that finish.
+
+Proved, in the order that a run goes:
+- **Reading.** A number is read as exactly what it spells. It's rejected only if it's too long, and
+  no other text is taken for a number. Each option's numbers go to the right place in the request.
+- **The curve.** It's a clothoid with both of your headings, up to whole turns. Its curvature, its
+  heading and the series for its position agree with each other, and the series' cut-off terms are
+  allowed for.
+- **The rules.** If you get a table, no two of the curve's headings are more than 180 degrees apart,
+  its curvature is within your limit all along, and its far end is within your tolerance. That
+  includes lines and arcs, whose exact curvature is proved to meet the law of cosines.
+- **The rows.** There are as many as you asked for, evenly spaced from the start to the end of that
+  same curve, and the length is the last row's distance. Each number is the curve's, rounded to the
+  nearest, and only a true tie goes away from zero. A curvature has its six most significant digits,
+  and is zero only if the curve's is. Where a coordinate was worked out exactly, the proof says that
+  it's that value which is rounded.
+- **The ends.** The first and last rows are your two ends, rounded, and the last is still within
+  your tolerance.
+- **Printing.** A run that fits a ramp and exits with 0 has printed the length, the headings and a
+  line for each row, and each number there spells exactly what was rounded. A refusal exits with 1,
+  and prints nothing on standard output.
+- **Refusing for sharpness.** The curvature check only refuses a curve that's above your limit, and
+  gives its peak to six digits.
 
 Checked on every run: that the root is bracketed (an exact arc or line needs no iteration), and that
-a curvature has exactly six digits.
+each exact value lies in the interval that was worked out for it separately.
 
 Only tested:
-- That the intervals hold the true curve, which rests on the series, its error bound and the formulas
-  for length, position, heading and curvature. They're compared with values from mpmath, with closed
-  forms for nearly straight ramps, and with a plain model that uses Simpson's rule.
-- That a ramp which keeps the rules is always found, and not refused.
-- Reading the numbers, passing the right values to each check, and writing the table as text.
+- That the intervals hold the true ramp. That rests on pi, the start's cosine and sine, the equation
+  that Newton iteration solves, the formula for the length, and the power series being that of the
+  cosine and sine. They're compared with values from mpmath, with closed forms for nearly straight
+  ramps, with a plain model that uses Simpson's rule, and with themselves at a higher precision.
+- Telling that two ends make an exact arc or line, the exact coordinates between the ends, and that
+  no exact number is overlooked. One that was overlooked could get a ramp refused, if it was a tie,
+  but couldn't give a wrong digit.
+- That a ramp which keeps the rules is always found, and so that a refusal for looping or missing is
+  deserved.
+- Splitting the command line into options, the wording of messages, the order of refusals, and that
+  the columns line up.
