@@ -199,7 +199,6 @@ pub fn Clothoid.heading(self, t: Fraction) -> Estimate {
     if @may_be(curve) { result.holds(curve.heading(t.value())) }
   } by {
     spec bulge = t.value().squared().minus(t.value())
-    prove if @facts.is_arc or bulge.top == 0 { curve.bend.times(bulge).top == 0 }
     add_nothing(first.plus(curve.turn.times(t.value())), curve.bend.times(bulge))
   }
 

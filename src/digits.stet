@@ -48,8 +48,6 @@ fn nearest(x: Fraction, exponent: Int) -> Rounded {
 fn Rounded.is_too_long(self) -> Bool {
   claim every x: Rational {
     if @is_rounding_of(x) { result == has_seven_digits(x, @exponent) }
-  } by {
-    seven_digits_show(self, x)
   }
 
   claim result == not (-999_999 <= @units.value() <= 999_999)

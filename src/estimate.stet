@@ -30,9 +30,6 @@ pub fn of(bounds: Interval, exact: Fraction? = none) -> Estimate {
 pub fn Estimate.is_above(self, limit: Fraction) -> Bool {
   claim every x: Rational {
     if succeeds and @holds(x) { result == x.exceeds(limit.value()) }
-  } by {
-    keep_order(@low.value(), x, limit.value())
-    keep_order(x, @high.value(), limit.value())
   }
 
   if @low.is_above(limit) { return true }

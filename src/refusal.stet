@@ -146,7 +146,6 @@ fn misses(far_end: Point, target: Pose, tolerance: Fraction) -> Bool {
     spec (x, y) = (gap(far_end.x, target.x), gap(far_end.y, target.y))
     spec miss = exact.minus(target.point())
     prove x.holds(miss.x.abs())
-    prove y.holds(miss.y.abs())
     nearer_is_within(miss, x.high().value(), y.high().value(), tolerance.value().squared())
   }
 

@@ -74,12 +74,7 @@ fn lay_out(accepted: Ramp) -> Layout {
   claim result.shows(accepted)
 
   var lines: List<Cells> = [headings]
-  for done, row in accepted.rows {
-    invariant lines.size == done + 1 and lines[0] == headings
-    invariant every i in 0..done { spell_row(lines[i + 1], accepted.rows[i]) }
-
-    lines.push(cells_of(row))
-  }
+  for row in accepted.rows { lines.push(cells_of(row)) }
 
   var widths: Widths = [0; 5]
   for cells in lines {

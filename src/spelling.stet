@@ -59,9 +59,6 @@ pub proof fn has_one_meaning(a: Spelling, b: Spelling) {
 
   finds_parts(a)
   finds_parts(b)
-  prove a.sign == b.sign
-  prove a.unsigned() == (a.sign + a.unsigned())[a.sign.size..]
-  prove a.unsigned() == b.unsigned()
 }
 
 // Says that this is `text`, and spells x with this many places. Only a negative number has a sign.

@@ -22,8 +22,6 @@ pub proof fn chain_fractions(a: Int, b: Int, c: Int, d: Int, e: Int, f: Int) {
 
 pub proof fn keep_order(a: Rational, b: Rational, c: Rational) {
   claim if not a.exceeds(b) and not b.exceeds(c) { not a.exceeds(c) }
-
-  chain_fractions(a.top, a.bottom, b.top, b.bottom, c.top, c.bottom)
 }
 
 pub spec fn magnitude(n: Int) -> Int { max(n, -n) }
@@ -34,19 +32,10 @@ pub proof fn product_is_bounded(a: Int, b: Int, a_bound: Int, b_bound: Int) {
   claim magnitude(a * b) <= a_bound * b_bound
 }
 
-// If a / b <= c / d and e / f <= g / h, then the sums are in the same order.
-proof fn add_fractions(a: Int, b: Int, c: Int, d: Int, e: Int, f: Int, g: Int, h: Int) {
-  require b > 0, d > 0, f > 0, h > 0, a * d <= c * b, e * h <= g * f
-
-  claim (a * f + e * b) * (d * h) <= (c * h + g * d) * (b * f)
-}
-
 pub proof fn sums_keep_order(a: Rational, b: Rational, c: Rational, d: Rational) {
   require not a.exceeds(b), not c.exceeds(d)
 
   claim not a.plus(c).exceeds(b.plus(d))
-
-  add_fractions(a.top, a.bottom, b.top, b.bottom, c.top, c.bottom, d.top, d.bottom)
 }
 
 pub proof fn product_is_within(a: Rational, b: Rational, a_bound: Rational, b_bound: Rational) {
@@ -75,9 +64,6 @@ pub proof fn chain_equals(a: Rational, b: Rational, c: Rational) {
   require a.equals(b), b.equals(c)
 
   claim a.equals(c)
-
-  keep_order(a, b, c)
-  keep_order(c, b, a)
 }
 
 pub proof fn equal_products(a: Rational, b: Rational, factor: Rational) {
@@ -90,9 +76,6 @@ pub proof fn equal_sums(a: Rational, b: Rational, c: Rational, d: Rational) {
   require a.equals(b), c.equals(d)
 
   claim a.plus(c).equals(b.plus(d))
-
-  sums_keep_order(a, b, c, d)
-  sums_keep_order(b, a, d, c)
 }
 
 pub proof fn add_nothing(a: Rational, b: Rational) {

@@ -21,7 +21,6 @@ proof fn same_at_both_bounds(rounded: Rounded, low: Rational, x: Rational, high:
   pass_bound(low, x, scale, (2 * rounded.units.value() - 1) * digit)
   pass_bound(x, high, scale, (2 * rounded.units.value() + 1) * digit)
   pass_bound(low, x, 1, 0)
-  pass_bound(x, high, 1, 0)
 }
 
 proof fn six_digits_at_both_bounds(rounded: Rounded, low: Rational, x: Rational, high: Rational) {
@@ -45,18 +44,6 @@ proof fn keeps_six_digits(rounded: Rounded, x: Rational) {
   require rounded.is_rounding_of(x), has_seven_digits(x, rounded.exponent - 1)
 
   claim rounded.units.value() <= -100_000 or 100_000 <= rounded.units.value()
-
-  if rounded.exponent > 0 {
-    prove big.power(10, rounded.exponent) == 10 * big.power(10, rounded.exponent - 1)
-  } else {
-    prove big.power(10, 1 - rounded.exponent) == 10 * big.power(10, -rounded.exponent)
-  }
-}
-
-proof fn seven_digits_show(rounded: Rounded, x: Rational) {
-  require rounded.is_rounding_of(x)
-
-  claim has_seven_digits(x, rounded.exponent) == not (-999_999 <= rounded.units.value() <= 999_999)
 }
 
 // Returns the parts of what `with_point` writes.
@@ -81,20 +68,12 @@ proof fn spells_units(units: Int, places: Int) {
   claim spelled.is_valid() and spelled.units() == units
   claim spelled.fraction.size == places
     and spelled.whole.size == max(decimal(max(units, -units)).size - places, 1)
-
-  spec figures = zero_padded(max(units, -units), places + 1)
-  int_reads_back(max(units, -units), places + 1)
-  prove spelling.are_digits(figures)
-  prove spelled.whole + spelled.fraction == figures
 }
 
 proof fn exponent_reads_back(exponent: Int) {
   claim parsed_int(
     (if exponent < 0 { "-" } else { "+" }) + zero_padded(max(exponent, -exponent), 2)
   ) == exponent
-
-  int_reads_back(max(exponent, -exponent), 2)
-  prove spelling.are_digits(zero_padded(max(exponent, -exponent), 2))
 }
 
 proof fn digits_are_characters(text: [u8]) {

@@ -16,7 +16,4 @@ proof fn diagonal_of_square(curvature: Rational, x: Rational, y: Rational) {
   require x.abs().equals(y.abs()), curvature.squared().times(x.squared()).equals(rational.of(1))
 
   claim curvature.squared().times(x.squared().plus(y.squared())).equals(rational.of(2))
-
-  prove x.squared().equals(y.squared())
-  prove x.squared().plus(y.squared()).top == 2 * x.top * x.top * y.bottom * y.bottom
 }

@@ -31,7 +31,6 @@ proof fn larger_holds(a: Interval, b: Interval, x: Rational, y: Rational) {
     brackets(low, high, one, y.top, y.bottom)
   }
 
-  multiply_inequality(a.high_steps.value(), high, x.bottom)
   multiply_inequality(b.high_steps.value(), high, y.bottom)
 }
 
@@ -87,7 +86,6 @@ proof fn product_holds(a: Interval, b: Interval, x: Rational, y: Rational, low: 
   claim brackets(low, high, one, x.top * y.top, x.bottom * y.bottom)
 
   multiple_is_between(a_low, a_high, x.top * one, x.bottom, b_low, low * one, high * one)
-  multiple_is_between(a_low, a_high, x.top * one, x.bottom, b_high, low * one, high * one)
   multiple_is_between(
     b_low,
     b_high,

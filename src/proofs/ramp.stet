@@ -17,7 +17,6 @@ proof fn square_of_error(rounded: Rounded, exact: Rational, tolerance: Rational)
   spec error = rounded.value().minus(exact)
   spec digit = rational.decimal(1, rounded.exponent)
   within_half_a_digit(error, exact.bottom, digit)
-  keep_order(error.abs(), Rational { top: digit.top, bottom: 2 * digit.bottom }, half)
   product_is_within(error, error, half, half)
 }
 
@@ -35,14 +34,4 @@ proof fn rounding_stays_near(x: Rounded, y: Rounded, exact: Vector, tolerance: R
   sum_is_within(error.x.squared(), error.y.squared(), quarter, quarter)
   prove quarter.plus(quarter).equals(Rational { top: 2 * quarter.top, bottom: quarter.bottom })
   prove not Rational { top: 2 * quarter.top, bottom: quarter.bottom }.exceeds(tolerance.squared())
-  keep_order(
-    quarter.plus(quarter),
-    Rational { top: 2 * quarter.top, bottom: quarter.bottom },
-    tolerance.squared(),
-  )
-  prove not error.length_squared().exceeds(quarter.plus(quarter)) by {
-    keep_order(error.length_squared(), error.length_squared().abs(), quarter.plus(quarter))
-  }
-
-  keep_order(error.length_squared(), quarter.plus(quarter), tolerance.squared())
 }

@@ -85,8 +85,6 @@ proof fn swing_is_bounded(
 
 proof fn cancel_start(start: Rational, a: Rational, b: Rational) {
   claim a.minus(start).minus(b.minus(start)).equals(a.minus(b))
-
-  cancel_common(a.minus(start).minus(b.minus(start)), a.minus(b), start.bottom * start.bottom)
 }
 
 proof fn count_in_steps(
@@ -140,6 +138,8 @@ proof fn headings_are_close(shape: Shape, largest: Rational, from: Rational, to:
 
   spec (start, early, late) = (shape.start_heading, shape.heading(from), shape.heading(to))
   spec from_start = late.minus(start).minus(early.minus(start))
+
+  // Measure both headings from the start's, which then cancels.
   heading_rises_by(shape, from)
   heading_rises_by(shape, to)
   equal_sums(
@@ -150,7 +150,6 @@ proof fn headings_are_close(shape: Shape, largest: Rational, from: Rational, to:
   )
   cancel_start(start, late, early)
   chain_equals(late.minus(early), from_start, by_shares)
-  chain_equals(late.minus(early), by_shares, in_steps)
   keep_order(late.minus(early), in_steps, rational.of(180))
 }
 
@@ -168,8 +167,6 @@ proof fn mixture_is_within(
 
   claim x.is_within(limit)
 
-  keep_order(first.abs(), last.abs(), limit)
-  keep_order(last.abs(), first.abs(), limit)
   product_is_within(first, rest, limit, rest)
   product_is_within(last, t, limit, t)
 
@@ -179,7 +176,6 @@ proof fn mixture_is_within(
   cancel_common(bound, limit, limit.bottom * t.bottom * t.bottom)
   keep_order(mixture.abs(), bound, limit)
   equal_sizes(x, mixture)
-  keep_order(x.abs(), mixture.abs(), limit)
 }
 
 proof fn equal_sizes(a: Rational, b: Rational) {
@@ -207,19 +203,12 @@ proof fn arc_is_steady(shape: Shape, exact: Rational) {
   require shape.bend.top == 0, shape.curvature(rational.of(0)).equals(exact)
 
   claim sharper_end(shape).equals(exact.abs())
-
-  prove shape.degrees_per_share(rational.of(1)) == shape.degrees_per_share(rational.of(0))
-
-  equal_sizes(shape.curvature(rational.of(0)), exact)
 }
 
 proof fn squares_keep_order(a: Rational, b: Rational) {
   require a.top >= 0, not a.exceeds(b)
 
   claim not a.squared().exceeds(b.squared())
-
-  spec (small, large) = (a.top * b.bottom, b.top * a.bottom)
-  product_is_bounded(small, small, large, large)
 }
 
 proof fn nearer_is_within(miss: Vector, far_x: Rational, far_y: Rational, limit: Rational) {
@@ -229,8 +218,6 @@ proof fn nearer_is_within(miss: Vector, far_x: Rational, far_y: Rational, limit:
   require not far_x.squared().plus(far_y.squared()).exceeds(limit)
 
   claim not miss.length_squared().exceeds(limit)
-
-  prove x.squared() == miss.x.squared() and y.squared() == miss.y.squared()
 
   // Each square is at most its bound's square, so their sum is at most the bounds' sum.
   squares_keep_order(x, far_x)

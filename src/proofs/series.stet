@@ -20,20 +20,17 @@ proof fn next_is_smaller(
 
   spec rate = linear.abs().plus(doubled.abs())
   product_is_within(a, linear, bound, linear.abs())
-  product_is_within(b, doubled, bound, doubled.abs())
   sum_is_within(
     a.times(linear),
     b.times(doubled),
     bound.times(linear.abs()),
     bound.times(doubled.abs()),
   )
-  prove bound.times(linear.abs()).plus(bound.times(doubled.abs())).equals(bound.times(rate))
   keep_order(
     sum.abs(),
     bound.times(linear.abs()).plus(bound.times(doubled.abs())),
     bound.times(rate),
   )
-  prove bound.top >= 0
   shrinks(sum, bound, rate, n)
 }
 
@@ -75,7 +72,6 @@ proof fn step_is_within(
   claim rest.times(t).plus(term.times(weight)).is_within(rest_bound.plus(term_bound))
 
   product_is_within(rest, t, rest_bound, rational.of(1))
-  product_is_within(term, weight, term_bound, rational.of(1))
   sum_is_within(rest.times(t), term.times(weight), rest_bound, term_bound)
 }
 
@@ -93,8 +89,6 @@ proof fn sum_takes_a_term(
   claim series.sum(t, weight, from).is_within(rest_bound.plus(term_bound))
 
   spec (rest, term) = (series.sum(t, weight, from + 1), series.term(from))
-  prove rest_bound.top >= 0 and term_bound.top >= 0
-  prove weight.value(from).is_within(rational.of(1))
   step_is_within(rest.x, t, term.x, weight.value(from), rest_bound, term_bound)
   step_is_within(rest.y, t, term.y, weight.value(from), rest_bound, term_bound)
 }
@@ -103,9 +97,6 @@ proof fn widen(v: Vector, bound: Rational, wider: Rational) {
   require v.is_within(bound), not bound.exceeds(wider)
 
   claim v.is_within(wider)
-
-  keep_order(v.x.abs(), bound, wider)
-  keep_order(v.y.abs(), bound, wider)
 }
 
 // The next two terms are each within a third of the bound, and by induction so is the rest.
@@ -123,6 +114,8 @@ proof fn tail_is_small(series: Series, t: Rational, weight: Weight, from: Int, b
     prove series.shrinks_at(from + 1) and series.shrinks_at(from + 2)
     term_is_smaller(series, from, bound)
     widen(series.term(from), part, bound)
+
+    // The second term shrinks too, so the rest starts from two terms that are within `part`.
     term_is_smaller(series, from + 1, bound)
     tail_is_small(series, t, weight, from + 2, part)
     sum_takes_a_term(series, t, weight, from + 1, part, part)

@@ -13,16 +13,10 @@ proof fn scale_mixture(
 
   claim a.times(k).equals(b.times(k).times(u).plus(c.times(k).times(v)))
 
-  equal_products(a, b.times(u).plus(c.times(v)), k)
   cancel_common(
     b.times(k).times(u).plus(c.times(k).times(v)),
     b.times(u).plus(c.times(v)).times(k),
     k.bottom,
-  )
-  chain_equals(
-    a.times(k),
-    b.times(u).plus(c.times(v)).times(k),
-    b.times(k).times(u).plus(c.times(k).times(v)),
   )
 }
 
@@ -65,7 +59,6 @@ proof fn turned_by(
 
   spec turned = shape.heading(t).minus(shape.start_heading)
   heading_rises_by(shape, t)
-  chain_equals(turned, degrees_turned(shape, t), first.times(u).plus(second.times(v)))
   scale_mixture(turned, first, u, second, v, shape.degree)
 }
 
@@ -82,8 +75,6 @@ pub proof fn arc_has_one_curvature(shape: Shape, t: Rational) {
 
   spec (here, first) = (shape.degrees_per_share(t), shape.degrees_per_share(of(0)))
   cancel_common(here, first, t.bottom)
-  equal_products(here, first, shape.degree)
-  equal_products(here.times(shape.degree), first.times(shape.degree), shape.length.reciprocal())
 }
 
 pub proof fn heading_at_ends(first: Rational, turn: Rational, t: Rational) {
