@@ -62,6 +62,20 @@ test "a refusal gives its reason, and no table" with scenarios {
   })
 }
 
+// The first is an arc whose radius is the smallest allowed, with its end rounded to six places. The
+// second's curvature is 0.00976616424.
+test "a curvature that's above the limit isn't shown as if its six digits were" with scenarios {
+  (end, limit, shown) = each(
+    ("70.710678 29.289322 45", "0.01", "1.00000e-02"),
+    ("100 30 40", "0.009766164", "9.76616e-03"),
+  )
+  with_tool(() => {
+    expect run_to(end, "--max-curvature {limit}") == refused(
+      "the curve turns too sharply: its curvature is just above the limit, though it rounds to {shown}"
+    )
+  })
+}
+
 test "mistakes in the command line" with scenarios {
   with_tool(() => {
     expect run_command("") == rejected("--start is needed")
