@@ -115,3 +115,24 @@ test "a refusal reaches the caller" {
   expect ramp("0 0 0", "0 0 0") fails Refusal.ends_coincide
   expect ramp("0 0 180", "100 0 -180") fails Refusal.loops
 }
+
+// The limits are within half a digit of the table's sharpest curvature, so some are refused and
+// some aren't.
+test "a refusal only gives a number as above the limit if it is" (rise: i8, heading: i8) {
+  (start, end) = ("0 0 5", "300 {rise} {heading / 2}")
+  curvatures = ramp(start, end).rows.map(row => row.curvature)
+  peak = curvatures.max_by(k => k.number().abs().to_float()) else panic("a table has rows")
+  shown = Rounded { ..peak, units: peak.units.abs() }
+
+  for tenths in -5..=5 {
+    limit = shown.number().plus(number("{tenths}e{shown.exponent - 1}"))
+    limits = Limits { max_curvature: limit, tolerance: number("0.001") }
+    _ = design(Request { ends: ends_at(start, end), limits, points: 2 }) catch refused {
+      expect tenths < 5 and refused.reason().contains(shown.scientific())
+      expect refused.reason().contains("{shown.scientific()}, above the limit") == (tenths < 0)
+      continue
+    }
+
+    expect tenths > -5
+  }
+}
