@@ -21,6 +21,8 @@
 ## Other rules
 - A curvature that's exactly the limit is allowed. The limit may be 0, and the tolerance has to be
   above 0.
+- The limit is compared with the true curvature, and not with its six digits. So a refusal says when
+  its curvature rounds to the limit or below, and a table's curvature may round to just above it.
 - Ends at the same place are refused, whatever their headings.
 - A curve that breaks several rules is refused for the first of looping, sharpness and missing.
 - Whole turns in a heading make no difference. The table's headings carry on from the start's with no

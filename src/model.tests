@@ -83,7 +83,7 @@ fn expect_found(road: Road) {
   }
 
   if peak > 0.0 {
-    expect road.refit(max_curvature: peak - 1e-9) fails Refusal.too_sharp(_)
+    expect road.refit(max_curvature: peak - 1e-9) fails Refusal.too_sharp(_, _)
   }
 }
 
@@ -109,7 +109,7 @@ test "whatever the ends, a ramp that's given joins them, doesn't loop and keeps 
   end_heading: i16,
 ) {
   found = design("0 0 {start_heading}", "{x} {y} {end_heading}", "0.2") catch refused {
-    expect refused is :ends_coincide | :loops | :too_sharp(_)
+    expect refused is :ends_coincide | :loops | :too_sharp(_, _)
     return
   }
 

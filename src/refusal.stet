@@ -22,7 +22,7 @@ pub data Limits { max_curvature: Fraction, tolerance: Fraction }
 pub type Refusal =
   | ends_coincide
   | loops
-  | too_sharp(curvature: Rounded)
+  | too_sharp(curvature: Rounded, shows_excess: Bool)  // Rounding may hide the excess.
   | misses
   | diverged
   | undecided
@@ -31,8 +31,11 @@ pub fn Refusal.reason(self) -> Text {
   match self {
     :ends_coincide => "the two ends are at the same place, so any curve between them is a loop"
     :loops => "the curve loops: its heading swings through more than 180 degrees"
-    :too_sharp(curvature) =>
+    :too_sharp(curvature, true) =>
       "the curve turns too sharply: its curvature reaches {curvature.scientific()}, above the limit"
+    :too_sharp(curvature, false) =>
+      "the curve turns too sharply: its curvature is just above the limit, "
+        + "though it rounds to {curvature.scientific()}"
     :misses => "the curve misses the endpoint by more than the tolerance"
     :diverged => "Newton iteration didn't converge"
     :undecided => "the curve couldn't be worked out precisely enough to be sure of it"
@@ -116,13 +119,20 @@ fn check_curvature(curve: Clothoid, limit: Fraction) {
 
   // A refusal is deserved, and names the right curvature.
   claim every shape: Shape {
-    if fails Refusal.too_sharp(named) and curve.may_be(shape) {
+    if fails Refusal.too_sharp(named, _) and curve.may_be(shape) {
       sharper_end(shape).exceeds(limit.value()) and named.is_six_digits_of(sharper_end(shape))
     }
   }
 
+  claim if fails Refusal.too_sharp(named, shows_excess) {
+    shows_excess == named.value().exceeds(limit.value())
+  }
+
   peak = peak_curvature(curve)
-  if peak.is_above(limit) { fail Refusal.too_sharp(digits.to_six_digits(peak)) }
+  if peak.is_above(limit) {
+    rounded = digits.to_six_digits(peak)
+    fail Refusal.too_sharp(rounded, rounded.number().is_above(limit))
+  }
 }
 
 spec fn sharper_end(shape: Shape) -> Rational {

@@ -53,7 +53,7 @@ test "the limit holds at either end, and in either direction" {
   )
 
   judge(end, allowed)
-  expect judge(end, refused) fails :too_sharp(_)
+  expect judge(end, refused) fails :too_sharp(_, _)
 }
 
 test "a refusal names the curvature at the sharper end" {
@@ -63,7 +63,7 @@ test "a refusal names the curvature at the sharper end" {
     clothoid.fit(ramp_ends, 128),
     ramp_ends,
     limits_of("0.005", "0.001"),
-  ) fails :too_sharp(peak) and peak.scientific() == "9.76616e-03"
+  ) fails :too_sharp(peak, true) and peak.scientific() == "9.76616e-03"
 }
 
 test "an arc may be exactly as sharp as the limit" {
@@ -77,7 +77,7 @@ test "an arc may be exactly as sharp as the limit" {
     curve,
     ramp_ends,
     limits_of("0.00{"9".repeat(300)}", "0.001"),
-  ) fails :too_sharp(_)
+  ) fails :too_sharp(_, _)
 }
 
 test "an arc whose curvature isn't a fraction is judged to the limit's last digit" {
@@ -89,17 +89,17 @@ test "an arc whose curvature isn't a fraction is judged to the limit's last digi
     curve,
     ramp_ends,
     limits_of("0.0173205080756887729352744634150587236694", "0.001"),
-  ) fails :too_sharp(_)
+  ) fails :too_sharp(_, _)
 }
 
 test "a refusal can name a curvature that's a tie" {
-  expect judge("512 -512 -90", "0.001") fails :too_sharp(peak)
+  expect judge("512 -512 -90", "0.001") fails :too_sharp(peak, true)
     and peak.scientific() == "1.95313e-03"
 }
 
 test "a limit of zero allows only a straight line" {
   judge("100 0 0", "0")
-  expect judge("100 1e-20 0", "0") fails :too_sharp(_)
+  expect judge("100 1e-20 0", "0") fails :too_sharp(_, _)
 }
 
 test "a curve that converged on another point is refused" {
@@ -120,7 +120,7 @@ test "a curve that breaks several rules is refused for the first of looping, sha
     clothoid.fit(ends_at("0 0 0", "100 30 40"), 128),
     elsewhere,
     limits,
-  ) fails :too_sharp(_)
+  ) fails :too_sharp(_, _)
 }
 
 test "a curve isn't accepted while it may be outside the tolerance" {
