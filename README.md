@@ -73,8 +73,9 @@ Proved, in the order that a run goes:
 - **Printing.** A run that fits a ramp and exits with 0 has printed the length, the headings and a
   line for each row, and each number there spells exactly what was rounded. A refusal exits with 1,
   and prints nothing on standard output.
-- **Refusing for sharpness.** The curvature check only refuses a curve that's above your limit, and
-  gives its peak to six digits.
+- **Refusing for sharpness.** A ramp is only refused as too sharp if the curve that was fitted to
+  your ends is above your limit. The refusal has its peak to six digits, and whether those digits
+  are above the limit too.
 
 Checked on every run: that the root is bracketed (an exact arc or line needs no iteration), and that
 each exact value lies in the interval that was worked out for it separately.

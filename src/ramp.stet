@@ -150,8 +150,18 @@ pub spec fn Ramp.answers(self, request: Request) -> Bool {
       .is_near(request.ends.end.point(), request.limits.tolerance.value())
 }
 
+// Says that the latest curve was fitted to the designer's ends, and is above the designer's limit.
+spec fn fitted_too_sharp(request: Request, named: Rounded, shows_excess: Bool) -> Bool {
+  last clothoid.fit returned curve
+    and curve.facts.ends == request.ends
+    and refusal.is_too_sharp(curve, request.limits.max_curvature, named, shows_excess)
+}
+
 fn design_with(request: Request, bits: Bits) -> Ramp {
   claim if succeeds { result.answers(request) }
+  claim if fails Refusal.too_sharp(named, shows_excess) {
+    fitted_too_sharp(request, named, shows_excess)
+  }
 
   curve = clothoid.fit(request.ends, bits) catch Diverged(_) { fail Refusal.diverged }
   refusal.check_curve(curve, request.ends, request.limits)
@@ -168,6 +178,9 @@ fn design_with(request: Request, bits: Bits) -> Ramp {
 
 pub fn design(request: Request) -> Ramp {
   claim if succeeds { result.answers(request) }
+  claim if fails Refusal.too_sharp(named, shows_excess) {
+    fitted_too_sharp(request, named, shows_excess)
+  }
 
   // Each row comes from a curve that has passed the checks, against the designer's ends and limits.
   claim before row_at(curve, _, _) {

@@ -117,21 +117,28 @@ fn check_curvature(curve: Clothoid, limit: Fraction) {
     exact.value().is_within(limit.value())
   }
 
-  // A refusal is deserved, and names the right curvature.
-  claim every shape: Shape {
-    if fails Refusal.too_sharp(named, _) and curve.may_be(shape) {
-      sharper_end(shape).exceeds(limit.value()) and named.is_six_digits_of(sharper_end(shape))
-    }
-  }
-
   claim if fails Refusal.too_sharp(named, shows_excess) {
-    shows_excess == named.value().exceeds(limit.value())
+    is_too_sharp(curve, limit, named, shows_excess)
   }
 
   peak = peak_curvature(curve)
   if peak.is_above(limit) {
     rounded = digits.to_six_digits(peak)
     fail Refusal.too_sharp(rounded, rounded.number().is_above(limit))
+  }
+}
+
+// Says that a refusal for sharpness is deserved, and that what it tells the designer is true.
+pub spec fn is_too_sharp(
+  curve: Clothoid,
+  limit: Fraction,
+  named: Rounded,
+  shows_excess: Bool,
+) -> Bool {
+  shows_excess == named.value().exceeds(limit.value()) and every shape: Shape {
+    if curve.may_be(shape) {
+      sharper_end(shape).exceeds(limit.value()) and named.is_six_digits_of(sharper_end(shape))
+    }
   }
 }
 
@@ -188,6 +195,9 @@ pub spec fn keeps_rules(curve: Clothoid, target: Pose, limits: Limits) -> Bool {
 // Judges the curve itself, whatever the iteration made of it.
 pub fn check_curve(curve: Clothoid, ramp_ends: Ends, limits: Limits) {
   claim if succeeds { keeps_rules(curve, ramp_ends.end, limits) }
+  claim if fails Refusal.too_sharp(named, shows_excess) {
+    is_too_sharp(curve, limits.max_curvature, named, shows_excess)
+  }
 
   if loops(curve.facts.turn, curve.bend) { fail Refusal.loops }
   check_curvature(curve, limits.max_curvature)
