@@ -20,7 +20,15 @@ Number is Shown, FromText {
 
   fn text(self) -> Text { @as_typed }
 
-  fn read(text: Str) -> Number? { Number { as_typed: text, exact: try fraction.parse(text) } }
+  fn read(text: Str) -> Number? {
+    claim if result is some(number) {
+      number.as_typed == text
+    } else {
+      fraction.parse(text) is none
+    }
+
+    Number { as_typed: text, exact: try fraction.parse(text) }
+  }
 }
 
 type Curvature = Number where it.exact.sign() >= 0, "can't be negative"
