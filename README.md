@@ -72,7 +72,8 @@ Proved, in the order that a run goes:
   your tolerance.
 - **Printing.** A run that fits a ramp and exits with 0 has printed the length, the headings and a
   line for each row, and each number there spells exactly what was rounded. A refusal exits with 1,
-  and prints nothing on standard output.
+  and prints nothing on standard output. A ramp that isn't refused exits with 0, unless its table
+  couldn't be written.
 - **Refusing for sharpness.** A ramp is only refused as too sharp if the curve that was fitted to
   your ends is above your limit. The refusal has its peak to six digits, and whether those digits
   are above the limit too.

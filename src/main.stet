@@ -91,6 +91,8 @@ fn run(request: Request) -> u8 {
   }
 
   claim if ramp.design failed _ { result == 1 and io.printed() == "" }
+  claim result == 0 or ramp.design failed _ or (result == 3 and io.with_stdout failed _)
+  claim before ramp.design(asked) { asked == request }
 
   accepted = ramp.design(request) catch refused {
     return io.report(1, "clothoid: refused: {system.unquoted_line(refused.reason())}")
@@ -108,7 +110,13 @@ fn main() -> u8 {
     any cli.read<Options>(_, _, _, _, _) returned options { request == options.request() }
   }
 
+  // Once the options are read, the exit code and all of the output are those of one `run`.
+  claim cli.read<Options> failed _
+    or (last run returned code and result == code and report_usage never called)
+  claim run.calls.size <= 1
+
   claim never uses report.text except [run]
+  claim never uses Stdout except [run, cli.read, report_usage]
 
   options = cli.read<Options>("clothoid") catch e { return report_usage(e) }
   run(options.request())
