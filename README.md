@@ -25,7 +25,8 @@ prints
 
 ## Refusals
 A refusal prints its reason on standard error, prints no table, and exits with 1. A mistake in the
-command line exits with 2, and output that can't be written with 3.
+command line exits with 2, and a table that can't be written with 3. If its reader stops early, as
+`head` does, the program may end quietly with 141.
 
     ./clothoid --start 0 0 0 --end 40 40 90 --max-curvature 0.02 --tolerance 0.001
 

@@ -1,7 +1,7 @@
 // clothoid --start X Y HEADING --end X Y HEADING --max-curvature K --tolerance DISTANCE
 //
-// Exits with 1 if the ramp is refused, 2 for a mistake in the command line, and 3 if output is
-// lost.
+// Exits with 1 if the ramp is refused, 2 for a mistake in the command line, and 3 if the table
+// can't be written.
 import cli
 import io
 import system

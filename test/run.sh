@@ -54,3 +54,13 @@ if [ -w /dev/full ]; then
   "$PROGRAM" --start 0 0 0 --end 100 30 40 $limits > /dev/full 2> err || code=$?
   test "$code" -eq 3
 fi
+
+# A reader that stops early ends the program quietly. The table is larger than a pipe holds.
+{
+  code=0
+  "$PROGRAM" --start 0 0 0 --end 100 30 40 $limits --points 30000 2> err || code=$?
+  echo "$code" > exit_code
+} | head -n 1 > out
+expect_text out 'length 106.588171'
+test "$(cat exit_code)" -eq 141
+test ! -s err
