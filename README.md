@@ -57,7 +57,8 @@ found. That the intervals hold the true ramp is only tested. The proofs cover th
 
 Proved, in the order that a run goes:
 - **Reading.** A number is read as exactly what it spells. It's rejected only if it's too long, and
-  no other text is taken for a number. Each option's numbers go to the right place in the request.
+  no other text is taken for a number. The numbers that are parsed go to the right places in the
+  request.
 - **The curve.** It's a clothoid with both of your headings, up to whole turns. Its curvature, its
   heading and the series for its position agree with each other, and the series' cut-off terms are
   allowed for.
@@ -90,7 +91,8 @@ Only tested:
 - Telling that two ends make an exact arc or line, the exact coordinates between the ends, and that
   no exact number is overlooked. One that was overlooked could get a ramp refused, if it was a tie,
   but couldn't give a wrong digit.
-- That a ramp which keeps the rules is always found, and so that a refusal for looping or missing is
-  deserved.
-- Splitting the command line into options, the wording of messages, the order of refusals, and that
-  the columns line up.
+- That a ramp which joins your ends exactly and keeps the rules is always found, and so that a
+  refusal for looping or missing is deserved. A gentler curve that only ends within the tolerance
+  isn't looked for.
+- Splitting the command line into options, which name each option has, the wording of messages, the
+  order of refusals, and that the columns line up.
