@@ -90,3 +90,15 @@ test "mistakes in the command line" with scenarios {
     )
   })
 }
+
+test "too many rows is a mistake, which comes before any refusal" with scenarios {
+  ends = "--start 0 0 0 --end 100 30 40 --tolerance 0.001"
+  too_many = rejected("--points: has to be at most 100000")
+  with_tool(() => {
+    expect run_command("{ends} --max-curvature 0.004 --points 100000")
+      == refused("the curve turns too sharply: its curvature reaches 9.76616e-03, above the limit")
+    expect run_command("{ends} --max-curvature 0.004 --points 100001") == too_many
+    expect run_command("{ends} --max-curvature 0.02 --points 1000000000") == too_many
+    expect run_command("--help").stdout.contains("2 to 100000")
+  })
+}
