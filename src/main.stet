@@ -115,6 +115,9 @@ fn main() -> u8 {
     or (last run returned code and result == code and report_usage never called)
   claim run.calls.size <= 1
 
+  // No command line makes it start on a table that's too long.
+  claim before ramp.tabulate(_, points, _) { points <= 100_000 }
+
   claim never uses report.text except [run]
   claim never uses Stdout except [run, cli.read, report_usage]
 
