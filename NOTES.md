@@ -16,9 +16,6 @@
   typically ends a millionth of its length away, and may be over ten times that. So it can be outside
   the tolerance: from `0 0 0` to `-462 480 100` it misses by 0.011. Should that miss be reported, or
   refused?
-- **Should `--points` have a limit?** The spec gives none, so there's none. Nothing is printed until
-  every row is sure, and a million rows take about a minute and 600 MB. A far larger number would use
-  up the memory, where a limit would reject it at once.
 
 ## Rules that must always hold
 1. Every digit that I'm shown is right, even on a nearly straight ramp or beside an inflection.
@@ -27,6 +24,7 @@
 4. The ramp starts where I said, and ends within my tolerance, with the headings that I gave.
 5. If a clothoid that keeps those rules joins my two ends exactly, I get it.
 6. A refusal tells me why, and prints no table.
+7. No command line makes the program start on a table of more than 100000 rows.
 
 ## Other rules
 - A curvature that's exactly the limit is allowed. The limit may be 0, and the tolerance has to be

@@ -20,7 +20,7 @@ prints
 - Each end is `X Y HEADING`. Headings are in degrees, **counterclockwise from the x axis**, and not
   compass bearings. Use one unit for all distances.
 - `--max-curvature` is one over the smallest radius that's allowed, in either direction.
-- `--points` is the number of evenly spaced rows, 11 by default.
+- `--points` is the number of evenly spaced rows, from 2 to 100000, and 11 by default.
 - Curvature has six significant digits, and is positive in a left turn.
 
 ## Refusals
@@ -59,6 +59,7 @@ Proved, in the order that a run goes:
 - **Reading.** A number is read as exactly what it spells. It's rejected only if it's too long, and
   no other text is taken for a number. The numbers that are parsed go to the right places in the
   request.
+- **The row limit.** No command line makes the program start on a table of more than 100000 rows.
 - **The curve.** It's a clothoid with both of your headings, up to whole turns. Its curvature, its
   heading and the series for its position agree with each other, and the series' cut-off terms are
   allowed for.

@@ -19,7 +19,8 @@ const precisions: List<Bits> = [128, 256, 512, 1024, 2048, 4096, 8192, 16_384]
 
 const usual_places = 6
 
-pub type PointCount = Int where it >= 2, "has to be at least 2"
+pub type PointCount = Int
+  where it >= 2, "has to be at least 2", it <= 100_000, "has to be at most 100000"
 
 pub data Request { ends: Ends, limits: Limits, points: PointCount }
 

@@ -32,6 +32,11 @@ expect_exit 0 --start 0 0 0 --end 100 30 40 $limits --points 20001
 test "$(wc -l < out)" -eq 20004
 expect_text out ' 53.294086   52.773472   6.223088  15.089381  6.54980e-03'
 
+# The longest table.
+expect_exit 0 --start 0 0 0 --end 100 30 40 $limits --points 100000
+test "$(wc -l < out)" -eq 100003
+expect_text out '106.588171  100.000000  30.000000  40.000000  9.76616e-03'
+
 # The longest and straightest ramp: a shift d over a length L starts with the curvature 6 d / L^2.
 expect_exit 0 --start 0 0 0 --end 1e399 1e-400 0 --max-curvature 1 --tolerance 1e-400
 expect_text out ' 6.00000e-1198'
