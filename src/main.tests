@@ -3,8 +3,13 @@ import server/scenarios { CommandResult, run_command }
 
 fn with_tool(scene: fn()) { scenarios.run(main, autostart: false, scene) }
 
-fn run_to(end: Str, options: Str = "") -> CommandResult {
-  run_command("--start 0 0 0 --end {end} --max-curvature 0.02 --tolerance 0.001 {options}")
+fn run_to(
+  end: Str,
+  options: Str = "",
+  limit: Str = "0.02",
+  tolerance: Str = "0.001",
+) -> CommandResult {
+  run_command("--start 0 0 0 --end {end} --max-curvature {limit} --tolerance {tolerance} {options}")
 }
 
 fn refused(reason: Str) -> CommandResult {
@@ -70,7 +75,7 @@ test "a curvature that's above the limit isn't shown as if its six digits were" 
     ("100 30 40", "0.009766164", "9.76616e-03"),
   )
   with_tool(() => {
-    expect run_to(end, "--max-curvature {limit}") == refused(
+    expect run_to(end, limit: limit) == refused(
       "the curve turns too sharply: its curvature is just above the limit, though it rounds to {shown}"
     )
   })
@@ -80,9 +85,8 @@ test "mistakes in the command line" with scenarios {
   with_tool(() => {
     expect run_command("") == rejected("--start is needed")
     expect run_to("100 30 40", "--points 1") == rejected("--points: has to be at least 2")
-    expect run_to("100 30 40", "--tolerance 0") == rejected("--tolerance: has to be above 0")
-    expect run_to("100 30 40", "--max-curvature -1")
-      == rejected("--max-curvature: can't be negative")
+    expect run_to("100 30 40", tolerance: "0") == rejected("--tolerance: has to be above 0")
+    expect run_to("100 30 40", limit: "-1") == rejected("--max-curvature: can't be negative")
     expect run_to(each("100 30", "100 30 40 50"))
       == rejected("--start and --end take three numbers, and other options one")
     expect run_to("100 30 {each("nan", "1e400")}") == rejected(
@@ -92,13 +96,12 @@ test "mistakes in the command line" with scenarios {
 }
 
 test "too many rows is a mistake, which comes before any refusal" with scenarios {
-  ends = "--start 0 0 0 --end 100 30 40 --tolerance 0.001"
   too_many = rejected("--points: has to be at most 100000")
   with_tool(() => {
-    expect run_command("{ends} --max-curvature 0.004 --points 100000")
+    expect run_to("100 30 40", "--points 100000", limit: "0.004")
       == refused("the curve turns too sharply: its curvature reaches 9.76616e-03, above the limit")
-    expect run_command("{ends} --max-curvature 0.004 --points 100001") == too_many
-    expect run_command("{ends} --max-curvature 0.02 --points 1000000000") == too_many
+    expect run_to("100 30 40", "--points 100001", limit: "0.004") == too_many
+    expect run_to("100 30 40", "--points 1000000000") == too_many
     expect run_command("--help").stdout.contains("2 to 100000")
   })
 }
