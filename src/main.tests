@@ -105,3 +105,14 @@ test "too many rows is a mistake, which comes before any refusal" with scenarios
     expect run_command("--help").stdout.contains("2 to 100000")
   })
 }
+
+test "an option that's given twice is a mistake, even with the same value" with scenarios {
+  with_tool(() => {
+    expect run_to("100 30 40", "--max-curvature 0.02", limit: "0.004")
+      == rejected("--max-curvature was given twice")
+    expect run_to("100 30 40", "--end 100 30 40") == rejected("--end was given twice")
+    expect run_command(
+      "--points=3 --start 0 0 0 --end 100 30 40 --max-curvature 0.02 --tolerance 0.001 --points 3"
+    ) == rejected("--points was given twice")
+  })
+}
