@@ -1,5 +1,6 @@
 // These tests run the real main on a simulated machine.
 import server/scenarios { CommandResult, run_command }
+import ./helpers { ends_at, number }
 
 fn with_tool(scene: fn()) { scenarios.run(main, autostart: false, scene) }
 
@@ -114,5 +115,60 @@ test "an option that's given twice is a mistake, even with the same value" with 
     expect run_command(
       "--points=3 --start 0 0 0 --end 100 30 40 --max-curvature 0.02 --tolerance 0.001 --points 3"
     ) == rejected("--points was given twice")
+  })
+}
+
+// Each option has two values, which lead to different answers.
+table Option    | flag: Str         | usual: Str  | other: Str {
+  start         | "--start"         | "0 0 0"     | "1 2 3"
+  end           | "--end"           | "100 30 40" | "90 -20 -30"
+  max_curvature | "--max-curvature" | "0.02"      | "0.004"
+  tolerance     | "--tolerance"     | "0.001"     | "1e-8"
+  points        | "--points"        | "3"         | "2"
+}
+
+data Use { option: Option, is_usual: Bool = true, has_equals: Bool = false }
+
+type Uses = List<Use> where it.size <= 6
+
+fn Use.value(self) -> Text {
+  if @is_usual { @option.usual } else { @option.other }
+}
+
+// An end's three numbers can't be joined to its name.
+fn Use.written(self) -> Text {
+  separator = if @has_equals and @option is not :start | :end { "=" } else { " " }
+  "{@option.flag}{separator}{@value()}"
+}
+
+// Returns what the program should do with these values, without reading a command line.
+fn answer_for(values: Map<Option, Text>) -> CommandResult {
+  accepted = ramp.design(Request {
+    ends: ends_at(values[:start], values[:end]),
+    limits: Limits {
+      max_curvature: number(values[:max_curvature]),
+      tolerance: number(values[:tolerance]),
+    },
+    points: values[:points].to_int() else panic("not a row count"),
+  }) catch refusal {
+    return refused(refusal.reason())
+  }
+
+  CommandResult { stdout: report.text(accepted) }
+}
+
+test "in any order, every value that's typed counts, or else a repeated option is named" (
+  drawn: Uses,
+) with scenarios {
+  left_out = Option.all.filter(option => not drawn.any(use => use.option == option))
+  typed = drawn + left_out.map(option => Use { option })
+  repeated = Option.all.filter(option => typed.count(use => use.option == option) > 1)
+  with_tool(() => {
+    answer = run_command(typed.map(use => use.written()).join(" "))
+    if repeated.is_empty() {
+      expect answer == answer_for(Map.of(typed, use => (use.option, use.value())))
+    } else {
+      expect repeated.map(option => rejected("{option.flag} was given twice")).has(answer)
+    }
   })
 }
