@@ -25,8 +25,12 @@
 5. If a clothoid that keeps those rules joins my two ends exactly, I get it.
 6. A refusal tells me why, and prints no table.
 7. No command line makes the program start on a table of more than 100000 rows.
+8. If I get a table, it was fitted and judged by every value that I typed. None was dropped in favor
+   of another.
 
 ## Other rules
+- A mistake in the command line comes before any refusal. If there are several, just one is named.
+- An option that's repeated before `--help` is still a mistake. What comes after it isn't read.
 - A curvature that's exactly the limit is allowed. The limit may be 0, and the tolerance has to be
   above 0.
 - The limit is compared with the true curvature, and not with its six digits. So a refusal says when

@@ -21,6 +21,7 @@ prints
   compass bearings. Use one unit for all distances.
 - `--max-curvature` is one over the smallest radius that's allowed, in either direction.
 - `--points` is the number of evenly spaced rows, from 2 to 100000, and 11 by default.
+- Options may come in any order. Giving one more than once is a mistake, even with the same value.
 - Curvature has six significant digits, and is positive in a left turn.
 
 ## Refusals
@@ -95,5 +96,6 @@ Only tested:
 - That a ramp which joins your ends exactly and keeps the rules is always found, and so that a
   refusal for looping or missing is deserved. A gentler curve that only ends within the tolerance
   isn't looked for.
-- Splitting the command line into options, which name each option has, the wording of messages, the
-  order of refusals, and that the columns line up.
+- Splitting the command line into options, and which name each option has. So it's only tested that
+  every value you type counts, and that a repeated option is rejected.
+- The wording of messages, the order of refusals, and that the columns line up.

@@ -121,6 +121,6 @@ fn main() -> u8 {
   claim never uses report.text except [run]
   claim never uses Stdout except [run, cli.read, report_usage]
 
-  options = cli.read<Options>("clothoid") catch e { return report_usage(e) }
+  options = cli.read<Options>("clothoid", reject_repeats: true) catch e { return report_usage(e) }
   run(options.request())
 }
