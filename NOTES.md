@@ -1,28 +1,17 @@
 # Notes
 
 ## Open questions
-- **May the tolerance be used to keep the limit?** Here it isn't: the curve that meets the endpoint
-  exactly is the only one that's judged. So `--start 0 0 0 --end 70.711 29.289 45` is refused at a
-  limit of 0.01 and a tolerance of 0.001, though an arc of radius 100 ends 0.0005 from there. Should
-  the program look for a gentler curve that ends within the tolerance?
-- **What counts as a loop?** The spec leaves the test to the builder. A clothoid never crosses
-  itself, so a test for crossings would refuse nothing. Here a curve loops if its headings at any
-  two points, followed along the curve, are more than 180 degrees apart. So an exact U-turn passes,
-  and a cloverleaf's 270-degree loop ramp is refused. Should those be allowed?
-- **Which six digits?** They're taken to be six significant digits. Six decimal places would show a
-  nearly straight ramp's curvature as zero.
-- **Whose miss is measured?** It's that of the fitted curve, which is the one in the table, and is
-  refined until it meets any tolerance. A curve that's rebuilt from the printed length and curvatures
-  typically ends a millionth of its length away, and may be over ten times that. So it can be outside
-  the tolerance: from `0 0 0` to `-462 480 100` it misses by 0.011. Should that miss be reported, or
-  refused?
+None.
 
 ## Rules that must always hold
-1. Every digit that I'm shown is right, even on a nearly straight ramp or beside an inflection.
-2. I'm never given a ramp that loops.
+1. Every digit that I'm shown is right, even on a nearly straight ramp or beside an inflection. A
+   curvature's six digits are six significant digits.
+2. I'm never given a ramp that loops, which is one whose heading swings through more than 180 degrees.
 3. I'm never given a ramp that's sharper than my limit anywhere, even between the table's rows.
-4. The ramp starts where I said, and ends within my tolerance, with the headings that I gave.
-5. If a clothoid that keeps those rules joins my two ends exactly, I get it.
+4. The ramp starts where I said, and ends within my tolerance, with the headings that I gave. The
+   miss is that of the fitted curve, and not of one that's rebuilt from the printed numbers.
+5. If a clothoid that keeps those rules joins my two ends exactly, I get it. That's the only curve
+   that's judged, so the tolerance isn't used to keep the curvature limit.
 6. A refusal tells me why, and prints no table.
 7. No command line makes the program start on a table of more than 100000 rows.
 8. If I get a table, it was fitted and judged by every value that I typed. None was dropped in favor

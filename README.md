@@ -38,6 +38,24 @@ prints
 A curve **loops** if its heading swings through more than 180 degrees between any two of its points.
 So a U-turn passes, and a 270-degree cloverleaf doesn't.
 
+**Leave a little room in the limit.** Only the curve that meets your endpoint exactly is judged, and
+the tolerance isn't used to find a gentler one. So a ramp that's drawn at exactly the smallest radius
+is often refused once its ends are rounded to millimeters. Here is a 45-degree arc of radius 100 m:
+
+    ./clothoid --start 0 0 0 --end 70.711 29.289 45 --max-curvature 0.01 --tolerance 0.001
+
+prints
+
+    clothoid: refused: the curve turns too sharply: its curvature reaches 1.00004e-02, above the limit
+
+It passes with `--max-curvature 0.01002`. Of 400 such arcs and spirals, 30 to 120 m long with radii
+of 50 to 500 m, 299 were refused, and none was over by as much as 0.2%.
+
+## Using the table
+**Use the table's coordinates.** The miss that's held to your tolerance is that of the fitted curve,
+which is the one in the table. A curve that's rebuilt from the printed length and six-digit
+curvatures can end farther away. From `0 0 0` to `-462 480 100`, it misses by 0.011.
+
 ## Why the digits can be trusted
 Your numbers are read exactly, so large survey coordinates lose nothing. The cosine and sine of the
 heading are integrated by their power series, with a bound on the part that's cut off. Newton

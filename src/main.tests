@@ -82,6 +82,27 @@ test "a curvature that's above the limit isn't shown as if its six digits were" 
   })
 }
 
+// This is the README's arc of radius 100, with its end rounded to millimeters. The true arc ends
+// within the tolerance of that, and keeps the limit.
+test "the tolerance isn't used to keep the limit, so the limit needs a little room" with scenarios {
+  expected = """
+    length 78.539995
+
+     distance          x          y    heading    curvature
+     0.000000   0.000000   0.000000   0.000000  9.99956e-03
+    39.269998  38.268482   7.611858  22.499533  9.99998e-03
+    78.539995  70.711000  29.289000  45.000000  1.00004e-02
+
+    """
+  with_tool(() => {
+    expect run_to("70.711 29.289 45", limit: "0.01")
+      == refused("the curve turns too sharply: its curvature reaches 1.00004e-02, above the limit")
+    expect run_command(
+      "--points 3 --tolerance 0.001 --max-curvature 0.01002 --end 70.711 29.289 45 --start 0 0 0"
+    ) == CommandResult { stdout: expected }
+  })
+}
+
 test "mistakes in the command line" with scenarios {
   with_tool(() => {
     expect run_command("") == rejected("--start is needed")
