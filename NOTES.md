@@ -5,17 +5,26 @@ None.
 
 ## Rules that must always hold
 1. Every digit that I'm shown is right, even on a nearly straight ramp or beside an inflection. A
-   curvature's six digits are six significant digits.
+   curvature's six digits are six significant digits. That goes for a staking table too, whose rows
+   are worked out from their true stations and offsets, and not the printed ones.
 2. I'm never given a ramp that loops, which is one whose heading swings through more than 180 degrees.
-3. I'm never given a ramp that's sharper than my limit anywhere, even between the table's rows.
+3. I'm never given a ramp that's sharper than my limit anywhere, even between the table's rows. The
+   limit is on the centerline, so an inner edge may be sharper.
 4. The ramp starts where I said, and ends within my tolerance, with the headings that I gave. The
    miss is that of the fitted curve, and not of one that's rebuilt from the printed numbers.
 5. If a clothoid that keeps those rules joins my two ends exactly, I get it. That's the only curve
-   that's judged, so the tolerance isn't used to keep the curvature limit.
+   that's judged, so the tolerance isn't used to keep the curvature limit. Only the staking table
+   that I ask for can still get it refused: by rule 7 or 9, or for a tie that can't be settled.
 6. A refusal tells me why, and prints no table.
-7. No command line makes the program start on a table of more than 100000 rows.
+7. No command line makes the program start on a table of more than 100000 rows, counting a row for
+   each offset at each station.
 8. If I get a table, it was fitted and judged by every value that I typed. None was dropped in favor
    of another.
+9. I'm never given an offset line that folds back on itself anywhere along the ramp. One does if it's
+   on the inside of a turn, and its offset equals or exceeds the radius.
+10. With an interval, no round station on the ramp is skipped or shown twice. One that would print
+    the same as an end's station is shown by that end's row.
+11. Each offset point is on the side that I asked for: the driver's right if it's positive.
 
 ## Other rules
 - A mistake in the command line comes before any refusal. If there are several, just one is named.
@@ -25,11 +34,15 @@ None.
 - The limit is compared with the true curvature, and not with its six digits. So a refusal says when
   its curvature rounds to the limit or below, and a table's curvature may round to just above it.
 - Ends at the same place are refused, whatever their headings.
-- A curve that breaks several rules is refused for the first of looping, sharpness and missing.
+- A curve that breaks several rules is refused for the first of looping, sharpness, missing, folding
+  and too many rows. Of several offsets that fold, the first that was typed is named.
+- The two ends always have their rows, even on a ramp so short that their stations print the same.
+- Offsets are compared by their exact values. So `0,-0` is a mistake, and two that only print the
+  same aren't. A space beside a comma is a mistake.
 - Whole turns in a heading make no difference. The table's headings carry on from the start's with no
   jump, so the last may differ from the one that was given by a multiple of 360.
-- Headings have six decimal places. So do lengths and positions, unless the tolerance is finer than
-  1e-6, when they have enough for the last place to be within it.
+- Headings have six decimal places. So do lengths, positions, stations and offsets, unless the
+  tolerance is finer than 1e-6, when they have enough for the last place to be within it.
 - A number that's exactly halfway between two roundings goes away from zero. Any other goes to the
   nearer one, however close to halfway it is. A curvature is printed as zero only if it's exactly
   zero.
@@ -37,4 +50,5 @@ None.
   any zeros that were typed. The spec gives no limit, but without one an exponent could use up the
   memory.
 - A ramp is also refused if Newton iteration doesn't converge, or if 16,384 bits don't settle a digit
-  or a check. No input is known to do either.
+  or a check. That may happen to an x or y that's exactly a tie, on a curved ramp, between its ends
+  and off its centerline. No other input is known to do either.
