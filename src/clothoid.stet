@@ -14,8 +14,9 @@ import ./fraction { Fraction, whole }
 import ./interval { Bits, Imprecise, Interval }
 import ./proofs/algebra { add_nothing, chain_equals, equal_products }
 import ./rational { Rational }
-import ./series { Point, Tangent }
-import ./shape { Shape, arc_has_one_curvature, heading_at_ends }
+import ./series { Point, Share, Tangent }
+import ./shape { Shape, arc_has_one_curvature }
+import ./spot { Spot }
 
 // Newton iteration doubles the correct digits at each step, so it's lost if it needs this many.
 const max_steps = 50
@@ -98,7 +99,7 @@ fn Family.across(self, point: Point) -> Interval {
 
 // Returns the far end's `across`, which the right bend makes zero.
 fn Family.offset(self, bend: Fraction) -> Interval {
-  @across(@tangent(@around(bend)).integral(whole(1)))
+  @across(@tangent(@around(bend)).integral(:exactly(whole(1))))
 }
 
 // Returns an interval that holds the right bend.
@@ -110,7 +111,7 @@ fn Family.solve(self, guess: Fraction) -> Interval {
   var bend = guess
   for _ in 0..max_steps {
     tangent = @tangent(@around(bend))
-    offset = @across(tangent.integral(whole(1)))
+    offset = @across(tangent.integral(:exactly(whole(1))))
     slope = @across(tangent.response_to_bend()).times(@degree).middle()
     if slope.sign() == 0 { break }
 
@@ -154,7 +155,7 @@ pub fn fit(ramp_ends: Ends, bits: Bits) -> Clothoid {
   bend = if facts.is_arc { interval.zero(bits) } else { family.solve(ramp_ends.guess_bend()) }
 
   tangent = family.tangent(bend)
-  far_end = tangent.integral(whole(1))
+  far_end = tangent.integral(:exactly(whole(1)))
   (chord_x, chord_y) = ramp_ends.chord()
   (aim_x, aim_y) = family.aim
   reach = far_end.x.scaled(aim_x).plus(far_end.y.scaled(aim_y))
@@ -173,70 +174,91 @@ pub fn fit(ramp_ends: Ends, bits: Bits) -> Clothoid {
 
 fn Clothoid.around(self, x: Fraction) -> Interval { interval.around(x, @degree.bits) }
 
-// In these, t is the share of the length, from 0 to 1.
-pub fn Clothoid.position(self, t: Fraction) -> Point {
+fn Clothoid.share_at(self, spot: Spot) -> Interval {
   claim every curve: Shape {
-    if @may_be(curve) { result.holds(curve.position(t.value())) }
+    if succeeds and @may_be(curve) { result.holds(spot.share_of(curve)) }
   }
 
-  start = @facts.ends.start
-  @tangent.integral(t).times(@length).plus(Point { x: @around(start.x), y: @around(start.y) })
+  match spot {
+    :share(t) => @around(t)
+    :distance(along) => @length.reciprocal().scaled(along)
+  }
 }
 
-pub fn Clothoid.distance(self, t: Fraction) -> Estimate {
+fn Clothoid.best_share(self, spot: Spot) -> Share {
   claim every curve: Shape {
-    if @may_be(curve) { result.holds(curve.distance(t.value())) }
+    if succeeds and @may_be(curve) and spot.is_on(curve) { result.holds(spot.share_of(curve)) }
+  }
+
+  if spot is :share(t) { :exactly(t) } else { :within(@share_at(spot)) }
+}
+
+pub fn Clothoid.position(self, spot: Spot) -> Point {
+  claim every curve: Shape {
+    if succeeds and @may_be(curve) and spot.is_on(curve) {
+      result.holds(curve.position(spot.share_of(curve)))
+    }
+  }
+
+  start = Point { x: @around(@facts.ends.start.x), y: @around(@facts.ends.start.y) }
+  @tangent.integral(@best_share(spot)).times(@length).plus(start)
+}
+
+pub fn Clothoid.distance(self, spot: Spot) -> Estimate {
+  claim every curve: Shape {
+    if @may_be(curve) { result.holds(spot.distance_on(curve)) }
   } by {
-    if @facts.length is some(length) { equal_products(curve.length, length.value(), t.value()) }
+    if spot is :share(t) and @facts.length is some(length) {
+      equal_products(curve.length, length.value(), t.value())
+    }
   }
 
-  estimate.of(@length.scaled(t), @facts.length.map(length => length.times(t)))
+  match spot {
+    :share(t) => estimate.of(@length.scaled(t), @facts.length.map(length => length.times(t)))
+    :distance(along) => estimate.exactly(along)
+  }
 }
 
-pub fn Clothoid.heading(self, t: Fraction) -> Estimate {
+pub fn Clothoid.heading(self, spot: Spot) -> Estimate {
   spec first = @facts.ends.start.heading.value()
   claim every curve: Shape {
-    if @may_be(curve) { result.holds(curve.heading(t.value())) }
+    if succeeds and @may_be(curve) { result.holds(curve.heading(spot.share_of(curve))) }
   } by {
-    spec bulge = t.value().squared().minus(t.value())
-    add_nothing(first.plus(curve.turn.times(t.value())), curve.bend.times(bulge))
+    spec t = spot.share_of(curve)
+    add_nothing(first.plus(curve.turn.times(t)), curve.bend.times(t.squared().minus(t)))
   }
 
-  claim if t.value().top == 0 { result.holds(first) }
-  claim if t.value().equals(rational.of(1)) { result.holds(first.plus(@facts.turn.value())) }
+  claim if succeeds and spot.is_start() { result.holds(first) }
+  claim if succeeds and spot.is_end() { result.holds(first.plus(@facts.turn.value())) }
 
-  on_arc = @facts.ends.start.heading.plus(@facts.turn.times(t))
-  bulge = t.squared().minus(t)
-  is_exact = @facts.is_arc or bulge.sign() == 0
-  proof heading_at_ends(first, @facts.turn.value(), t.value())
-  prove if t.value().equals(rational.of(1)) {
-    is_exact and first.plus(@facts.turn.value()).equals(on_arc.value())
-  }
-
-  estimate.of(@around(on_arc).plus(@bend.scaled(bulge)), if is_exact { on_arc } else { none })
+  t = @share_at(spot)
+  on_arc = @around(@facts.ends.start.heading).plus(@around(@facts.turn).times(t))
+  estimate.of(on_arc.plus(@bend.times(t.times(t).minus(t))), @facts.heading(spot))
 }
 
 // This is positive in a left turn. It's exactly zero halfway along an S-curve between parallel
 // ends.
-pub fn Clothoid.curvature(self, t: Fraction) -> Interval {
+pub fn Clothoid.curvature(self, spot: Spot) -> Interval {
   claim every curve: Shape {
-    if succeeds and @may_be(curve) { result.holds(curve.curvature(t.value())) }
+    if succeeds and @may_be(curve) { result.holds(curve.curvature(spot.share_of(curve))) }
   }
 
-  degrees_per_share = @around(@facts.turn).plus(@bend.scaled(t.times(whole(2)).minus(whole(1))))
+  from_middle = @share_at(spot).scaled(whole(2)).minus(@around(whole(1)))
+  degrees_per_share = @around(@facts.turn).plus(@bend.times(from_middle))
   degrees_per_share.times(@degree).times(@length.reciprocal())
 }
 
 // This is the curvature again, with its exact value if it has one.
-pub fn Clothoid.best_curvature(self, t: Fraction) -> Estimate {
+pub fn Clothoid.best_curvature(self, spot: Spot) -> Estimate {
   claim every curve: Shape {
-    if succeeds and @may_be(curve) { result.holds(curve.curvature(t.value())) }
+    if succeeds and @may_be(curve) { result.holds(curve.curvature(spot.share_of(curve))) }
   } by {
     if @facts.curvature is some(exact) {
-      arc_has_one_curvature(curve, t.value())
-      chain_equals(curve.curvature(t.value()), curve.curvature(rational.of(0)), exact.value())
+      spec t = spot.share_of(curve)
+      arc_has_one_curvature(curve, t)
+      chain_equals(curve.curvature(t), curve.curvature(rational.of(0)), exact.value())
     }
   }
 
-  estimate.of(@curvature(t), @facts.curvature)
+  estimate.of(@curvature(spot), @facts.curvature)
 }

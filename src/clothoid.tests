@@ -8,7 +8,7 @@ fn curve(start: Str, end: Str, bits: Bits = 256) -> Clothoid { fit(ends_at(start
 fn Clothoid.curvatures(self) -> Text {
   var texts = List<Text>()
   for half in 0..=2 {
-    texts.push(digits.to_six_digits(estimate.of(@curvature(ratio(half, 2)))).scientific())
+    texts.push(digits.to_six_digits(estimate.of(@curvature(:share(ratio(half, 2))))).scientific())
   }
 
   texts.join(" ")
@@ -20,10 +20,19 @@ test "an ordinary ramp" {
   expect digits.to_places(estimate.of(ramp.length), 24).fixed() == "106.588171380857113145614514"
   expect ramp.curvatures() == "3.33345e-03 6.54980e-03 9.76616e-03"
 
-  middle = ramp.position(ratio(1, 2))
+  middle = ramp.position(:share(ratio(1, 2)))
   expect digits.to_places(estimate.of(middle.x), 10).fixed() == "52.7734718888"
   expect digits.to_places(estimate.of(middle.y), 10).fixed() == "6.2230884070"
-  expect digits.to_places(ramp.heading(ratio(1, 2)), 10).fixed() == "15.0893808925"
+  expect digits.to_places(ramp.heading(:share(ratio(1, 2))), 10).fixed() == "15.0893808925"
+}
+
+test "a spot can be given by its distance" {
+  (ramp, spot) = (curve("0 0 0", "100 30 40"), Spot.distance(number("65.5")))
+  expect digits.to_places(ramp.distance(spot), 6).fixed() == "65.500000"
+  expect digits.to_places(estimate.of(ramp.position(spot).x), 6).fixed() == "64.413206"
+  expect digits.to_places(estimate.of(ramp.position(spot).y), 6).fixed() == "9.885385"
+  expect digits.to_places(ramp.heading(spot), 6).fixed() == "19.927554"
+  expect digits.to_six_digits(ramp.best_curvature(spot)).scientific() == "7.28645e-03"
 }
 
 test "a straight line, a circle and an S-curve" {
@@ -53,10 +62,10 @@ test "a rough fit holds the precise one" (start: i8, end: i8, rise: i8, few: u8)
   (rough, precise) = (curve(from, to, bits: 80 + Int(few) % 24), curve(from, to))
   expect encloses(rough.bend, precise.bend) and encloses(rough.length, precise.length)
 
-  t = ratio(2, 7)
-  expect encloses(rough.position(t).x, precise.position(t).x)
-  expect encloses(rough.position(t).y, precise.position(t).y)
-  expect encloses(rough.curvature(t), precise.curvature(t))
+  spot = each(Spot.share(ratio(2, 7)), Spot.distance(ratio(400, 7)))
+  expect encloses(rough.position(spot).x, precise.position(spot).x)
+  expect encloses(rough.position(spot).y, precise.position(spot).y)
+  expect encloses(rough.curvature(spot), precise.curvature(spot))
 }
 
 test "a bracket has to have the root in it" {
@@ -77,7 +86,7 @@ test "the iteration converges from any two headings that turn by 180 degrees at 
     return
   }
 
-  far_end = curve("0 0 {start}", "1 0 {end}").position(whole(1))
+  far_end = curve("0 0 {start}", "1 0 {end}").position(:share(whole(1)))
   expect digits.to_places(estimate.of(far_end.x), 12).fixed() == "1.000000000000"
   expect digits.to_places(estimate.of(far_end.y), 12).fixed() == "0.000000000000"
 }

@@ -13,6 +13,12 @@ pub spec fn Estimate.holds(self, x: Rational) -> Bool {
   not @low.value().exceeds(x) and not x.exceeds(@high.value())
 }
 
+pub fn exactly(known: Fraction) -> Estimate {
+  claim every x: Rational { result.holds(x) == x.equals(known.value()) }
+
+  Estimate { low: known, high: known }
+}
+
 // An exact value is worked out apart from its interval, so each is a check on the other.
 pub fn of(bounds: Interval, exact: Fraction? = none) -> Estimate {
   claim every x: Rational {
@@ -23,7 +29,7 @@ pub fn of(bounds: Interval, exact: Fraction? = none) -> Estimate {
   known = exact else return Estimate { low, high }
   if low.is_above(known) or known.is_above(high) { panic("an exact value is outside its interval") }
 
-  Estimate { low: known, high: known }
+  exactly(known)
 }
 
 // Fails if there are numbers on both sides of the question.

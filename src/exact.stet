@@ -5,6 +5,8 @@ part proofs/exact
 import ./ends { Ends }
 import ./fraction { Fraction, ratio, whole }
 import ./rational { Rational, Vector }
+import ./shape { heading_at_ends }
+import ./spot { Spot }
 
 // The turn is in degrees. A straight line counts as an arc.
 pub type Facts {
@@ -120,24 +122,63 @@ fn over_side(radii: Int, side: Fraction) -> Fraction {
   whole(radii).over(side.abs())
 }
 
-// In these, t is the share of the length, from 0 to 1.
-pub fn Facts.x(self, t: Fraction) -> Fraction? {
-  claim if t.value().top == 0 { result == @ends.start.x }
-  claim if t.value().equals(rational.of(1)) { result == @ends.end.x }
+// At a given distance, the heading is only a fraction on a line, where it's a multiple of 45
+// degrees. That's never a tie, so it's left out.
+pub fn Facts.heading(self, spot: Spot) -> Fraction? {
+  spec first = @ends.start.heading.value()
+  claim if result is some(heading) {
+    spot is :share(t)
+      and heading.value() == first.plus(@turn.value().times(t.value()))
+      and (@is_arc or t.value().squared().minus(t.value()).top == 0)
+  }
 
-  @coordinate(@ends.start.x, @ends.end.x, @ends.start.heading, t)
+  claim if spot.is_start() { result is some(heading) and first.equals(heading.value()) }
+  claim if spot.is_end() {
+    result is some(heading) and first.plus(@turn.value()).equals(heading.value())
+  }
+
+  :share(t) = spot else return none
+  proof heading_at_ends(first, @turn.value(), t.value())
+  if not @is_arc and t.squared().minus(t).sign() != 0 { return none }
+
+  @ends.start.heading.plus(@turn.times(t))
 }
 
-pub fn Facts.y(self, t: Fraction) -> Fraction? {
-  claim if t.value().top == 0 { result == @ends.start.y }
-  claim if t.value().equals(rational.of(1)) { result == @ends.end.y }
+pub fn Facts.x(self, spot: Spot) -> Fraction? {
+  claim if spot.is_start() { result == @ends.start.x }
+  claim if spot.is_end() { result == @ends.end.x }
 
-  @coordinate(@ends.start.y, @ends.end.y, @ends.start.heading.minus(whole(90)), t)
+  @coordinate(Axis { from: @ends.start.x, to: @ends.end.x, direction: whole(0) }, spot)
 }
 
-// Returns a coordinate that goes from `from` to `to`, where the start's heading is `angle` degrees
-// from that coordinate's axis.
-fn Facts.coordinate(self, from: Fraction, to: Fraction, angle: Fraction, t: Fraction) -> Fraction? {
+pub fn Facts.y(self, spot: Spot) -> Fraction? {
+  claim if spot.is_start() { result == @ends.start.y }
+  claim if spot.is_end() { result == @ends.end.y }
+
+  @coordinate(Axis { from: @ends.start.y, to: @ends.end.y, direction: whole(90) }, spot)
+}
+
+// A coordinate that goes from `from` to `to`, and grows toward `direction`, which is in degrees.
+data Axis { from: Fraction, to: Fraction, direction: Fraction }
+
+fn Facts.coordinate(self, axis: Axis, spot: Spot) -> Fraction? {
+  match spot {
+    :share(t) => @at_share(axis, t)
+    :distance(along) => @at_distance(axis, along)
+  }
+}
+
+// At a given distance from the start, only a line's coordinates can be fractions. An arc has turned
+// by an algebraic number of radians there, whose sine is transcendental (Lindemann's theorem).
+fn Facts.at_distance(self, axis: Axis, along: Fraction) -> Fraction? {
+  if not @is_arc or @turn.sign() != 0 { return none }
+
+  angle = @ends.start.heading.minus(axis.direction)
+  axis.from.plus(along.times(try sine(folded(angle.plus(whole(90))))))
+}
+
+fn Facts.at_share(self, axis: Axis, t: Fraction) -> Fraction? {
+  (from, to) = (axis.from, axis.to)
   if t.sign() == 0 { return from }
   if t.equals(whole(1)) { return to }
 
@@ -146,6 +187,7 @@ fn Facts.coordinate(self, from: Fraction, to: Fraction, angle: Fraction, t: Frac
   if not @is_arc { return none }
 
   // Along an arc, the coordinate changes by the change in the angle's sine, over the curvature.
+  angle = @ends.start.heading.minus(axis.direction)
   first = folded(angle)
   here = folded(angle.plus(@turn.times(t)))
   last = folded(angle.plus(@turn))

@@ -16,12 +16,12 @@ fn expect_all_that_is_exact(exact: Fraction?, bounds: Interval) {
 fn expect_facts(ramp_ends: Ends, steps: Int) {
   (facts, curve) = (Facts(ramp_ends), clothoid.fit(ramp_ends, 64))
   expect_all_that_is_exact(facts.length, curve.length)
-  expect_all_that_is_exact(facts.curvature, curve.curvature(whole(0)))
-  for step in 0..=steps {
-    t = ratio(step, steps)
-    position = curve.position(t)
-    expect_all_that_is_exact(facts.x(t), position.x)
-    expect_all_that_is_exact(facts.y(t), position.y)
+  expect_all_that_is_exact(facts.curvature, curve.curvature(:share(whole(0))))
+  shares = List.filled_by(steps + 1, step => Spot.share(ratio(step, steps)))
+  for spot in shares + [Spot.distance(ratio(1, 2)), Spot.distance(whole(2))] {
+    position = curve.position(spot)
+    expect_all_that_is_exact(facts.x(spot), position.x)
+    expect_all_that_is_exact(facts.y(spot), position.y)
   }
 }
 

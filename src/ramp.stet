@@ -12,6 +12,7 @@ import ./proofs/algebra { keep_order, magnitude, product_is_within, sum_is_withi
 import ./rational { Rational, Vector }
 import ./refusal { Limits, Refusal }
 import ./shape { Shape }
+import ./spot { Spot }
 
 // An ordinary ramp needs only the first of these. The last is some 4,900 digits. Of the inputs that
 // `fraction.max_digits` allows, the hardest that's known has a curvature near 1e-1605.
@@ -28,17 +29,17 @@ pub data Row { distance: Rounded, x: Rounded, y: Rounded, heading: Rounded, curv
 
 pub data Ramp { length: Rounded, rows: List<Row>, curve: ProofOnly<Clothoid> }
 
-// Says that a row is the curve's at the share t of its length, to the last digit.
-pub spec fn Row.is_at(self, curve: Clothoid, t: Fraction) -> Bool {
+// Says that a row is the curve's at a spot, to the last digit.
+pub spec fn Row.is_at(self, curve: Clothoid, spot: Spot) -> Bool {
   opaque
 
   every shape: Shape {
-    if curve.may_be(shape) {
-      @distance.is_rounding_of(shape.distance(t.value()))
-        and @x.is_rounding_of(exact_or(curve.facts.x(t), shape.position(t.value()).x))
-        and @y.is_rounding_of(exact_or(curve.facts.y(t), shape.position(t.value()).y))
-        and @heading.is_rounding_of(shape.heading(t.value()))
-        and @curvature.is_six_digits_of(shape.curvature(t.value()))
+    if curve.may_be(shape) and spot.is_on(shape) {
+      @distance.is_rounding_of(spot.distance_on(shape))
+        and @x.is_rounding_of(exact_or(curve.facts.x(spot), shape.position(spot.share_of(shape)).x))
+        and @y.is_rounding_of(exact_or(curve.facts.y(spot), shape.position(spot.share_of(shape)).y))
+        and @heading.is_rounding_of(shape.heading(spot.share_of(shape)))
+        and @curvature.is_six_digits_of(shape.curvature(spot.share_of(shape)))
     }
   }
 }
@@ -67,7 +68,9 @@ pub spec fn Row.point(self) -> Vector { Vector { x: @x.value(), y: @y.value() } 
 pub spec fn Ramp.is_table_of_curve(self, points: Int) -> Bool {
   @rows.size == points
     and points >= 2
-    and (every i in 0..@rows.size { @rows[i].is_at(@curve, fraction.ratio(i, @rows.size - 1)) })
+    and (every i in 0..@rows.size {
+      @rows[i].is_at(@curve, :share(fraction.ratio(i, @rows.size - 1)))
+    })
     and (every row in @rows { row.has_places(-@length.exponent) })
     and @length == @rows[points - 1].distance
 }
@@ -93,22 +96,22 @@ fn places_for(tolerance: Fraction) -> Size {
   places
 }
 
-fn row_at(curve: Clothoid, t: Fraction, places: Size) -> Row {
+fn row_at(curve: Clothoid, spot: Spot, places: Size) -> Row {
   spec start = curve.facts.ends.start
   spec end = curve.facts.ends.end
-  claim if succeeds { result.is_at(curve, t) and result.has_places(places) }
-  claim if succeeds and t.value().top == 0 { result.shows(start.point(), start.heading.value()) }
-  claim if succeeds and t.value().equals(rational.of(1)) {
+  claim if succeeds { result.is_at(curve, spot) and result.has_places(places) }
+  claim if succeeds and spot.is_start() { result.shows(start.point(), start.heading.value()) }
+  claim if succeeds and spot.is_end() {
     result.shows(end.point(), start.heading.value().plus(curve.facts.turn.value()))
   }
 
-  position = curve.position(t)
+  position = curve.position(spot)
   Row {
-    distance: digits.to_places(curve.distance(t), places),
-    x: digits.to_places(estimate.of(position.x, curve.facts.x(t)), places),
-    y: digits.to_places(estimate.of(position.y, curve.facts.y(t)), places),
-    heading: digits.to_places(curve.heading(t), usual_places),
-    curvature: digits.to_six_digits(curve.best_curvature(t)),
+    distance: digits.to_places(curve.distance(spot), places),
+    x: digits.to_places(estimate.of(position.x, curve.facts.x(spot)), places),
+    y: digits.to_places(estimate.of(position.y, curve.facts.y(spot)), places),
+    heading: digits.to_places(curve.heading(spot), usual_places),
+    curvature: digits.to_six_digits(curve.best_curvature(spot)),
   }
 }
 
@@ -125,14 +128,17 @@ fn tabulate(curve: Clothoid, points: PointCount, places: Size) -> Ramp {
   var rows = List<Row>()
   for i in 0..points {
     invariant rows.size == i
-    invariant every done in 0..i { rows[done].is_at(curve, fraction.ratio(done, points - 1)) }
+    invariant every done in 0..i {
+      rows[done].is_at(curve, :share(fraction.ratio(done, points - 1)))
+    }
+
     invariant every row in rows { row.has_places(places) }
     invariant if i > 0 { rows[0].shows(start.point(), start.heading.value()) }
     invariant if i == points {
       rows[i - 1].shows(end.point(), start.heading.value().plus(curve.facts.turn.value()))
     }
 
-    rows.push(row_at(curve, fraction.ratio(i, points - 1), places))
+    rows.push(row_at(curve, :share(fraction.ratio(i, points - 1)), places))
   }
 
   Ramp { length: rows[points - 1].distance, rows, curve: proof_only(curve) }

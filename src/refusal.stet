@@ -100,7 +100,7 @@ fn peak_curvature(curve: Clothoid) -> Estimate {
 
   claim if succeeds and curve.facts.curvature is some(exact) { result.holds(exact.value().abs()) }
 
-  bounds = curve.curvature(whole(0)).abs().larger(curve.curvature(whole(1)).abs())
+  bounds = curve.curvature(:share(whole(0))).abs().larger(curve.curvature(:share(whole(1))).abs())
   estimate.of(bounds, curve.facts.curvature.map(exact => exact.abs()))
 }
 
@@ -201,5 +201,6 @@ pub fn check_curve(curve: Clothoid, ramp_ends: Ends, limits: Limits) {
 
   if loops(curve.facts.turn, curve.bend) { fail Refusal.loops }
   check_curvature(curve, limits.max_curvature)
-  if misses(curve.position(whole(1)), ramp_ends.end, limits.tolerance) { fail Refusal.misses }
+  far_end = curve.position(:share(whole(1)))
+  if misses(far_end, ramp_ends.end, limits.tolerance) { fail Refusal.misses }
 }

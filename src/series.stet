@@ -39,6 +39,29 @@ fn Point.scaled(self, factor: Fraction) -> Point {
   Point { x: @x.scaled(factor), y: @y.scaled(factor) }
 }
 
+// How far along a curve of length 1 to go. An exact share is much quicker to multiply by.
+pub type Share = exactly(ExactShare) | within(Interval)
+
+type ExactShare = Fraction where it.sign() >= 0, not it.is_above(whole(1))
+
+pub spec fn Share.holds(self, t: Rational) -> Bool {
+  match self {
+    :exactly(known) => t == known.value()
+    :within(bounds) => bounds.holds(t) and t.is_share()
+  }
+}
+
+fn Point.times_share(self, share: Share) -> Point {
+  claim every v: Vector, t: Rational {
+    if @holds(v) and share.holds(t) { result.holds(v.times(t)) }
+  }
+
+  match share {
+    :exactly(known) => @scaled(known)
+    :within(bounds) => @times(bounds)
+  }
+}
+
 fn Point.turned_left(self) -> Point {
   claim every v: Vector {
     if @holds(v) { result.holds(v.turned_left()) }
@@ -209,49 +232,47 @@ fn next_term(
   last.times(linear).plus(before_last.times(doubled)).turned_left().scaled(ratio(1, n))
 }
 
-fn Tangent.sum(self, t: Fraction, weight: Weight) -> Point {
-  require t.sign() >= 0, not t.is_above(whole(1))
-
-  claim every series: Series {
-    if @holds(series) { result.holds(series.sum(t.value(), weight, 0)) }
+fn Tangent.sum(self, share: Share, weight: Weight) -> Point {
+  claim every series: Series, t: Rational {
+    if @holds(series) and share.holds(t) { result.holds(series.sum(t, weight, 0)) }
   }
 
   cut_off = interval.negligible(@bits)
   var total = Point { x: cut_off, y: cut_off }
-  prove every series: Series {
-    if @holds(series) { total.holds(series.sum(t.value(), weight, @size())) }
+  prove every series: Series, t: Rational {
+    if @holds(series) and share.holds(t) { total.holds(series.sum(t, weight, @size())) }
   } by {
-    tail_is_small(series, t.value(), weight, @size(), interval.step(@bits))
+    tail_is_small(series, t, weight, @size(), interval.step(@bits))
   }
 
   for n, term in reverse @terms {
-    invariant every series: Series {
-      if @holds(series) { total.holds(series.sum(t.value(), weight, n)) }
+    invariant every series: Series, t: Rational {
+      if @holds(series) and share.holds(t) { total.holds(series.sum(t, weight, n)) }
     }
 
-    total = total.scaled(t).plus(term.scaled(weight.of_term(n)))
+    total = total.times_share(share).plus(term.scaled(weight.of_term(n)))
   }
 
   total
 }
 
-// Returns the integral from 0 to t, which is the position on a curve of length 1.
-pub fn Tangent.integral(self, t: Fraction) -> Point {
-  claim every series: Series {
-    if @holds(series) { result.holds(series.integral(t.value())) }
+// Returns the integral from 0 to a share, which is the position on a curve of length 1.
+pub fn Tangent.integral(self, share: Share) -> Point {
+  claim every series: Series, t: Rational {
+    if @holds(series) and share.holds(t) { result.holds(series.integral(t)) }
   }
 
-  @sum(t, :integral).scaled(t)
+  @sum(share, :integral).times_share(share)
 }
 
 // Returns how fast the far end moves as t^2 - t radians are added to the heading.
-pub fn Tangent.response_to_bend(self) -> Point { @sum(whole(1), :response).turned_left() }
+pub fn Tangent.response_to_bend(self) -> Point { @sum(:exactly(whole(1)), :response).turned_left() }
 
 // Returns the cosine and sine of an angle of a few radians at most.
 pub fn direction(radians: Interval) -> Point {
   zero = interval.zero(radians.bits)
   east = Point { x: interval.around(whole(1), radians.bits), y: zero }
-  Tangent(east, radians, zero).sum(whole(1), :plain)
+  Tangent(east, radians, zero).sum(:exactly(whole(1)), :plain)
 }
 
 // Returns the arctangent of 1/k. Its series alternates, so what's cut off is less than its first

@@ -22,7 +22,7 @@ test "the cosine and sine of -150 degrees" {
 }
 
 test "the Fresnel integrals at 1" {
-  end = Tangent(east(), exactly(0, 1), degree(256).scaled(whole(90))).integral(whole(1))
+  end = Tangent(east(), exactly(0, 1), degree(256).scaled(whole(90))).integral(:exactly(whole(1)))
   expect forty_places(end.x) == "0.7798934003768228294742064136526901366306"
   expect forty_places(end.y) == "0.4382591473903547660767566966251526374938"
 }
@@ -46,7 +46,7 @@ test "the integrals agree with the midpoint rule" (linear: i8, quadratic: i8) {
   }
 
   series = tangent(linear, quadratic, 128)
-  (position, response) = (series.integral(ratio(3, 4)), series.response_to_bend())
+  (position, response) = (series.integral(:exactly(ratio(3, 4))), series.response_to_bend())
   expect position.x.middle().to_float().is_near(x, 1e-6)
   expect position.y.middle().to_float().is_near(y, 1e-6)
   expect response.x.middle().to_float().is_near(x_response, 1e-6)
@@ -55,11 +55,22 @@ test "the integrals agree with the midpoint rule" (linear: i8, quadratic: i8) {
 
 // With few bits the series is cut off early, so this shows whether the bounds allow for that.
 test "rough bounds hold the precise answer" (linear: i8, quadratic: i8, few: u8) {
-  rough = tangent(linear, quadratic, 1 + Int(few) % 16).integral(whole(1))
-  precise = tangent(linear, quadratic, 128).integral(whole(1))
+  rough = tangent(linear, quadratic, 1 + Int(few) % 16).integral(:exactly(whole(1)))
+  precise = tangent(linear, quadratic, 128).integral(:exactly(whole(1)))
   for (outer, inner) in [(rough.x, precise.x), (rough.y, precise.y)] {
     expect not outer.low().is_above(inner.low()) and not inner.high().is_above(outer.high())
   }
+}
+
+test "a share that's only roughly known gives bounds that hold the precise answer" (
+  linear: i8,
+  quadratic: i8,
+  share: u8,
+) {
+  (series, t) = (tangent(linear, quadratic, 128), ratio(share, 255))
+  rough = interval.between(t.minus(ratio(1, 1000)), t.plus(ratio(1, 1000)), 128)
+  (outer, inner) = (series.integral(:within(rough)), series.integral(:exactly(t)))
+  expect encloses(outer.x, inner.x) and encloses(outer.y, inner.y)
 }
 
 test "a rough degree holds the precise one" { expect encloses(degree(each(1..=130)), degree(256)) }
