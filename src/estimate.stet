@@ -32,6 +32,15 @@ pub fn of(bounds: Interval, exact: Fraction? = none) -> Estimate {
   exactly(known)
 }
 
+// Returns the number that's this far past `start`.
+pub fn Estimate.after(self, start: Fraction) -> Estimate {
+  claim every x: Rational {
+    if @holds(x) { result.holds(start.value().plus(x)) }
+  }
+
+  Estimate { low: start.plus(@low), high: start.plus(@high) }
+}
+
 // Fails if there are numbers on both sides of the question.
 pub fn Estimate.is_above(self, limit: Fraction) -> Bool {
   claim every x: Rational {

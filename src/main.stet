@@ -1,4 +1,5 @@
 // clothoid --start X Y HEADING --end X Y HEADING --max-curvature K --tolerance DISTANCE
+//   [--points N] [--station S]
 //
 // Exits with 1 if the ramp is refused, 2 for a mistake in the command line, and 3 if the table
 // can't be written.
@@ -7,9 +8,10 @@ import io
 import system
 import ./ends { Ends, Pose }
 import ./fraction { Fraction }
-import ./ramp { PointCount, Request }
+import ./ramp { Request }
 import ./refusal { Limits }
 import ./report
+import ./stations { PointCount }
 
 type Number { as_typed: Text, exact: Fraction }
   claim fraction.parse(@as_typed) == @exact
@@ -42,13 +44,15 @@ data Options {
   max_curvature: Curvature,         // one over the smallest radius that's allowed
   tolerance: Tolerance,             // how far the curve may end from the endpoint
   points: PointCount = 11,          // how many rows the table has
+  station: Number?,                 // the station at the ramp's start (0 by default)
 }
 
 Options is cli.Cli {
   start as "--start X Y HEADING",
   end as "--end X Y HEADING",
   max_curvature as "--max-curvature K",
-  tolerance as "--tolerance DISTANCE"
+  tolerance as "--tolerance DISTANCE",
+  station as "--station S"
 }
 
 fn pose(numbers: (Number, Number, Number)) -> Pose {
@@ -64,11 +68,13 @@ fn Options.request(self) -> Request {
   claim is_at(result.ends.start, @start) and is_at(result.ends.end, @end)
   claim result.limits.max_curvature == @max_curvature.exact
   claim result.limits.tolerance == @tolerance.exact and result.points == @points
+  claim result.station == @station?.exact
 
   Request {
     ends: Ends { start: pose(@start), end: pose(@end) },
     limits: Limits { max_curvature: @max_curvature.exact, tolerance: @tolerance.exact },
     points: @points,
+    station: @station?.exact,
   }
 }
 
@@ -116,7 +122,7 @@ fn main() -> u8 {
   claim run.calls.size <= 1
 
   // No command line makes it start on a table that's too long.
-  claim before ramp.tabulate(_, points, _) { points <= 100_000 }
+  claim before ramp.tabulate(_, chosen, _) { chosen.size <= 100_000 }
 
   claim never uses report.text except [run]
   claim never uses Stdout except [run, cli.read, report_usage]

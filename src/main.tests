@@ -139,13 +139,30 @@ test "an option that's given twice is a mistake, even with the same value" with 
   })
 }
 
+test "with a station, the first column counts from it" with scenarios {
+  expected = """
+    length 106.588171
+
+       station           x          y    heading    curvature
+    -50.000000    0.000000   0.000000   0.000000  3.33345e-03
+      3.294086   52.773472   6.223088  15.089381  6.54980e-03
+     56.588171  100.000000  30.000000  40.000000  9.76616e-03
+
+    """
+  with_tool(() => {
+    expect run_to("100 30 40", "--points 3 --station -50") == CommandResult { stdout: expected }
+    expect run_to("100 30 40", "--station 0").stdout.lines()[2].words().first() == "station"
+  })
+}
+
 // Each option has two values, which lead to different answers.
-table Option    | flag: Str         | usual: Str  | other: Str {
-  start         | "--start"         | "0 0 0"     | "1 2 3"
-  end           | "--end"           | "100 30 40" | "90 -20 -30"
-  max_curvature | "--max-curvature" | "0.02"      | "0.004"
-  tolerance     | "--tolerance"     | "0.001"     | "1e-8"
-  points        | "--points"        | "3"         | "2"
+table Option    | flag: Str         | usual: Str  | other: Str   | is_needed: Bool {
+  start         | "--start"         | "0 0 0"     | "1 2 3"      | true
+  end           | "--end"           | "100 30 40" | "90 -20 -30" | true
+  max_curvature | "--max-curvature" | "0.02"      | "0.004"      | true
+  tolerance     | "--tolerance"     | "0.001"     | "1e-8"       | true
+  points        | "--points"        | "3"         | "2"          | false
+  station       | "--station"       | "1234.5"    | "-7"         | false
 }
 
 data Use { option: Option, is_usual: Bool = true, has_equals: Bool = false }
@@ -170,7 +187,8 @@ fn answer_for(values: Map<Option, Text>) -> CommandResult {
       max_curvature: number(values[:max_curvature]),
       tolerance: number(values[:tolerance]),
     },
-    points: values[:points].to_int() else panic("not a row count"),
+    points: (values.get(:points) else "11").to_int() else panic("not a row count"),
+    station: values.get(:station).map(text => number(text)),
   }) catch refusal {
     return refused(refusal.reason())
   }
@@ -181,7 +199,8 @@ fn answer_for(values: Map<Option, Text>) -> CommandResult {
 test "in any order, every value that's typed counts, or else a repeated option is named" (
   drawn: Uses,
 ) with scenarios {
-  left_out = Option.all.filter(option => not drawn.any(use => use.option == option))
+  left_out =
+    Option.all.filter(option => option.is_needed and not drawn.any(use => use.option == option))
   typed = drawn + left_out.map(option => Use { option })
   repeated = Option.all.filter(option => typed.count(use => use.option == option) > 1)
   with_tool(() => {

@@ -70,7 +70,7 @@ fn expect_found(road: Road) {
   for i, row in found.rows {
     distance = road.length * F64(i) / 4.0
     (x, y) = road.position_at(distance)
-    expect (row.distance.number().to_float() - distance).abs() <= 0.51e-6
+    expect (row.station.number().to_float() - distance).abs() <= 0.51e-6
     expect (row.x.number().to_float() - x).abs() <= 0.51e-6
     expect (row.y.number().to_float() - y).abs() <= 0.51e-6
     expect (row.heading.number().to_float() - road.heading_at(distance).to_degrees()).abs()

@@ -13,6 +13,7 @@ import ./rational { Rational, Vector }
 import ./refusal { Limits, Refusal }
 import ./shape { Shape }
 import ./spot { Spot }
+import ./stations { PointCount, Station }
 
 // An ordinary ramp needs only the first of these. The last is some 4,900 digits. Of the inputs that
 // `fraction.max_digits` allows, the hardest that's known has a curvature near 1e-1605.
@@ -20,14 +21,21 @@ const precisions: List<Bits> = [128, 256, 512, 1024, 2048, 4096, 8192, 16_384]
 
 const usual_places = 6
 
-pub type PointCount = Int
-  where it >= 2, "has to be at least 2", it <= 100_000, "has to be at most 100000"
+// The station is the start's. Without one, the table shows distances.
+pub data Request { ends: Ends, limits: Limits, points: PointCount, station: Fraction? = none }
 
-pub data Request { ends: Ends, limits: Limits, points: PointCount }
+pub fn Request.start_station(self) -> Fraction { @station else fraction.whole(0) }
 
-pub data Row { distance: Rounded, x: Rounded, y: Rounded, heading: Rounded, curvature: Rounded }
+// A distance is a station that's counted from 0.
+pub data Row { station: Rounded, x: Rounded, y: Rounded, heading: Rounded, curvature: Rounded }
 
-pub data Ramp { length: Rounded, rows: List<Row>, curve: ProofOnly<Clothoid> }
+pub data Ramp {
+  length: Rounded,
+  rows: List<Row>,
+  shows_stations: Bool,
+  curve: ProofOnly<Clothoid>,
+  stations: ProofOnly<List<Station>>,
+}
 
 // Says that a row is the curve's at a spot, to the last digit.
 pub spec fn Row.is_at(self, curve: Clothoid, spot: Spot) -> Bool {
@@ -35,8 +43,7 @@ pub spec fn Row.is_at(self, curve: Clothoid, spot: Spot) -> Bool {
 
   every shape: Shape {
     if curve.may_be(shape) and spot.is_on(shape) {
-      @distance.is_rounding_of(spot.distance_on(shape))
-        and @x.is_rounding_of(exact_or(curve.facts.x(spot), shape.position(spot.share_of(shape)).x))
+      @x.is_rounding_of(exact_or(curve.facts.x(spot), shape.position(spot.share_of(shape)).x))
         and @y.is_rounding_of(exact_or(curve.facts.y(spot), shape.position(spot.share_of(shape)).y))
         and @heading.is_rounding_of(shape.heading(spot.share_of(shape)))
         and @curvature.is_six_digits_of(shape.curvature(spot.share_of(shape)))
@@ -50,7 +57,7 @@ pub spec fn exact_or(exact: Fraction?, from_series: Rational) -> Rational {
 }
 
 pub spec fn Row.has_places(self, places: Int) -> Bool {
-  @distance.exponent == -places
+  @station.exponent == -places
     and @x.exponent == -places
     and @y.exponent == -places
     and @heading.exponent == -6
@@ -64,15 +71,16 @@ pub spec fn Row.shows(self, point: Vector, heading: Rational) -> Bool {
 
 pub spec fn Row.point(self) -> Vector { Vector { x: @x.value(), y: @y.value() } }
 
-// Says that the rows are evenly spaced along the curve, from its start to its end.
-pub spec fn Ramp.is_table_of_curve(self, points: Int) -> Bool {
-  @rows.size == points
-    and points >= 2
-    and (every i in 0..@rows.size {
-      @rows[i].is_at(@curve, :share(fraction.ratio(i, @rows.size - 1)))
+// Says that the length is the curve's, and that there's a row for each station.
+pub spec fn Ramp.is_table_of_curve(self) -> Bool {
+  @rows.size == @stations.size
+    and (every i, row in @rows {
+      row.station == @stations[i].shown and row.is_at(@curve, @stations[i].spot)
     })
     and (every row in @rows { row.has_places(-@length.exponent) })
-    and @length == @rows[points - 1].distance
+    and every shape: Shape {
+      if @curve.may_be(shape) { @length.is_rounding_of(shape.distance(rational.of(1))) }
+    }
 }
 
 // Says that the first and last rows are the designer's two ends, without looking at the curve. The
@@ -96,18 +104,26 @@ fn places_for(tolerance: Fraction) -> Size {
   places
 }
 
-fn row_at(curve: Clothoid, spot: Spot, places: Size) -> Row {
+fn row_at(curve: Clothoid, station: Station, places: Size) -> Row {
   spec start = curve.facts.ends.start
   spec end = curve.facts.ends.end
-  claim if succeeds { result.is_at(curve, spot) and result.has_places(places) }
-  claim if succeeds and spot.is_start() { result.shows(start.point(), start.heading.value()) }
-  claim if succeeds and spot.is_end() {
+  claim if succeeds {
+    result.station == station.shown and result.is_at(curve, station.spot)
+  }
+
+  claim if succeeds and station.shown.exponent == -places { result.has_places(places) }
+  claim if succeeds and station.spot.is_start() {
+    result.shows(start.point(), start.heading.value())
+  }
+
+  claim if succeeds and station.spot.is_end() {
     result.shows(end.point(), start.heading.value().plus(curve.facts.turn.value()))
   }
 
+  spot = station.spot
   position = curve.position(spot)
   Row {
-    distance: digits.to_places(curve.distance(spot), places),
+    station: station.shown,
     x: digits.to_places(estimate.of(position.x, curve.facts.x(spot)), places),
     y: digits.to_places(estimate.of(position.y, curve.facts.y(spot)), places),
     heading: digits.to_places(curve.heading(spot), usual_places),
@@ -115,33 +131,10 @@ fn row_at(curve: Clothoid, spot: Spot, places: Size) -> Row {
   }
 }
 
-fn tabulate(curve: Clothoid, points: PointCount, places: Size) -> Ramp {
-  claim if succeeds {
-    result.curve == curve
-      and result.length.exponent == -places
-      and result.is_table_of_curve(points)
-      and result.joins(curve.facts.ends)
-  }
-
-  spec start = curve.facts.ends.start
-  spec end = curve.facts.ends.end
+fn tabulate(curve: Clothoid, chosen: [Station], places: Size) -> List<Row> {
   var rows = List<Row>()
-  for i in 0..points {
-    invariant rows.size == i
-    invariant every done in 0..i {
-      rows[done].is_at(curve, :share(fraction.ratio(done, points - 1)))
-    }
-
-    invariant every row in rows { row.has_places(places) }
-    invariant if i > 0 { rows[0].shows(start.point(), start.heading.value()) }
-    invariant if i == points {
-      rows[i - 1].shows(end.point(), start.heading.value().plus(curve.facts.turn.value()))
-    }
-
-    rows.push(row_at(curve, :share(fraction.ratio(i, points - 1)), places))
-  }
-
-  Ramp { length: rows[points - 1].distance, rows, curve: proof_only(curve) }
+  for station in chosen { rows.push(row_at(curve, station, places)) }
+  rows
 }
 
 // Says all that's claimed of a ramp that's given to the designer.
@@ -150,7 +143,10 @@ pub spec fn Ramp.answers(self, request: Request) -> Bool {
 
   @curve.facts.ends == request.ends
     and refusal.keeps_rules(@curve, request.ends.end, request.limits)
-    and @is_table_of_curve(request.points)
+    and stations.span(@stations, @curve, request.start_station(), -@length.exponent)
+    and stations.are_even(@stations, request.points)
+    and @shows_stations == (request.station is not none)
+    and @is_table_of_curve()
     and @joins(request.ends)
     and @length.exponent <= -6
     and @rows[request.points - 1].point()
@@ -172,7 +168,17 @@ fn design_with(request: Request, bits: Bits) -> Ramp {
 
   curve = clothoid.fit(request.ends, bits) catch Diverged(_) { fail Refusal.diverged }
   refusal.check_curve(curve, request.ends, request.limits)
-  accepted = tabulate(curve, request.points, places_for(request.limits.tolerance))
+
+  places = places_for(request.limits.tolerance)
+  chosen = stations.evenly_spaced(curve, request.start_station(), request.points, places)
+  accepted = Ramp {
+    length: digits.to_places(curve.distance(:share(fraction.whole(1))), places),
+    rows: tabulate(curve, chosen, places),
+    shows_stations: request.station is not none,
+    curve: proof_only(curve),
+    stations: proof_only(chosen),
+  }
+
   spec last = accepted.rows[request.points - 1]
   proof rounding_stays_near(
     last.x,

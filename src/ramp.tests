@@ -10,7 +10,7 @@ fn Ramp.curvatures(self) -> Text { @rows.map(row => row.curvature.scientific()).
 test "the rows are evenly spaced, from one end to the other" {
   line = ramp("10 -5 90", "10 95 90", points: 4)
   expect line.length.fixed() == "100.000000"
-  expect line.rows.map(row => row.distance.fixed()).join(" ")
+  expect line.rows.map(row => row.station.fixed()).join(" ")
     == "0.000000 33.333333 66.666667 100.000000"
   expect line.rows.map(row => row.y.fixed()).join(" ") == "-5.000000 28.333333 61.666667 95.000000"
 }
@@ -68,7 +68,7 @@ test "a nearly straight ramp's curvature that's just short of a tie isn't rounde
 }
 
 test "ties between the ends go away from zero" {
-  expect ramp("0 0 0", "100.000001 0 0").rows[1].distance.fixed() == "50.000001"
+  expect ramp("0 0 0", "100.000001 0 0").rows[1].station.fixed() == "50.000001"
   expect ramp("0 0 0", "100.0000005 0 0").length.fixed() == "100.000001"
   expect ramp("0 0 225", "-3.000001 -3.000001 225").rows[1].y.fixed() == "-1.500001"
   expect ramp("0 0 0", "100 20.000001 0").rows[1].y.fixed() == "10.000001"
@@ -79,7 +79,7 @@ test "ties between the ends go away from zero" {
 // By mpmath, x is 9e-84 past its tie a quarter of the way along, and as far short at three
 // quarters.
 test "a number beside one of those ties goes to the nearer side" {
-  expect ramp("0 0 0", "100.000001 1e-40 0", points: 5).rows[2].distance.fixed() == "50.000001"
+  expect ramp("0 0 0", "100.000001 1e-40 0", points: 5).rows[2].station.fixed() == "50.000001"
   expect ramp("0 0 0", "100.000002 1e-40 0", points: 5).rows[1].x.fixed() == "25.000001"
   expect ramp("0 0 0", "100.000002 1e-40 0", points: 5).rows[3].x.fixed() == "75.000001"
 }

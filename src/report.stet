@@ -5,8 +5,6 @@ import ./spelling { is_fixed, is_scientific }
 type Cells = [Text; 5]
 type Widths = [Size; 5]
 
-const headings: Cells = ["distance", "x", "y", "heading", "curvature"]
-
 // The first line is the headings.
 data Layout { length: Text, lines: List<Cells>, widths: Widths }
 
@@ -32,7 +30,7 @@ spec fn aligned(cells: Cells, widths: Widths) -> [u8] {
 spec fn spell_row(cells: Cells, row: Row) -> Bool {
   opaque
 
-  is_fixed(cells[0], row.distance.value(), -row.distance.exponent)
+  is_fixed(cells[0], row.station.value(), -row.station.exponent)
     and is_fixed(cells[1], row.x.value(), -row.x.exponent)
     and is_fixed(cells[2], row.y.value(), -row.y.exponent)
     and is_fixed(cells[3], row.heading.value(), -row.heading.exponent)
@@ -43,7 +41,8 @@ spec fn spell_row(cells: Cells, row: Row) -> Bool {
 spec fn Layout.shows(self, accepted: Ramp) -> Bool {
   is_fixed(@length, accepted.length.value(), -accepted.length.exponent)
     and @lines.size == accepted.rows.size + 1
-    and @lines[0] == ["distance", "x", "y", "heading", "curvature"]
+    and @lines[0][0] == (if accepted.shows_stations { "station" } else { "distance" })
+    and @lines[0][1..] == ["x", "y", "heading", "curvature"]
     and every i, row in accepted.rows { spell_row(@lines[i + 1], row) }
 }
 
@@ -51,11 +50,15 @@ pub spec fn is_report_of(output: [u8], accepted: Ramp) -> Bool {
   any layout: Layout { layout.shows(accepted) and output == layout.written() }
 }
 
+fn headings(accepted: Ramp) -> Cells {
+  [if accepted.shows_stations { "station" } else { "distance" }, "x", "y", "heading", "curvature"]
+}
+
 fn cells_of(row: Row) -> Cells {
   claim spell_row(result, row)
 
   [
-    row.distance.fixed(),
+    row.station.fixed(),
     row.x.fixed(),
     row.y.fixed(),
     row.heading.fixed(),
@@ -73,7 +76,7 @@ fn line(cells: Cells, widths: Widths) -> Text {
 fn lay_out(accepted: Ramp) -> Layout {
   claim result.shows(accepted)
 
-  var lines: List<Cells> = [headings]
+  var lines: List<Cells> = [headings(accepted)]
   for row in accepted.rows { lines.push(cells_of(row)) }
 
   var widths: Widths = [0; 5]
