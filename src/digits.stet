@@ -13,6 +13,8 @@ pub data Rounded { units: Integer, exponent: Int }
 
 pub fn Rounded.number(self) -> Fraction { fraction.decimal(@units, @exponent) }
 
+pub fn Rounded.negated(self) -> Rounded { Rounded { ..self, units: @units.neg() } }
+
 pub spec fn Rounded.value(self) -> Rational { rational.decimal(@units.value(), @exponent) }
 
 // Returns true if this is the nearest number to `x` that ends at its last digit. If two are equally
@@ -39,7 +41,7 @@ pub spec fn Rounded.is_six_digits_of(self, x: Rational) -> Bool {
     and has_seven_digits(x, @exponent - 1)
 }
 
-fn nearest(x: Fraction, exponent: Int) -> Rounded {
+pub fn nearest(x: Fraction, exponent: Int) -> Rounded {
   claim result.exponent == exponent and result.is_rounding_of(x.value())
 
   Rounded { units: x.times(fraction.power_of_ten(-exponent)).rounded(:half_up), exponent }

@@ -1,5 +1,5 @@
 // clothoid --start X Y HEADING --end X Y HEADING --max-curvature K --tolerance DISTANCE
-//   [--points N] [--station S]
+//   [--points N | --interval D] [--station S]
 //
 // Exits with 1 if the ramp is refused, 2 for a mistake in the command line, and 3 if the table
 // can't be written.
@@ -11,7 +11,7 @@ import ./fraction { Fraction }
 import ./ramp { Request }
 import ./refusal { Limits }
 import ./report
-import ./stations { PointCount }
+import ./stations { PointCount, Spacing }
 
 type Number { as_typed: Text, exact: Fraction }
   claim fraction.parse(@as_typed) == @exact
@@ -35,24 +35,27 @@ Number is Shown, FromText {
 
 type Curvature = Number where it.exact.sign() >= 0, "can't be negative"
 type Tolerance = Number where it.exact.sign() > 0, "has to be above 0"
+type Step = Number where stations.is_long_enough(it.exact), "has to be at least 0.000001"
 
 // Fits a clothoid between a ramp's two ends, and prints its length and its centerline.
 // Headings are in degrees, counterclockwise from the x axis. Use one unit for all distances.
 data Options {
   start: (Number, Number, Number),  // where the ramp starts, and its heading there
-  end: (Number, Number, Number),    // where the ramp ends, and its heading there
-  max_curvature: Curvature,         // one over the smallest radius that's allowed
-  tolerance: Tolerance,             // how far the curve may end from the endpoint
-  points: PointCount = 11,          // how many rows the table has
-  station: Number?,                 // the station at the ramp's start (0 by default)
-}
+  end: (Number, Number, Number),  // where the ramp ends, and its heading there
+  max_curvature: Curvature,  // one over the smallest radius that's allowed
+  tolerance: Tolerance,  // how far the curve may end from the endpoint
+  points: PointCount?,  // how many rows the table has (11 by default)
+  station: Number?,  // the station at the ramp's start (0 by default)
+  interval: Step?,  // put rows at the ends and at each station that's a multiple of D
+} where points is none or interval is none, "--interval and --points can't be given together"
 
 Options is cli.Cli {
   start as "--start X Y HEADING",
   end as "--end X Y HEADING",
   max_curvature as "--max-curvature K",
   tolerance as "--tolerance DISTANCE",
-  station as "--station S"
+  station as "--station S",
+  interval as "--interval D"
 }
 
 fn pose(numbers: (Number, Number, Number)) -> Pose {
@@ -67,13 +70,18 @@ spec fn is_at(given: Pose, numbers: (Number, Number, Number)) -> Bool {
 fn Options.request(self) -> Request {
   claim is_at(result.ends.start, @start) and is_at(result.ends.end, @end)
   claim result.limits.max_curvature == @max_curvature.exact
-  claim result.limits.tolerance == @tolerance.exact and result.points == @points
+  claim result.limits.tolerance == @tolerance.exact
+  claim match result.spacing {
+    :even(points) => @interval is none and points == (@points else 11)
+    :round(step) => @points is none and @interval?.exact == step
+  }
+
   claim result.station == @station?.exact
 
   Request {
     ends: Ends { start: pose(@start), end: pose(@end) },
     limits: Limits { max_curvature: @max_curvature.exact, tolerance: @tolerance.exact },
-    points: @points,
+    spacing: if @interval is some(step) { :round(step.exact) } else { :even(@points else 11) },
     station: @station?.exact,
   }
 }

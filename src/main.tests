@@ -155,6 +155,52 @@ test "with a station, the first column counts from it" with scenarios {
   })
 }
 
+// The staking tables in this file are the owner's examples.
+test "an interval puts rows at round stations" with scenarios {
+  expected = """
+    length 106.588171
+
+        station           x          y    heading    curvature
+    1234.500000    0.000000   0.000000   0.000000  3.33345e-03
+    1240.000000    5.499668   0.052090   1.102758  3.66538e-03
+    1260.000000   25.457700   1.249483   5.994543  4.87240e-03
+    1280.000000   45.200674   4.382370  12.269475  6.07942e-03
+    1300.000000   64.413206   9.885385  19.927554  7.28645e-03
+    1320.000000   82.617640  18.117573  28.968779  8.49347e-03
+    1340.000000   99.162720  29.304969  39.393150  9.70049e-03
+    1341.088171  100.000000  30.000000  40.000000  9.76616e-03
+
+    """
+  with_tool(() => {
+    expect run_to("100 30 40", "--station 1234.5 --interval 20")
+      == CommandResult { stdout: expected }
+    expect run_to("100 30 40", "--interval 20").stdout.lines()[2].words().first() == "station"
+  })
+}
+
+const both_spacings = "--interval and --points can't be given together"
+
+test "mistakes in a station or an interval" with scenarios {
+  with_tool(() => {
+    expect run_to("100 30 40", "--points 11 --interval 20") == rejected(both_spacings)
+    expect run_to("100 30 40", "--interval {each("0.00000099999999999999999", "0", "-20")}")
+      == rejected("--interval: has to be at least 0.000001")
+    option = each("--station", "--interval")
+    expect run_to("100 30 40", "{option} 20 {option}=20") == rejected("{option} was given twice")
+    expect run_to("100 30 40", "{option} 12+34.5") == rejected(
+      "{option} has to be a number such as -12.5 or 1e-6, with at most 400 digits on each side of its point"
+    )
+  })
+}
+
+test "too many round stations are refused at once, but after a curve's own faults" with scenarios {
+  with_tool(() => {
+    expect run_to(each("100 30 40", "100e397 30e397 40"), "--interval 0.000001")
+      == refused("the table would have more than 100000 rows")
+    expect run_to("40 40 90", "--interval 0.000001").stderr.contains("too sharply")
+  })
+}
+
 // Each option has two values, which lead to different answers.
 table Option    | flag: Str         | usual: Str  | other: Str   | is_needed: Bool {
   start         | "--start"         | "0 0 0"     | "1 2 3"      | true
@@ -163,6 +209,7 @@ table Option    | flag: Str         | usual: Str  | other: Str   | is_needed: Bo
   tolerance     | "--tolerance"     | "0.001"     | "1e-8"       | true
   points        | "--points"        | "3"         | "2"          | false
   station       | "--station"       | "1234.5"    | "-7"         | false
+  interval      | "--interval"      | "50"        | "33.3"       | false
 }
 
 data Use { option: Option, is_usual: Bool = true, has_equals: Bool = false }
@@ -181,13 +228,19 @@ fn Use.written(self) -> Text {
 
 // Returns what the program should do with these values, without reading a command line.
 fn answer_for(values: Map<Option, Text>) -> CommandResult {
+  if values.has(:points) and values.has(:interval) { return rejected(both_spacings) }
+
   accepted = ramp.design(Request {
     ends: ends_at(values[:start], values[:end]),
     limits: Limits {
       max_curvature: number(values[:max_curvature]),
       tolerance: number(values[:tolerance]),
     },
-    points: (values.get(:points) else "11").to_int() else panic("not a row count"),
+    spacing: if values.get(:interval) is some(step) {
+      :round(number(step))
+    } else {
+      :even((values.get(:points) else "11").to_int() else panic("not a row count"))
+    },
     station: values.get(:station).map(text => number(text)),
   }) catch refusal {
     return refused(refusal.reason())

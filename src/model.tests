@@ -42,7 +42,7 @@ fn Road.swing(self) -> F64 {
 
 fn design(start: Str, end: Str, max_curvature: Str) -> Ramp {
   limits = Limits { max_curvature: number(max_curvature), tolerance: number("1e-6") }
-  ramp.design(Request { ends: ends_at(start, end), limits, points: 5 })
+  ramp.design(Request { ends: ends_at(start, end), limits, spacing: :even(5) })
 }
 
 // Asks for the ramp between a road's two ends.

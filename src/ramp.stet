@@ -13,7 +13,7 @@ import ./rational { Rational, Vector }
 import ./refusal { Limits, Refusal }
 import ./shape { Shape }
 import ./spot { Spot }
-import ./stations { PointCount, Station }
+import ./stations { Spacing, Station }
 
 // An ordinary ramp needs only the first of these. The last is some 4,900 digits. Of the inputs that
 // `fraction.max_digits` allows, the hardest that's known has a curvature near 1e-1605.
@@ -21,10 +21,12 @@ const precisions: List<Bits> = [128, 256, 512, 1024, 2048, 4096, 8192, 16_384]
 
 const usual_places = 6
 
-// The station is the start's. Without one, the table shows distances.
-pub data Request { ends: Ends, limits: Limits, points: PointCount, station: Fraction? = none }
+// The station is the start's.
+pub data Request { ends: Ends, limits: Limits, spacing: Spacing, station: Fraction? = none }
 
 pub fn Request.start_station(self) -> Fraction { @station else fraction.whole(0) }
+
+fn Request.shows_stations(self) -> Bool { @station is not none or @spacing is :round(_) }
 
 // A distance is a station that's counted from 0.
 pub data Row { station: Rounded, x: Rounded, y: Rounded, heading: Rounded, curvature: Rounded }
@@ -144,12 +146,12 @@ pub spec fn Ramp.answers(self, request: Request) -> Bool {
   @curve.facts.ends == request.ends
     and refusal.keeps_rules(@curve, request.ends.end, request.limits)
     and stations.span(@stations, @curve, request.start_station(), -@length.exponent)
-    and stations.are_even(@stations, request.points)
-    and @shows_stations == (request.station is not none)
+    and (if request.spacing is :even(points) { stations.are_even(@stations, points) } else { true })
+    and @shows_stations == (request.station is not none or request.spacing is :round(_))
     and @is_table_of_curve()
     and @joins(request.ends)
     and @length.exponent <= -6
-    and @rows[request.points - 1].point()
+    and @rows[@rows.size - 1].point()
       .is_near(request.ends.end.point(), request.limits.tolerance.value())
 }
 
@@ -170,16 +172,16 @@ fn design_with(request: Request, bits: Bits) -> Ramp {
   refusal.check_curve(curve, request.ends, request.limits)
 
   places = places_for(request.limits.tolerance)
-  chosen = stations.evenly_spaced(curve, request.start_station(), request.points, places)
+  chosen = stations.choose(curve, request.start_station(), request.spacing, places)
   accepted = Ramp {
     length: digits.to_places(curve.distance(:share(fraction.whole(1))), places),
     rows: tabulate(curve, chosen, places),
-    shows_stations: request.station is not none,
+    shows_stations: request.shows_stations(),
     curve: proof_only(curve),
     stations: proof_only(chosen),
   }
 
-  spec last = accepted.rows[request.points - 1]
+  spec last = accepted.rows[accepted.rows.size - 1]
   proof rounding_stays_near(
     last.x,
     last.y,

@@ -1,8 +1,9 @@
 import ./helpers { ends_at, number }
+import ./stations { PointCount }
 
 fn ramp(start: Str, end: Str, tolerance: Str = "0.001", points: PointCount = 3) -> Ramp {
   limits = Limits { max_curvature: number("1e399"), tolerance: number(tolerance) }
-  design(Request { ends: ends_at(start, end), limits, points })
+  design(Request { ends: ends_at(start, end), limits, spacing: :even(points) })
 }
 
 fn Ramp.curvatures(self) -> Text { @rows.map(row => row.curvature.scientific()).join(" ") }
@@ -127,7 +128,7 @@ test "a refusal only gives a number as above the limit if it is" (rise: i8, head
   for tenths in -5..=5 {
     limit = shown.number().plus(number("{tenths}e{shown.exponent - 1}"))
     limits = Limits { max_curvature: limit, tolerance: number("0.001") }
-    _ = design(Request { ends: ends_at(start, end), limits, points: 2 }) catch refused {
+    _ = design(Request { ends: ends_at(start, end), limits, spacing: :even(2) }) catch refused {
       expect tenths < 5 and refused.reason().contains(shown.scientific())
       expect refused.reason().contains("{shown.scientific()}, above the limit") == (tenths < 0)
       continue
@@ -135,4 +136,16 @@ test "a refusal only gives a number as above the limit if it is" (rise: i8, head
 
     expect tenths > -5
   }
+}
+
+fn staked(start: Str, end: Str, step: Str) -> Ramp {
+  limits = Limits { max_curvature: number("1"), tolerance: number("0.001") }
+  design(Request { ends: ends_at(start, end), limits, spacing: :round(number(step)) })
+}
+
+test "a round station's row comes from its true station, and its ties go away from zero" {
+  row = staked("0.0000001 -0.0000005 0", "30 -0.0000005 0", "20.0000004").rows[1]
+  expect [row.station, row.x, row.y].map(cell => cell.fixed()).join(" ")
+    == "20.000000 20.000001 -0.000001"
+  expect staked("0 0 0", "512 512 90", "500").curvatures() == "1.95313e-03 1.95313e-03 1.95313e-03"
 }

@@ -24,6 +24,7 @@ pub type Refusal =
   | loops
   | too_sharp(curvature: Rounded, shows_excess: Bool)  // Rounding may hide the excess.
   | misses
+  | too_many_rows
   | diverged
   | undecided
 
@@ -37,6 +38,7 @@ pub fn Refusal.reason(self) -> Text {
       "the curve turns too sharply: its curvature is just above the limit, "
         + "though it rounds to {curvature.scientific()}"
     :misses => "the curve misses the endpoint by more than the tolerance"
+    :too_many_rows => "the table would have more than 100000 rows"
     :diverged => "Newton iteration didn't converge"
     :undecided => "the curve couldn't be worked out precisely enough to be sure of it"
   }

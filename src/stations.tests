@@ -4,7 +4,11 @@ fn curve_to(end: Str) -> Clothoid { clothoid.fit(ends_at("0 0 0", end), 256) }
 
 fn listed(stations: [Station]) -> Text { stations.map(station => station.shown.fixed()).join(" ") }
 
-fn even(end: Str, start: Str) -> Text { listed(evenly_spaced(curve_to(end), number(start), 3, 6)) }
+fn even(end: Str, start: Str) -> Text { listed(choose(curve_to(end), number(start), :even(3), 6)) }
+
+fn round(end: Str, start: Str, step: Str, places: Size = 6) -> List<Station> {
+  choose(curve_to(end), number(start), :round(number(step)), places)
+}
 
 test "a station is rounded once, after its distance is added" {
   // The distances are 53.2940857 and 106.5881714.
@@ -14,4 +18,40 @@ test "a station is rounded once, after its distance is added" {
 test "a station that's a tie goes away from zero" {
   expect even("100 30 40", "-0.0000005") == "-0.000001 53.294085 106.588171"
   expect even("100 0 0", "-50.0000005") == "-50.000001 -0.000001 50.000000"
+}
+
+test "round stations lie between the two ends, which always stay" {
+  expect listed(round("100 30 40", "-55", "50"))
+    == "-55.000000 -50.000000 0.000000 50.000000 51.588171"
+  expect listed(round("100 30 40", "0", "1e399")) == "0.000000 106.588171"
+  expect listed(round("40 0 0", "20", "20")) == "20.000000 40.000000 60.000000"
+  expect listed(round("1e-7 0 0", "-5e-8", "20")) == "0.000000 0.000000"
+}
+
+test "a multiple is only left out if it would print the same as an end" {
+  expect listed(round("20.0000008 0 0", "19.9999996", "20")) == "20.000000 40.000000"
+  expect listed(round("20.0000008 0 0", "19.9999996", "20", places: 7))
+    == "19.9999996 20.0000000 40.0000000 40.0000004"
+  expect listed(round("20.000001 0 0", "19.9999995", "20")) == "20.000000 40.000000 40.000001"
+  expect listed(round("20.000001 0 0", "-40.0000005", "20")) == "-40.000001 -40.000000 -20.000000"
+}
+
+// Everything here is in tenths of the last place, so that ties and near misses are common.
+test "round stations agree with trying each multiple" (start: i8, length: u8, extra: u8) {
+  (end, step) = (Int(start) + 1 + length, 10 + Int(extra) % 30)
+  var expected: List<Int> = [in_places(start)]
+  for station in Int(start)..=end {
+    is_new = in_places(station) != in_places(start) and in_places(station) != in_places(end)
+    if station % step == 0 and is_new { expected.push(in_places(station)) }
+  }
+
+  found = round("{end - start}e-7 0 0", "{start}e-7", "{step}e-7")
+  expect found.filter_map(station => station.shown.units.to_int()) == expected + [in_places(end)]
+}
+
+fn in_places(tenths: Int) -> Int { tenths.sign() * ((tenths.abs() + 5) / 10) }
+
+test "there may be 100000 round stations, and no more" {
+  expect round("99999.0000004 0 0", "0", "1").size == 100_000
+  expect round("99999.0000005 0 0", "0", "1") fails Refusal.too_many_rows
 }
