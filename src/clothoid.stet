@@ -204,6 +204,24 @@ pub fn Clothoid.position(self, spot: Spot) -> Point {
   @tangent.integral(@best_share(spot)).times(@length).plus(start)
 }
 
+// Returns the point at each offset from a spot. They share the sums of the series, which are slow.
+pub fn Clothoid.points_beside(self, spot: Spot, offsets: [Fraction]) -> List<Point> {
+  claim if succeeds { result.size == offsets.size }
+  claim every curve: Shape {
+    if succeeds and @may_be(curve) and spot.is_on(curve) {
+      every i, offset in offsets {
+        result[i].holds(curve.beside(spot.share_of(curve), offset.value()))
+      }
+    }
+  }
+
+  center = @position(spot)
+  if offsets.all(offset => offset.sign() == 0) { return List.filled(offsets.size, center) }
+
+  right = @tangent.at(@best_share(spot)).turned_right()
+  offsets.map(offset => if offset.sign() == 0 { center } else { center.plus(right.scaled(offset)) })
+}
+
 pub fn Clothoid.distance(self, spot: Spot) -> Estimate {
   claim every curve: Shape {
     if @may_be(curve) { result.holds(spot.distance_on(curve)) }

@@ -35,6 +35,25 @@ test "a spot can be given by its distance" {
   expect digits.to_six_digits(ramp.best_curvature(spot)).scientific() == "7.28645e-03"
 }
 
+test "a positive offset is on the driver's right, whichever way the ramp runs" {
+  (end, heading, right, left) = each(
+    ("10 0", 0, "5.0 -3.0", "5.0 2.0"),
+    ("0 10", 90, "3.0 5.0", "-2.0 5.0"),
+    ("-10 0", 180, "-5.0 3.0", "-5.0 -2.0"),
+    ("0 -10", 270, "-3.0 -5.0", "2.0 -5.0"),
+  )
+
+  line = curve("0 0 {heading}", "{end} {heading}")
+  spot = each(Spot.share(ratio(1, 2)), Spot.distance(whole(5)))
+  points = line.points_beside(spot, [whole(3), whole(-2)])
+  expect written(points[0]) == right and written(points[1]) == left
+}
+
+fn written(point: Point) -> Text {
+  (x, y) = (digits.to_places(estimate.of(point.x), 1), digits.to_places(estimate.of(point.y), 1))
+  "{x.fixed()} {y.fixed()}"
+}
+
 test "a straight line, a circle and an S-curve" {
   expect curve("1 1 225", "-2 -2 -135").curvatures() == "0.00000e+00 0.00000e+00 0.00000e+00"
   expect curve("0 0 0", "100 -100 270").curvatures() == "-1.00000e-02 -1.00000e-02 -1.00000e-02"

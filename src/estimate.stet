@@ -13,6 +13,12 @@ pub spec fn Estimate.holds(self, x: Rational) -> Bool {
   not @low.value().exceeds(x) and not x.exceeds(@high.value())
 }
 
+pub fn between(low: Fraction, high: Fraction) -> Estimate {
+  claim result.low == low and result.high == high
+
+  Estimate { low, high }
+}
+
 pub fn exactly(known: Fraction) -> Estimate {
   claim every x: Rational { result.holds(x) == x.equals(known.value()) }
 

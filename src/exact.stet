@@ -144,37 +144,51 @@ pub fn Facts.heading(self, spot: Spot) -> Fraction? {
   @ends.start.heading.plus(@turn.times(t))
 }
 
-pub fn Facts.x(self, spot: Spot) -> Fraction? {
-  claim if spot.is_start() { result == @ends.start.x }
-  claim if spot.is_end() { result == @ends.end.x }
+// These two are for the point that's `offset` to the right of a spot.
+pub fn Facts.x(self, spot: Spot, offset: Fraction) -> Fraction? {
+  claim if spot.is_start() and offset.value().top == 0 { result == @ends.start.x }
+  claim if spot.is_end() and offset.value().top == 0 { result == @ends.end.x }
 
-  @coordinate(Axis { from: @ends.start.x, to: @ends.end.x, direction: whole(0) }, spot)
+  @coordinate(Axis { from: @ends.start.x, to: @ends.end.x, direction: whole(0) }, spot, offset)
 }
 
-pub fn Facts.y(self, spot: Spot) -> Fraction? {
-  claim if spot.is_start() { result == @ends.start.y }
-  claim if spot.is_end() { result == @ends.end.y }
+pub fn Facts.y(self, spot: Spot, offset: Fraction) -> Fraction? {
+  claim if spot.is_start() and offset.value().top == 0 { result == @ends.start.y }
+  claim if spot.is_end() and offset.value().top == 0 { result == @ends.end.y }
 
-  @coordinate(Axis { from: @ends.start.y, to: @ends.end.y, direction: whole(90) }, spot)
+  @coordinate(Axis { from: @ends.start.y, to: @ends.end.y, direction: whole(90) }, spot, offset)
 }
 
 // A coordinate that goes from `from` to `to`, and grows toward `direction`, which is in degrees.
 data Axis { from: Fraction, to: Fraction, direction: Fraction }
 
-fn Facts.coordinate(self, axis: Axis, spot: Spot) -> Fraction? {
+// An offset adds its own multiple of the sine of the angle from the axis. Between an arc's ends,
+// that and the centerline's coordinate may be square roots that cancel, which is overlooked.
+fn Facts.coordinate(self, axis: Axis, spot: Spot, offset: Fraction) -> Fraction? {
   match spot {
-    :share(t) => @at_share(axis, t)
-    :distance(along) => @at_distance(axis, along)
+    :share(t) => {
+      center = try @at_share(axis, t)
+      if offset.sign() == 0 { return center }
+
+      angle = (try @heading(spot)).minus(axis.direction)
+      center.plus(offset.times(try sine(folded(angle))))
+    }
+    :distance(along) => @at_distance(axis, along, offset)
   }
 }
 
 // At a given distance from the start, only a line's coordinates can be fractions. An arc has turned
 // by an algebraic number of radians there, whose sine is transcendental (Lindemann's theorem).
-fn Facts.at_distance(self, axis: Axis, along: Fraction) -> Fraction? {
+fn Facts.at_distance(self, axis: Axis, along: Fraction, offset: Fraction) -> Fraction? {
   if not @is_arc or @turn.sign() != 0 { return none }
 
+  // A line runs along the axis, across it or diagonally. So its cosine and sine are 0, 1 or -1,
+  // but for a factor of root 2 that they share on a diagonal.
   angle = @ends.start.heading.minus(axis.direction)
-  axis.from.plus(along.times(try sine(folded(angle.plus(whole(90))))))
+  (cosine_sign, sine_sign) = (folded(angle.plus(whole(90))).sign(), folded(angle).sign())
+  change = along.times(whole(cosine_sign)).plus(offset.times(whole(sine_sign)))
+  is_diagonal = cosine_sign != 0 and sine_sign != 0
+  if is_diagonal and change.sign() != 0 { none } else { axis.from.plus(change) }
 }
 
 fn Facts.at_share(self, axis: Axis, t: Fraction) -> Fraction? {

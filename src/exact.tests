@@ -17,11 +17,13 @@ fn expect_facts(ramp_ends: Ends, steps: Int) {
   (facts, curve) = (Facts(ramp_ends), clothoid.fit(ramp_ends, 64))
   expect_all_that_is_exact(facts.length, curve.length)
   expect_all_that_is_exact(facts.curvature, curve.curvature(:share(whole(0))))
+  offsets = [whole(0), ratio(1, 2), ratio(-1, 2), ratio(2, 7)]
   shares = List.filled_by(steps + 1, step => Spot.share(ratio(step, steps)))
   for spot in shares + [Spot.distance(ratio(1, 2)), Spot.distance(whole(2))] {
-    position = curve.position(spot)
-    expect_all_that_is_exact(facts.x(spot), position.x)
-    expect_all_that_is_exact(facts.y(spot), position.y)
+    for i, point in curve.points_beside(spot, offsets) {
+      expect_all_that_is_exact(facts.x(spot, offsets[i]), point.x)
+      expect_all_that_is_exact(facts.y(spot, offsets[i]), point.y)
+    }
   }
 }
 

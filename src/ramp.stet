@@ -45,8 +45,12 @@ pub spec fn Row.is_at(self, curve: Clothoid, spot: Spot) -> Bool {
 
   every shape: Shape {
     if curve.may_be(shape) and spot.is_on(shape) {
-      @x.is_rounding_of(exact_or(curve.facts.x(spot), shape.position(spot.share_of(shape)).x))
-        and @y.is_rounding_of(exact_or(curve.facts.y(spot), shape.position(spot.share_of(shape)).y))
+      @x.is_rounding_of(
+        exact_or(curve.facts.x(spot, fraction.whole(0)), shape.position(spot.share_of(shape)).x)
+      )
+        and @y.is_rounding_of(
+          exact_or(curve.facts.y(spot, fraction.whole(0)), shape.position(spot.share_of(shape)).y)
+        )
         and @heading.is_rounding_of(shape.heading(spot.share_of(shape)))
         and @curvature.is_six_digits_of(shape.curvature(spot.share_of(shape)))
     }
@@ -126,8 +130,8 @@ fn row_at(curve: Clothoid, station: Station, places: Size) -> Row {
   position = curve.position(spot)
   Row {
     station: station.shown,
-    x: digits.to_places(estimate.of(position.x, curve.facts.x(spot)), places),
-    y: digits.to_places(estimate.of(position.y, curve.facts.y(spot)), places),
+    x: digits.to_places(estimate.of(position.x, curve.facts.x(spot, fraction.whole(0))), places),
+    y: digits.to_places(estimate.of(position.y, curve.facts.y(spot, fraction.whole(0))), places),
     heading: digits.to_places(curve.heading(spot), usual_places),
     curvature: digits.to_six_digits(curve.best_curvature(spot)),
   }

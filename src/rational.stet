@@ -64,6 +64,8 @@ pub spec fn Vector.times(self, factor: Rational) -> Vector {
 
 pub spec fn Vector.turned_left(self) -> Vector { Vector { x: @y.negated(), y: @x } }
 
+pub spec fn Vector.turned_right(self) -> Vector { Vector { x: @y, y: @x.negated() } }
+
 pub spec fn Vector.is_within(self, bound: Rational) -> Bool {
   @x.is_within(bound) and @y.is_within(bound)
 }

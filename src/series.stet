@@ -31,7 +31,7 @@ pub fn Point.times(self, factor: Interval) -> Point {
   Point { x: @x.times(factor), y: @y.times(factor) }
 }
 
-fn Point.scaled(self, factor: Fraction) -> Point {
+pub fn Point.scaled(self, factor: Fraction) -> Point {
   claim every v: Vector {
     if @holds(v) { result.holds(v.times(factor.value())) }
   }
@@ -68,6 +68,14 @@ fn Point.turned_left(self) -> Point {
   }
 
   Point { x: @y.negated(), y: @x }
+}
+
+pub fn Point.turned_right(self) -> Point {
+  claim every v: Vector {
+    if @holds(v) { result.holds(v.turned_right()) }
+  }
+
+  Point { x: @y, y: @x.negated() }
 }
 
 fn Point.is_negligible(self, bits: Bits) -> Bool {
@@ -265,6 +273,15 @@ pub fn Tangent.integral(self, share: Share) -> Point {
   @sum(share, :integral).times_share(share)
 }
 
+// Returns the cosine and sine of the heading at a share.
+pub fn Tangent.at(self, share: Share) -> Point {
+  claim every series: Series, t: Rational {
+    if @holds(series) and share.holds(t) { result.holds(series.sum(t, :plain, 0)) }
+  }
+
+  @sum(share, :plain)
+}
+
 // Returns how fast the far end moves as t^2 - t radians are added to the heading.
 pub fn Tangent.response_to_bend(self) -> Point { @sum(:exactly(whole(1)), :response).turned_left() }
 
@@ -272,7 +289,7 @@ pub fn Tangent.response_to_bend(self) -> Point { @sum(:exactly(whole(1)), :respo
 pub fn direction(radians: Interval) -> Point {
   zero = interval.zero(radians.bits)
   east = Point { x: interval.around(whole(1), radians.bits), y: zero }
-  Tangent(east, radians, zero).sum(:exactly(whole(1)), :plain)
+  Tangent(east, radians, zero).at(:exactly(whole(1)))
 }
 
 // Returns the arctangent of 1/k. Its series alternates, so what's cut off is less than its first

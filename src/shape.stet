@@ -48,6 +48,15 @@ pub spec fn Shape.position(self, t: Rational) -> Vector {
   @tangent().integral(t).times(@length).plus(@start)
 }
 
+// Returns the way that the driver faces.
+pub spec fn Shape.ahead(self, t: Rational) -> Vector { @tangent().sum(t, :plain, 0) }
+
+pub spec fn Shape.beside(self, t: Rational, offset: Rational) -> Vector {
+  if offset.top == 0 { return @position(t) }
+
+  @position(t).plus(@ahead(t).turned_right().times(offset))
+}
+
 // The rest of this file checks the formulas against each other, so that they're all about one
 // curve.
 

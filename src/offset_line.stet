@@ -1,0 +1,36 @@
+// The curvature of a line that runs beside the centerline. An offset is positive on the driver's
+// right, and curvature in a left turn, so their product is negative on the inside of a turn.
+import ./estimate { Estimate }
+import ./fraction { Fraction, whole }
+import ./interval { Imprecise }
+import ./rational { Rational }
+
+// Returns how far the offset line goes for each unit that the centerline does.
+pub spec fn stretch(curvature: Rational, offset: Rational) -> Rational {
+  rational.of(1).plus(curvature.times(offset))
+}
+
+pub spec fn own_curvature(curvature: Rational, offset: Rational) -> Rational {
+  if offset.top == 0 { curvature } else { curvature.times(stretch(curvature, offset).reciprocal()) }
+}
+
+fn stretch_at(curvature: Fraction, offset: Fraction) -> Fraction {
+  claim result.value() == stretch(curvature.value(), offset.value())
+
+  whole(1).plus(curvature.times(offset))
+}
+
+// The line mustn't fold here. Its curvature then grows with the centerline's, so the bounds of one
+// give the bounds of the other, and an exact value stays exact.
+pub fn curvature(centerline: Estimate, offset: Fraction) -> Estimate {
+  claim every k: Rational {
+    if succeeds and centerline.holds(k) { result.holds(own_curvature(k, offset.value())) }
+  }
+
+  if offset.sign() == 0 { return centerline }
+
+  (low, high) = (stretch_at(centerline.low, offset), stretch_at(centerline.high, offset))
+  if low.sign() <= 0 or high.sign() <= 0 { fail Imprecise {} }
+
+  estimate.between(centerline.low.over(low), centerline.high.over(high))
+}
