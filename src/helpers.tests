@@ -1,8 +1,14 @@
 import ./ends { Ends, Pose }
 import ./fraction { Fraction }
 import ./interval { Interval }
+import ./numeral { Number }
 
 pub fn number(text: Str) -> Fraction { fraction.parse(text) else panic("not a number") }
+
+// The numbers are separated by commas.
+pub fn numbers(text: Str) -> List<Number> {
+  text.split(',').map(part => Number.read(part) else panic("not a number"))
+}
 
 fn pose(text: Str) -> Pose {
   [x, y, heading] = text.words().list() else panic("expected X Y HEADING")

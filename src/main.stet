@@ -7,31 +7,11 @@ import cli
 import io
 import system
 import ./ends { Ends, Pose }
-import ./fraction { Fraction }
+import ./numeral { Number }
 import ./ramp { Request }
 import ./refusal { Limits }
 import ./report
 import ./stations { PointCount, Spacing }
-
-type Number { as_typed: Text, exact: Fraction }
-  claim fraction.parse(@as_typed) == @exact
-
-Number is Shown, FromText {
-  misfit =
-    "has to be a number such as -12.5 or 1e-6, with at most 400 digits on each side of its point"
-
-  fn text(self) -> Text { @as_typed }
-
-  fn read(text: Str) -> Number? {
-    claim if result is some(number) {
-      number.as_typed == text
-    } else {
-      fraction.parse(text) is none
-    }
-
-    Number { as_typed: text, exact: try fraction.parse(text) }
-  }
-}
 
 type Curvature = Number where it.exact.sign() >= 0, "can't be negative"
 type Tolerance = Number where it.exact.sign() > 0, "has to be above 0"

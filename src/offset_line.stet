@@ -20,6 +20,18 @@ fn stretch_at(curvature: Fraction, offset: Fraction) -> Fraction {
   whole(1).plus(curvature.times(offset))
 }
 
+// Returns true if the offset is on the inside, and equals or exceeds the radius.
+pub fn folds(centerline: Estimate, offset: Fraction) -> Bool {
+  claim every k: Rational {
+    if succeeds and centerline.holds(k) { result == (stretch(k, offset.value()).top <= 0) }
+  }
+
+  at_low = stretch_at(centerline.low, offset).sign() <= 0
+  at_high = stretch_at(centerline.high, offset).sign() <= 0
+  if at_low != at_high { fail Imprecise {} }
+  at_low
+}
+
 // The line mustn't fold here. Its curvature then grows with the centerline's, so the bounds of one
 // give the bounds of the other, and an exact value stays exact.
 pub fn curvature(centerline: Estimate, offset: Fraction) -> Estimate {

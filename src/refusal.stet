@@ -8,6 +8,8 @@ import ./ends { Ends, Pose }
 import ./estimate { Estimate }
 import ./fraction { Fraction, whole }
 import ./interval { Imprecise, Interval }
+import ./numeral { Number }
+import ./offset_line { stretch }
 import ./proofs/algebra {
   cancel_common, cancel_factor, chain_equals, equal_products, equal_sums, keep_order, magnitude,
   multiply_inequality, product_is_bounded, product_is_within, sum_is_within, sums_keep_order,
@@ -24,6 +26,7 @@ pub type Refusal =
   | loops
   | too_sharp(curvature: Rounded, shows_excess: Bool)  // Rounding may hide the excess.
   | misses
+  | folds(offset_as_typed: Text)
   | too_many_rows
   | diverged
   | undecided
@@ -38,6 +41,8 @@ pub fn Refusal.reason(self) -> Text {
       "the curve turns too sharply: its curvature is just above the limit, "
         + "though it rounds to {curvature.scientific()}"
     :misses => "the curve misses the endpoint by more than the tolerance"
+    :folds(offset) =>
+      "the line at offset {offset} folds back on itself: it reaches the center of the turn"
     :too_many_rows => "the table would have more than 100000 rows"
     :diverged => "Newton iteration didn't converge"
     :undecided => "the curve couldn't be worked out precisely enough to be sure of it"
@@ -205,4 +210,50 @@ pub fn check_curve(curve: Clothoid, ramp_ends: Ends, limits: Limits) {
   check_curvature(curve, limits.max_curvature)
   far_end = curve.position(:share(whole(1)))
   if misses(far_end, ramp_ends.end, limits.tolerance) { fail Refusal.misses }
+}
+
+// Says that an offset line goes forward all along every shape that the curve may be.
+pub spec fn never_folds(curve: Clothoid, offset: Fraction) -> Bool {
+  every shape: Shape, t: Rational {
+    if curve.may_be(shape) and t.is_share() { stretch(shape.curvature(t), offset.value()).top > 0 }
+  }
+}
+
+pub spec fn folds_at_an_end(curve: Clothoid, offset: Fraction) -> Bool {
+  every shape: Shape {
+    if curve.may_be(shape) {
+      stretch(shape.curvature(rational.of(0)), offset.value()).top <= 0
+        or stretch(shape.curvature(rational.of(1)), offset.value()).top <= 0
+    }
+  }
+}
+
+// Says that a refusal for folding is deserved, and names the first offset that folds.
+pub spec fn is_first_to_fold(curve: Clothoid, offsets: [Number], named: Text) -> Bool {
+  any i in 0..offsets.size {
+    offsets[i].as_typed == named
+      and folds_at_an_end(curve, offsets[i].exact)
+      and every earlier in 0..i { never_folds(curve, offsets[earlier].exact) }
+  }
+}
+
+// Curvature changes at a steady rate, so a line that folds anywhere does so at one of the ends.
+fn folds(curve: Clothoid, offset: Fraction) -> Bool {
+  claim if succeeds and result { folds_at_an_end(curve, offset) }
+  claim if succeeds and not result { never_folds(curve, offset) }
+
+  offset_line.folds(curve.best_curvature(:share(whole(0))), offset)
+    or offset_line.folds(curve.best_curvature(:share(whole(1))), offset)
+}
+
+pub fn check_offsets(curve: Clothoid, offsets: [Number]) {
+  claim if succeeds {
+    every offset in offsets { never_folds(curve, offset.exact) }
+  }
+
+  claim if fails Refusal.folds(named) { is_first_to_fold(curve, offsets, named) }
+
+  for offset in offsets {
+    if folds(curve, offset.exact) { fail Refusal.folds(offset.as_typed) }
+  }
 }

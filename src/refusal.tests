@@ -1,4 +1,4 @@
-import ./helpers { ends_at, number }
+import ./helpers { ends_at, number, numbers }
 
 fn limits_of(max_curvature: Str, tolerance: Str) -> Limits {
   Limits { max_curvature: number(max_curvature), tolerance: number(tolerance) }
@@ -129,6 +129,41 @@ test "a curve isn't accepted while it may be outside the tolerance" {
     clothoid.fit(ramp_ends, 128),
     ramp_ends,
     limits_of("1", "1e-60"),
+  ) fails Imprecise {}
+}
+
+fn judge_offsets(start: Str, end: Str, offsets: Str) {
+  check_offsets(clothoid.fit(ends_at(start, end), 256), numbers(offsets))
+}
+
+test "an offset folds once it equals the radius on the inside, and never on the outside" {
+  (end, inside, outside) = each(("100 100 90", "-", ""), ("100 -100 -90", "", "-"))
+  judge_offsets("0 0 0", end, "0,{outside}100,{outside}1e399,{inside}99.{"9".repeat(400)}")
+  expect judge_offsets("0 0 0", end, "{inside}100") fails :folds(_)
+  judge_offsets("0 0 0", "100 0 0", "1e399,-1e399")
+}
+
+// The smallest radius is 102.394346.
+test "an offset that only folds at one end is refused, whichever end that is" {
+  (start, end, inside) = each(("0 0 0", "100 30 40", "-"), ("100 30 220", "0 0 180", ""))
+  judge_offsets(start, end, "{inside}102.3943")
+  expect judge_offsets(start, end, "{inside}102.3944") fails :folds(_)
+}
+
+// The radius is 336.475 at both ends.
+test "an S-curve has an inside on both sides" {
+  judge_offsets("0 0 0", "200 20 0", "336,-336")
+  expect judge_offsets("0 0 0", "200 20 0", each("337", "-337")) fails :folds(_)
+}
+
+test "the first offset that folds is named, as it was typed" {
+  expect judge_offsets("0 0 0", "100 -100 -90", "-500,+1.50E2,100,900") fails :folds("+1.50E2")
+}
+
+test "an offset isn't accepted while it may fold" {
+  expect offset_line.folds(
+    estimate.between(number("0.009"), number("0.01")),
+    number("-100"),
   ) fails Imprecise {}
 }
 
