@@ -110,7 +110,7 @@ fn main() -> u8 {
   claim run.calls.size <= 1
 
   // No command line makes it start on a table that's too long.
-  claim before ramp.tabulate(_, chosen, _) { chosen.size <= 100_000 }
+  claim before ramp.tabulate(_, chosen, offsets, _) { chosen.size * offsets.size <= 100_000 }
 
   claim never uses report.text except [run]
   claim never uses Stdout except [run, cli.read, report_usage]

@@ -6,8 +6,11 @@ import ./clothoid { Clothoid, Diverged }
 import ./digits { Rounded }
 import ./ends { Ends, Pose }
 import ./estimate
+import ./exact { Facts }
 import ./fraction { Fraction }
 import ./interval { Bits, Imprecise }
+import ./numeral { Number }
+import ./offset_line { own_curvature }
 import ./proofs/algebra { keep_order, magnitude, product_is_within, sum_is_within }
 import ./rational { Rational, Vector }
 import ./refusal { Limits, Refusal }
@@ -22,37 +25,54 @@ const precisions: List<Bits> = [128, 256, 512, 1024, 2048, 4096, 8192, 16_384]
 const usual_places = 6
 
 // The station is the start's.
-pub data Request { ends: Ends, limits: Limits, spacing: Spacing, station: Fraction? = none }
+pub data Request {
+  ends: Ends,
+  limits: Limits,
+  spacing: Spacing,
+  station: Fraction? = none,
+  offsets: List<Number> = [],
+}
 
 pub fn Request.start_station(self) -> Fraction { @station else fraction.whole(0) }
 
 fn Request.shows_stations(self) -> Bool { @station is not none or @spacing is :round(_) }
 
-// A distance is a station that's counted from 0.
-pub data Row { station: Rounded, x: Rounded, y: Rounded, heading: Rounded, curvature: Rounded }
+// Returns the offsets that have a row at each station.
+pub fn Request.row_offsets(self) -> List<Fraction> {
+  if @offsets.is_empty() { [fraction.whole(0)] } else { @offsets.map(offset => offset.exact) }
+}
+
+// A distance is a station that's counted from 0, and the centerline is at an offset of 0.
+pub data Row {
+  station: Rounded,
+  offset: Rounded,
+  x: Rounded,
+  y: Rounded,
+  heading: Rounded,
+  curvature: Rounded,
+}
 
 pub data Ramp {
   length: Rounded,
   rows: List<Row>,
   shows_stations: Bool,
+  shows_offsets: Bool,
   curve: ProofOnly<Clothoid>,
   stations: ProofOnly<List<Station>>,
 }
 
-// Says that a row is the curve's at a spot, to the last digit.
-pub spec fn Row.is_at(self, curve: Clothoid, spot: Spot) -> Bool {
+// Says that a row is the curve's at an offset from a spot, to the last digit.
+pub spec fn Row.is_at(self, curve: Clothoid, spot: Spot, offset: Fraction) -> Bool {
   opaque
 
-  every shape: Shape {
+  @offset.is_rounding_of(offset.value()) and every shape: Shape {
     if curve.may_be(shape) and spot.is_on(shape) {
-      @x.is_rounding_of(
-        exact_or(curve.facts.x(spot, fraction.whole(0)), shape.position(spot.share_of(shape)).x)
-      )
-        and @y.is_rounding_of(
-          exact_or(curve.facts.y(spot, fraction.whole(0)), shape.position(spot.share_of(shape)).y)
-        )
-        and @heading.is_rounding_of(shape.heading(spot.share_of(shape)))
-        and @curvature.is_six_digits_of(shape.curvature(spot.share_of(shape)))
+      t = spot.share_of(shape)
+      point = shape.beside(t, offset.value())
+      @x.is_rounding_of(exact_or(curve.facts.x(spot, offset), point.x))
+        and @y.is_rounding_of(exact_or(curve.facts.y(spot, offset), point.y))
+        and @heading.is_rounding_of(shape.heading(t))
+        and @curvature.is_six_digits_of(own_curvature(shape.curvature(t), offset.value()))
     }
   }
 }
@@ -64,6 +84,7 @@ pub spec fn exact_or(exact: Fraction?, from_series: Rational) -> Rational {
 
 pub spec fn Row.has_places(self, places: Int) -> Bool {
   @station.exponent == -places
+    and @offset.exponent == -places
     and @x.exponent == -places
     and @y.exponent == -places
     and @heading.exponent == -6
@@ -77,26 +98,64 @@ pub spec fn Row.shows(self, point: Vector, heading: Rational) -> Bool {
 
 pub spec fn Row.point(self) -> Vector { Vector { x: @x.value(), y: @y.value() } }
 
-// Says that the length is the curve's, and that there's a row for each station.
-pub spec fn Ramp.is_table_of_curve(self) -> Bool {
-  @rows.size == @stations.size
-    and (every i, row in @rows {
-      row.station == @stations[i].shown and row.is_at(@curve, @stations[i].spot)
-    })
-    and (every row in @rows { row.has_places(-@length.exponent) })
-    and every shape: Shape {
-      if @curve.may_be(shape) { @length.is_rounding_of(shape.distance(rational.of(1))) }
-    }
+// Says that a row at either end of the centerline is the designer's end, without looking at the
+// curve's shape. The last heading may differ by whole turns.
+pub spec fn Row.keeps_ends(self, facts: Facts, spot: Spot, offset: Fraction) -> Bool {
+  (start, end) = (facts.ends.start, facts.ends.end)
+  last_heading = start.heading.value().plus(facts.turn.value())
+  offset.value().top != 0
+    or ((not spot.is_start() or @shows(start.point(), start.heading.value()))
+      and (not spot.is_end() or @shows(end.point(), last_heading)))
 }
 
-// Says that the first and last rows are the designer's two ends, without looking at the curve. The
-// last heading may differ by whole turns.
-pub spec fn Ramp.joins(self, given: Ends) -> Bool {
+pub spec fn Row.is_for(
+  self,
+  curve: Clothoid,
+  station: Station,
+  offset: Fraction,
+  places: Int,
+) -> Bool {
+  opaque
+
+  @station == station.shown
+    and @is_at(curve, station.spot, offset)
+    and @has_places(places)
+    and @keeps_ends(curve.facts, station.spot, offset)
+}
+
+// Says that each station in turn has a row for each offset, in their order.
+pub spec fn is_table(
+  rows: [Row],
+  curve: Clothoid,
+  chosen: [Station],
+  offsets: [Fraction],
+  places: Int,
+) -> Bool {
+  offsets.size > 0 and rows.size == chosen.size * offsets.size and every i, row in rows {
+    row.is_for(curve, chosen[i / offsets.size], offsets[i % offsets.size], places)
+  }
+}
+
+pub spec fn Ramp.has_length_of_curve(self) -> Bool {
+  every shape: Shape {
+    if @curve.may_be(shape) { @length.is_rounding_of(shape.distance(rational.of(1))) }
+  }
+}
+
+// Says that the centerline's first and last rows, if it has any, are the designer's two ends, and
+// that the last is within the tolerance.
+pub spec fn Ramp.joins(self, given: Ends, offsets: [Fraction], tolerance: Fraction) -> Bool {
   last_heading = given.start.heading.value().plus(@curve.facts.turn.value())
-  @rows.size >= 2
-    and @rows[0].shows(given.start.point(), given.start.heading.value())
-    and @rows[@rows.size - 1].shows(given.end.point(), last_heading)
+  @rows.size >= 2 * offsets.size
     and ends.is_same_direction(last_heading, given.end.heading.value())
+    and every i, offset in offsets {
+      if offset.value().top == 0 {
+        last = @rows[@rows.size - offsets.size + i]
+        @rows[i].shows(given.start.point(), given.start.heading.value())
+          and last.shows(given.end.point(), last_heading)
+          and last.point().is_near(given.end.point(), tolerance.value())
+      }
+    }
 }
 
 // Returns how many decimal places a length or a position needs, so that rounding it can't take the
@@ -110,36 +169,35 @@ fn places_for(tolerance: Fraction) -> Size {
   places
 }
 
-fn row_at(curve: Clothoid, station: Station, places: Size) -> Row {
-  spec start = curve.facts.ends.start
-  spec end = curve.facts.ends.end
-  claim if succeeds {
-    result.station == station.shown and result.is_at(curve, station.spot)
-  }
-
-  claim if succeeds and station.shown.exponent == -places { result.has_places(places) }
-  claim if succeeds and station.spot.is_start() {
-    result.shows(start.point(), start.heading.value())
-  }
-
-  claim if succeeds and station.spot.is_end() {
-    result.shows(end.point(), start.heading.value().plus(curve.facts.turn.value()))
+fn rows_at(curve: Clothoid, station: Station, offsets: [Fraction], places: Size) -> List<Row> {
+  claim if succeeds { result.size == offsets.size }
+  claim if succeeds and station.shown.exponent == -places {
+    every i, row in result { row.is_for(curve, station, offsets[i], places) }
   }
 
   spot = station.spot
-  position = curve.position(spot)
-  Row {
-    station: station.shown,
-    x: digits.to_places(estimate.of(position.x, curve.facts.x(spot, fraction.whole(0))), places),
-    y: digits.to_places(estimate.of(position.y, curve.facts.y(spot, fraction.whole(0))), places),
-    heading: digits.to_places(curve.heading(spot), usual_places),
-    curvature: digits.to_six_digits(curve.best_curvature(spot)),
+  points = curve.points_beside(spot, offsets)
+  heading = digits.to_places(curve.heading(spot), usual_places)
+  curvature = curve.best_curvature(spot)
+
+  var rows = List<Row>()
+  for i, offset in offsets {
+    rows.push(Row {
+      station: station.shown,
+      offset: digits.nearest(offset, -places),
+      x: digits.to_places(estimate.of(points[i].x, curve.facts.x(spot, offset)), places),
+      y: digits.to_places(estimate.of(points[i].y, curve.facts.y(spot, offset)), places),
+      heading,
+      curvature: digits.to_six_digits(offset_line.curvature(curvature, offset)),
+    })
   }
+
+  rows
 }
 
-fn tabulate(curve: Clothoid, chosen: [Station], places: Size) -> List<Row> {
+fn tabulate(curve: Clothoid, chosen: [Station], offsets: [Fraction], places: Size) -> List<Row> {
   var rows = List<Row>()
-  for station in chosen { rows.push(row_at(curve, station, places)) }
+  for station in chosen { rows.append(rows_at(curve, station, offsets, places)) }
   rows
 }
 
@@ -147,16 +205,18 @@ fn tabulate(curve: Clothoid, chosen: [Station], places: Size) -> List<Row> {
 pub spec fn Ramp.answers(self, request: Request) -> Bool {
   opaque
 
+  places = -@length.exponent
   @curve.facts.ends == request.ends
     and refusal.keeps_rules(@curve, request.ends.end, request.limits)
-    and stations.span(@stations, @curve, request.start_station(), -@length.exponent)
+    and (every offset in request.offsets { refusal.never_folds(@curve, offset.exact) })
+    and places >= 6
+    and @has_length_of_curve()
+    and stations.span(@stations, @curve, request.start_station(), places)
     and (if request.spacing is :even(points) { stations.are_even(@stations, points) } else { true })
+    and is_table(@rows, @curve, @stations, request.row_offsets(), places)
+    and @joins(request.ends, request.row_offsets(), request.limits.tolerance)
     and @shows_stations == (request.station is not none or request.spacing is :round(_))
-    and @is_table_of_curve()
-    and @joins(request.ends)
-    and @length.exponent <= -6
-    and @rows[@rows.size - 1].point()
-      .is_near(request.ends.end.point(), request.limits.tolerance.value())
+    and @shows_offsets == (request.offsets.size > 0)
 }
 
 // Says that the latest curve was fitted to the designer's ends, and is above the designer's limit.
@@ -174,24 +234,21 @@ fn design_with(request: Request, bits: Bits) -> Ramp {
 
   curve = clothoid.fit(request.ends, bits) catch Diverged(_) { fail Refusal.diverged }
   refusal.check_curve(curve, request.ends, request.limits)
+  refusal.check_offsets(curve, request.offsets)
 
+  offsets = request.row_offsets()
   places = places_for(request.limits.tolerance)
-  chosen = stations.choose(curve, request.start_station(), request.spacing, places)
+  chosen = stations.choose(curve, request.start_station(), request.spacing, offsets.size, places)
   accepted = Ramp {
     length: digits.to_places(curve.distance(:share(fraction.whole(1))), places),
-    rows: tabulate(curve, chosen, places),
+    rows: tabulate(curve, chosen, offsets, places),
     shows_stations: request.shows_stations(),
+    shows_offsets: not request.offsets.is_empty(),
     curve: proof_only(curve),
     stations: proof_only(chosen),
   }
 
-  spec last = accepted.rows[accepted.rows.size - 1]
-  proof rounding_stays_near(
-    last.x,
-    last.y,
-    request.ends.end.point(),
-    request.limits.tolerance.value(),
-  )
+  proof table_joins_ends(accepted, request.start_station(), offsets, request.limits.tolerance)
   accepted
 }
 
@@ -202,7 +259,7 @@ pub fn design(request: Request) -> Ramp {
   }
 
   // Each row comes from a curve that has passed the checks, against the designer's ends and limits.
-  claim before row_at(curve, _, _) {
+  claim before rows_at(curve, _, _, _) {
     refusal.check_curve(curve, request.ends, request.limits) returned _
   }
 

@@ -1,5 +1,5 @@
-import ./helpers { ends_at, number }
-import ./stations { PointCount }
+import ./helpers { ends_at, number, numbers }
+import ./stations { PointCount, Spacing }
 
 fn ramp(start: Str, end: Str, tolerance: Str = "0.001", points: PointCount = 3) -> Ramp {
   limits = Limits { max_curvature: number("1e399"), tolerance: number(tolerance) }
@@ -148,4 +148,57 @@ test "a round station's row comes from its true station, and its ties go away fr
   expect [row.station, row.x, row.y].map(cell => cell.fixed()).join(" ")
     == "20.000000 20.000001 -0.000001"
   expect staked("0 0 0", "512 512 90", "500").curvatures() == "1.95313e-03 1.95313e-03 1.95313e-03"
+}
+
+fn with_offsets(start: Str, end: Str, offsets: Str, spacing: Spacing = :even(3)) -> Ramp {
+  limits = Limits { max_curvature: number("1"), tolerance: number("0.001") }
+  design(Request { ends: ends_at(start, end), limits, spacing, offsets: numbers(offsets) })
+}
+
+fn Row.written(self) -> Text {
+  [@station, @offset, @x, @y].map(cell => cell.fixed()).join(" ")
+}
+
+test "each station has a row for each offset, in their order" {
+  expect with_offsets("0 0 90", "0 10 90", "2,-1", :even(2)).rows.map(row => row.written()) == [
+    "0.000000 2.000000 2.000000 0.000000",
+    "0.000000 -1.000000 -1.000000 0.000000",
+    "10.000000 2.000000 2.000000 10.000000",
+    "10.000000 -1.000000 -1.000000 10.000000",
+  ]
+}
+
+test "an offset point that's a tie at either end of a curve goes away from zero" {
+  rows = with_offsets("0 0 30", "100 100 60", "3.000001,-3.000001").rows
+  expect rows[0].x.fixed() == "1.500001" and rows[1].x.fixed() == "-1.500001"
+  expect rows[4].y.fixed() == "98.500000" and rows[5].y.fixed() == "101.500001"
+}
+
+// A point that's as far to the side of a diagonal as it is along it is level with the start.
+test "so does one beside a diagonal line" {
+  rows = with_offsets(
+    "0.0000005 -0.0000005 45",
+    "10.0000005 9.9999995 45",
+    "-5,5",
+    :round(number("5")),
+  ).rows
+  expect rows[2].written() == "5.000000 -5.000000 0.000001 7.071067"
+  expect rows[3].written() == "5.000000 5.000000 7.071068 -0.000001"
+}
+
+test "so does an offset line's curvature" {
+  expect with_offsets("0 0 0", "500 500 90", "12", :round(number("500"))).curvatures()
+    == "1.95313e-03 1.95313e-03 1.95313e-03"
+}
+
+test "an offset just short of folding has all of its curvature's digits" {
+  expect with_offsets("0 0 0", "100 100 90", "-99.{"9".repeat(400)}", :even(2)).curvatures()
+    == "1.00000e+400 1.00000e+400"
+}
+
+test "a fold is refused before too many rows, and after the curve's own faults" {
+  expect with_offsets("0 0 0", "100 100 90", "1,-100", :even(100_000)) fails Refusal.folds("-100")
+  expect with_offsets("0 0 0", "100 100 90", "1,-1", :even(50_001)) fails Refusal.too_many_rows
+  expect with_offsets("0 0 0", "0.5 0.5 90", "-100") fails Refusal.too_sharp(_, _)
+  expect with_offsets("0 0 0", "-100 10 0", "-1000") fails Refusal.loops
 }

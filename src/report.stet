@@ -1,9 +1,10 @@
 // Lays out a ramp as text.
+import ./digits { Rounded }
 import ./ramp { Ramp, Row }
 import ./spelling { is_fixed, is_scientific }
 
-type Cells = [Text; 5]
-type Widths = [Size; 5]
+type Cells = List<Text>
+type Widths = List<Size>
 
 // The first line is the headings.
 data Layout { length: Text, lines: List<Cells>, widths: Widths }
@@ -15,35 +16,45 @@ spec fn Layout.written(self) -> [u8] {
 spec fn aligned(cells: Cells, widths: Widths) -> [u8] {
   opaque
 
-  cells[0].bytes.pad_start(widths[0], ' ')
-    + "  "
-    + cells[1].bytes.pad_start(widths[1], ' ')
-    + "  "
-    + cells[2].bytes.pad_start(widths[2], ' ')
-    + "  "
-    + cells[3].bytes.pad_start(widths[3], ' ')
-    + "  "
-    + cells[4].bytes.pad_start(widths[4], ' ')
+  range_list(0, min(cells.size, widths.size))
+      .map(column => cells[column].bytes.pad_start(widths[column], ' '))
+      .join("  ")
     + "\n"
 }
 
-spec fn spell_row(cells: Cells, row: Row) -> Bool {
+spec fn spells(cell: Text, number: Rounded) -> Bool {
+  is_fixed(cell, number.value(), -number.exponent)
+}
+
+spec fn spell_row(cells: Cells, row: Row, shows_offsets: Bool) -> Bool {
   opaque
 
-  is_fixed(cells[0], row.station.value(), -row.station.exponent)
-    and is_fixed(cells[1], row.x.value(), -row.x.exponent)
-    and is_fixed(cells[2], row.y.value(), -row.y.exponent)
-    and is_fixed(cells[3], row.heading.value(), -row.heading.exponent)
-    and is_scientific(cells[4], row.curvature.value())
+  x = if shows_offsets { 2 } else { 1 }
+  cells.size == x + 4
+    and spells(cells[0], row.station)
+    and (not shows_offsets or spells(cells[1], row.offset))
+    and spells(cells[x], row.x)
+    and spells(cells[x + 1], row.y)
+    and spells(cells[x + 2], row.heading)
+    and is_scientific(cells[x + 3], row.curvature.value())
+}
+
+spec fn are_headings(cells: Cells, accepted: Ramp) -> Bool {
+  first = if accepted.shows_stations { "station" } else { "distance" }
+  if accepted.shows_offsets {
+    cells == [first, "offset", "x", "y", "heading", "curvature"]
+  } else {
+    cells == [first, "x", "y", "heading", "curvature"]
+  }
 }
 
 // Says that there's a line for each row, in order, with each number under its own heading.
 spec fn Layout.shows(self, accepted: Ramp) -> Bool {
-  is_fixed(@length, accepted.length.value(), -accepted.length.exponent)
+  spells(@length, accepted.length)
     and @lines.size == accepted.rows.size + 1
-    and @lines[0][0] == (if accepted.shows_stations { "station" } else { "distance" })
-    and @lines[0][1..] == ["x", "y", "heading", "curvature"]
-    and every i, row in accepted.rows { spell_row(@lines[i + 1], row) }
+    and are_headings(@lines[0], accepted)
+    and @widths.size == @lines[0].size
+    and every i, row in accepted.rows { spell_row(@lines[i + 1], row, accepted.shows_offsets) }
 }
 
 pub spec fn is_report_of(output: [u8], accepted: Ramp) -> Bool {
@@ -51,19 +62,27 @@ pub spec fn is_report_of(output: [u8], accepted: Ramp) -> Bool {
 }
 
 fn headings(accepted: Ramp) -> Cells {
-  [if accepted.shows_stations { "station" } else { "distance" }, "x", "y", "heading", "curvature"]
+  claim are_headings(result, accepted)
+
+  first = if accepted.shows_stations { "station" } else { "distance" }
+  var cells: Cells = [first, "x", "y", "heading", "curvature"]
+  if accepted.shows_offsets { cells.insert(1, "offset") }
+  cells
 }
 
-fn cells_of(row: Row) -> Cells {
-  claim spell_row(result, row)
+fn cells_of(row: Row, shows_offsets: Bool) -> Cells {
+  claim spell_row(result, row, shows_offsets)
 
-  [
+  var cells: Cells = [
     row.station.fixed(),
     row.x.fixed(),
     row.y.fixed(),
     row.heading.fixed(),
     row.curvature.scientific(),
   ]
+
+  if shows_offsets { cells.insert(1, row.offset.fixed()) }
+  cells
 }
 
 fn line(cells: Cells, widths: Widths) -> Text {
@@ -77,9 +96,9 @@ fn lay_out(accepted: Ramp) -> Layout {
   claim result.shows(accepted)
 
   var lines: List<Cells> = [headings(accepted)]
-  for row in accepted.rows { lines.push(cells_of(row)) }
+  for row in accepted.rows { lines.push(cells_of(row, accepted.shows_offsets)) }
 
-  var widths: Widths = [0; 5]
+  var widths: Widths = List.filled(lines[0].size, 0)
   for cells in lines {
     for column, cell in cells { widths[column] = max(widths[column], cell.size) }
   }

@@ -89,24 +89,43 @@ fn at_multiple(start: Fraction, step: Step, times: Integer, places: Size) -> Sta
 
 // The multiples that are wanted are those that print between the two ends. So the ends' digits
 // settle them, and they're counted before any is worked out.
-fn at_round_stations(curve: Clothoid, start: Fraction, step: Step, places: Size) -> List<Station> {
+fn at_round_stations(
+  curve: Clothoid,
+  start: Fraction,
+  step: Step,
+  max_count: Size,
+  places: Size,
+) -> List<Station> {
   first = at_share(curve, start, whole(0), places)
   last = at_share(curve, start, whole(1), places)
   lowest = first_past(first.shown, step)
   highest = first_past(last.shown.negated(), step).neg()
   count = max(highest.sub(lowest).add_int(1).to_int() else fail Refusal.too_many_rows, 0)
-  if count > max_rows - 2 { fail Refusal.too_many_rows }
+  if count > max_count - 2 { fail Refusal.too_many_rows }
 
   between = List.filled_by(count, i => at_multiple(start, step, lowest.add_int(i), places))
   [first] + between + [last]
 }
 
-pub fn choose(curve: Clothoid, start: Fraction, spacing: Spacing, places: Size) -> List<Station> {
-  claim if succeeds { span(result, curve, start, places) }
+pub fn choose(
+  curve: Clothoid,
+  start: Fraction,
+  spacing: Spacing,
+  rows_each: Size,
+  places: Size,
+) -> List<Station> {
+  require rows_each > 0
+
+  claim if succeeds {
+    span(result, curve, start, places) and result.size * rows_each <= 100_000
+  }
+
   claim if succeeds and spacing is :even(points) { are_even(result, points) }
 
+  max_count = max_rows / rows_each
   match spacing {
+    :even(points) if points > max_count => fail Refusal.too_many_rows
     :even(points) => evenly_spaced(curve, start, points, places)
-    :round(step) => at_round_stations(curve, start, step, places)
+    :round(step) => at_round_stations(curve, start, step, max_count, places)
   }
 }

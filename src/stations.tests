@@ -4,10 +4,12 @@ fn curve_to(end: Str) -> Clothoid { clothoid.fit(ends_at("0 0 0", end), 256) }
 
 fn listed(stations: [Station]) -> Text { stations.map(station => station.shown.fixed()).join(" ") }
 
-fn even(end: Str, start: Str) -> Text { listed(choose(curve_to(end), number(start), :even(3), 6)) }
+fn even(end: Str, start: Str) -> Text {
+  listed(choose(curve_to(end), number(start), :even(3), 1, 6))
+}
 
 fn round(end: Str, start: Str, step: Str, places: Size = 6) -> List<Station> {
-  choose(curve_to(end), number(start), :round(number(step)), places)
+  choose(curve_to(end), number(start), :round(number(step)), 1, places)
 }
 
 test "a station is rounded once, after its distance is added" {
@@ -54,4 +56,12 @@ fn in_places(tenths: Int) -> Int { tenths.sign() * ((tenths.abs() + 5) / 10) }
 test "there may be 100000 round stations, and no more" {
   expect round("99999.0000004 0 0", "0", "1").size == 100_000
   expect round("99999.0000005 0 0", "0", "1") fails Refusal.too_many_rows
+}
+
+test "the limit counts a row for each offset at each station" {
+  (line, zero) = (curve_to("4999 0 0"), whole(0))
+  expect choose(line, zero, each(Spacing.even(5000), Spacing.round(whole(1))), 20, 6).size == 5000
+  expect choose(line, zero, :even(5001), 20, 6) fails Refusal.too_many_rows
+  expect choose(line, ratio(1, 2), :round(whole(1)), 20, 6) fails Refusal.too_many_rows
+  expect choose(line, zero, :even(33_334), 3, 6) fails Refusal.too_many_rows
 }

@@ -35,3 +35,29 @@ proof fn rounding_stays_near(x: Rounded, y: Rounded, exact: Vector, tolerance: R
   prove quarter.plus(quarter).equals(Rational { top: 2 * quarter.top, bottom: quarter.bottom })
   prove not Rational { top: 2 * quarter.top, bottom: quarter.bottom }.exceeds(tolerance.squared())
 }
+
+proof fn table_joins_ends(
+  accepted: Ramp,
+  start: Fraction,
+  offsets: [Fraction],
+  tolerance: Fraction,
+) {
+  spec places = -accepted.length.exponent
+  spec given = accepted.curve.facts.ends
+
+  require stations.span(accepted.stations, accepted.curve, start, places)
+  require is_table(accepted.rows, accepted.curve, accepted.stations, offsets, places)
+  require not rational.decimal(1, -places).exceeds(tolerance.value())
+
+  claim accepted.joins(given, offsets, tolerance)
+
+  spec last_station = accepted.rows.size - offsets.size
+  prove every i, offset in offsets {
+    if offset.value().top == 0 {
+      accepted.rows[last_station + i].point().is_near(given.end.point(), tolerance.value())
+    }
+  } by {
+    spec last = accepted.rows[last_station + i]
+    rounding_stays_near(last.x, last.y, given.end.point(), tolerance.value())
+  }
+}
