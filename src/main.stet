@@ -1,5 +1,5 @@
 // clothoid --start X Y HEADING --end X Y HEADING --max-curvature K --tolerance DISTANCE
-//   [--points N | --interval D] [--station S]
+//   [--points N | --interval D] [--station S] [--offsets A,B,...]
 //
 // Exits with 1 if the ramp is refused, 2 for a mistake in the command line, and 3 if the table
 // can't be written.
@@ -7,7 +7,7 @@ import cli
 import io
 import system
 import ./ends { Ends, Pose }
-import ./numeral { Number }
+import ./numeral { Number, Numbers }
 import ./ramp { Request }
 import ./refusal { Limits }
 import ./report
@@ -16,6 +16,10 @@ import ./stations { PointCount, Spacing }
 type Curvature = Number where it.exact.sign() >= 0, "can't be negative"
 type Tolerance = Number where it.exact.sign() > 0, "has to be above 0"
 type Step = Number where stations.is_long_enough(it.exact), "has to be at least 0.000001"
+
+type Offsets = Numbers
+  where it.items.size <= 20, "takes at most 20 numbers",
+    it.all_differ(), "two are equal (is a minus sign missing?)"
 
 // Fits a clothoid between a ramp's two ends, and prints its length and its centerline.
 // Headings are in degrees, counterclockwise from the x axis. Use one unit for all distances.
@@ -27,6 +31,7 @@ data Options {
   points: PointCount?,  // how many rows the table has (11 by default)
   station: Number?,  // the station at the ramp's start (0 by default)
   interval: Step?,  // put rows at the ends and at each station that's a multiple of D
+  offsets: Offsets?,  // give each station a row at each offset, positive to the right
 } where points is none or interval is none, "--interval and --points can't be given together"
 
 Options is cli.Cli {
@@ -35,7 +40,8 @@ Options is cli.Cli {
   max_curvature as "--max-curvature K",
   tolerance as "--tolerance DISTANCE",
   station as "--station S",
-  interval as "--interval D"
+  interval as "--interval D",
+  offsets as "--offsets A,B,..."
 }
 
 fn pose(numbers: (Number, Number, Number)) -> Pose {
@@ -56,13 +62,14 @@ fn Options.request(self) -> Request {
     :round(step) => @points is none and @interval?.exact == step
   }
 
-  claim result.station == @station?.exact
+  claim result.station == @station?.exact and result.offsets == (@offsets?.items else [])
 
   Request {
     ends: Ends { start: pose(@start), end: pose(@end) },
     limits: Limits { max_curvature: @max_curvature.exact, tolerance: @tolerance.exact },
     spacing: if @interval is some(step) { :round(step.exact) } else { :even(@points else 11) },
     station: @station?.exact,
+    offsets: @offsets?.items else [],
   }
 }
 

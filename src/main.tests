@@ -1,6 +1,6 @@
 // These tests run the real main on a simulated machine.
 import server/scenarios { CommandResult, run_command }
-import ./helpers { ends_at, number }
+import ./helpers { ends_at, number, numbers }
 
 fn with_tool(scene: fn()) { scenarios.run(main, autostart: false, scene) }
 
@@ -178,6 +178,84 @@ test "an interval puts rows at round stations" with scenarios {
   })
 }
 
+test "each round station has a row for each offset" with scenarios {
+  expected = """
+    length 170.218169
+
+        station     offset              x               y     heading     curvature
+    2480.000000   5.400000  512338.278091  4181205.574340  200.000000   5.90131e-03
+    2480.000000   0.000000  512340.125000  4181200.500000  200.000000   6.09555e-03
+    2480.000000  -3.600000  512341.356273  4181197.117107  200.000000   6.23232e-03
+    2500.000000   5.400000  512319.375145  4181197.475728  206.095254   4.43390e-03
+    2500.000000   0.000000  512321.750415  4181192.626182  206.095254   4.54267e-03
+    2500.000000  -3.600000  512323.333928  4181189.393152  206.095254   4.61819e-03
+    2550.000000   5.400000  512275.826722  4181171.581595  213.548187   6.58112e-04
+    2550.000000   0.000000  512278.810968  4181167.081120  213.548187   6.60459e-04
+    2550.000000  -3.600000  512280.800465  4181164.080803  213.548187   6.62033e-04
+    2600.000000   5.400000  512234.025624  4181144.800209  209.879404  -3.27879e-03
+    2600.000000   0.000000  512236.715775  4181140.118000  209.879404  -3.22175e-03
+    2600.000000  -3.600000  512238.509209  4181136.996527  209.879404  -3.18481e-03
+    2650.000000   5.400000  512189.554977  4181125.520454  195.088907  -7.38735e-03
+    2650.000000   0.000000  512190.960691  4181120.306630  195.088907  -7.10396e-03
+    2650.000000  -3.600000  512191.897835  4181116.830747  195.088907  -6.92682e-03
+    2650.218169   5.400000  512189.352377  4181125.465999  195.000000  -7.40567e-03
+    2650.218169   0.000000  512190.750000  4181120.250000  195.000000  -7.12090e-03
+    2650.218169  -3.600000  512191.681749  4181116.772667  195.000000  -6.94292e-03
+
+    """
+  ends = "--start 512340.125 4181200.5 200 --end 512190.75 4181120.25 195"
+  options =
+    "--max-curvature 0.01 --tolerance 0.001 --station 2480 --interval 50 --offsets 5.4,0,-3.6"
+  with_tool(() => {
+    expect run_command("{ends} {options}") == CommandResult { stdout: expected }
+  })
+}
+
+test "a staking table's ties go away from zero, and a multiple that prints as an end is left out"
+    with scenarios {
+  expected = """
+    length 40.000000
+
+       station     offset           x          y     heading    curvature
+    -20.000000  -0.000001   10.000000  -0.000001  180.000000  0.00000e+00
+    -20.000000   2.000000   10.000000   2.000000  180.000000  0.00000e+00
+      0.000000  -0.000001  -10.000000  -0.000001  180.000000  0.00000e+00
+      0.000000   2.000000  -10.000000   2.000000  180.000000  0.00000e+00
+     20.000000  -0.000001  -30.000000  -0.000001  180.000000  0.00000e+00
+     20.000000   2.000000  -30.000000   2.000000  180.000000  0.00000e+00
+
+    """
+  ends = "--start 10 0 180 --end -30.0000004 0 180"
+  options = "--max-curvature 0 --tolerance 0.001 --station -20 --interval 20 --offsets -0.0000005,2"
+  with_tool(() => {
+    expect run_command("{ends} {options}") == CommandResult { stdout: expected }
+  })
+}
+
+test "offsets go with evenly spaced rows too, and an inner edge may be above the limit"
+    with scenarios {
+  expected = """
+    length 157.079633
+
+      distance      offset           x            y    heading    curvature
+      0.000000   -3.600000    0.000000     3.600000   0.000000  1.03734e-02
+      0.000000    2.400000    0.000000    -2.400000   0.000000  9.76563e-03
+      0.000000  250.000000    0.000000  -250.000000   0.000000  2.85714e-03
+     78.539816   -3.600000   68.165094    31.834906  45.000000  1.03734e-02
+     78.539816    2.400000   72.407734    27.592266  45.000000  9.76563e-03
+     78.539816  250.000000  247.487373  -147.487373  45.000000  2.85714e-03
+    157.079633   -3.600000   96.400000   100.000000  90.000000  1.03734e-02
+    157.079633    2.400000  102.400000   100.000000  90.000000  9.76563e-03
+    157.079633  250.000000  350.000000   100.000000  90.000000  2.85714e-03
+
+    """
+  ends = "--start 0 0 0 --end 100 100 90"
+  options = "--max-curvature 0.01 --tolerance 0.001 --points 3 --offsets -3.6,2.4,250"
+  with_tool(() => {
+    expect run_command("{ends} {options}") == CommandResult { stdout: expected }
+  })
+}
+
 const both_spacings = "--interval and --points can't be given together"
 
 test "mistakes in a station or an interval" with scenarios {
@@ -201,6 +279,49 @@ test "too many round stations are refused at once, but after a curve's own fault
   })
 }
 
+fn folds(offset: Str) -> CommandResult {
+  refused("the line at offset {offset} folds back on itself: it reaches the center of the turn")
+}
+
+test "an offset that folds is named as it was typed, and too many rows are refused" with scenarios {
+  long = "-{"0".repeat(390)}100.{"0".repeat(400)}"
+  with_tool(() => {
+    expect run_to("100 100 90", "--interval 20 --offsets 100,-99.999,-100", limit: "0.01")
+      == folds("-100")
+    expect run_to("100 -30 -40", "--interval 0.000001 --offsets -200,102.39,102.40,150")
+      == folds("102.40")
+    expect run_to("100 100 90", "--offsets {long}") == folds(long)
+    expect run_to("50000 0 0", "{each("--interval 1", "--points 50001")} --offsets -3.6,3.6")
+      == refused("the table would have more than 100000 rows")
+  })
+}
+
+test "mistakes in the offsets" with scenarios {
+  twenty = List.filled_by(20, i => "{i}").join(",")
+  with_tool(() => {
+    for offsets in ["", ",", "1,", ",1", "1,,2", "1,left", "1;2", "1,1e400"] {
+      expect run_to("100 30 40", "--offsets={offsets}") == rejected(
+        "--offsets has to be numbers with commas between them, such as -3.6,0,3.6, and at most 400 digits on each side of each point"
+      )
+    }
+
+    for offsets in ["3.6,3.60", "0,1,-0", "-20,5,-2e1"] {
+      expect run_to("100 30 40", "--offsets {offsets}")
+        == rejected("--offsets: two are equal (is a minus sign missing?)")
+    }
+
+    expect run_to("100 30 40", "--offsets {twenty}").stdout.lines().size == 3 + 11 * 20
+    expect run_to("100 30 40", "--offsets {twenty},20")
+      == rejected("--offsets: takes at most 20 numbers")
+    expect run_to("100 30 40", "--offsets 1 --offsets=2") == rejected("--offsets was given twice")
+  })
+}
+
+test "the help lists the staking options" with scenarios {
+  option = each("--station S", "--interval D", "--offsets A,B,...")
+  with_tool(() => { expect run_command("--help").stdout.contains(option) })
+}
+
 // Each option has two values, which lead to different answers.
 table Option    | flag: Str         | usual: Str  | other: Str   | is_needed: Bool {
   start         | "--start"         | "0 0 0"     | "1 2 3"      | true
@@ -210,6 +331,7 @@ table Option    | flag: Str         | usual: Str  | other: Str   | is_needed: Bo
   points        | "--points"        | "3"         | "2"          | false
   station       | "--station"       | "1234.5"    | "-7"         | false
   interval      | "--interval"      | "50"        | "33.3"       | false
+  offsets       | "--offsets"       | "-3.6,0"    | "2,-150"     | false
 }
 
 data Use { option: Option, is_usual: Bool = true, has_equals: Bool = false }
@@ -242,6 +364,7 @@ fn answer_for(values: Map<Option, Text>) -> CommandResult {
       :even((values.get(:points) else "11").to_int() else panic("not a row count"))
     },
     station: values.get(:station).map(text => number(text)),
+    offsets: values.get(:offsets).map(text => numbers(text)) else [],
   }) catch refusal {
     return refused(refusal.reason())
   }

@@ -20,3 +20,27 @@ pub Number is Shown, FromText {
     Number { as_typed: text, exact: try fraction.parse(text) }
   }
 }
+
+// Numbers with commas between them.
+pub type Numbers { pub readonly items: List<Number> }
+
+pub Numbers is Shown, FromText {
+  misfit = "has to be numbers with commas between them, such as -3.6,0,3.6, and at most 400 digits on each side of each point"
+
+  fn text(self) -> Text { @items.map(number => number.as_typed).join(",") }
+
+  fn read(text: Str) -> Numbers? {
+    claim if result is some(numbers) {
+      numbers.items.size == text.parts(',').size
+        and every i, number in numbers.items { number.as_typed == text.parts(',')[i] }
+    }
+
+    var items = List<Number>()
+    for part in text.split(',') { items.push(try Number.read(part)) }
+    Numbers { items }
+  }
+}
+
+pub fn Numbers.all_differ(self) -> Bool {
+  @items.all(a => @items.count(b => a.exact.equals(b.exact)) == 1)
+}
