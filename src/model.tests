@@ -1,6 +1,7 @@
 // Compares the fitter with a plain model, which drives along a curve in floats and shares no
 // mathematics with it.
-import ./helpers { ends_at, number }
+import ./digits { Rounded }
+import ./helpers { ends_at, number, numbers }
 import ./ramp { Ramp, Request }
 import ./refusal { Limits, Refusal }
 
@@ -40,17 +41,23 @@ fn Road.swing(self) -> F64 {
   (highest - lowest).to_degrees()
 }
 
-fn design(start: Str, end: Str, max_curvature: Str) -> Ramp {
+fn request(start: Str, end: Str, max_curvature: Str) -> Request {
   limits = Limits { max_curvature: number(max_curvature), tolerance: number("1e-6") }
-  ramp.design(Request { ends: ends_at(start, end), limits, spacing: :even(5) })
+  Request { ends: ends_at(start, end), limits, spacing: :even(5) }
+}
+
+fn design(start: Str, end: Str, max_curvature: Str) -> Ramp {
+  ramp.design(request(start, end, max_curvature))
 }
 
 // Asks for the ramp between a road's two ends.
-fn Road.refit(self, max_curvature: F64) -> Ramp {
+fn Road.request(self, max_curvature: F64) -> Request {
   (x, y) = @position_at(@length)
   end_heading = @heading_at(@length).to_degrees().floor_mod(360.0)
-  design("0 0 {@heading.to_degrees()}", "{x} {y} {end_heading}", "{max_curvature}")
+  request("0 0 {@heading.to_degrees()}", "{x} {y} {end_heading}", "{max_curvature}")
 }
+
+fn Road.refit(self, max_curvature: F64) -> Ramp { ramp.design(@request(max_curvature)) }
 
 // These give roads of up to 265 meters, with any heading, that turn by up to 720 degrees.
 fn road_of(heading: i8, start: i8, end: i8, length: u8) -> Road {
@@ -131,4 +138,77 @@ test "whatever the ends, a ramp that's given joins them, doesn't loop and keeps 
   expect first.heading.fixed() == "{start_heading}.000000"
   expect last.x.fixed() == "{x}.000000" and last.y.fixed() == "{y}.000000"
   expect (last.heading.number().to_float() - F64(end_heading)).floor_mod(360.0) == 0.0
+}
+
+// Returns the point that a surveyor reaches by facing along the road, and turning clockwise.
+fn Road.stake_at(self, distance: F64, offset: F64) -> (F64, F64) {
+  (x, y) = @position_at(distance)
+  bearing = @heading_at(distance) - 90.0.to_radians()
+  (x + offset * bearing.cos(), y + offset * bearing.sin())
+}
+
+// Returns how near an offset line comes to the center of a turn, as a share of the radius.
+fn Road.reach(self, offset: F64) -> F64 {
+  var reach = 0.0
+  for i in 0..=100 {
+    reach = max(reach, -offset * @curvature_at(@length * F64(i) / 100.0))
+  }
+
+  reach
+}
+
+fn Road.round_stations(self, start: Int, step: Int) -> List<F64> {
+  var found: List<F64> = [F64(start)]
+  for station in start + 1..start + 300 {
+    if station % step == 0 and F64(station - start) < @length { found.push(F64(station)) }
+  }
+
+  found + [F64(start) + @length]
+}
+
+fn expect_shown(shown: Rounded, x: F64) {
+  expect (shown.number().to_float() - x).abs() <= 0.51 * 10.0.powi(shown.exponent) + 1e-11
+}
+
+test "any road is staked at each round station and offset, unless an offset folds" (
+  heading: i8,
+  start: i8,
+  end: i8,
+  length: u8,
+  first_station: i16,
+  step: u8,
+  offset: i8,
+) {
+  road = road_of(heading, start / 3, end / 3, length)
+  if road.swing() >= 179.999 { return }
+
+  // The second offset is often near the radius. Floats can't judge one that's exactly that.
+  offsets = [-1.25, F64(offset) / 2.0]
+  if offsets.any(each_one => road.reach(each_one).is_near(1.0, 1e-6)) { return }
+
+  folding = offsets.first_where(each_one => road.reach(each_one) > 1.0)
+  staked = ramp.design(Request {
+    ..road.request(max_curvature: 1.0),
+    spacing: :round(number("{10 + Int(step) % 50}")),
+    station: number("{first_station}"),
+    offsets: numbers("{offsets[0]},{offsets[1]}"),
+  }) catch refused {
+    expect folding is some(first) and refused == :folds("{first}")
+    return
+  }
+
+  stations = road.round_stations(first_station, 10 + Int(step) % 50)
+  expect folding is none and staked.rows.size == 2 * stations.size
+  for i, row in staked.rows {
+    (station, aside) = (stations[i / 2], offsets[i % 2])
+    distance = station - F64(first_station)
+    (x, y) = road.stake_at(distance, aside)
+    k = road.curvature_at(distance)
+    expect_shown(row.station, station)
+    expect_shown(row.offset, aside)
+    expect_shown(row.x, x)
+    expect_shown(row.y, y)
+    expect_shown(row.heading, road.heading_at(distance).to_degrees())
+    expect_shown(row.curvature, k / (1.0 + k * aside))
+  }
 }
