@@ -74,11 +74,18 @@ fn Options.request(self) -> Request {
 }
 
 // An end with too few numbers swallows the next option, and one with too many leaves a number over.
-// Either way cli only sees a stray operand, so this says what went wrong.
+// So does a space among the offsets. Each time cli only sees a stray operand, so this says what
+// went wrong.
 fn report_usage(error: cli.Error) -> u8 {
   if error.reason is not :no_operands { return cli.report(error) }
 
-  cli.report(cli.invalid("clothoid", "--start and --end take three numbers, and other options one"))
+  message: LogLine = if Env.args().any(word => word.starts_with("--offsets")) {
+    "--start and --end take three numbers, --offsets a list with commas and no spaces, and other options one"
+  } else {
+    "--start and --end take three numbers, and other options one"
+  }
+
+  cli.report(cli.invalid("clothoid", message))
 }
 
 // Prints the table, or else why there's none.

@@ -317,6 +317,14 @@ test "mistakes in the offsets" with scenarios {
   })
 }
 
+test "a space among the offsets is put down to them" with scenarios {
+  with_tool(() => {
+    expect run_to("100 30 40", each("--offsets 3.6, -3.6", "--offsets=3.6 2")) == rejected(
+      "--start and --end take three numbers, --offsets a list with commas and no spaces, and other options one"
+    )
+  })
+}
+
 test "the help lists the staking options" with scenarios {
   option = each("--station S", "--interval D", "--offsets A,B,...")
   with_tool(() => { expect run_command("--help").stdout.contains(option) })
