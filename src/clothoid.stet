@@ -13,7 +13,7 @@ import ./exact { Facts }
 import ./fraction { Fraction, whole }
 import ./interval { Bits, Imprecise, Interval }
 import ./proofs/algebra { add_nothing, chain_equals, equal_products }
-import ./rational { Rational }
+import ./rational { Rational, Vector }
 import ./series { Point, Share, Tangent }
 import ./shape { Shape, arc_has_one_curvature }
 import ./spot { Spot }
@@ -219,7 +219,15 @@ pub fn Clothoid.points_beside(self, spot: Spot, offsets: [Fraction]) -> List<Poi
   if offsets.all(offset => offset.sign() == 0) { return List.filled(offsets.size, center) }
 
   right = @tangent.at(@best_share(spot)).turned_right()
-  offsets.map(offset => if offset.sign() == 0 { center } else { center.plus(right.scaled(offset)) })
+  offsets.map(offset => moved(center, right, offset))
+}
+
+fn moved(point: Point, way: Point, distance: Fraction) -> Point {
+  claim every from: Vector, unit: Vector {
+    if point.holds(from) and way.holds(unit) { result.holds(from.moved(unit, distance.value())) }
+  }
+
+  if distance.sign() == 0 { point } else { point.plus(way.scaled(distance)) }
 }
 
 pub fn Clothoid.distance(self, spot: Spot) -> Estimate {

@@ -165,16 +165,20 @@ data Axis { from: Fraction, to: Fraction, direction: Fraction }
 // An offset adds its own multiple of the sine of the angle from the axis. Between an arc's ends,
 // that and the centerline's coordinate may be square roots that cancel, which is overlooked.
 fn Facts.coordinate(self, axis: Axis, spot: Spot, offset: Fraction) -> Fraction? {
+  claim if spot.is_start() and offset.value().top == 0 { result == axis.from }
+  claim if spot.is_end() and offset.value().top == 0 { result == axis.to }
+
   match spot {
     :share(t) => {
       center = try @at_share(axis, t)
-      if offset.sign() == 0 { return center }
-
-      angle = (try @heading(spot)).minus(axis.direction)
-      center.plus(offset.times(try sine(folded(angle))))
+      if offset.sign() == 0 { center } else { center.plus(offset.times(try @sine_at(axis, spot))) }
     }
     :distance(along) => @at_distance(axis, along, offset)
   }
+}
+
+fn Facts.sine_at(self, axis: Axis, spot: Spot) -> Fraction? {
+  sine(folded((try @heading(spot)).minus(axis.direction)))
 }
 
 // At a given distance from the start, only a line's coordinates can be fractions. An arc has turned
@@ -192,6 +196,9 @@ fn Facts.at_distance(self, axis: Axis, along: Fraction, offset: Fraction) -> Fra
 }
 
 fn Facts.at_share(self, axis: Axis, t: Fraction) -> Fraction? {
+  claim if t.value().top == 0 { result == axis.from }
+  claim if t.value().equals(rational.of(1)) { result == axis.to }
+
   (from, to) = (axis.from, axis.to)
   if t.sign() == 0 { return from }
   if t.equals(whole(1)) { return to }

@@ -1,8 +1,11 @@
 // The curvature of a line that runs beside the centerline. An offset is positive on the driver's
 // right, and curvature in a left turn, so their product is negative on the inside of a turn.
+part proofs/offset_line
+
 import ./estimate { Estimate }
 import ./fraction { Fraction, whole }
 import ./interval { Imprecise }
+import ./proofs/algebra { magnitude, multiply_inequality }
 import ./rational { Rational }
 
 // Returns how far the offset line goes for each unit that the centerline does.
@@ -24,6 +27,8 @@ fn stretch_at(curvature: Fraction, offset: Fraction) -> Fraction {
 pub fn folds(centerline: Estimate, offset: Fraction) -> Bool {
   claim every k: Rational {
     if succeeds and centerline.holds(k) { result == (stretch(k, offset.value()).top <= 0) }
+  } by {
+    stretch_is_between(centerline.low.value(), k, centerline.high.value(), offset.value())
   }
 
   at_low = stretch_at(centerline.low, offset).sign() <= 0
@@ -37,6 +42,12 @@ pub fn folds(centerline: Estimate, offset: Fraction) -> Bool {
 pub fn curvature(centerline: Estimate, offset: Fraction) -> Estimate {
   claim every k: Rational {
     if succeeds and centerline.holds(k) { result.holds(own_curvature(k, offset.value())) }
+  } by {
+    if offset.value().top != 0 {
+      stretch_is_between(centerline.low.value(), k, centerline.high.value(), offset.value())
+      own_curvature_keeps_order(centerline.low.value(), k, offset.value())
+      own_curvature_keeps_order(k, centerline.high.value(), offset.value())
+    }
   }
 
   if offset.sign() == 0 { return centerline }

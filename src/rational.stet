@@ -66,6 +66,11 @@ pub spec fn Vector.turned_left(self) -> Vector { Vector { x: @y.negated(), y: @x
 
 pub spec fn Vector.turned_right(self) -> Vector { Vector { x: @y, y: @x.negated() } }
 
+// Adding a zero would give the same point, but over another denominator.
+pub spec fn Vector.moved(self, way: Vector, distance: Rational) -> Vector {
+  if distance.top == 0 { self } else { @plus(way.times(distance)) }
+}
+
 pub spec fn Vector.is_within(self, bound: Rational) -> Bool {
   @x.is_within(bound) and @y.is_within(bound)
 }

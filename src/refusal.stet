@@ -9,7 +9,7 @@ import ./estimate { Estimate }
 import ./fraction { Fraction, whole }
 import ./interval { Imprecise, Interval }
 import ./numeral { Number }
-import ./offset_line { stretch }
+import ./offset_line { stretch, stretch_is_between }
 import ./proofs/algebra {
   cancel_common, cancel_factor, chain_equals, equal_products, equal_sums, keep_order, magnitude,
   multiply_inequality, product_is_bounded, product_is_within, sum_is_within, sums_keep_order,
@@ -240,7 +240,15 @@ pub spec fn is_first_to_fold(curve: Clothoid, offsets: [Number], named: Text) ->
 // Curvature changes at a steady rate, so a line that folds anywhere does so at one of the ends.
 fn folds(curve: Clothoid, offset: Fraction) -> Bool {
   claim if succeeds and result { folds_at_an_end(curve, offset) }
-  claim if succeeds and not result { never_folds(curve, offset) }
+  claim if succeeds and not result { never_folds(curve, offset) } by {
+    prove every shape: Shape, t: Rational {
+      if curve.may_be(shape) and t.is_share() {
+        stretch(shape.curvature(t), offset.value()).top > 0
+      }
+    } by {
+      ends_settle_folding(shape, t, offset.value())
+    }
+  }
 
   offset_line.folds(curve.best_curvature(:share(whole(0))), offset)
     or offset_line.folds(curve.best_curvature(:share(whole(1))), offset)
@@ -252,6 +260,7 @@ pub fn check_offsets(curve: Clothoid, offsets: [Number]) {
   }
 
   claim if fails Refusal.folds(named) { is_first_to_fold(curve, offsets, named) }
+  claim never fails Refusal.too_sharp(_, _)
 
   for offset in offsets {
     if folds(curve, offset.exact) { fail Refusal.folds(offset.as_typed) }

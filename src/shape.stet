@@ -52,9 +52,7 @@ pub spec fn Shape.position(self, t: Rational) -> Vector {
 pub spec fn Shape.ahead(self, t: Rational) -> Vector { @tangent().sum(t, :plain, 0) }
 
 pub spec fn Shape.beside(self, t: Rational, offset: Rational) -> Vector {
-  if offset.top == 0 { return @position(t) }
-
-  @position(t).plus(@ahead(t).turned_right().times(offset))
+  @position(t).moved(@ahead(t).turned_right(), offset)
 }
 
 // The rest of this file checks the formulas against each other, so that they're all about one
@@ -129,3 +127,21 @@ pub proof fn tangent_follows_heading(shape: Shape, t: Rational) {
   )
   turned_by(shape, t, shape.turn.minus(shape.bend), t, shape.bend, t.squared())
 }
+
+// An offset point is neither ahead of the driver nor behind, and is to the right by its offset.
+// With x to the east and y to the north, a driver who faces north has the east on the right.
+pub proof fn offset_is_square_to_the_right(shape: Shape, t: Rational, offset: Rational) {
+  claim is_to_the_right(shape.beside(t, offset).minus(shape.position(t)), shape.ahead(t), offset)
+
+  moves_to_the_right(shape.position(t), shape.ahead(t), offset)
+}
+
+spec fn is_to_the_right(aside: Vector, ahead: Vector, offset: Rational) -> Bool {
+  opaque
+
+  dot(aside, ahead).top == 0
+    and dot(aside, Vector { x: ahead.y, y: ahead.x.negated() })
+      .equals(offset.times(ahead.length_squared()))
+}
+
+spec fn dot(v: Vector, w: Vector) -> Rational { v.x.times(w.x).plus(v.y.times(w.y)) }

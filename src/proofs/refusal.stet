@@ -224,3 +224,43 @@ proof fn nearer_is_within(miss: Vector, far_x: Rational, far_y: Rational, limit:
   squares_keep_order(y, far_y)
   sums_keep_order(x.squared(), far_x.squared(), y.squared(), far_y.squared())
 }
+
+proof fn mixture_is_between(x: Rational, first: Rational, last: Rational, t: Rational) {
+  spec mixture = first.times(rational.of(1).minus(t)).plus(last.times(t))
+
+  require t.is_share(), x.equals(mixture)
+
+  claim if not first.exceeds(last) { not first.exceeds(x) and not x.exceeds(last) }
+  claim if first.exceeds(last) { not last.exceeds(x) and not x.exceeds(first) }
+
+  spec (a, b) = (first.top * last.bottom, last.top * first.bottom)
+  spec lowest = Rational {
+    top: a * (t.bottom - t.top) + b * t.top,
+    bottom: first.bottom * last.bottom * t.bottom,
+  }
+
+  cancel_common(mixture, lowest, t.bottom)
+  chain_equals(x, mixture, lowest)
+  multiply_inequality(min(a, b), max(a, b), t.top * first.bottom)
+  multiply_inequality(min(a, b), max(a, b), (t.bottom - t.top) * last.bottom)
+  keep_order(first, lowest, x)
+  keep_order(last, lowest, x)
+  keep_order(x, lowest, first)
+  keep_order(x, lowest, last)
+}
+
+proof fn ends_settle_folding(shape: Shape, t: Rational, offset: Rational) {
+  spec (first, last) = (shape.curvature(rational.of(0)), shape.curvature(rational.of(1)))
+
+  require t.is_share(), stretch(first, offset).top > 0, stretch(last, offset).top > 0
+
+  claim stretch(shape.curvature(t), offset).top > 0
+
+  curvature_changes_steadily(shape, t)
+  mixture_is_between(shape.curvature(t), first, last, t)
+  if first.exceeds(last) {
+    stretch_is_between(last, shape.curvature(t), first, offset)
+  } else {
+    stretch_is_between(first, shape.curvature(t), last, offset)
+  }
+}

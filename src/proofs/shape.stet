@@ -82,3 +82,38 @@ pub proof fn heading_at_ends(first: Rational, turn: Rational, t: Rational) {
   claim if t.top == 0 { first.equals(first.plus(turn.times(t))) }
   claim if t.equals(of(1)) { first.plus(turn).equals(first.plus(turn.times(t))) }
 }
+
+proof fn equal_dots(a: Vector, b: Vector, other: Vector, value: Rational) {
+  require a.x.equals(b.x), a.y.equals(b.y), dot(b, other).equals(value)
+
+  claim dot(a, other).equals(value)
+
+  equal_products(a.x, b.x, other.x)
+  equal_products(a.y, b.y, other.y)
+  equal_sums(a.x.times(other.x), b.x.times(other.x), a.y.times(other.y), b.y.times(other.y))
+  chain_equals(dot(a, other), dot(b, other), value)
+}
+
+proof fn turning_goes_right(ahead: Vector, offset: Rational) {
+  spec way = ahead.turned_right().times(offset)
+  claim dot(way, ahead).top == 0
+  claim dot(way, ahead.turned_right()).equals(offset.times(ahead.length_squared()))
+
+  cancel_common(dot(way, ahead.turned_right()), offset.times(ahead.length_squared()), offset.bottom)
+}
+
+proof fn cancel_point(from: Vector, ahead: Vector, offset: Rational) {
+  spec aside = from.moved(ahead, offset).minus(from)
+  claim aside.x.equals(ahead.x.times(offset)) and aside.y.equals(ahead.y.times(offset))
+}
+
+proof fn moves_to_the_right(from: Vector, ahead: Vector, offset: Rational) {
+  spec right = ahead.turned_right()
+  spec aside = from.moved(right, offset).minus(from)
+  claim is_to_the_right(aside, ahead, offset)
+
+  cancel_point(from, right, offset)
+  turning_goes_right(ahead, offset)
+  equal_dots(aside, right.times(offset), ahead, of(0))
+  equal_dots(aside, right.times(offset), right, offset.times(ahead.length_squared()))
+}
