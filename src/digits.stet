@@ -5,6 +5,7 @@ import big { Integer }
 import ./estimate { Estimate }
 import ./fraction { Fraction }
 import ./interval { Imprecise }
+import ./proofs/algebra { multiply_inequality }
 import ./rational { Rational }
 import ./spelling { Spelling }
 
@@ -24,6 +25,14 @@ pub spec fn Rounded.is_rounding_of(self, x: Rational) -> Bool {
   error = @units.value() * last_digit - x.top * big.power(10, -@exponent)
   outward_error = if x.top < 0 { -error } else { error }
   -last_digit < 2 * outward_error <= last_digit
+}
+
+// Returns what `x` prints as with this many places, counted in its last place.
+pub spec fn printed(x: Rational, places: Int) -> Int {
+  opaque
+
+  size = (2 * x.abs().top * big.power(10, places) + x.bottom) / (2 * x.bottom)
+  if x.top < 0 { -size } else { size }
 }
 
 // Returns true if `x` rounds to at least a million of 10^exponent.

@@ -182,6 +182,11 @@ fn rows_at(curve: Clothoid, station: Station, offsets: [Fraction], places: Size)
 
   var rows = List<Row>()
   for i, offset in offsets {
+    invariant rows.size == i
+    invariant if station.shown.exponent == -places {
+      every done, row in rows { row.is_for(curve, station, offsets[done], places) }
+    }
+
     rows.push(Row {
       station: station.shown,
       offset: digits.nearest(offset, -places),
@@ -190,14 +195,30 @@ fn rows_at(curve: Clothoid, station: Station, offsets: [Fraction], places: Size)
       heading,
       curvature: digits.to_six_digits(offset_line.curvature(curvature, offset)),
     })
+
+    prove rows[i].is_at(curve, spot, offset)
+    prove rows[i].keeps_ends(curve.facts, spot, offset)
+    prove if station.shown.exponent == -places { rows[i].is_for(curve, station, offset, places) }
   }
 
   rows
 }
 
 fn tabulate(curve: Clothoid, chosen: [Station], offsets: [Fraction], places: Size) -> List<Row> {
+  proved require offsets.size > 0, every station in chosen { station.shown.exponent == -places }
+
+  claim if succeeds { is_table(result, curve, chosen, offsets, places) }
+
   var rows = List<Row>()
-  for station in chosen { rows.append(rows_at(curve, station, offsets, places)) }
+  for i, station in chosen {
+    invariant rows.size == i * offsets.size
+    invariant every done, row in rows {
+      row.is_for(curve, chosen[done / offsets.size], offsets[done % offsets.size], places)
+    }
+
+    rows.append(rows_at(curve, station, offsets, places))
+  }
+
   rows
 }
 
@@ -212,7 +233,7 @@ pub spec fn Ramp.answers(self, request: Request) -> Bool {
     and places >= 6
     and @has_length_of_curve()
     and stations.span(@stations, @curve, request.start_station(), places)
-    and (if request.spacing is :even(points) { stations.are_even(@stations, points) } else { true })
+    and stations.are_spaced(@stations, @curve, request.start_station(), request.spacing, places)
     and is_table(@rows, @curve, @stations, request.row_offsets(), places)
     and @joins(request.ends, request.row_offsets(), request.limits.tolerance)
     and @shows_stations == (request.station is not none or request.spacing is :round(_))

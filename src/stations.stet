@@ -1,8 +1,12 @@
 // Chooses where along a curve the table has rows.
+part proofs/stations
+
 import big { Integer }
 import ./clothoid { Clothoid }
-import ./digits { Rounded }
+import ./digits { Rounded, printed }
 import ./fraction { Fraction, ratio, whole }
+import ./proofs/algebra { add_nothing, equal_sums, multiply_inequality }
+import ./rational { Rational }
 import ./refusal { Refusal }
 import ./shape { Shape }
 import ./spot { Spot }
@@ -41,9 +45,88 @@ pub spec fn span(stations: [Station], curve: Clothoid, start: Fraction, places: 
     and every station in stations { station.is_on(curve, start, places) }
 }
 
-pub spec fn are_even(stations: [Station], points: Int) -> Bool {
+spec fn are_even(stations: [Station], points: Int) -> Bool {
   stations.size == points and every i, station in stations {
     station.spot is :share(t) and t.value().top == i and t.value().bottom == points - 1
+  }
+}
+
+// An Int in here has no limit on its size.
+spec data Count { times: Int }
+
+spec fn nth(step: Fraction, times: Int) -> Rational { step.value().times(rational.of(times)) }
+
+spec fn Station.is_at(self, station: Rational, start: Fraction, places: Int) -> Bool {
+  @spot is :distance(along)
+    and along.value() == station.minus(start.value())
+    and @shown.exponent == -places
+    and @shown.units.value() == printed(station, places)
+}
+
+spec fn prints_between(
+  first: Station,
+  n: Count,
+  last: Station,
+  step: Fraction,
+  places: Int,
+) -> Bool {
+  first.shown.units.value() < printed(nth(step, n.times), places) < last.shown.units.value()
+}
+
+// Says that between the ends, there are just the multiples that print between them, in order.
+spec fn are_multiples_from(
+  stations: [Station],
+  lowest: Count,
+  start: Fraction,
+  step: Fraction,
+  places: Int,
+) -> Bool {
+  stations.size >= 2
+    and (every i in 1..stations.size - 1 {
+      stations[i].is_at(nth(step, lowest.times + i - 1), start, places)
+    })
+    and every n: Count {
+      prints_between(stations[0], n, stations[stations.size - 1], step, places)
+        == (lowest.times <= n.times < lowest.times + stations.size - 2)
+    }
+}
+
+spec fn is_on_ramp(station: Rational, start: Fraction, shape: Shape) -> Bool {
+  not start.value().exceeds(station) and not station.exceeds(start.value().plus(shape.length))
+}
+
+// Says that a crew finds each round station on the ramp in the table.
+spec fn skip_none(stations: [Station], curve: Clothoid, start: Fraction, step: Fraction) -> Bool {
+  every shape: Shape, n: Count {
+    if curve.may_be(shape) and is_on_ramp(nth(step, n.times), start, shape) {
+      any station in stations { station.shown.is_rounding_of(nth(step, n.times)) }
+    }
+  }
+}
+
+// Says that each station prints as more than the last, unless there are only the two ends.
+spec fn repeat_none(stations: [Station]) -> Bool {
+  stations.size == 2 or every i in 1..stations.size {
+    stations[i - 1].shown.units.value() < stations[i].shown.units.value()
+  }
+}
+
+pub spec fn are_spaced(
+  stations: [Station],
+  curve: Clothoid,
+  start: Fraction,
+  spacing: Spacing,
+  places: Int,
+) -> Bool {
+  opaque
+
+  match spacing {
+    :even(points) => are_even(stations, points)
+    :round(step) => (any lowest: Count {
+      are_multiples_from(stations, lowest, start, step, places)
+    })
+      and skip_none(stations, curve, start, step)
+      and repeat_none(stations)
   }
 }
 
@@ -67,22 +150,78 @@ fn evenly_spaced(
 
   var stations = List<Station>()
   for i in 0..points {
+    invariant stations.size == i
+    invariant every done, station in stations {
+      station.spot == :share(ratio(done, points - 1)) and station.is_on(curve, start, places)
+    }
+
     stations.push(at_share(curve, start, ratio(i, points - 1), places))
   }
 
   stations
 }
 
-fn multiple(step: Fraction, times: Integer) -> Fraction { step.times(fraction.decimal(times, 0)) }
+fn multiple(step: Fraction, times: Integer) -> Fraction {
+  claim result.value() == nth(step, times.value())
 
-// Returns which multiple of the step is the first to print as more than `shown`.
+  step.times(fraction.decimal(times, 0))
+}
+
+// Returns the first multiple of the step that's above x.
+fn first_above(x: Fraction, step: Step) -> Integer {
+  claim not nth(step, result.value() - 1).exceeds(x.value())
+  claim nth(step, result.value()).exceeds(x.value())
+
+  x.over(step).rounded(:floor).add_int(1)
+}
+
+// Returns the first multiple of the step to print as more than `shown`.
 fn first_past(shown: Rounded, step: Step) -> Integer {
-  next = shown.number().over(step).rounded(:floor).add_int(1)
-  prints_the_same = digits.nearest(multiple(step, next), shown.exponent) == shown
-  if prints_the_same { next.add_int(1) } else { next }
+  require shown.exponent <= -6
+
+  spec places = -shown.exponent
+  claim every n: Count {
+    (printed(nth(step, n.times), places) > shown.units.value()) == (n.times >= result.value())
+  } by {
+    multiples_print_in_order(step, n.times, result.value() - 1, places)
+    multiples_print_in_order(step, result.value(), n.times, places)
+  }
+
+  next = first_above(shown.number(), step)
+  next_shown = digits.nearest(multiple(step, next), shown.exponent)
+  proof {
+    digits.is_what_prints(shown, shown.value(), places)
+    digits.is_what_prints(next_shown, nth(step, next.value()), places)
+    digits.printing_keeps_order(nth(step, next.value() - 1), shown.value(), places)
+    digits.printing_keeps_order(nth(step, next.value()), shown.value(), places)
+    multiples_print_in_order(step, next.value(), next.value() + 1, places)
+  }
+
+  if next_shown.units.compare(shown.units) > 0 { next } else { next.add_int(1) }
+}
+
+fn last_short_of(shown: Rounded, step: Step) -> Integer {
+  require shown.exponent <= -6
+
+  spec places = -shown.exponent
+  claim every n: Count {
+    (printed(nth(step, n.times), places) < shown.units.value()) == (n.times <= result.value())
+  } by {
+    spec opposite = Count { times: -n.times }
+    prove nth(step, opposite.times) == nth(step, n.times).negated()
+    digits.sign_is_printed(nth(step, n.times), places)
+    prove (printed(nth(step, opposite.times), places) > -shown.units.value())
+      == (opposite.times >= -result.value())
+  }
+
+  first_past(shown.negated(), step).neg()
 }
 
 fn at_multiple(start: Fraction, step: Step, times: Integer, places: Size) -> Station {
+  claim result.is_at(nth(step, times.value()), start, places) by {
+    digits.is_what_prints(result.shown, nth(step, times.value()), places)
+  }
+
   station = multiple(step, times)
   Station { spot: :distance(station.minus(start)), shown: digits.nearest(station, -places) }
 }
@@ -96,15 +235,38 @@ fn at_round_stations(
   max_count: Size,
   places: Size,
 ) -> List<Station> {
+  require places >= 6
+
+  claim if succeeds {
+    result.size <= max_count
+      and span(result, curve, start, places)
+      and are_spaced(result, curve, start, :round(step), places)
+  }
+
+  claim if fails Refusal(refused) { refused is :too_many_rows }
+
   first = at_share(curve, start, whole(0), places)
   last = at_share(curve, start, whole(1), places)
   lowest = first_past(first.shown, step)
-  highest = first_past(last.shown.negated(), step).neg()
+  highest = last_short_of(last.shown, step)
   count = max(highest.sub(lowest).add_int(1).to_int() else fail Refusal.too_many_rows, 0)
   if count > max_count - 2 { fail Refusal.too_many_rows }
 
   between = List.filled_by(count, i => at_multiple(start, step, lowest.add_int(i), places))
-  [first] + between + [last]
+  stations = [first] + between + [last]
+  spec from = Count { times: lowest.value() }
+  prove stations.size == count + 2
+  prove every i in 1..count + 1 {
+    stations[i].is_at(nth(step, from.times + i - 1), start, places)
+  }
+
+  prove every n: Count {
+    prints_between(stations[0], n, stations[count + 1], step, places)
+      == (from.times <= n.times < from.times + count)
+  }
+
+  proof multiples_are_spaced(stations, curve, start, step, from, places)
+  stations
 }
 
 pub fn choose(
@@ -114,13 +276,14 @@ pub fn choose(
   rows_each: Size,
   places: Size,
 ) -> List<Station> {
-  require rows_each > 0
+  require rows_each > 0, places >= 6
 
   claim if succeeds {
     span(result, curve, start, places) and result.size * rows_each <= 100_000
   }
 
-  claim if succeeds and spacing is :even(points) { are_even(result, points) }
+  claim if succeeds { are_spaced(result, curve, start, spacing, places) }
+  claim if fails Refusal(refused) { refused is :too_many_rows }
 
   max_count = max_rows / rows_each
   match spacing {

@@ -1,0 +1,197 @@
+// Why the multiples between two ends are the round stations, each of them once.
+part of stations
+
+proof fn multiples_print_in_order(step: Fraction, a: Int, b: Int, places: Int) {
+  require places >= 6, 1_000_000 * step.value().top >= step.value().bottom
+
+  claim if a < b {
+    printed(nth(step, a), places) < printed(nth(step, b), places)
+  }
+
+  if a < b {
+    prove big.power(10, places) >= 1_000_000
+    multiply_inequality(1_000_000, big.power(10, places), step.value().top)
+    multiply_inequality(1, b - a, step.value().top * big.power(10, places))
+    digits.a_last_place_shows(nth(step, a), nth(step, b), places)
+  }
+}
+
+proof fn at_the_ends(
+  stations: [Station],
+  curve: Clothoid,
+  start: Fraction,
+  shape: Shape,
+  places: Int,
+) {
+  require span(stations, curve, start, places), curve.may_be(shape), places >= 0
+
+  spec (first, last) = (stations[0], stations[stations.size - 1])
+  claim first.shown.units.value() == printed(start.value(), places)
+  claim last.shown.units.value() == printed(start.value().plus(shape.length), places)
+
+  ends_are_shown(first, last, curve, start, shape, places)
+}
+
+proof fn ends_are_shown(
+  first: Station,
+  last: Station,
+  curve: Clothoid,
+  start: Fraction,
+  shape: Shape,
+  places: Int,
+) {
+  require first.spot.is_start(), first.is_on(curve, start, places)
+  require last.spot.is_end(), last.is_on(curve, start, places)
+  require curve.may_be(shape), places >= 0
+
+  claim first.shown.units.value() == printed(start.value(), places)
+  claim last.shown.units.value() == printed(start.value().plus(shape.length), places)
+
+  spec from = start.value().plus(first.spot.distance_on(shape))
+  spec to = start.value().plus(last.spot.distance_on(shape))
+  add_nothing(start.value(), first.spot.distance_on(shape))
+  prove last.spot.distance_on(shape).equals(shape.length)
+  equal_sums(start.value(), start.value(), last.spot.distance_on(shape), shape.length)
+  digits.is_what_prints(first.shown, from, places)
+  digits.is_what_prints(last.shown, to, places)
+  digits.printing_keeps_order(from, start.value(), places)
+  digits.printing_keeps_order(to, start.value().plus(shape.length), places)
+}
+
+proof fn is_share_of_length(start: Rational, station: Rational, length: Rational) {
+  require station.exceeds(start), start.plus(length).exceeds(station)
+
+  claim length.reciprocal().times(station.minus(start)).is_share()
+  claim start.plus(station.minus(start)).equals(station)
+
+  prove station.minus(start).top > 0
+  prove length.exceeds(station.minus(start))
+  prove length.top > 0
+}
+
+// What prints between the two ends is between them.
+proof fn multiple_is_on_curve(
+  middle: Station,
+  station: Rational,
+  first: Station,
+  last: Station,
+  curve: Clothoid,
+  start: Fraction,
+  places: Int,
+) {
+  require first.spot.is_start(), first.is_on(curve, start, places)
+  require last.spot.is_end(), last.is_on(curve, start, places)
+  require places >= 0, middle.is_at(station, start, places)
+  require first.shown.units.value() < printed(station, places) < last.shown.units.value()
+
+  claim middle.is_on(curve, start, places)
+
+  spec reached = start.value().plus(station.minus(start.value()))
+  prove every shape: Shape {
+    if curve.may_be(shape) {
+      middle.spot.is_on(shape) and middle.shown.is_rounding_of(reached)
+    }
+  } by {
+    ends_are_shown(first, last, curve, start, shape, places)
+    digits.printing_keeps_order(station, start.value(), places)
+    digits.printing_keeps_order(station, start.value().plus(shape.length), places)
+    is_share_of_length(start.value(), station, shape.length)
+    digits.printing_keeps_order(station, reached, places)
+    digits.is_what_prints(middle.shown, reached, places)
+  }
+}
+
+proof fn none_is_skipped(
+  stations: [Station],
+  curve: Clothoid,
+  start: Fraction,
+  step: Fraction,
+  lowest: Count,
+  places: Int,
+) {
+  require places >= 0, span(stations, curve, start, places)
+  require are_multiples_from(stations, lowest, start, step, places)
+
+  claim skip_none(stations, curve, start, step)
+
+  prove every shape: Shape, n: Count {
+    if curve.may_be(shape) and is_on_ramp(nth(step, n.times), start, shape) {
+      any station in stations { station.shown.is_rounding_of(nth(step, n.times)) }
+    }
+  } by {
+    spec wanted = nth(step, n.times)
+    at_the_ends(stations, curve, start, shape, places)
+    digits.printing_keeps_order(wanted, start.value(), places)
+    digits.printing_keeps_order(wanted, start.value().plus(shape.length), places)
+    spec at = if printed(wanted, places) == stations[0].shown.units.value() {
+      0
+    } else if prints_between(stations[0], n, stations[stations.size - 1], step, places) {
+      n.times - lowest.times + 1
+    } else {
+      stations.size - 1
+    }
+
+    prove 0 <= at < stations.size
+    prove stations[at].shown.units.value() == printed(wanted, places)
+    prove stations[at].is_on(curve, start, places)
+    digits.is_what_prints(stations[at].shown, wanted, places)
+  }
+}
+
+proof fn none_is_repeated(
+  stations: [Station],
+  start: Fraction,
+  step: Fraction,
+  lowest: Count,
+  places: Int,
+) {
+  require places >= 6, 1_000_000 * step.value().top >= step.value().bottom
+  require are_multiples_from(stations, lowest, start, step, places)
+
+  claim repeat_none(stations)
+
+  spec (first, last) = (stations[0], stations[stations.size - 1])
+  if stations.size > 2 {
+    prove prints_between(first, lowest, last, step, places)
+    prove prints_between(
+      first,
+      Count { times: lowest.times + stations.size - 3 },
+      last,
+      step,
+      places,
+    )
+    prove every i in 1..stations.size {
+      stations[i - 1].shown.units.value() < stations[i].shown.units.value()
+    } by {
+      multiples_print_in_order(step, lowest.times + i - 2, lowest.times + i - 1, places)
+    }
+  }
+}
+
+proof fn multiples_are_spaced(
+  stations: [Station],
+  curve: Clothoid,
+  start: Fraction,
+  step: Step,
+  lowest: Count,
+  places: Int,
+) {
+  require places >= 6, are_multiples_from(stations, lowest, start, step, places)
+
+  spec (first, last) = (stations[0], stations[stations.size - 1])
+
+  require first.spot.is_start(), first.is_on(curve, start, places)
+  require last.spot.is_end(), last.is_on(curve, start, places)
+
+  claim span(stations, curve, start, places)
+  claim are_spaced(stations, curve, start, :round(step), places)
+
+  prove every i in 1..stations.size - 1 { stations[i].is_on(curve, start, places) } by {
+    spec n = Count { times: lowest.times + i - 1 }
+    prove prints_between(first, n, last, step, places)
+    multiple_is_on_curve(stations[i], nth(step, n.times), first, last, curve, start, places)
+  }
+
+  none_is_skipped(stations, curve, start, step, lowest, places)
+  none_is_repeated(stations, start, step, lowest, places)
+}
