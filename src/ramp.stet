@@ -33,12 +33,22 @@ pub data Request {
   offsets: List<Number> = [],
 }
 
-pub fn Request.start_station(self) -> Fraction { @station else fraction.whole(0) }
+pub fn Request.start_station(self) -> Fraction {
+  claim if @station is some(given) { result == given } else { result.value().top == 0 }
+
+  @station else fraction.whole(0)
+}
 
 fn Request.shows_stations(self) -> Bool { @station is not none or @spacing is :round(_) }
 
 // Returns the offsets that have a row at each station.
 pub fn Request.row_offsets(self) -> List<Fraction> {
+  claim if @offsets.size == 0 {
+    result.size == 1 and result[0].value().top == 0
+  } else {
+    result.size == @offsets.size and every i, offset in @offsets { result[i] == offset.exact }
+  }
+
   if @offsets.is_empty() { [fraction.whole(0)] } else { @offsets.map(offset => offset.exact) }
 }
 
@@ -247,11 +257,20 @@ spec fn fitted_too_sharp(request: Request, named: Rounded, shows_excess: Bool) -
     and refusal.is_too_sharp(curve, request.limits.max_curvature, named, shows_excess)
 }
 
+// Says the same of the first offset that folds.
+spec fn fitted_folds(request: Request, named: Text) -> Bool {
+  last clothoid.fit returned curve
+    and curve.facts.ends == request.ends
+    and refusal.is_first_to_fold(curve, request.offsets, named)
+}
+
 fn design_with(request: Request, bits: Bits) -> Ramp {
   claim if succeeds { result.answers(request) }
   claim if fails Refusal.too_sharp(named, shows_excess) {
     fitted_too_sharp(request, named, shows_excess)
   }
+
+  claim if fails Refusal.folds(named) { fitted_folds(request, named) }
 
   curve = clothoid.fit(request.ends, bits) catch Diverged(_) { fail Refusal.diverged }
   refusal.check_curve(curve, request.ends, request.limits)
@@ -278,6 +297,8 @@ pub fn design(request: Request) -> Ramp {
   claim if fails Refusal.too_sharp(named, shows_excess) {
     fitted_too_sharp(request, named, shows_excess)
   }
+
+  claim if fails Refusal.folds(named) { fitted_folds(request, named) }
 
   // Each row comes from a curve that has passed the checks, against the designer's ends and limits.
   claim before rows_at(curve, _, _, _) {

@@ -201,6 +201,7 @@ pub spec fn keeps_rules(curve: Clothoid, target: Pose, limits: Limits) -> Bool {
 
 // Judges the curve itself, whatever the iteration made of it.
 pub fn check_curve(curve: Clothoid, ramp_ends: Ends, limits: Limits) {
+  claim never fails Refusal.folds(_)
   claim if succeeds { keeps_rules(curve, ramp_ends.end, limits) }
   claim if fails Refusal.too_sharp(named, shows_excess) {
     is_too_sharp(curve, limits.max_curvature, named, shows_excess)
