@@ -111,6 +111,8 @@ fn Family.solve(self, guess: Fraction) -> Interval {
   var bend = guess
   for _ in 0..max_steps {
     tangent = @tangent(@around(bend))
+
+    // allow(slow-guard): it takes one comparison for each sum of a series
     offset = @across(tangent.integral(:exactly(whole(1))))
     slope = @across(tangent.response_to_bend()).times(@degree).middle()
     if slope.sign() == 0 { break }

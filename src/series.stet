@@ -42,7 +42,6 @@ pub fn Point.scaled(self, factor: Fraction) -> Point {
 // How far along a curve of length 1 to go. An exact share is much quicker to multiply by.
 pub type Share = exactly(ExactShare) | within(Interval)
 
-// allow(slow-guard): it takes one comparison for each sum of a series
 type ExactShare = Fraction where it.sign() >= 0, not it.is_above(whole(1))
 
 pub spec fn Share.holds(self, t: Rational) -> Bool {
