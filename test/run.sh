@@ -37,6 +37,28 @@ expect_exit 0 --start 0 0 0 --end 100 30 40 $limits --points 100000
 test "$(wc -l < out)" -eq 100003
 expect_text out '106.588171  100.000000  30.000000  40.000000  9.76616e-03'
 
+# The longest staking table, and one with a station too many.
+offsets=$(seq -s , -10 9)
+expect_exit 0 --start 0 0 0 --end 100 30 40 $limits --interval 0.021322 --offsets "$offsets"
+test "$(wc -l < out)" -eq 100003
+expect_text out '106.588171    0.000000  100.000000  30.000000  40.000000  9.76616e-03'
+expect_exit 1 --start 0 0 0 --end 100 30 40 $limits --interval 0.02132 --offsets "$offsets"
+expect_text err 100000
+test ! -s out
+
+# This round station is some 1e-1598 of the length short of an S-curve's inflection.
+expect_exit 0 --start 0 0 0 --end 1e399 1e-400 0 --max-curvature 1 --tolerance 1e-400 \
+  --interval 5e398 --offsets 1e-400,-1e399
+expect_text out ' 3.60000e-2796'
+
+# The README's tie that can't be settled gives no table, until there's a place for its last digit.
+tie="--start 0 0.0000005 -60 --end 60 0.0000005 60 --max-curvature 1 --points 5 --offsets 20"
+expect_exit 1 $tie --tolerance 0.001
+expect_text err 'precisely enough'
+test ! -s out
+expect_exit 0 $tie --tolerance 1e-7
+expect_text out ' -29.9999995 '
+
 # The longest and straightest ramp: a shift d over a length L starts with the curvature 6 d / L^2.
 expect_exit 0 --start 0 0 0 --end 1e399 1e-400 0 --max-curvature 1 --tolerance 1e-400
 expect_text out ' 6.00000e-1198'
