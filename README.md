@@ -1,7 +1,8 @@
 # clothoid
 
 Fits one clothoid between the two ends of a highway ramp, and prints its length and a table of points
-along its centerline. It refuses a curve that loops, turns too sharply or misses the endpoint.
+along its centerline, or a staking table of round stations and offsets. It refuses a curve that
+loops, turns too sharply or misses the endpoint.
 
     stet build -o clothoid
     ./clothoid --start 0 0 0 --end 100 30 40 --max-curvature 0.02 --tolerance 0.001 --points 5
@@ -20,9 +21,45 @@ prints
 - Each end is `X Y HEADING`. Headings are in degrees, **counterclockwise from the x axis**, and not
   compass bearings. Use one unit for all distances.
 - `--max-curvature` is one over the smallest radius that's allowed, in either direction.
-- `--points` is the number of evenly spaced rows, from 2 to 100000, and 11 by default.
+- `--points` is the number of evenly spaced rows, from 2 to 100000, and 11 by default. With offsets,
+  each of those becomes a row for each offset.
 - Options may come in any order. Giving one more than once is a mistake, even with the same value.
 - Curvature has six significant digits, and is positive in a left turn.
+
+## Staking tables
+    ./clothoid --start 0 0 0 --end 100 30 40 --max-curvature 0.02 --tolerance 0.001 \
+      --station 1234.5 --interval 50 --offsets -3.6,0,3.6
+
+prints
+
+    length 106.588171
+
+        station     offset           x          y    heading    curvature
+    1234.500000  -3.600000    0.000000   3.600000   0.000000  3.37393e-03
+    1234.500000   0.000000    0.000000   0.000000   0.000000  3.33345e-03
+    1234.500000   3.600000    0.000000  -3.600000   0.000000  3.29392e-03
+    1250.000000  -3.600000   15.279590   4.031517   3.375757  4.33552e-03
+    1250.000000   0.000000   15.491572   0.437764   3.375757  4.26889e-03
+    1250.000000   3.600000   15.703554  -3.155989   3.375757  4.20428e-03
+    1300.000000  -3.600000   63.186212  13.269833  19.927554  7.48273e-03
+    1300.000000   0.000000   64.413206   9.885385  19.927554  7.28645e-03
+    1300.000000   3.600000   65.640200   6.500938  19.927554  7.10020e-03
+    1341.088171  -3.600000   97.685965  32.757760  40.000000  1.01220e-02
+    1341.088171   0.000000  100.000000  30.000000  40.000000  9.76616e-03
+    1341.088171   3.600000  102.314035  27.242240  40.000000  9.43447e-03
+
+- `--station S` is the station at the ramp's start, and 0 by default. With it or `--interval`, the
+  first column is the station, which is S plus the distance along the centerline.
+- `--interval D` puts rows at the start, at every whole multiple of D on the ramp, and at the end. A
+  multiple that would print the same as an end's station is left out. D has to be at least 0.000001,
+  and can't be given with `--points`.
+- `--offsets A,B,...` takes 1 to 20 different numbers, with commas and no spaces. Each station has a
+  row for each, in that order. An offset is square to the centerline, and **positive to the driver's
+  right.** The centerline only has rows if 0 is listed.
+- Such a row has the offset point's x and y, and the centerline's station and heading. Its curvature
+  is the offset line's own, k / (1 + k × offset), where k is the centerline's. The length, the limit
+  and the tolerance are the centerline's alone, so **an inner edge may be sharper than the limit.**
+- Each row is worked out from its true station and offset, and not from the printed ones.
 
 ## Refusals
 A refusal prints its reason on standard error, prints no table, and exits with 1. A mistake in the
@@ -37,6 +74,25 @@ prints
 
 A curve **loops** if its heading swings through more than 180 degrees between any two of its points.
 So a U-turn passes, and a 270-degree cloverleaf doesn't.
+
+After looping, sharpness and missing, there are two refusals for a staking table, in this order:
+1. An offset line **folds** back on itself, because somewhere on the ramp it's on the inside of a turn
+   and its offset equals or exceeds the radius. The first such offset is named. On the outside of a
+   turn, any offset is fine.
+2. The table would have more than 100000 rows, counting a row for each offset at each station.
+
+**A tie may be refused as undecided.** On a curved ramp, between its ends and off its centerline, an x
+or y that's exactly halfway between two roundings can't always be settled. Here a y is -29.9999995:
+
+    ./clothoid --start 0 0.0000005 -60 --end 60 0.0000005 60 --max-curvature 1 --tolerance 0.001 \
+      --points 5 --offsets 20
+
+prints
+
+    clothoid: refused: the curve couldn't be worked out precisely enough to be sure of it
+
+That's slow to find out in a long table, and took 16 seconds with 1001 stations. A tolerance that's
+fine enough to add a place, here 1e-7, gets the table.
 
 **Leave a little room in the limit.** Only the curve that meets your endpoint exactly is judged, and
 the tolerance isn't used to find a gentler one. So a ramp that's drawn at exactly the smallest radius
@@ -63,7 +119,9 @@ iteration starts from the small-angle solution, and its root is then bracketed b
 Each result is an interval around the true value. If one is too wide to settle a digit or a refusal,
 the work is done again with twice the bits. No interval can settle a number that's exactly halfway
 between two roundings, so the numbers that could be are worked out as exact fractions: those at the
-two ends, on straight lines, at the middle of an S-curve and at a few points of circular arcs.
+two ends, on straight lines, at the middle of an S-curve and at a few points of circular arcs. The
+same goes for offset points at the two ends and beside straight lines, and for an offset line's
+curvature on an arc.
 
 Doubling also refines the curve until it meets the tolerance, however fine. The miss is still measured
 on every run, but no input is known that's refused for it.
@@ -78,20 +136,29 @@ Proved, in the order that a run goes:
 - **Reading.** A number is read as exactly what it spells. It's rejected only if it's too long, and
   no other text is taken for a number. The numbers that are parsed go to the right places in the
   request.
-- **The row limit.** No command line makes the program start on a table of more than 100000 rows.
+- **The row limit.** No command line makes the program start on a table of more than 100000 rows,
+  counting a row for each offset at each station.
 - **The curve.** It's a clothoid with both of your headings, up to whole turns. Its curvature, its
   heading and the series for its position agree with each other, and the series' cut-off terms are
   allowed for.
 - **The rules.** If you get a table, no two of the curve's headings are more than 180 degrees apart,
   its curvature is within your limit all along, and its far end is within your tolerance. That
   includes lines and arcs, whose exact curvature is proved to meet the law of cosines.
-- **The rows.** There are as many as you asked for, evenly spaced from the start to the end of that
-  same curve, and the length is the last row's distance. Each number is the curve's, rounded to the
-  nearest, and only a true tie goes away from zero. A curvature has its six most significant digits,
-  and is zero only if the curve's is. Where a coordinate was worked out exactly, the proof says that
-  it's that value which is rounded.
-- **The ends.** The first and last rows are your two ends, rounded, and the last is still within
-  your tolerance.
+- **Folding.** If you get a table, none of your offset lines folds anywhere along the curve.
+- **The stations.** They go from the start to the end of that same curve, and each shows the start's
+  station plus its distance. With `--points`, there are as many as you asked for, evenly spaced. With
+  an interval, those between the ends are exactly the multiples that print between the ends'
+  stations. Every round station on the curve is shown, and each station prints as more than the one
+  before, unless there are only the two ends.
+- **The rows.** Each station has a row for each offset, in your order. The length and each number in
+  a row are the curve's, at the true station and offset, rounded to the nearest, and only a true tie
+  goes away from zero. A curvature is its offset line's, has its six most significant digits, and is
+  zero only if the true one is. Where a coordinate was worked out exactly, the proof says that it's
+  that value which is rounded.
+- **The side.** An offset point is square to the curve's direction, and to the right of it by the
+  offset. That direction is the series for the heading's cosine and sine.
+- **The ends.** The centerline's first and last rows, if it has any, are your two ends, rounded, and
+  the last is still within your tolerance.
 - **Printing.** A run that fits a ramp and exits with 0 has printed the length, the headings and a
   line for each row, and each number there spells exactly what was rounded. A refusal exits with 1,
   and prints nothing on standard output. A ramp that isn't refused exits with 0, unless its table
@@ -99,6 +166,8 @@ Proved, in the order that a run goes:
 - **Refusing for sharpness.** A ramp is only refused as too sharp if the curve that was fitted to
   your ends is above your limit. The refusal has its peak to six digits, and whether those digits
   are above the limit too.
+- **Refusing for a fold.** The offset that's named folds at an end of the curve, and none before it
+  in your list folds anywhere.
 
 Checked on every run: that the root is bracketed (an exact arc or line needs no iteration), and that
 each exact value lies in the interval that was worked out for it separately.
@@ -108,12 +177,14 @@ Only tested:
   that Newton iteration solves, the formula for the length, and the power series being that of the
   cosine and sine. They're compared with values from mpmath, with closed forms for nearly straight
   ramps, with a plain model that uses Simpson's rule, and with themselves at a higher precision.
-- Telling that two ends make an exact arc or line, the exact coordinates between the ends, and that
-  no exact number is overlooked. One that was overlooked could get a ramp refused, if it was a tie,
-  but couldn't give a wrong digit.
+- Telling that two ends make an exact arc or line, the exact coordinates between the ends or off the
+  centerline, and that no exact number is overlooked, but for the ties that may be undecided. One
+  that was overlooked could get a ramp refused, if it was a tie, but couldn't give a wrong digit.
+- That a table is only refused for its size if it has more than 100000 rows, and that this is quick.
 - That a ramp which joins your ends exactly and keeps the rules is always found, and so that a
   refusal for looping or missing is deserved. A gentler curve that only ends within the tolerance
   isn't looked for.
 - Splitting the command line into options, and which name each option has. So it's only tested that
-  every value you type counts, and that a repeated option is rejected.
+  every value you type counts, and that a repeated option is rejected. So is rejecting too many
+  offsets, or equal ones.
 - The wording of messages, the order of refusals, and that the columns line up.
