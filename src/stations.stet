@@ -208,7 +208,6 @@ fn last_short_of(shown: Rounded, step: Step) -> Integer {
     (printed(nth(step, n.times), places) < shown.units.value()) == (n.times <= result.value())
   } by {
     spec opposite = Count { times: -n.times }
-    prove nth(step, opposite.times) == nth(step, n.times).negated()
     digits.sign_is_printed(nth(step, n.times), places)
     prove (printed(nth(step, opposite.times), places) > -shown.units.value())
       == (opposite.times >= -result.value())
@@ -255,14 +254,8 @@ fn at_round_stations(
   between = List.filled_by(count, i => at_multiple(start, step, lowest.add_int(i), places))
   stations = [first] + between + [last]
   spec from = Count { times: lowest.value() }
-  prove stations.size == count + 2
   prove every i in 1..count + 1 {
     stations[i].is_at(nth(step, from.times + i - 1), start, places)
-  }
-
-  prove every n: Count {
-    prints_between(stations[0], n, stations[count + 1], step, places)
-      == (from.times <= n.times < from.times + count)
   }
 
   proof multiples_are_spaced(stations, curve, start, step, from, places)

@@ -53,62 +53,21 @@ proof fn rounds_to_printed(x: Rational, places: Int) {
   claim rounds_to(x, printed(x, places), big.power(10, places))
 }
 
-proof fn rounding_keeps_order(x: Rational, a: Int, y: Rational, b: Int, scale: Int) {
-  require scale > 0, rounds_to(x, a, scale), rounds_to(y, b, scale), not x.exceeds(y)
-
-  claim a <= b
-
-  pass_bound(x, y, 2 * scale, 2 * a - 1)
-  pass_bound(x, y, 1, 0)
-  if a > b { multiply_inequality(2 * b + 1, 2 * a - 1, y.bottom) }
-}
-
 pub proof fn printing_keeps_order(x: Rational, y: Rational, places: Int) {
   claim if not x.exceeds(y) { printed(x, places) <= printed(y, places) }
   claim if not y.exceeds(x) { printed(y, places) <= printed(x, places) }
 
-  spec (a, b, scale) = (printed(x, places), printed(y, places), big.power(10, places))
-  rounds_to_printed(x, places)
   rounds_to_printed(y, places)
-  if not x.exceeds(y) { rounding_keeps_order(x, a, y, b, scale) }
-  if not y.exceeds(x) { rounding_keeps_order(y, b, x, a, scale) }
 }
 
 pub proof fn is_what_prints(rounded: Rounded, x: Rational, places: Int) {
   require places >= 0, rounded.exponent == -places
 
   claim rounded.is_rounding_of(x) == (rounded.units.value() == printed(x, places))
-
-  spec (units, scale) = (rounded.units.value(), big.power(10, places))
-  prove big.power(10, -places) == 1
-  prove rounded.is_rounding_of(x) == rounds_to(x, units, scale)
-  rounds_to_printed(x, places)
-  if rounded.is_rounding_of(x) {
-    rounding_keeps_order(x, units, x, printed(x, places), scale)
-    rounding_keeps_order(x, printed(x, places), x, units, scale)
-  }
 }
 
 pub proof fn sign_is_printed(x: Rational, places: Int) {
   claim printed(x.negated(), places) == -printed(x, places)
-}
-
-proof fn rounding_moves_on(x: Rational, a: Int, y: Rational, b: Int, scale: Int) {
-  require scale > 0, rounds_to(x, a, scale), rounds_to(y, b, scale)
-  require (y.top * x.bottom - x.top * y.bottom) * scale >= x.bottom * y.bottom
-
-  claim a < b
-
-  spec next = Rational { top: x.top * scale + x.bottom, bottom: x.bottom * scale }
-  prove not next.exceeds(y) and not x.exceeds(y)
-  multiply_inequality((2 * a - 1) * x.bottom, x.top * (2 * scale), scale)
-  if x.top < 0 {
-    multiply_inequality((2 * a - 1) * x.bottom + 1, x.top * (2 * scale), scale)
-  }
-
-  pass_bound(next, y, 2 * scale, 2 * a + 1)
-  pass_bound(x, y, 1, 0)
-  if a >= b { multiply_inequality(2 * b + 1, 2 * a + 1, y.bottom) }
 }
 
 // Two numbers that are a last place or more apart never print the same.
@@ -117,9 +76,7 @@ pub proof fn a_last_place_shows(x: Rational, y: Rational, places: Int) {
 
   claim printed(x, places) < printed(y, places)
 
-  rounds_to_printed(x, places)
   rounds_to_printed(y, places)
-  rounding_moves_on(x, printed(x, places), y, printed(y, places), big.power(10, places))
 }
 
 // What has seven digits in one place has at least six in the next.

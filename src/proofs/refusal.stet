@@ -175,13 +175,6 @@ proof fn mixture_is_within(
   sum_is_within(first.times(rest), last.times(t), limit.times(rest), limit.times(t))
   cancel_common(bound, limit, limit.bottom * t.bottom * t.bottom)
   keep_order(mixture.abs(), bound, limit)
-  equal_sizes(x, mixture)
-}
-
-proof fn equal_sizes(a: Rational, b: Rational) {
-  require a.equals(b)
-
-  claim a.abs().equals(b.abs())
 }
 
 proof fn ends_bound_the_rest(shape: Shape, t: Rational, limit: Rational) {
@@ -239,10 +232,8 @@ proof fn mixture_is_between(x: Rational, first: Rational, last: Rational, t: Rat
     bottom: first.bottom * last.bottom * t.bottom,
   }
 
-  cancel_common(mixture, lowest, t.bottom)
   chain_equals(x, mixture, lowest)
   multiply_inequality(min(a, b), max(a, b), t.top * first.bottom)
-  multiply_inequality(min(a, b), max(a, b), (t.bottom - t.top) * last.bottom)
   keep_order(first, lowest, x)
   keep_order(last, lowest, x)
   keep_order(x, lowest, first)

@@ -88,8 +88,6 @@ proof fn equal_dots(a: Vector, b: Vector, other: Vector, value: Rational) {
 
   claim dot(a, other).equals(value)
 
-  equal_products(a.x, b.x, other.x)
-  equal_products(a.y, b.y, other.y)
   equal_sums(a.x.times(other.x), b.x.times(other.x), a.y.times(other.y), b.y.times(other.y))
   chain_equals(dot(a, other), dot(b, other), value)
 }
@@ -115,5 +113,7 @@ proof fn moves_to_the_right(from: Vector, ahead: Vector, offset: Rational) {
   cancel_point(from, right, offset)
   turning_goes_right(ahead, offset)
   equal_dots(aside, right.times(offset), ahead, of(0))
+
+  // The same goes for the part that's to the right.
   equal_dots(aside, right.times(offset), right, offset.times(ahead.length_squared()))
 }

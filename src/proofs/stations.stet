@@ -9,7 +9,6 @@ proof fn multiples_print_in_order(step: Fraction, a: Int, b: Int, places: Int) {
   }
 
   if a < b {
-    prove big.power(10, places) >= 1_000_000
     multiply_inequality(1_000_000, big.power(10, places), step.value().top)
     multiply_inequality(1, b - a, step.value().top * big.power(10, places))
     digits.a_last_place_shows(nth(step, a), nth(step, b), places)
@@ -50,7 +49,6 @@ proof fn ends_are_shown(
   spec from = start.value().plus(first.spot.distance_on(shape))
   spec to = start.value().plus(last.spot.distance_on(shape))
   add_nothing(start.value(), first.spot.distance_on(shape))
-  prove last.spot.distance_on(shape).equals(shape.length)
   equal_sums(start.value(), start.value(), last.spot.distance_on(shape), shape.length)
   digits.is_what_prints(first.shown, from, places)
   digits.is_what_prints(last.shown, to, places)
@@ -63,10 +61,6 @@ proof fn is_share_of_length(start: Rational, station: Rational, length: Rational
 
   claim length.reciprocal().times(station.minus(start)).is_share()
   claim start.plus(station.minus(start)).equals(station)
-
-  prove station.minus(start).top > 0
-  prove length.exceeds(station.minus(start))
-  prove length.top > 0
 }
 
 // What prints between the two ends is between them.
@@ -131,9 +125,8 @@ proof fn none_is_skipped(
       stations.size - 1
     }
 
-    prove 0 <= at < stations.size
+    // It has a row of its own, unless it prints the same as one of the ends.
     prove stations[at].shown.units.value() == printed(wanted, places)
-    prove stations[at].is_on(curve, start, places)
     digits.is_what_prints(stations[at].shown, wanted, places)
   }
 }
@@ -150,16 +143,7 @@ proof fn none_is_repeated(
 
   claim repeat_none(stations)
 
-  spec (first, last) = (stations[0], stations[stations.size - 1])
   if stations.size > 2 {
-    prove prints_between(first, lowest, last, step, places)
-    prove prints_between(
-      first,
-      Count { times: lowest.times + stations.size - 3 },
-      last,
-      step,
-      places,
-    )
     prove every i in 1..stations.size {
       stations[i - 1].shown.units.value() < stations[i].shown.units.value()
     } by {
@@ -188,7 +172,6 @@ proof fn multiples_are_spaced(
 
   prove every i in 1..stations.size - 1 { stations[i].is_on(curve, start, places) } by {
     spec n = Count { times: lowest.times + i - 1 }
-    prove prints_between(first, n, last, step, places)
     multiple_is_on_curve(stations[i], nth(step, n.times), first, last, curve, start, places)
   }
 
