@@ -133,7 +133,9 @@ test "a curve isn't accepted while it may be outside the tolerance" {
 }
 
 fn judge_offsets(start: Str, end: Str, offsets: Str) {
-  check_offsets(clothoid.fit(ends_at(start, end), 256), numbers(offsets))
+  ramp_ends = ends_at(start, end)
+  check_ends(ramp_ends)
+  check_offsets(clothoid.fit(ramp_ends, 256), numbers(offsets))
 }
 
 test "an offset folds once it equals the radius on the inside, and never on the outside" {
