@@ -1,7 +1,12 @@
 # Notes
 
 ## Open questions
-None.
+- **Whose row is it when a station in `--at` prints the same as a round one, but isn't exactly it?**
+  Say `--interval 20 --at 20.0000004`. The ticket gives each listed station a row, but a second row
+  at 20.000000 would show a round station twice, against rule 10. For now there's just the round
+  station's row, as there's just the end's for one that prints as an end. Its digits are right for
+  20, so the last of them may differ from those at 20.0000004. A tolerance that's fine enough to
+  print the two apart gets a row for each.
 
 ## Rules that must always hold
 1. Every digit that I'm shown is right, even on a nearly straight ramp or beside an inflection. A
@@ -14,7 +19,8 @@ None.
    miss is that of the fitted curve, and not of one that's rebuilt from the printed numbers.
 5. If a clothoid that keeps those rules joins my two ends exactly, I get it. That's the only curve
    that's judged, so the tolerance isn't used to keep the curvature limit. Only the staking table
-   that I ask for can still get it refused: by rule 7 or 9, or for a tie that can't be settled.
+   that I ask for can still get it refused: by rule 7, 9 or 13, or for a tie that can't be
+   settled.
 6. A refusal tells me why, and prints no table.
 7. No command line makes the program start on a table of more than 100000 rows, counting a row for
    each offset at each station.
@@ -25,6 +31,10 @@ None.
 10. With an interval, no round station on the ramp is skipped or shown twice. One that would print
     the same as an end's station is shown by that end's row.
 11. Each offset point is on the side that I asked for: the driver's right if it's positive.
+12. If I get a table, every station that I listed is in it, with every digit of its rows right. One
+    that would print the same as an end's station, or as a round one, is shown by that station's row.
+13. I'm never given a row for a point before the ramp's start or past its end. A listed station that
+    would print below the start's station, or above the end's, is refused.
 
 ## Other rules
 - A mistake in the command line comes before any refusal. If there are several, just one is named.
@@ -34,11 +44,14 @@ None.
 - The limit is compared with the true curvature, and not with its six digits. So a refusal says when
   its curvature rounds to the limit or below, and a table's curvature may round to just above it.
 - Ends at the same place are refused, whatever their headings.
-- A curve that breaks several rules is refused for the first of looping, sharpness, missing, folding
-  and too many rows. Of several offsets that fold, the first that was typed is named.
+- A curve that breaks several rules is refused for the first of looping, sharpness, missing, folding,
+  a listed station that's outside it, and too many rows. Of several offsets that fold, or stations
+  that are outside, the first that was typed is named.
+- A listed station only counts toward the 100000 rows if it has rows of its own.
 - The two ends always have their rows, even on a ramp so short that their stations print the same.
 - Offsets are compared by their exact values. So `0,-0` is a mistake, and two that only print the
-  same aren't. A space beside a comma is a mistake.
+  same aren't. Listed stations are compared as they'd print, so that depends on the tolerance. In
+  either list, a space beside a comma is a mistake.
 - Whole turns in a heading make no difference. The table's headings carry on from the start's with no
   jump, so the last may differ from the one that was given by a multiple of 360.
 - Headings have six decimal places. So do lengths, positions, stations and offsets, unless the
