@@ -16,6 +16,14 @@ pub fn Rounded.number(self) -> Fraction { fraction.decimal(@units, @exponent) }
 
 pub fn Rounded.negated(self) -> Rounded { Rounded { ..self, units: @units.neg() } }
 
+pub fn Rounded.is_below(self, other: Rounded) -> Bool {
+  require @exponent == other.exponent
+
+  claim result == (@units.value() < other.units.value())
+
+  @units.compare(other.units) < 0
+}
+
 pub spec fn Rounded.value(self) -> Rational { rational.decimal(@units.value(), @exponent) }
 
 // Returns true if this is the nearest number to `x` that ends at its last digit. If two are equally

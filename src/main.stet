@@ -59,7 +59,7 @@ fn Options.request(self) -> Request {
   claim result.limits.tolerance == @tolerance.exact
   claim match result.spacing {
     :even(points) => @interval is none and points == (@points else 11)
-    :round(step) => @points is none and @interval?.exact == step
+    :round(step, _) => @points is none and @interval?.exact == step
   }
 
   claim result.station == @station?.exact and result.offsets == (@offsets?.items else [])
@@ -67,7 +67,7 @@ fn Options.request(self) -> Request {
   Request {
     ends: Ends { start: pose(@start), end: pose(@end) },
     limits: Limits { max_curvature: @max_curvature.exact, tolerance: @tolerance.exact },
-    spacing: if @interval is some(step) { :round(step.exact) } else { :even(@points else 11) },
+    spacing: if @interval is some(step) { :round(step.exact, []) } else { :even(@points else 11) },
     station: @station?.exact,
     offsets: @offsets?.items else [],
   }

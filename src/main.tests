@@ -367,7 +367,7 @@ fn answer_for(values: Map<Option, Text>) -> CommandResult {
       tolerance: number(values[:tolerance]),
     },
     spacing: if values.get(:interval) is some(step) {
-      :round(number(step))
+      :round(number(step), [])
     } else {
       :even((values.get(:points) else "11").to_int() else panic("not a row count"))
     },

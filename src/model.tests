@@ -189,7 +189,7 @@ test "any road is staked at each round station and offset, unless an offset fold
   folding = offsets.first_where(each_one => road.reach(each_one) > 1.0)
   staked = ramp.design(Request {
     ..road.request(max_curvature: 1.0),
-    spacing: :round(number("{10 + Int(step) % 50}")),
+    spacing: :round(number("{10 + Int(step) % 50}"), []),
     station: number("{first_station}"),
     offsets: numbers("{offsets[0]},{offsets[1]}"),
   }) catch refused {

@@ -39,7 +39,7 @@ pub fn Request.start_station(self) -> Fraction {
   @station else fraction.whole(0)
 }
 
-fn Request.shows_stations(self) -> Bool { @station is not none or @spacing is :round(_) }
+fn Request.shows_stations(self) -> Bool { @station is not none or @spacing is :round(_, _) }
 
 // Returns the offsets that have a row at each station.
 pub fn Request.row_offsets(self) -> List<Fraction> {
@@ -246,7 +246,7 @@ pub spec fn Ramp.answers(self, request: Request) -> Bool {
     and stations.are_spaced(@stations, @curve, request.start_station(), request.spacing, places)
     and is_table(@rows, @curve, @stations, request.row_offsets(), places)
     and @joins(request.ends, request.row_offsets(), request.limits.tolerance)
-    and @shows_stations == (request.station is not none or request.spacing is :round(_))
+    and @shows_stations == (request.station is not none or request.spacing is :round(_, _))
     and @shows_offsets == (request.offsets.size > 0)
 }
 

@@ -140,7 +140,7 @@ test "a refusal only gives a number as above the limit if it is" (rise: i8, head
 
 fn staked(start: Str, end: Str, step: Str) -> Ramp {
   limits = Limits { max_curvature: number("1"), tolerance: number("0.001") }
-  design(Request { ends: ends_at(start, end), limits, spacing: :round(number(step)) })
+  design(Request { ends: ends_at(start, end), limits, spacing: :round(number(step), []) })
 }
 
 test "a round station's row comes from its true station, and its ties go away from zero" {
@@ -180,14 +180,14 @@ test "so does one beside a diagonal line" {
     "0.0000005 -0.0000005 45",
     "10.0000005 9.9999995 45",
     "-5,5",
-    :round(number("5")),
+    :round(number("5"), []),
   ).rows
   expect rows[2].written() == "5.000000 -5.000000 0.000001 7.071067"
   expect rows[3].written() == "5.000000 5.000000 7.071068 -0.000001"
 }
 
 test "so does an offset line's curvature" {
-  expect with_offsets("0 0 0", "500 500 90", "12", :round(number("500"))).curvatures()
+  expect with_offsets("0 0 0", "500 500 90", "12", :round(number("500"), [])).curvatures()
     == "1.95313e-03 1.95313e-03 1.95313e-03"
 }
 
@@ -201,4 +201,10 @@ test "a fold is refused before too many rows, and after the curve's own faults" 
   expect with_offsets("0 0 0", "100 100 90", "1,-1", :even(50_001)) fails Refusal.too_many_rows
   expect with_offsets("0 0 0", "0.5 0.5 90", "-100") fails Refusal.too_sharp(_, _)
   expect with_offsets("0 0 0", "-100 10 0", "-1000") fails Refusal.loops
+}
+
+test "a fold is refused before a station that's outside" {
+  spacing = Spacing.round(number("20"), numbers("500"))
+  expect with_offsets("0 0 0", "100 100 90", "1,-100", spacing) fails Refusal.folds("-100")
+  expect with_offsets("0 0 0", "100 100 90", "1,-99", spacing) fails Refusal.outside("500", _, _)
 }

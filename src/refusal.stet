@@ -27,6 +27,7 @@ pub type Refusal =
   | too_sharp(curvature: Rounded, shows_excess: Bool)  // Rounding may hide the excess.
   | misses
   | folds(offset_as_typed: Text)
+  | outside(station_as_typed: Text, start: Rounded, end: Rounded)
   | too_many_rows
   | diverged
   | undecided
@@ -43,6 +44,8 @@ pub fn Refusal.reason(self) -> Text {
     :misses => "the curve misses the endpoint by more than the tolerance"
     :folds(offset) =>
       "the line at offset {offset} folds back on itself: it reaches the center of the turn"
+    :outside(station, start, end) =>
+      "station {station} is outside the ramp, which runs from {start.fixed()} to {end.fixed()}"
     :too_many_rows => "the table would have more than 100000 rows"
     :diverged => "Newton iteration didn't converge"
     :undecided => "the curve couldn't be worked out precisely enough to be sure of it"

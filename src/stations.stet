@@ -5,6 +5,7 @@ import big { Integer }
 import ./clothoid { Clothoid }
 import ./digits { Rounded, printed }
 import ./fraction { Fraction, ratio, whole }
+import ./numeral { Number }
 import ./proofs/algebra { add_nothing, equal_sums, multiply_inequality }
 import ./rational { Rational }
 import ./refusal { Refusal }
@@ -21,7 +22,8 @@ pub type Step = Fraction where is_long_enough(it)
 
 pub fn is_long_enough(step: Fraction) -> Bool { not ratio(1, 1_000_000).is_above(step) }
 
-pub type Spacing = even(PointCount) | round(Step)
+// The listed stations are wanted as well as the round ones, and are in the order that was typed.
+pub type Spacing = even(PointCount) | round(Step, listed: List<Number>)
 
 // Rows are worked out from the spot, and never from the number that's shown.
 pub data Station { spot: Spot, shown: Rounded }
@@ -122,7 +124,7 @@ pub spec fn are_spaced(
 
   match spacing {
     :even(points) => are_even(stations, points)
-    :round(step) => (any lowest: Count {
+    :round(step, _) => (any lowest: Count {
       are_multiples_from(stations, lowest, start, step, places)
     })
       and skip_none(stations, curve, start, step)
@@ -225,12 +227,22 @@ fn at_multiple(start: Fraction, step: Step, times: Integer, places: Size) -> Sta
   Station { spot: :distance(station.minus(start)), shown: digits.nearest(station, -places) }
 }
 
+fn check_inside(listed: [Number], first: Rounded, last: Rounded, places: Size) {
+  for station in listed {
+    shown = digits.nearest(station.exact, -places)
+    if shown.is_below(first) or last.is_below(shown) {
+      fail Refusal.outside(station.as_typed, first, last)
+    }
+  }
+}
+
 // The multiples that are wanted are those that print between the two ends. So the ends' digits
 // settle them, and they're counted before any is worked out.
 fn at_round_stations(
   curve: Clothoid,
   start: Fraction,
   step: Step,
+  listed: [Number],
   max_count: Size,
   places: Size,
 ) -> List<Station> {
@@ -239,13 +251,15 @@ fn at_round_stations(
   claim if succeeds {
     result.size <= max_count
       and span(result, curve, start, places)
-      and are_spaced(result, curve, start, :round(step), places)
+      and are_spaced(result, curve, start, :round(step, listed), places)
   }
 
-  claim if fails Refusal(refused) { refused is :too_many_rows }
+  claim if fails Refusal(refused) { refused is :outside(_, _, _) | :too_many_rows }
 
   first = at_share(curve, start, whole(0), places)
   last = at_share(curve, start, whole(1), places)
+  check_inside(listed, first.shown, last.shown, places)
+
   lowest = first_past(first.shown, step)
   highest = last_short_of(last.shown, step)
   count = max(highest.sub(lowest).add_int(1).to_int() else fail Refusal.too_many_rows, 0)
@@ -276,12 +290,12 @@ pub fn choose(
   }
 
   claim if succeeds { are_spaced(result, curve, start, spacing, places) }
-  claim if fails Refusal(refused) { refused is :too_many_rows }
+  claim if fails Refusal(refused) { refused is :outside(_, _, _) | :too_many_rows }
 
   max_count = max_rows / rows_each
   match spacing {
     :even(points) if points > max_count => fail Refusal.too_many_rows
     :even(points) => evenly_spaced(curve, start, points, places)
-    :round(step) => at_round_stations(curve, start, step, max_count, places)
+    :round(step, listed) => at_round_stations(curve, start, step, listed, max_count, places)
   }
 }

@@ -1,4 +1,4 @@
-import ./helpers { ends_at, number }
+import ./helpers { ends_at, number, numbers }
 
 fn curve_to(end: Str) -> Clothoid { clothoid.fit(ends_at("0 0 0", end), 256) }
 
@@ -9,7 +9,7 @@ fn even(end: Str, start: Str) -> Text {
 }
 
 fn round(end: Str, start: Str, step: Str, places: Size = 6) -> List<Station> {
-  choose(curve_to(end), number(start), :round(number(step)), 1, places)
+  choose(curve_to(end), number(start), :round(number(step), []), 1, places)
 }
 
 test "a station is rounded once, after its distance is added" {
@@ -60,8 +60,36 @@ test "there may be 100000 round stations, and no more" {
 
 test "the limit counts a row for each offset at each station" {
   (line, zero) = (curve_to("4999 0 0"), whole(0))
-  expect choose(line, zero, each(Spacing.even(5000), Spacing.round(whole(1))), 20, 6).size == 5000
+  expect choose(line, zero, each(Spacing.even(5000), Spacing.round(whole(1), [])), 20, 6).size
+    == 5000
   expect choose(line, zero, :even(5001), 20, 6) fails Refusal.too_many_rows
-  expect choose(line, ratio(1, 2), :round(whole(1)), 20, 6) fails Refusal.too_many_rows
+  expect choose(line, ratio(1, 2), :round(whole(1), []), 20, 6) fails Refusal.too_many_rows
   expect choose(line, zero, :even(33_334), 3, 6) fails Refusal.too_many_rows
+}
+
+fn with_listed(end: Str, start: Str, step: Str, at: Str, places: Size = 6) -> List<Station> {
+  choose(curve_to(end), number(start), :round(number(step), numbers(at)), 1, places)
+}
+
+// The end's station is 1341.0881714.
+test "a listed station is only outside if it would print beyond an end" {
+  for station in ["1234.4999995", "1234.5", "1341.088171", "1341.08817149"] {
+    expect with_listed("100 30 40", "1234.5", "50", station) succeeds
+  }
+
+  for station in ["1234.49999949", "1341.0881715", "28.92", "-1e399"] {
+    expect with_listed("100 30 40", "1234.5", "50", station) fails Refusal.outside(_, _, _)
+  }
+
+  expect with_listed("100 30 40", "1234.5", "50", "1234.4999995", places: 7) fails Refusal.outside(
+    _, _, _,
+  )
+}
+
+test "the first station that's outside is named, before the rows are counted" {
+  expect with_listed("100 30 40", "0", each("20", "0.000001"), "50,2.0e2,-1") fails Refusal.outside(
+    "2.0e2",
+    _,
+    _,
+  )
 }

@@ -168,7 +168,7 @@ proof fn multiples_are_spaced(
   require last.spot.is_end(), last.is_on(curve, start, places)
 
   claim span(stations, curve, start, places)
-  claim are_spaced(stations, curve, start, :round(step), places)
+  claim are_spaced(stations, curve, start, :round(step, []), places)
 
   prove every i in 1..stations.size - 1 { stations[i].is_on(curve, start, places) } by {
     spec n = Count { times: lowest.times + i - 1 }
