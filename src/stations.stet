@@ -218,12 +218,11 @@ fn last_short_of(shown: Rounded, step: Step) -> Integer {
   first_past(shown.negated(), step).neg()
 }
 
-fn at_multiple(start: Fraction, step: Step, times: Integer, places: Size) -> Station {
-  claim result.is_at(nth(step, times.value()), start, places) by {
-    digits.is_what_prints(result.shown, nth(step, times.value()), places)
+fn at_station(start: Fraction, station: Fraction, places: Size) -> Station {
+  claim result.is_at(station.value(), start, places) by {
+    digits.is_what_prints(result.shown, station.value(), places)
   }
 
-  station = multiple(step, times)
   Station { spot: :distance(station.minus(start)), shown: digits.nearest(station, -places) }
 }
 
@@ -234,6 +233,12 @@ fn check_inside(listed: [Number], first: Rounded, last: Rounded, places: Size) {
       fail Refusal.outside(station.as_typed, first, last)
     }
   }
+}
+
+// A station that prints the same as an end or a round one is already shown, by that one's row.
+fn add_listed(edit stations: List<Station>, station: Station) {
+  at = stations.partition_point(other => other.shown.is_below(station.shown))
+  if station.shown.is_below(stations[at].shown) { stations.insert(at, station) }
 }
 
 // The multiples that are wanted are those that print between the two ends. So the ends' digits
@@ -265,14 +270,20 @@ fn at_round_stations(
   count = max(highest.sub(lowest).add_int(1).to_int() else fail Refusal.too_many_rows, 0)
   if count > max_count - 2 { fail Refusal.too_many_rows }
 
-  between = List.filled_by(count, i => at_multiple(start, step, lowest.add_int(i), places))
-  stations = [first] + between + [last]
+  between = List.filled_by(count, i => at_station(start, multiple(step, lowest.add_int(i)), places))
+  var stations = [first] + between + [last]
   spec from = Count { times: lowest.value() }
   prove every i in 1..count + 1 {
     stations[i].is_at(nth(step, from.times + i - 1), start, places)
   }
 
   proof multiples_are_spaced(stations, curve, start, step, from, places)
+  for station in listed {
+    add_listed(edit stations, at_station(start, station.exact, places))
+  }
+
+  if stations.size > max_count { fail Refusal.too_many_rows }
+
   stations
 }
 

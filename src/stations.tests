@@ -51,6 +51,38 @@ test "round stations agree with trying each multiple" (start: i8, length: u8, ex
   expect found.filter_map(station => station.shown.units.to_int()) == expected + [in_places(end)]
 }
 
+type Picks = List<u8> where it.size <= 6
+
+// This is in tenths too. A listed station is up to a place and a half beyond either end.
+test "listed stations agree with trying each printed station" (
+  start: i8,
+  length: u8,
+  extra: u8,
+  picks: Picks,
+) {
+  (end, step) = (Int(start) + 1 + length, 10 + Int(extra) % 30)
+  at = picks.map(pick => Int(start) - 15 + Int(pick) % (end - start + 31))
+  outside = at.first_where(one => not (in_places(start) <= in_places(one) <= in_places(end)))
+  spacing = Spacing.round(number("{step}e-7"), at.flat_map(one => numbers("{one}e-7")))
+  found = choose(curve_to("{end - start}e-7 0 0"), number("{start}e-7"), spacing, 1, 6) catch e {
+    expect outside is some(first) and e is Refusal(:outside(named, _, _)) and named == "{first}e-7"
+    return
+  }
+
+  // Of those that print the same, a round station comes before a listed one.
+  wanted = List.filled_by(end - start, i => i + start).filter(station => station % step == 0) + at
+  var between = List<Int>()
+  for shown in in_places(start) + 1..in_places(end) {
+    if wanted.first_where(one => in_places(one) == shown) is some(station) { between.push(station) }
+  }
+
+  expect outside is none and found.size == between.size + 2
+  for i, station in between {
+    expect found[i + 1].shown.units.to_int() == in_places(station)
+    expect found[i + 1].spot is :distance(along) and along.equals(number("{station - start}e-7"))
+  }
+}
+
 fn in_places(tenths: Int) -> Int { tenths.sign() * ((tenths.abs() + 5) / 10) }
 
 test "there may be 100000 round stations, and no more" {
@@ -92,4 +124,25 @@ test "the first station that's outside is named, before the rows are counted" {
     _,
     _,
   )
+}
+
+test "a listed station goes in its place among the round ones" {
+  expect listed(with_listed("100 30 40", "-55", "50", "51,-54,7,-0.0000005,3"))
+    == "-55.000000 -54.000000 -50.000000 -0.000001 0.000000 3.000000 7.000000 50.000000 51.000000 51.588171"
+}
+
+test "one that prints the same as an end or a round station changes nothing" {
+  at = each("0", "-0.0000004", "50", "5e1", "49.9999995", "50.0000004", "106.588171", "106.5881714")
+  expect with_listed("100 30 40", "0", "50", at) == round("100 30 40", "0", "50")
+}
+
+test "with another place, it has a row of its own" {
+  expect listed(with_listed("60 0 0", "0", "50", "50.0000004", places: 7))
+    == "0.0000000 50.0000000 50.0000004 60.0000000"
+}
+
+test "the limit only counts a listed station that has rows of its own" {
+  (line, zero) = (curve_to("4998 0 0"), whole(0))
+  expect choose(line, zero, :round(whole(1), numbers("0,7,7.5,8.0000001,4998")), 20, 6).size == 5000
+  expect choose(line, zero, :round(whole(1), numbers("7.5,8.5")), 20, 6) fails Refusal.too_many_rows
 }
