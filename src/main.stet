@@ -1,5 +1,5 @@
 // clothoid --start X Y HEADING --end X Y HEADING --max-curvature K --tolerance DISTANCE
-//   [--points N | --interval D] [--station S] [--offsets A,B,...]
+//   [--points N | --interval D [--at A,B,...]] [--station S] [--offsets A,B,...]
 //
 // Exits with 1 if the ramp is refused, 2 for a mistake in the command line, and 3 if the table
 // can't be written.
@@ -21,6 +21,8 @@ type Offsets = Numbers
   where it.items.size <= 20, "takes at most 20 numbers",
     it.all_differ(), "two are equal (is a minus sign missing?)"
 
+type Listed = Numbers where it.items.size <= 100, "takes at most 100 stations"
+
 // Fits a clothoid between a ramp's two ends, and prints its length and its centerline.
 // Headings are in degrees, counterclockwise from the x axis. Use one unit for all distances.
 data Options {
@@ -31,8 +33,13 @@ data Options {
   points: PointCount?,  // how many rows the table has (11 by default)
   station: Number?,  // the station at the ramp's start (0 by default)
   interval: Step?,  // put rows at the ends and at each station that's a multiple of D
+  at: Listed?,  // with --interval, put rows at these stations too
   offsets: Offsets?,  // give each station a row at each offset, positive to the right
-} where points is none or interval is none, "--interval and --points can't be given together"
+}
+  where points is none or interval is none, "--interval and --points can't be given together",
+    at is none or interval is not none, "--at needs --interval",
+    stations.print_apart(at?.items else [], ramp.places_for(tolerance.exact)),
+    "--at: two stations would print the same"
 
 Options is cli.Cli {
   start as "--start X Y HEADING",
@@ -41,6 +48,7 @@ Options is cli.Cli {
   tolerance as "--tolerance DISTANCE",
   station as "--station S",
   interval as "--interval D",
+  at as "--at A,B,...",
   offsets as "--offsets A,B,..."
 }
 
@@ -58,8 +66,9 @@ fn Options.request(self) -> Request {
   claim result.limits.max_curvature == @max_curvature.exact
   claim result.limits.tolerance == @tolerance.exact
   claim match result.spacing {
-    :even(points) => @interval is none and points == (@points else 11)
-    :round(step, _) => @points is none and @interval?.exact == step
+    :even(points) => @interval is none and @at is none and points == (@points else 11)
+    :round(step, listed) =>
+      @points is none and @interval?.exact == step and listed == (@at?.items else [])
   }
 
   claim result.station == @station?.exact and result.offsets == (@offsets?.items else [])
@@ -67,25 +76,34 @@ fn Options.request(self) -> Request {
   Request {
     ends: Ends { start: pose(@start), end: pose(@end) },
     limits: Limits { max_curvature: @max_curvature.exact, tolerance: @tolerance.exact },
-    spacing: if @interval is some(step) { :round(step.exact, []) } else { :even(@points else 11) },
+    spacing: if @interval is some(step) {
+      :round(step.exact, @at?.items else [])
+    } else {
+      :even(@points else 11)
+    },
     station: @station?.exact,
     offsets: @offsets?.items else [],
   }
 }
 
+table what_lists_take(has_at: Bool, has_offsets: Bool) -> LogLine {
+  false | false => ""
+  false | true  => "--offsets a list with commas and no spaces, "
+  true  | false => "--at a list with commas and no spaces, "
+  true  | true  => "--at and --offsets a list with commas and no spaces, "
+}
+
 // An end with too few numbers swallows the next option, and one with too many leaves a number over.
-// So does a space among the offsets. Each time cli only sees a stray operand, so this says what
-// went wrong.
+// So does a space in a list. Each time cli only sees a stray operand, so this says what went wrong.
 fn report_usage(error: cli.Error) -> u8 {
   if error.reason is not :no_operands { return cli.report(error) }
 
-  message: LogLine = if Env.args().any(word => word.starts_with("--offsets")) {
-    "--start and --end take three numbers, --offsets a list with commas and no spaces, and other options one"
-  } else {
-    "--start and --end take three numbers, and other options one"
-  }
-
-  cli.report(cli.invalid("clothoid", message))
+  has_at = Env.args().any(word => word == "--at" or word.starts_with("--at="))
+  has_offsets = Env.args().any(word => word.starts_with("--offsets"))
+  lists = what_lists_take(has_at, has_offsets)
+  cli.report(
+    cli.invalid("clothoid", "--start and --end take three numbers, {lists}and other options one")
+  )
 }
 
 // Prints the table, or else why there's none.

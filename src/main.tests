@@ -325,8 +325,168 @@ test "a space among the offsets is put down to them" with scenarios {
   })
 }
 
+test "a listed station has its row among the round ones" with scenarios {
+  expected = """
+    length 106.588171
+
+        station           x          y    heading    curvature
+    1234.500000    0.000000   0.000000   0.000000  3.33345e-03
+    1240.000000    5.499668   0.052090   1.102758  3.66538e-03
+    1260.000000   25.457700   1.249483   5.994543  4.87240e-03
+    1263.420000   28.855818   1.635367   6.969520  5.07880e-03
+    1280.000000   45.200674   4.382370  12.269475  6.07942e-03
+    1300.000000   64.413206   9.885385  19.927554  7.28645e-03
+    1311.750000   75.268293  14.372795  25.071675  7.99557e-03
+    1320.000000   82.617640  18.117573  28.968779  8.49347e-03
+    1340.000000   99.162720  29.304969  39.393150  9.70049e-03
+    1341.088171  100.000000  30.000000  40.000000  9.76616e-03
+
+    """
+  with_tool(() => {
+    expect run_to("100 30 40", "--station 1234.5 --interval 20 --at 1311.75,1263.42")
+      == CommandResult { stdout: expected }
+  })
+}
+
+test "a listed station has a row for each offset" with scenarios {
+  expected = """
+    length 232.793773
+
+       station     offset              x               y    heading     curvature
+    -40.250000   3.600000  512349.205729  4123456.071275  78.500000  -4.99255e-03
+    -40.250000  -3.600000  512342.150271  4123457.506725  78.500000  -4.81931e-03
+    -12.500000   3.600000  512356.392851  4123482.369240  71.045595  -4.54565e-03
+    -12.500000  -3.600000  512349.583254  4123484.707913  71.045595  -4.40159e-03
+      0.000000   3.600000  512360.707582  4123493.889312  67.912105  -4.34481e-03
+      0.000000  -3.600000  512354.036004  4123496.596718  67.912105  -4.21301e-03
+    100.000000   3.600000  512414.020223  4123576.399728  47.860710  -2.74829e-03
+    100.000000  -3.600000  512408.681309  4123581.230462  47.860710  -2.69496e-03
+    150.005000   3.600000  512449.468300  4123611.031100  41.178805  -1.95671e-03
+    150.005000  -3.600000  512444.727740  4123616.450242  41.178805  -1.92952e-03
+    192.543773   3.600000  512482.292058  4123637.686393  37.250000  -1.28682e-03
+    192.543773  -3.600000  512477.933942  4123643.417607  37.250000  -1.27501e-03
+
+    """
+  ends = "--start 512345.678 4123456.789 78.5 --end 512480.113 4123640.552 37.25"
+  options = "--station -40.25 --interval 100 --offsets 3.6,-3.6 --at -12.5,150.005"
+  with_tool(() => {
+    expect run_command("{ends} --max-curvature 0.02 --tolerance 0.001 {options}")
+      == CommandResult { stdout: expected }
+  })
+}
+
+test "a listed station that prints as an end is shown by that end's row" with scenarios {
+  expected = """
+    length 106.588171
+
+        station           x          y    heading    curvature
+    1234.500000    0.000000   0.000000   0.000000  3.33345e-03
+    1250.000000   15.491572   0.437764   3.375757  4.26889e-03
+    1300.000000   64.413206   9.885385  19.927554  7.28645e-03
+    1341.088170   99.999999  29.999999  39.999999  9.76616e-03
+    1341.088171  100.000000  30.000000  40.000000  9.76616e-03
+
+    """
+  options = "--station 1234.5 --interval 50 --at 1341.088171,1234.4999996,1341.08817"
+  with_tool(() => {
+    expect run_to("100 30 40", options) == CommandResult { stdout: expected }
+  })
+}
+
+test "a listed station that's a tie goes away from zero" with scenarios {
+  expected = """
+    length 30.000000
+
+      station          x         y   heading    curvature
+     0.000000   0.000000  0.000000  0.000000  0.00000e+00
+    12.345679  12.345679  0.000000  0.000000  0.00000e+00
+    20.000000  20.000000  0.000000  0.000000  0.00000e+00
+    30.000000  30.000000  0.000000  0.000000  0.00000e+00
+
+    """
+  with_tool(() => {
+    expect run_to("30 0 0", "--interval 20 --at 12.3456785", limit: "0")
+      == CommandResult { stdout: expected }
+  })
+}
+
+test "listing a round station doesn't show it twice, or change its row" with scenarios {
+  (options, at) = ("--station 1234.5 --interval 20", each("1260", "1260.0000004", "1259.9999995"))
+  with_tool(() => {
+    expect run_to("100 30 40", "{options} --at {at}") == run_to("100 30 40", options)
+  })
+}
+
+fn outside(station: Str, start: Str = "1234.500000", end: Str = "1341.088171") -> CommandResult {
+  refused("station {station} is outside the ramp, which runs from {start} to {end}")
+}
+
+test "the first station that's outside is named as it was typed, with the two ends" with scenarios {
+  options = "--station 1234.5 --interval 20 --at"
+  with_tool(() => {
+    expect run_to("100 30 40", "{options} 1263.42,1341.088172,28.92") == outside("1341.088172")
+    expect run_to("100 30 40", "{options} 28.92") == outside("28.92")
+    expect run_to("100 30 40", "{options} +2.8920E1", tolerance: "1e-7")
+      == outside("+2.8920E1", start: "1234.5000000", end: "1341.0881714")
+  })
+}
+
+test "that refusal is whole, however long its numbers" with scenarios {
+  (nines, zeros) = ("9".repeat(400), "0".repeat(400))
+  options = "--station {nines} --interval 20 --at -{nines}.{nines}"
+  with_tool(() => {
+    expect run_to("1 0 0", options, tolerance: "1e-400")
+      == outside("-{nines}.{nines}", start: "{nines}.{zeros}", end: "1{zeros}.{zeros}")
+  })
+}
+
+test "mistakes in the listed stations, which come before any refusal" with scenarios {
+  hundred = List.filled_by(100, i => "{i}.5").join(",")
+  with_tool(() => {
+    for options in ["--at 28.92", "--at 28.92 --points 5"] {
+      expect run_to("40 40 90", options) == rejected("--at needs --interval")
+    }
+
+    for at in ["", ",", "1,", ",1", "1,,2", "12+34.5", "1,1e400"] {
+      expect run_to("40 40 90", "--interval 20 --at={at}") == rejected(
+        "--at has to be numbers with commas between them, such as -3.6,0,3.6, and at most 400 digits on each side of each point"
+      )
+    }
+
+    expect run_to("100 30 40", "--interval 200 --at {hundred}").stdout.lines().size == 3 + 102
+    expect run_to("40 40 90", "--interval 200 --at {hundred},101")
+      == rejected("--at: takes at most 100 stations")
+    expect run_to("40 40 90", "--interval 20 --at 1 --at=2") == rejected("--at was given twice")
+  })
+}
+
+test "two listed stations mustn't print the same, with the tolerance's places" with scenarios {
+  same = rejected("--at: two stations would print the same")
+  with_tool(() => {
+    for at in ["28.92,28.9200001", "7,500,7", "-0.0000004,0.0000004", "1.0000005,1.0000014"] {
+      expect run_to(each("100 30 40", "40 40 90"), "--interval 20 --at {at}") == same
+    }
+
+    expect run_to("100 30 40", "--interval 200 --at 1.0000004,1.0000005").stdout.lines().size == 7
+    expect run_to("100 30 40", "--interval 200 --at 28.92,28.9200001", tolerance: "1e-7").stdout
+        .lines().size
+      == 7
+  })
+}
+
+test "a space among the listed stations is put down to them" with scenarios {
+  with_tool(() => {
+    expect run_to("100 30 40", "--interval 20 {each("--at 5, 7", "--at=5 7")}") == rejected(
+      "--start and --end take three numbers, --at a list with commas and no spaces, and other options one"
+    )
+    expect run_to("100 30 40", "--interval 20 --offsets 1 --at 5 7") == rejected(
+      "--start and --end take three numbers, --at and --offsets a list with commas and no spaces, and other options one"
+    )
+  })
+}
+
 test "the help lists the staking options" with scenarios {
-  option = each("--station S", "--interval D", "--offsets A,B,...")
+  option = each("--station S", "--interval D", "--at A,B,...", "--offsets A,B,...")
   with_tool(() => { expect run_command("--help").stdout.contains(option) })
 }
 
@@ -339,6 +499,7 @@ table Option    | flag: Str         | usual: Str  | other: Str   | is_needed: Bo
   points        | "--points"        | "3"         | "2"          | false
   station       | "--station"       | "1234.5"    | "-7"         | false
   interval      | "--interval"      | "50"        | "33.3"       | false
+  at            | "--at"            | "60,7.5"    | "1300"       | false
   offsets       | "--offsets"       | "-3.6,0"    | "2,-150"     | false
 }
 
@@ -359,6 +520,7 @@ fn Use.written(self) -> Text {
 // Returns what the program should do with these values, without reading a command line.
 fn answer_for(values: Map<Option, Text>) -> CommandResult {
   if values.has(:points) and values.has(:interval) { return rejected(both_spacings) }
+  if values.has(:at) and not values.has(:interval) { return rejected("--at needs --interval") }
 
   accepted = ramp.design(Request {
     ends: ends_at(values[:start], values[:end]),
@@ -367,7 +529,7 @@ fn answer_for(values: Map<Option, Text>) -> CommandResult {
       tolerance: number(values[:tolerance]),
     },
     spacing: if values.get(:interval) is some(step) {
-      :round(number(step), [])
+      :round(number(step), values.get(:at).map(text => numbers(text)) else [])
     } else {
       :even((values.get(:points) else "11").to_int() else panic("not a row count"))
     },

@@ -170,7 +170,7 @@ pub spec fn Ramp.joins(self, given: Ends, offsets: [Fraction], tolerance: Fracti
 
 // Returns how many decimal places a length or a position needs, so that rounding it can't take the
 // table's last point outside the tolerance.
-fn places_for(tolerance: Fraction) -> Size {
+pub fn places_for(tolerance: Fraction) -> Size {
   claim result >= 6 and not rational.decimal(1, -result).exceeds(tolerance.value())
   claim result == 6 or rational.decimal(1, 1 - result).exceeds(tolerance.value())
 

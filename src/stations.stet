@@ -25,6 +25,11 @@ pub fn is_long_enough(step: Fraction) -> Bool { not ratio(1, 1_000_000).is_above
 // The listed stations are wanted as well as the round ones, and are in the order that was typed.
 pub type Spacing = even(PointCount) | round(Step, listed: List<Number>)
 
+pub fn print_apart(listed: [Number], places: Size) -> Bool {
+  shown = listed.map(station => digits.nearest(station.exact, -places))
+  shown.all(a => shown.count(b => a == b) == 1)
+}
+
 // Rows are worked out from the spot, and never from the number that's shown.
 pub data Station { spot: Spot, shown: Rounded }
 
