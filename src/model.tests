@@ -157,10 +157,13 @@ fn Road.reach(self, offset: F64) -> F64 {
   reach
 }
 
-fn Road.round_stations(self, start: Int, step: Int) -> List<F64> {
+// Walks along the road a quarter of a meter at a time, and stops where a stake is wanted.
+fn Road.stations(self, start: Int, step: Int, listed: [F64]) -> List<F64> {
   var found: List<F64> = [F64(start)]
-  for station in start + 1..start + 300 {
-    if station % step == 0 and F64(station - start) < @length { found.push(F64(station)) }
+  for quarters in 4 * start + 1..4 * (start + 300) {
+    station = F64(quarters) / 4.0
+    is_wanted = quarters % (4 * step) == 0 or listed.has(station)
+    if is_wanted and station < F64(start) + @length { found.push(station) }
   }
 
   found + [F64(start) + @length]
@@ -170,7 +173,9 @@ fn expect_shown(shown: Rounded, x: F64) {
   expect (shown.number().to_float() - x).abs() <= 0.51 * 10.0.powi(shown.exponent) + 1e-11
 }
 
-test "any road is staked at each round station and offset, unless an offset folds" (
+type Quarters = List<u16> where it.size <= 3
+
+test "any road is staked at each station and offset, unless one is outside or folds" (
   heading: i8,
   start: i8,
   end: i8,
@@ -178,6 +183,7 @@ test "any road is staked at each round station and offset, unless an offset fold
   first_station: i16,
   step: u8,
   offset: i8,
+  quarters: Quarters,
 ) {
   road = road_of(heading, start / 3, end / 3, length)
   if road.swing() >= 179.999 { return }
@@ -187,21 +193,31 @@ test "any road is staked at each round station and offset, unless an offset fold
   if offsets.any(each_one => road.reach(each_one).is_near(1.0, 1e-6)) { return }
 
   folding = offsets.first_where(each_one => road.reach(each_one) > 1.0)
+
+  // A listed station is up to two meters beyond either end.
+  first = F64(first_station)
+  listed = quarters.map(n => first - 2.0 + (F64(n) / 4.0 + 2.0).floor_mod(road.length + 4.0))
+  outside = listed.first_where(station => not (first <= station <= first + road.length))
   staked = ramp.design(Request {
     ..road.request(max_curvature: 1.0),
-    spacing: :round(number("{10 + Int(step) % 50}"), []),
+    spacing: :round(number("{10 + Int(step) % 50}"), listed.flat_map(at => numbers("{at}"))),
     station: number("{first_station}"),
     offsets: numbers("{offsets[0]},{offsets[1]}"),
   }) catch refused {
-    expect folding is some(first) and refused == :folds("{first}")
+    if folding is some(aside) {
+      expect refused == :folds("{aside}")
+    } else {
+      expect outside is some(station) and refused is :outside(named, _, _) and named == "{station}"
+    }
+
     return
   }
 
-  stations = road.round_stations(first_station, 10 + Int(step) % 50)
-  expect folding is none and staked.rows.size == 2 * stations.size
+  stations = road.stations(first_station, 10 + Int(step) % 50, listed)
+  expect folding is none and outside is none and staked.rows.size == 2 * stations.size
   for i, row in staked.rows {
     (station, aside) = (stations[i / 2], offsets[i % 2])
-    distance = station - F64(first_station)
+    distance = station - first
     (x, y) = road.stake_at(distance, aside)
     k = road.curvature_at(distance)
     expect_shown(row.station, station)
