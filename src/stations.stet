@@ -118,6 +118,48 @@ spec fn repeat_none(stations: [Station]) -> Bool {
   }
 }
 
+// Says that each multiple that prints between the ends has its own station, whatever is listed.
+spec fn have_multiples(stations: [Station], start: Fraction, step: Fraction, places: Int) -> Bool {
+  stations.size >= 2 and every n: Count {
+    if prints_between(stations[0], n, stations[stations.size - 1], step, places) {
+      any station in stations { station.is_at(nth(step, n.times), start, places) }
+    }
+  }
+}
+
+spec fn Station.is_wanted(
+  self,
+  start: Fraction,
+  step: Fraction,
+  listed: [Number],
+  places: Int,
+) -> Bool {
+  (any n: Count { @is_at(nth(step, n.times), start, places) })
+    or any number in listed { @is_at(number.exact.value(), start, places) }
+}
+
+// Says that the round stations are all there, in order, and that any others were listed.
+spec fn are_staked(
+  stations: [Station],
+  curve: Clothoid,
+  start: Fraction,
+  step: Fraction,
+  listed: [Number],
+  places: Int,
+) -> Bool {
+  opaque
+
+  have_multiples(stations, start, step, places)
+    and (every i in 1..stations.size - 1 { stations[i].is_wanted(start, step, listed, places) })
+    and skip_none(stations, curve, start, step)
+    and repeat_none(stations)
+}
+
+// Says that a crew finds a station in the table.
+spec fn show(stations: [Station], wanted: Number) -> Bool {
+  any station in stations { station.shown.is_rounding_of(wanted.exact.value()) }
+}
+
 pub spec fn are_spaced(
   stations: [Station],
   curve: Clothoid,
@@ -129,11 +171,8 @@ pub spec fn are_spaced(
 
   match spacing {
     :even(points) => are_even(stations, points)
-    :round(step, _) => (any lowest: Count {
-      are_multiples_from(stations, lowest, start, step, places)
-    })
-      and skip_none(stations, curve, start, step)
-      and repeat_none(stations)
+    :round(step, listed) => are_staked(stations, curve, start, step, listed, places)
+      and every number in listed { show(stations, number) }
   }
 }
 
@@ -231,19 +270,49 @@ fn at_station(start: Fraction, station: Fraction, places: Size) -> Station {
   Station { spot: :distance(station.minus(start)), shown: digits.nearest(station, -places) }
 }
 
+spec fn prints_within(station: Number, first: Rounded, last: Rounded) -> Bool {
+  first.units.value() <= printed(station.exact.value(), -first.exponent) <= last.units.value()
+}
+
 fn check_inside(listed: [Number], first: Rounded, last: Rounded, places: Size) {
+  proved require first.exponent == -places, last.exponent == -places
+
+  claim succeeds == every station in listed { prints_within(station, first, last) }
+
   for station in listed {
     shown = digits.nearest(station.exact, -places)
+    proof digits.is_what_prints(shown, station.exact.value(), places)
     if shown.is_below(first) or last.is_below(shown) {
       fail Refusal.outside(station.as_typed, first, last)
     }
   }
 }
 
+spec fn Station.units(self) -> Int { @shown.units.value() }
+
+// Says that a station was put between two others, unless one already printed the same.
+spec fn is_added(before: [Station], station: Station, at: Int, after: [Station]) -> Bool {
+  0 <= at < before.size
+    and if before[at].units() == station.units() {
+      after == before
+    } else {
+      at > 0
+        and before[at - 1].units() < station.units() < before[at].units()
+        and after == before[..at] + [station] + before[at..]
+    }
+}
+
 // A station that prints the same as an end or a round one is already shown, by that one's row.
 fn add_listed(edit stations: List<Station>, station: Station) {
+  proved require stations.size >= 2,
+    stations[0].units() <= station.units() <= stations[stations.size - 1].units()
+
+  claim any at in 0..old stations.size { is_added(old stations, station, at, stations) }
+
+  spec before = stations
   at = stations.partition_point(other => other.shown.is_below(station.shown))
   if station.shown.is_below(stations[at].shown) { stations.insert(at, station) }
+  prove is_added(before, station, at, stations)
 }
 
 // The multiples that are wanted are those that print between the two ends. So the ends' digits
@@ -276,15 +345,25 @@ fn at_round_stations(
   if count > max_count - 2 { fail Refusal.too_many_rows }
 
   between = List.filled_by(count, i => at_station(start, multiple(step, lowest.add_int(i)), places))
+  spec both_ends = (first, last)
   var stations = [first] + between + [last]
   spec from = Count { times: lowest.value() }
   prove every i in 1..count + 1 {
     stations[i].is_at(nth(step, from.times + i - 1), start, places)
   }
 
-  proof multiples_are_spaced(stations, curve, start, step, from, places)
-  for station in listed {
-    add_listed(edit stations, at_station(start, station.exact, places))
+  proof multiples_are_staked(stations, curve, start, step, listed, from, places)
+
+  for i, number in listed {
+    invariant span(stations, curve, start, places)
+    invariant (stations[0], stations[stations.size - 1]) == both_ends
+    invariant are_staked(stations, curve, start, step, listed, places)
+    invariant every done in 0..i { show(stations, listed[done]) }
+
+    spec before = stations
+    station = at_station(start, number.exact, places)
+    add_listed(edit stations, station)
+    proof adding_keeps_stakes(before, station, stations, curve, start, step, listed, i, places)
   }
 
   if stations.size > max_count { fail Refusal.too_many_rows }

@@ -1,4 +1,5 @@
-// Why the multiples between two ends are the round stations, each of them once.
+// Why the multiples between two ends are the round stations, each of them once, and why adding the
+// listed stations keeps that true.
 part of stations
 
 proof fn multiples_print_in_order(step: Fraction, a: Int, b: Int, places: Int) {
@@ -64,7 +65,7 @@ proof fn is_share_of_length(start: Rational, station: Rational, length: Rational
 }
 
 // What prints between the two ends is between them.
-proof fn multiple_is_on_curve(
+proof fn middle_is_on_curve(
   middle: Station,
   station: Rational,
   first: Station,
@@ -152,11 +153,12 @@ proof fn none_is_repeated(
   }
 }
 
-proof fn multiples_are_spaced(
+proof fn multiples_are_staked(
   stations: [Station],
   curve: Clothoid,
   start: Fraction,
   step: Step,
+  listed: [Number],
   lowest: Count,
   places: Int,
 ) {
@@ -168,13 +170,73 @@ proof fn multiples_are_spaced(
   require last.spot.is_end(), last.is_on(curve, start, places)
 
   claim span(stations, curve, start, places)
-  claim are_spaced(stations, curve, start, :round(step, []), places)
+  claim are_staked(stations, curve, start, step, listed, places)
 
   prove every i in 1..stations.size - 1 { stations[i].is_on(curve, start, places) } by {
     spec n = Count { times: lowest.times + i - 1 }
-    multiple_is_on_curve(stations[i], nth(step, n.times), first, last, curve, start, places)
+    middle_is_on_curve(stations[i], nth(step, n.times), first, last, curve, start, places)
+  }
+
+  prove every i in 1..stations.size - 1 { stations[i].is_wanted(start, step, listed, places) } by {
+    spec n = Count { times: lowest.times + i - 1 }
+    prove stations[i].is_at(nth(step, n.times), start, places)
+  }
+
+  prove every n: Count {
+    if prints_between(first, n, last, step, places) {
+      any station in stations { station.is_at(nth(step, n.times), start, places) }
+    }
+  } by {
+    prove stations[n.times - lowest.times + 1].is_at(nth(step, n.times), start, places)
   }
 
   none_is_skipped(stations, curve, start, step, lowest, places)
   none_is_repeated(stations, start, step, lowest, places)
+}
+
+proof fn are_in_order(stations: [Station], i: Int, j: Int) {
+  require repeat_none(stations), stations.size > 2, 0 <= i <= j < stations.size
+
+  claim stations[i].units() <= stations[j].units()
+
+  if i < j { are_in_order(stations, i, j - 1) }
+}
+
+proof fn adding_keeps_stakes(
+  before: [Station],
+  station: Station,
+  after: [Station],
+  curve: Clothoid,
+  start: Fraction,
+  step: Fraction,
+  listed: [Number],
+  i: Int,
+  places: Int,
+) {
+  require places >= 0, 0 <= i < listed.size, station.is_at(listed[i].exact.value(), start, places)
+  require span(before, curve, start, places), are_staked(before, curve, start, step, listed, places)
+  require every done in 0..i { show(before, listed[done]) }
+  require any at in 0..before.size { is_added(before, station, at, after) }
+
+  claim span(after, curve, start, places) and are_staked(after, curve, start, step, listed, places)
+  claim after[0] == before[0] and after[after.size - 1] == before[before.size - 1]
+  claim every done in 0..i + 1 { show(after, listed[done]) }
+
+  spec at = range_list(0, before.size).find_where(n => is_added(before, station, n, after)) else 0
+  spec (first, last) = (before[0], before[before.size - 1])
+  prove is_added(before, station, at, after)
+  if before[at].units() != station.units() {
+    if before.size > 2 {
+      are_in_order(before, 0, at - 1)
+      are_in_order(before, at, before.size - 1)
+    }
+
+    middle_is_on_curve(station, listed[i].exact.value(), first, last, curve, start, places)
+    prove every j, kept in before {
+      after[if j < at { j } else { j + 1 }] == kept
+    }
+  }
+
+  prove after[at].is_on(curve, start, places)
+  digits.is_what_prints(after[at].shown, listed[i].exact.value(), places)
 }
