@@ -168,11 +168,17 @@ pub spec fn Ramp.joins(self, given: Ends, offsets: [Fraction], tolerance: Fracti
     }
 }
 
+// Says that there are six places, or else the fewest whose last is within the tolerance.
+spec fn are_places_for(places: Int, tolerance: Fraction) -> Bool {
+  places >= 6
+    and not rational.decimal(1, -places).exceeds(tolerance.value())
+    and (places == 6 or rational.decimal(1, 1 - places).exceeds(tolerance.value()))
+}
+
 // Returns how many decimal places a length or a position needs, so that rounding it can't take the
 // table's last point outside the tolerance.
 pub fn places_for(tolerance: Fraction) -> Size {
-  claim result >= 6 and not rational.decimal(1, -result).exceeds(tolerance.value())
-  claim result == 6 or rational.decimal(1, 1 - result).exceeds(tolerance.value())
+  claim are_places_for(result, tolerance)
 
   var places: Size = usual_places
   while fraction.power_of_ten(-places).is_above(tolerance) { places += 1 }
@@ -240,7 +246,7 @@ pub spec fn Ramp.answers(self, request: Request) -> Bool {
   @curve.facts.ends == request.ends
     and refusal.keeps_rules(@curve, request.ends.end, request.limits)
     and (every offset in request.offsets { refusal.never_folds(@curve, offset.exact) })
-    and places >= 6
+    and are_places_for(places, request.limits.tolerance)
     and @has_length_of_curve()
     and stations.span(@stations, @curve, request.start_station(), places)
     and stations.are_spaced(@stations, @curve, request.start_station(), request.spacing, places)
@@ -264,6 +270,23 @@ spec fn fitted_folds(request: Request, named: Text) -> Bool {
     and refusal.is_first_to_fold(curve, request.offsets, named)
 }
 
+// Says the same of the first listed station that's outside it.
+spec fn fitted_outside(request: Request, named: Text, start: Rounded, end: Rounded) -> Bool {
+  places = -start.exponent
+  last clothoid.fit returned curve
+    and curve.facts.ends == request.ends
+    and are_places_for(places, request.limits.tolerance)
+    and stations.is_first_outside(
+      curve,
+      request.start_station(),
+      request.spacing,
+      places,
+      named,
+      start,
+      end,
+    )
+}
+
 fn design_with(request: Request, bits: Bits) -> Ramp {
   claim if succeeds { result.answers(request) }
   claim if fails Refusal.too_sharp(named, shows_excess) {
@@ -271,6 +294,7 @@ fn design_with(request: Request, bits: Bits) -> Ramp {
   }
 
   claim if fails Refusal.folds(named) { fitted_folds(request, named) }
+  claim if fails Refusal.outside(named, start, end) { fitted_outside(request, named, start, end) }
 
   curve = clothoid.fit(request.ends, bits) catch Diverged(_) { fail Refusal.diverged }
   refusal.check_curve(curve, request.ends, request.limits)
@@ -299,6 +323,7 @@ pub fn design(request: Request) -> Ramp {
   }
 
   claim if fails Refusal.folds(named) { fitted_folds(request, named) }
+  claim if fails Refusal.outside(named, start, end) { fitted_outside(request, named, start, end) }
 
   // Each row comes from a curve that has passed the checks, against the designer's ends and limits.
   claim before rows_at(curve, _, _, _) {

@@ -205,6 +205,7 @@ pub spec fn keeps_rules(curve: Clothoid, target: Pose, limits: Limits) -> Bool {
 // Judges the curve itself, whatever the iteration made of it.
 pub fn check_curve(curve: Clothoid, ramp_ends: Ends, limits: Limits) {
   claim never fails Refusal.folds(_)
+  claim never fails Refusal.outside(_, _, _)
   claim if succeeds { keeps_rules(curve, ramp_ends.end, limits) }
   claim if fails Refusal.too_sharp(named, shows_excess) {
     is_too_sharp(curve, limits.max_curvature, named, shows_excess)
@@ -265,6 +266,7 @@ pub fn check_offsets(curve: Clothoid, offsets: [Number]) {
 
   claim if fails Refusal.folds(named) { is_first_to_fold(curve, offsets, named) }
   claim never fails Refusal.too_sharp(_, _)
+  claim never fails Refusal.outside(_, _, _)
 
   for offset in offsets {
     if folds(curve, offset.exact) { fail Refusal.folds(offset.as_typed) }

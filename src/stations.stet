@@ -274,10 +274,43 @@ spec fn prints_within(station: Number, first: Rounded, last: Rounded) -> Bool {
   first.units.value() <= printed(station.exact.value(), -first.exponent) <= last.units.value()
 }
 
+spec fn is_first_beyond(listed: [Number], named: Text, first: Rounded, last: Rounded) -> Bool {
+  any i in 0..listed.size {
+    listed[i].as_typed == named
+      and not prints_within(listed[i], first, last)
+      and every earlier in 0..i { prints_within(listed[earlier], first, last) }
+  }
+}
+
+// Says that a refusal has the stations of the curve's two ends, and names the first listed one that
+// prints beyond them.
+pub spec fn is_first_outside(
+  curve: Clothoid,
+  start: Fraction,
+  spacing: Spacing,
+  places: Int,
+  named: Text,
+  first: Rounded,
+  last: Rounded,
+) -> Bool {
+  opaque
+
+  spacing is :round(_, listed)
+    and Station { spot: :share(whole(0)), shown: first }.is_on(curve, start, places)
+    and Station { spot: :share(whole(1)), shown: last }.is_on(curve, start, places)
+    and is_first_beyond(listed, named, first, last)
+}
+
 fn check_inside(listed: [Number], first: Rounded, last: Rounded, places: Size) {
   proved require first.exponent == -places, last.exponent == -places
 
   claim succeeds == every station in listed { prints_within(station, first, last) }
+  claim if fails Refusal(refused) {
+    refused is :outside(named, from, to)
+      and from == first
+      and to == last
+      and is_first_beyond(listed, named, first, last)
+  }
 
   for station in listed {
     shown = digits.nearest(station.exact, -places)
@@ -334,6 +367,9 @@ fn at_round_stations(
   }
 
   claim if fails Refusal(refused) { refused is :outside(_, _, _) | :too_many_rows }
+  claim if fails Refusal.outside(named, at_start, at_end) {
+    is_first_outside(curve, start, :round(step, listed), places, named, at_start, at_end)
+  }
 
   first = at_share(curve, start, whole(0), places)
   last = at_share(curve, start, whole(1), places)
@@ -386,6 +422,9 @@ pub fn choose(
 
   claim if succeeds { are_spaced(result, curve, start, spacing, places) }
   claim if fails Refusal(refused) { refused is :outside(_, _, _) | :too_many_rows }
+  claim if fails Refusal.outside(named, first, last) {
+    is_first_outside(curve, start, spacing, places, named, first, last)
+  }
 
   max_count = max_rows / rows_each
   match spacing {
