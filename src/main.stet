@@ -71,6 +71,10 @@ fn Options.request(self) -> Request {
       @points is none and @interval?.exact == step and listed == (@at?.items else [])
   }
 
+  claim if result.spacing is :round(_, listed) {
+    stations.are_apart(listed, ramp.places_for(result.limits.tolerance))
+  }
+
   claim result.station == @station?.exact and result.offsets == (@offsets?.items else [])
 
   Request {

@@ -25,9 +25,29 @@ pub fn is_long_enough(step: Fraction) -> Bool { not ratio(1, 1_000_000).is_above
 // The listed stations are wanted as well as the round ones, and are in the order that was typed.
 pub type Spacing = even(PointCount) | round(Step, listed: List<Number>)
 
+pub spec fn are_apart(listed: [Number], places: Int) -> Bool {
+  every i in 0..listed.size {
+    every j in 0..i {
+      printed(listed[i].exact.value(), places) != printed(listed[j].exact.value(), places)
+    }
+  }
+}
+
 pub fn print_apart(listed: [Number], places: Size) -> Bool {
-  shown = listed.map(station => digits.nearest(station.exact, -places))
-  shown.all(a => shown.count(b => a == b) == 1)
+  claim result == are_apart(listed, places)
+
+  shown = listed.map(station => digits.nearest(station.exact, -places).units)
+  prove every i, station in listed {
+    shown[i].value() == printed(station.exact.value(), places)
+  } by {
+    digits.is_what_prints(digits.nearest(station.exact, -places), station.exact.value(), places)
+  }
+
+  for i, units in shown {
+    if shown[..i].any(earlier => earlier.compare(units) == 0) { return false }
+  }
+
+  true
 }
 
 // Rows are worked out from the spot, and never from the number that's shown.

@@ -240,3 +240,33 @@ proof fn adding_keeps_stakes(
   prove after[at].is_on(curve, start, places)
   digits.is_what_prints(after[at].shown, listed[i].exact.value(), places)
 }
+
+// A listed station is worked out from its own true value, unless it prints the same as an end or a
+// round station.
+pub proof fn listed_has_own_station(
+  stations: [Station],
+  curve: Clothoid,
+  start: Fraction,
+  step: Step,
+  listed: List<Number>,
+  i: Int,
+  places: Int,
+) {
+  require places >= 0, 0 <= i < listed.size, are_apart(listed, places)
+  require span(stations, curve, start, places)
+  require are_spaced(stations, curve, start, :round(step, listed), places)
+
+  spec wanted = listed[i].exact.value()
+  claim (any station in stations { station.is_at(wanted, start, places) })
+    or printed(wanted, places) == stations[0].units()
+    or printed(wanted, places) == stations[stations.size - 1].units()
+    or any n: Count {
+      printed(wanted, places) == printed(nth(step, n.times), places)
+    }
+
+  spec at = stations.find_where(station => station.shown.is_rounding_of(wanted)) else 0
+  prove show(stations, listed[i])
+  prove stations[at].is_on(curve, start, places)
+  digits.is_what_prints(stations[at].shown, wanted, places)
+  prove if 0 < at < stations.size - 1 { stations[at].is_wanted(start, step, listed, places) }
+}
