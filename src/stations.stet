@@ -362,10 +362,8 @@ fn add_listed(edit stations: List<Station>, station: Station) {
 
   claim any at in 0..old stations.size { is_added(old stations, station, at, stations) }
 
-  spec before = stations
   at = stations.partition_point(other => other.shown.is_below(station.shown))
   if station.shown.is_below(stations[at].shown) { stations.insert(at, station) }
-  prove is_added(before, station, at, stations)
 }
 
 // The multiples that are wanted are those that print between the two ends. So the ends' digits
@@ -411,8 +409,9 @@ fn at_round_stations(
   proof multiples_are_staked(stations, curve, start, step, listed, from, places)
 
   for i, number in listed {
-    invariant span(stations, curve, start, places)
+    // The ends and the round stations stay, and each listed station so far is shown.
     invariant (stations[0], stations[stations.size - 1]) == both_ends
+    invariant span(stations, curve, start, places)
     invariant are_staked(stations, curve, start, step, listed, places)
     invariant every done in 0..i { show(stations, listed[done]) }
 

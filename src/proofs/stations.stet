@@ -177,19 +177,6 @@ proof fn multiples_are_staked(
     middle_is_on_curve(stations[i], nth(step, n.times), first, last, curve, start, places)
   }
 
-  prove every i in 1..stations.size - 1 { stations[i].is_wanted(start, step, listed, places) } by {
-    spec n = Count { times: lowest.times + i - 1 }
-    prove stations[i].is_at(nth(step, n.times), start, places)
-  }
-
-  prove every n: Count {
-    if prints_between(first, n, last, step, places) {
-      any station in stations { station.is_at(nth(step, n.times), start, places) }
-    }
-  } by {
-    prove stations[n.times - lowest.times + 1].is_at(nth(step, n.times), start, places)
-  }
-
   none_is_skipped(stations, curve, start, step, lowest, places)
   none_is_repeated(stations, start, step, lowest, places)
 }
@@ -226,15 +213,13 @@ proof fn adding_keeps_stakes(
   spec (first, last) = (before[0], before[before.size - 1])
   prove is_added(before, station, at, after)
   if before[at].units() != station.units() {
+    // It prints between its neighbors, and so between the two ends.
     if before.size > 2 {
       are_in_order(before, 0, at - 1)
       are_in_order(before, at, before.size - 1)
     }
 
     middle_is_on_curve(station, listed[i].exact.value(), first, last, curve, start, places)
-    prove every j, kept in before {
-      after[if j < at { j } else { j + 1 }] == kept
-    }
   }
 
   prove after[at].is_on(curve, start, places)
