@@ -46,6 +46,22 @@ expect_exit 1 --start 0 0 0 --end 100 30 40 $limits --interval 0.02132 --offsets
 expect_text err 100000
 test ! -s out
 
+# The longest table with the most listed stations, and one that they make too long.
+at=$(seq -s , -f %g.0005 0 99)
+expect_exit 0 --start 0 0 0 --end 100 30 40 $limits --interval 0.021758 --at "$at" --offsets "$offsets"
+test "$(wc -l < out)" -eq 100003
+test "$(grep -c '^ *[0-9]*\.000500 ' out)" -eq 2000
+expect_exit 1 --start 0 0 0 --end 100 30 40 $limits --interval 0.021757 --at "$at" --offsets "$offsets"
+expect_text err 100000
+test ! -s out
+
+# The most listed stations, with the most digits, at the finest tolerance.
+sevens=$(printf '%0400d' 0 | tr 0 7)
+expect_exit 0 --start 0 0 0 --end 100 30 40 --max-curvature 1 --tolerance 1e-400 --interval 200 \
+  --at "$(seq -s , 0 99 | sed "s/[0-9][0-9]*/&.$sevens/g")" --offsets "$offsets"
+test "$(wc -l < out)" -eq 2043
+expect_text out " 99.$sevens "
+
 # This round station is some 1e-1598 of the length short of an S-curve's inflection.
 expect_exit 0 --start 0 0 0 --end 1e399 1e-400 0 --max-curvature 1 --tolerance 1e-400 \
   --interval 5e398 --offsets 1e-400,-1e399
