@@ -61,6 +61,31 @@ prints
   and the tolerance are the centerline's alone, so **an inner edge may be sharper than the limit.**
 - Each row is worked out from its true station and offset, and not from the printed ones.
 
+### Odd stations
+To stake a culvert at 1263.42 and a sign at 1311.75 as well,
+
+    ./clothoid --start 0 0 0 --end 100 30 40 --max-curvature 0.02 --tolerance 0.001 \
+      --station 1234.5 --interval 50 --at 1311.75,1263.42
+
+prints
+
+    length 106.588171
+
+        station           x          y    heading    curvature
+    1234.500000    0.000000   0.000000   0.000000  3.33345e-03
+    1250.000000   15.491572   0.437764   3.375757  4.26889e-03
+    1263.420000   28.855818   1.635367   6.969520  5.07880e-03
+    1300.000000   64.413206   9.885385  19.927554  7.28645e-03
+    1311.750000   75.268293  14.372795  25.071675  7.99557e-03
+    1341.088171  100.000000  30.000000  40.000000  9.76616e-03
+
+- `--at A,B,...` takes 1 to 100 stations, in any order, with commas and no spaces. It needs
+  `--interval`. They're **stations, and not distances,** so they include `--station`.
+- Each has a row in its place among the round ones, or with `--offsets` a row for each offset.
+- One that would print the same as an end's station, or as a round one, is shown by that station's
+  row. That row doesn't change, so its digits are those of the end or the round station.
+- Two listed stations that would print the same as each other are a mistake.
+
 ## Refusals
 A refusal prints its reason on standard error, prints no table, and exits with 1. A mistake in the
 command line exits with 2, and a table that can't be written with 3. If its reader stops early, as
@@ -75,11 +100,13 @@ prints
 A curve **loops** if its heading swings through more than 180 degrees between any two of its points.
 So a U-turn passes, and a 270-degree cloverleaf doesn't.
 
-After looping, sharpness and missing, there are two refusals for a staking table, in this order:
+After looping, sharpness and missing, there are three refusals for a staking table, in this order:
 1. An offset line **folds** back on itself, because somewhere on the ramp it's on the inside of a turn
    and its offset equals or exceeds the radius. The first such offset is named. On the outside of a
    turn, any offset is fine.
-2. The table would have more than 100000 rows, counting a row for each offset at each station.
+2. A listed station is **outside** the ramp, because it would print below the start's station or
+   above the end's. The first such station is named, with the two ends'.
+3. The table would have more than 100000 rows, counting a row for each offset at each station.
 
 **A tie may be refused as undecided.** On a curved ramp, between its ends and off its centerline, an x
 or y that's exactly halfway between two roundings can't always be settled. Here a y is -29.9999995:
@@ -147,9 +174,12 @@ Proved, in the order that a run goes:
 - **Folding.** If you get a table, none of your offset lines folds anywhere along the curve.
 - **The stations.** They go from the start to the end of that same curve, and each shows the start's
   station plus its distance. With `--points`, there are as many as you asked for, evenly spaced. With
-  an interval, those between the ends are exactly the multiples that print between the ends'
-  stations. Every round station on the curve is shown, and each station prints as more than the one
-  before, unless there are only the two ends.
+  an interval, those between the ends are all of the multiples that print between the ends' stations,
+  and no others but ones that you listed. Every round station on the curve is shown, and each station
+  prints as more than the one before, unless there are only the two ends. No station is before the
+  curve's start or past its end.
+- **Listed stations.** No two that are accepted print the same. If you get a table, each of them is
+  shown in it, by rows at its own true station unless it prints the same as an end or a round one.
 - **The rows.** Each station has a row for each offset, in your order. The length and each number in
   a row are the curve's, at the true station and offset, rounded to the nearest, and only a true tie
   goes away from zero. A curvature is its offset line's, has its six most significant digits, and is
@@ -168,6 +198,8 @@ Proved, in the order that a run goes:
   are above the limit too.
 - **Refusing for a fold.** The offset that's named folds at an end of the curve, and none before it
   in your list folds anywhere.
+- **Refusing a station that's outside.** The refusal has the stations of the curve's two ends, with a
+  table's places. The station that's named prints beyond them, and none before it in your list does.
 
 Checked on every run: that the root is bracketed (an exact arc or line needs no iteration), and that
 each exact value lies in the interval that was worked out for it separately.
@@ -186,5 +218,5 @@ Only tested:
   isn't looked for.
 - Splitting the command line into options, and which name each option has. So it's only tested that
   every value you type counts, and that a repeated option is rejected. So is rejecting too many
-  offsets, or equal ones.
+  offsets or listed stations, or equal offsets.
 - The wording of messages, the order of refusals, and that the columns line up.
