@@ -154,69 +154,71 @@ Doubling also refines the curve until it meets the tolerance, however fine. The 
 on every run, but no input is known that's refused for it.
 
 ## What's proved, and what's tested
-The fit finds intervals for a curve's length and its bend, for one degree in radians, and for the
-cosine and sine of the start's heading. **The proofs about "the curve" are about every clothoid whose
-numbers are fractions in those intervals,** and that has the exact length or curvature, if one was
-found. That the intervals hold the true ramp is only tested. The proofs cover the runs that finish.
+The proofs below share three gaps:
+- **Finding the true curve is only tested.** The fit finds narrow bounds on a curve's numbers, such as
+  its length. What's proved of "the curve" holds for every clothoid whose numbers are fractions within
+  those bounds. That the true ramp is within them is only tested.
+- **Some x and y values are checked on every run, and not proved.** They're the ones that are worked
+  out as exact fractions (see above), such as offset points beside a straight ramp or at an end. Their
+  rounding is proved. But their values, and so their side of the road, are only checked against the
+  proved bounds, and the program stops with no table if one is outside them. The centerline's two ends
+  are fully proved.
+- **That the program finishes without crashing is only tested.**
 
 Proved, in the order that a run goes:
-- **Reading.** A number is read as exactly what it spells. It's rejected only if it's too long, and
-  no other text is taken for a number. The numbers that are parsed go to the right places in the
-  request.
+- **Reading.** A number that isn't too long is read as exactly what it spells, and no other text is
+  taken for a number. Once an option is read, its numbers are used for that option.
 - **The row limit.** No command line makes the program start on a table of more than 100000 rows,
   counting a row for each offset at each station.
-- **The curve.** It's a clothoid with both of your headings, up to whole turns. Its curvature, its
-  heading and the series for its position agree with each other, and the series' cut-off terms are
-  allowed for.
+- **The curve.** It's a clothoid with both of your headings, up to whole turns. Its curvatures,
+  headings and positions all belong to that one curve.
 - **The rules.** If you get a table, no two of the curve's headings are more than 180 degrees apart,
-  its curvature is within your limit all along, and its far end is within your tolerance. That
-  includes lines and arcs, whose exact curvature is proved to meet the law of cosines.
+  its curvature is within your limit all along, and its far end is within your tolerance. These are
+  checked on every run, and the proof is that no curve which breaks one gets past the checks.
 - **Folding.** If you get a table, none of your offset lines folds anywhere along the curve.
-- **The stations.** They go from the start to the end of that same curve, and each shows the start's
-  station plus its distance. With `--points`, there are as many as you asked for, evenly spaced. With
-  an interval, those between the ends are all of the multiples that print between the ends' stations,
-  and no others but ones that you listed. Every round station on the curve is shown, and each station
-  prints as more than the one before, unless there are only the two ends. No station is before the
-  curve's start or past its end.
-- **Listed stations.** No two that are accepted print the same. If you get a table, each of them is
-  shown in it, by rows at its own true station unless it prints the same as an end or a round one.
+- **The stations.** They go from the curve's start to its end, and none is off it. Each shows the
+  start's station plus its distance. With `--points`, there are as many as you asked for, evenly
+  spaced.
+- **Round stations.** With `--interval`, every round station on the curve is shown. The only other
+  stations between the ends are ones that you listed. Each prints as more than the one before, unless
+  there are only the two ends.
+- **Listed stations.** If you get a table, each station that you listed is shown, and no two of them
+  print the same. Each has its own rows, unless it prints the same as an end or a round station. Then
+  the digits are only proved right for that end or round station.
 - **The rows.** Each station has a row for each offset, in your order. The length and each number in
-  a row are the curve's, at the true station and offset, rounded to the nearest, and only a true tie
-  goes away from zero. A curvature is its offset line's, has its six most significant digits, and is
-  zero only if the true one is. Where a coordinate was worked out exactly, the proof says that it's
-  that value which is rounded.
-- **The side.** An offset point is square to the curve's direction, and to the right of it by the
-  offset. That direction is the series for the heading's cosine and sine.
+  a row are the curve's, at the true station and offset. They're rounded to the nearest, and an exact
+  tie goes away from zero. A curvature is its offset line's, has six significant digits, and is zero
+  only if the true one is.
+- **The side.** An offset point is square to the centerline, and to the driver's right by the offset.
 - **The ends.** The centerline's first and last rows, if it has any, are your two ends, rounded, and
-  the last is still within your tolerance.
-- **Printing.** A run that fits a ramp and exits with 0 has printed the length, the headings and a
-  line for each row, and each number there spells exactly what was rounded. A refusal exits with 1,
-  and prints nothing on standard output. A ramp that isn't refused exits with 0, unless its table
-  couldn't be written.
-- **Refusing for sharpness.** A ramp is only refused as too sharp if the curve that was fitted to
-  your ends is above your limit. The refusal has its peak to six digits, and whether those digits
-  are above the limit too.
-- **Refusing for a fold.** The offset that's named folds at an end of the curve, and none before it
-  in your list folds anywhere.
-- **Refusing a station that's outside.** The refusal has the stations of the curve's two ends, with a
-  table's places. The station that's named prints beyond them, and none before it in your list does.
+  the last is still within your tolerance. Its heading may differ from yours by whole turns.
+- **Printing.** A ramp that isn't refused exits with 0, unless its table couldn't be written. It has
+  then printed the length, the column names and a line for each row, with each number just as it was
+  rounded. A refusal exits with 1, and prints nothing on standard output.
+- **Three refusals are deserved.** What each one finds is proved. Putting that into its message is
+  only tested.
+  - *Too sharp:* the fitted curve is above your limit, and its peak curvature is right to six digits.
+  - *Folds:* the offset folds at an end of the curve, and none before it in your list folds anywhere.
+  - *Outside:* the station prints below the start's or above the end's, and none before it in your list
+    does. The two ends' stations are those that a table would print.
 
-Checked on every run: that the root is bracketed (an exact arc or line needs no iteration), and that
-each exact value lies in the interval that was worked out for it separately.
+Also checked on every run: that there's a solution within the bounds that Newton iteration gives. An
+exact arc or line needs no iteration.
 
 Only tested:
-- That the intervals hold the true ramp. That rests on pi, the start's cosine and sine, the equation
-  that Newton iteration solves, the formula for the length, and the power series being that of the
-  cosine and sine. They're compared with values from mpmath, with closed forms for nearly straight
-  ramps, with a plain model that uses Simpson's rule, and with themselves at a higher precision.
-- Telling that two ends make an exact arc or line, the exact coordinates between the ends or off the
-  centerline, and that no exact number is overlooked, but for the ties that may be undecided. One
-  that was overlooked could get a ramp refused, if it was a tie, but couldn't give a wrong digit.
+- The mathematics behind the bounds: pi, the start's cosine and sine, the equation that Newton
+  iteration solves, the formula for the length, and the power series being that of the cosine and
+  sine. They're compared with values from mpmath, with closed forms for nearly straight ramps, with a
+  plain model that uses Simpson's rule, and with themselves at a higher precision.
+- Telling that two ends make an exact arc or line.
+- Noticing that a number is an exact tie. One that's missed gets the ramp refused as undecided, but
+  can't give a wrong digit.
 - That a table is only refused for its size if it has more than 100000 rows, and that this is quick.
 - That a ramp which joins your ends exactly and keeps the rules is always found, and so that a
   refusal for looping or missing is deserved. A gentler curve that only ends within the tolerance
   isn't looked for.
 - Splitting the command line into options, and which name each option has. So it's only tested that
-  every value you type counts, and that a repeated option is rejected. So is rejecting too many
-  offsets or listed stations, or equal offsets.
-- The wording of messages, the order of refusals, and that the columns line up.
+  a good command line is accepted, that every value you type counts, and that a repeated option is
+  rejected.
+- Rejecting too many offsets, too many listed stations or equal offsets.
+- The text of messages, the order of refusals, and that the columns line up.
