@@ -40,3 +40,39 @@ All of it was on the built program.
 3. **Does the time matter with hundreds of digits?** No survey has such numbers. On README.md's first
    ramp, `--tolerance 1e-400 --interval 0.001066` took 7 minutes. From `0 0 0` to `100 30 0` with
    `--interval 0.01`, listing the inflection to 400 places took 80 seconds, against 1 for 15 places.
+
+## 2027-01-06, at 1632ee7 (a second look at the same code)
+**No bug was found.** One misleading message is listed for the owner, and the three questions above
+are still open.
+
+### What was tried
+All of it was on the built program, where the first review hadn't looked.
+- A sweep of 54077 pairs of headings: every 2 degrees about one chord, and every 5 about four others,
+  including ends that point straight back. A separate model scanned for curves that don't loop. It
+  never found two, and it agreed on all 27377 lengths and 26700 refusals for looping.
+- Three sets of requests against a separate model in mpmath, which agreed on every digit and verdict.
+  None was undecided, or took over 2 seconds.
+  - 5760 exact arcs and lines, along all eight compass chords, with offsets and coordinates that make
+    ties. Those values aren't proved.
+  - 1200 with extreme numbers, from about 1e-390 to 1e390, at up to 3570 digits. The first review
+    didn't compare such digits.
+  - 1500 built backward from a known curve, from 1e-12 to 1e-90 to either side of looping, the limit,
+    a fold, a zero curvature, or a tie in the length or a listed station's x and y.
+- Some 70 more command lines, such as `12+34.5`, `1,234.5`, `0x3`, `--`, `=` and options with no value.
+- Output to a terminal, to a slow nonblocking pipe, across a stop and continue, and with other locales
+  and variables, which was the same each time. A file that's cut short, even by one byte, exits with 3.
+- README.md's six examples, which print what it shows. Six tables of 100000 offset rows took 2 to 36
+  seconds, and under 90 MB.
+- The gaps of a limit with no room and of a curve that's rebuilt from its printed numbers. They're as
+  README.md says, and the owner has already decided both in a ticket.
+
+### For the owner to decide
+4. **May a mistake in an end be blamed on an option that was given properly?** `--offsets` and `--at`
+   take commas, so a user may well write an end that way:
+
+       --start 0 0 0 --end 100,30,40 --max-curvature 0.02 --tolerance 0.001
+
+   This says `--max-curvature is needed`, though it's there, and doesn't name `--end`. With
+   `--start 0,0,0` as well, it says `--end is needed`. An end with two numbers gets the helpful
+   `--start and --end take three numbers`. It isn't counted as a bug, since the exit code is rightly
+   2, no table is printed, and nothing gives this message's words.
