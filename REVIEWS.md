@@ -65,6 +65,13 @@ All of it was on the built program, where the first review hadn't looked.
   seconds, and under 90 MB.
 - The gaps of a limit with no room and of a curve that's rebuilt from its printed numbers. They're as
   README.md says, and the owner has already decided both in a ticket.
+- 1500 staking requests against themselves, with no model: mirrored, turned by 90 degrees, moved by
+  1e30, in kilometers, restationed by up to 2^64 intervals, and driven backward with even rows. Every
+  digit and verdict matched. No column was out of line, and no zero had a minus sign.
+- The 1341 of those that got a table, fed back in. Listing a table's own stations in `--at` gave the
+  same table. Fitting between two of a ramp's rows gave the points between them, to within 0.00001.
+- A search for centerline coordinates that are simple fractions of the chord, on compass arcs of every
+  half degree up to a U-turn. Each of the 5832 was moved onto a tie, and was rounded rightly.
 
 ### For the owner to decide
 4. **May a mistake in an end be blamed on an option that was given properly?** `--offsets` and `--at`
