@@ -117,6 +117,43 @@ test "mistakes in the command line" with scenarios {
   })
 }
 
+fn too_short(flag: Str) -> CommandResult {
+  rejected("{flag} takes three numbers, each after a space: X Y HEADING")
+}
+
+test "an end with too few values is named, and not the option after it" with scenarios {
+  limits = "--max-curvature 0.02 --tolerance 0.001"
+  with_tool(() => {
+    expect run_to("100,30,40") == too_short("--end")
+    expect run_command("--end 100 30 40 --max-curvature 0.02 --start 0,0,0 --tolerance 0.001")
+      == too_short("--start")
+    expect run_command("--start 0 0 0 --end 100 30 --tolerance=0.001 --max-curvature 0.02")
+      == too_short("--end")
+    expect run_command("--start 0,0,0 --end 100,30,40 {limits}") == too_short("--start")
+    expect run_command("--start 0 0 0 {limits} --end 100 30 {each("", "-h", "--help", "--")}")
+      == too_short("--end")
+  })
+}
+
+test "an end's negative numbers are values, and a missing option is still needed" with scenarios {
+  expected = """
+    length 105.823649
+
+      distance           x           y     heading     curvature
+      0.000000  -10.000000   -0.500000  -10.000000   3.22708e-03
+     52.911825   42.214146   -8.993139  -12.608349  -4.94784e-03
+    105.823649   90.000000  -30.500000  -40.000000  -1.31228e-02
+
+    """
+  ends = "--start -10 -.5 -1e1 --end 90 -30.5 -40"
+  with_tool(() => {
+    expect run_command("{ends} --max-curvature 0.02 --tolerance 0.001 --points 3")
+      == CommandResult { stdout: expected }
+    expect run_command("{each(ends, "--start 0 0 0 --end 100 -30 -40")} --tolerance 0.001")
+      == rejected("--max-curvature is needed")
+  })
+}
+
 test "too many rows is a mistake, which comes before any refusal" with scenarios {
   too_many = rejected("--points: has to be at most 100000")
   with_tool(() => {
