@@ -595,3 +595,36 @@ test "in any order, every value that's typed counts, or else a repeated option i
     }
   })
 }
+
+// Returns a command line with no mistake in it, which begins with the drawn options.
+fn well_formed(drawn: Uses) -> List<Use> {
+  var typed = List<Use>()
+  for use in drawn + Option.all.filter(option => option.is_needed).map(option => Use { option }) {
+    if not typed.any(earlier => earlier.option == use.option) { typed.push(use) }
+  }
+
+  clash = if typed.any(use => use.option == :interval) { Option.points } else { Option.at }
+  typed.filter(use => use.option != clash)
+}
+
+test "wherever an end with too few values is, it's the option that's named" (drawn: Uses)
+    with scenarios {
+  end = each(Option.start, Option.end)
+  with_tool(() => {
+    for values in ["", " -.5", " 1,2,3", " 1 -2e1", " -1,2 3", "=1,2,3", "=1 2"] {
+      typed = well_formed(drawn)
+        .map(use => if use.option == end { "{end.flag}{values}" } else { use.written() })
+      expect run_command(typed.join(" ")) == too_short(end.flag)
+    }
+  })
+}
+
+test "in any order, the option that's said to be needed is the one that's missing" (drawn: Uses)
+    with scenarios {
+  with_tool(() => {
+    for missing in Option.all.filter(option => option.is_needed) {
+      typed = well_formed(drawn).filter(use => use.option != missing).map(use => use.written())
+      expect run_command(typed.join(" ")) == rejected("{missing.flag} is needed")
+    }
+  })
+}
