@@ -35,9 +35,13 @@
     that would print the same as an end's station, or as a round one, is shown by that station's row.
 13. I'm never given a row for a point before the ramp's start or past its end. A listed station that
     would print below the start's station, or above the end's, is refused.
+14. I'm never told that an option is needed when I gave it properly.
 
 ## Other rules
 - A mistake in the command line comes before any refusal. If there are several, just one is named.
+- An end with fewer than three values before the next option, or the end of the line, is named as
+  taking three numbers. So is one that's joined to a value by `=`. Of two such ends, the first is
+  named. Here an option is `-h` or a word that starts with `--`, so `-.5` is a value.
 - An option that's repeated before `--help` is still a mistake. What comes after it isn't read.
 - A curvature that's exactly the limit is allowed. The limit may be 0, and the tolerance has to be
   above 0.

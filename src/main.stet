@@ -97,13 +97,38 @@ table what_lists_take(has_at: Bool, has_offsets: Bool) -> LogLine {
   true  | true  => "--at and --offsets a list with commas and no spaces, "
 }
 
-// An end with too few numbers swallows the next option, and one with too many leaves a number over.
-// So does a space in a list. Each time cli only sees a stray operand, so this says what went wrong.
+// Any other word with a dash, such as -.5, is meant as a value.
+fn is_option(word: Str) -> Bool { word.starts_with("--") or word == "-h" }
+
+// Returns the first end that isn't followed by three values, each as a word of its own.
+fn short_end(words: [Text]) -> LogLine? {
+  for i, word in words {
+    (name, joined) = word.cut('=')
+    if name != "--start" and name != "--end" { continue }
+
+    values = words[i + 1..].first_items(3).count(next => not is_option(next))
+    if joined is not none or values < 3 { return system.unquoted_line(name) }
+  }
+
+  none
+}
+
+// An end with too few numbers swallows the next option, so cli may blame that one. An end with too
+// many, or a space in a list, only shows as a stray operand. So this says what went wrong.
 fn report_usage(error: cli.Error) -> u8 {
+  if error.reason is :repeated | :unknown_option { return cli.report(error) }
+
+  words: List<Text> = Env.args().map(word => "{word}")
+  if short_end(words) is some(name) {
+    return cli.report(
+      cli.invalid("clothoid", "{name} takes three numbers, each after a space: X Y HEADING")
+    )
+  }
+
   if error.reason is not :no_operands { return cli.report(error) }
 
-  has_at = Env.args().any(word => word == "--at" or word.starts_with("--at="))
-  has_offsets = Env.args().any(word => word.starts_with("--offsets"))
+  has_at = words.any(word => word == "--at" or word.starts_with("--at="))
+  has_offsets = words.any(word => word.starts_with("--offsets"))
   lists = what_lists_take(has_at, has_offsets)
   cli.report(
     cli.invalid("clothoid", "--start and --end take three numbers, {lists}and other options one")

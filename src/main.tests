@@ -109,7 +109,8 @@ test "mistakes in the command line" with scenarios {
     expect run_to("100 30 40", "--points 1") == rejected("--points: has to be at least 2")
     expect run_to("100 30 40", tolerance: "0") == rejected("--tolerance: has to be above 0")
     expect run_to("100 30 40", limit: "-1") == rejected("--max-curvature: can't be negative")
-    expect run_to(each("100 30", "100 30 40 50"))
+    expect run_to("100 30") == too_short("--end")
+    expect run_to("100 30 40 50")
       == rejected("--start and --end take three numbers, and other options one")
     expect run_to("100 30 {each("nan", "1e400")}") == rejected(
       "--end has to be a number such as -12.5 or 1e-6, with at most 400 digits on each side of its point"
