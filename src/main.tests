@@ -528,6 +528,14 @@ test "the help lists the staking options" with scenarios {
   with_tool(() => { expect run_command("--help").stdout.contains(option) })
 }
 
+test "the help says that --points counts stations, as it does, and not rows" with scenarios {
+  with_tool(() => {
+    expect run_to("100 30 40", "--points 3 --offsets -3.6,0,3.6").stdout.lines().size == 3 + 9
+    expect run_command("--help").stdout
+      .contains("the number of evenly spaced stations (11 by default) (2 to 100000)")
+  })
+}
+
 // Each option has two values, which lead to different answers.
 table Option    | flag: Str         | usual: Str  | other: Str   | is_needed: Bool {
   start         | "--start"         | "0 0 0"     | "1 2 3"      | true
