@@ -21,8 +21,8 @@ prints
 - Each end is `X Y HEADING`. Headings are in degrees, **counterclockwise from the x axis**, and not
   compass bearings. Use one unit for all distances.
 - `--max-curvature` is one over the smallest radius that's allowed, in either direction.
-- `--points` is the number of evenly spaced rows, from 2 to 100000, and 11 by default. With offsets,
-  each of those becomes a row for each offset.
+- `--points` is the number of evenly spaced stations, from 2 to 100000, and 11 by default. Each has a
+  row, or with offsets a row for each offset.
 - Options may come in any order. Giving one more than once is a mistake, even with the same value.
 - Curvature has six significant digits, and is positive in a left turn.
 

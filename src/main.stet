@@ -30,7 +30,7 @@ data Options {
   end: (Number, Number, Number),  // where the ramp ends, and its heading there
   max_curvature: Curvature,  // one over the smallest radius that's allowed
   tolerance: Tolerance,  // how far the curve may end from the endpoint
-  points: PointCount?,  // how many rows the table has (11 by default)
+  points: PointCount?,  // the number of evenly spaced stations (11 by default)
   station: Number?,  // the station at the ramp's start (0 by default)
   interval: Step?,  // put rows at the ends and at each station that's a multiple of D
   at: Listed?,  // with --interval, put rows at these stations too
