@@ -1,13 +1,5 @@
 # Notes
 
-## Open questions
-- **Whose row is it when a station in `--at` prints the same as a round one, but isn't exactly it?**
-  Say `--interval 20 --at 20.0000004`. The ticket gives each listed station a row, but a second row
-  at 20.000000 would show a round station twice, against rule 10. For now there's just the round
-  station's row, as there's just the end's for one that prints as an end. Its digits are right for
-  20, so the last of them may differ from those at 20.0000004. A tolerance that's fine enough to
-  print the two apart gets a row for each.
-
 ## Rules that must always hold
 1. Every digit that I'm shown is right, even on a nearly straight ramp or beside an inflection. A
    curvature's six digits are six significant digits. That goes for a staking table too, whose rows
@@ -32,7 +24,8 @@
     the same as an end's station is shown by that end's row.
 11. Each offset point is on the side that I asked for: the driver's right if it's positive.
 12. If I get a table, every station that I listed is in it, with every digit of its rows right. One
-    that would print the same as an end's station, or as a round one, is shown by that station's row.
+    that would print the same as an end's station, or as a round one, is shown by that station's row,
+    whose digits are right for the end or the round station.
 13. I'm never given a row for a point before the ramp's start or past its end. A listed station that
     would print below the start's station, or above the end's, is refused.
 14. I'm never told that an option is needed when I gave it properly.

@@ -84,6 +84,10 @@ prints
 - Each has a row in its place among the round ones, or with `--offsets` a row for each offset.
 - One that would print the same as an end's station, or as a round one, is shown by that station's
   row. That row doesn't change, so its digits are those of the end or the round station.
+- **Beside an inflection, such a listed station's own curvature may differ from that row's in every
+  digit, and in sign.** From `0 0 0` to `100 0.01 0`, `--interval 50 --at 50.0000004` shows the
+  3.60000e-14 of station 50, though the listed station has -1.20000e-14. A tolerance that's fine
+  enough to print the two apart, here 1e-7, gets a row for each.
 - Two listed stations that would print the same as each other are a mistake.
 
 ## Refusals

@@ -455,6 +455,28 @@ test "listing a round station doesn't show it twice, or change its row" with sce
   })
 }
 
+test "beside an inflection that row is still the round station's, until the two print apart"
+    with scenarios {
+  expected = """
+    length 100.000001
+
+       station           x         y   heading     curvature
+      0.000000    0.000000  0.000000  0.000000   6.00000e-06
+     50.000000   50.000000  0.005000  0.008594   3.60000e-14
+    100.000000   99.999999  0.010000  0.000000  -6.00000e-06
+    100.000001  100.000000  0.010000  0.000000  -6.00000e-06
+
+    """
+  options = "--interval 50 --at 50.0000004"
+  with_tool(() => {
+    expect run_to("100 0.01 0", options) == CommandResult { stdout: expected }
+
+    apart = run_to("100 0.01 0", options, tolerance: "1e-7").stdout
+    expect apart.lines()[4..6].map(line => line.words().list()).map(row => "{row[0]} {row[4]}")
+      == ["50.0000000 3.60000e-14", "50.0000004 -1.20000e-14"]
+  })
+}
+
 fn outside(station: Str, start: Str = "1234.500000", end: Str = "1341.088171") -> CommandResult {
   refused("station {station} is outside the ramp, which runs from {start} to {end}")
 }
