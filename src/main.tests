@@ -103,6 +103,16 @@ test "the tolerance isn't used to keep the limit, so the limit needs a little ro
   })
 }
 
+test "a tie that can't be settled is refused with what to try" with scenarios {
+  ends = "--start 0 0.0000005 -60 --end 60 0.0000005 60"
+  with_tool(() => {
+    expect run_command("{ends} --max-curvature 1 --tolerance 0.001 --points 2001 --offsets 20")
+      == refused(
+        "the curve couldn't be worked out precisely enough to be sure of it. A --tolerance that's fine enough to print another decimal place may get the table"
+      )
+  })
+}
+
 test "mistakes in the command line" with scenarios {
   with_tool(() => {
     expect run_command("") == rejected("--start is needed")
@@ -474,6 +484,28 @@ test "beside an inflection that row is still the round station's, until the two 
     apart = run_to("100 0.01 0", options, tolerance: "1e-7").stdout
     expect apart.lines()[4..6].map(line => line.words().list()).map(row => "{row[0]} {row[4]}")
       == ["50.0000000 3.60000e-14", "50.0000004 -1.20000e-14"]
+  })
+}
+
+test "a listed station that's the inflection to 400 places has all of its digits" with scenarios {
+  expected = """
+    length 105.293348
+
+       station           x          y    heading     curvature
+      0.000000    0.000000   0.000000   0.000000   1.65948e-02
+     50.000000   47.601445  13.881154  24.965302   8.34261e-04
+     52.646674   50.000000  15.000000  25.028557  1.70300e-404
+    100.000000   94.712954  29.775435   4.779962  -1.49263e-02
+    105.293348  100.000000  30.000000   0.000000  -1.65948e-02
+
+    """
+  at = "52.646674178037100822815438705689655300326023879895783198999504270289087373873149"
+    + "412746432247402598077988751435155731546077778839656956415845940847888830172121540"
+    + "195313078693511130013487602079433423843896994948282873532270652061438106446301026"
+    + "285952480323519044736389911462654799303158883455389024305066328969188319250599098"
+    + "2680397646846571626833944607040416602281477619596120355008314240348014088958015"
+  with_tool(() => {
+    expect run_to("100 30 0", "--interval 50 --at {at}") == CommandResult { stdout: expected }
   })
 }
 
