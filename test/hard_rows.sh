@@ -33,3 +33,58 @@ expect_exit 1 --start 0 0.0000005 -60 --end 60 0.0000005 60 --max-curvature 1 --
   --points 10001 --offsets 20
 grep -qF 'precisely enough' err
 test ! -s out
+
+# The same, and sets `ms` to the processor time that it took.
+timed() {
+  TIMEFORMAT=%3U
+  { time expect_exit "$@"; } 2> seconds
+  ms=$((10#$(tr -cd 0-9 < seconds)))
+}
+
+# Takes an exit code, a request with an @ in it, what the @ is in a hard request and in an easy one,
+# and the options for a short table and a long one. What's hard should add as much time to the long
+# table as to the short one. The bound is twice that, for a noisy machine.
+expect_same_extra() {
+  exit_code=$1 hard=${2//@/$3} easy=${2//@/$4} short=$5 long=$6
+  timed 0 $easy $long
+  bound=$((2 * ms + 100))
+  timed "$exit_code" $hard $short
+  bound=$((bound + 2 * ms))
+  timed "$exit_code" $hard $long
+  if [ "$ms" -gt "$bound" ]; then
+    echo "$hard $long: expected at most $bound ms, but it took $ms"
+    exit 1
+  fi
+}
+
+# The sine of 45 degrees is 0.707106781 and then these digits.
+sine=\
+18654752440084436210484903928483593768847403658833986899536623923105351942519376\
+71638207863675069231154561485124624180279253686063220607485499679157066113329637\
+52796377899975250576391030285735054779985802985137267298431007364258709320444599\
+30477616461524215435716072541988130181399762570399484362669827316590441482031030\
+7629176197527372875143879980864917787610168765928505677187301
+
+limits="--max-curvature 1 --tolerance 0.001"
+even=("--points 5" "--points 4001")
+round=("--interval 50" "--interval 0.03")
+
+# Between the ends, a curvature is nearly zero, a station is nearly a tie, or a y is exactly one.
+expect_same_extra 0 "$s_curve --at 52.646674@$inflection" 1 2 "${round[@]}"
+expect_same_extra 0 "$s_curve --station -52.646674@$inflection" 6 7 "${even[@]}"
+expect_same_extra 1 "--start 0 @ -60 --end 60 @ 60 $limits --offsets 20" 5e-7 4e-7 "${even[@]}"
+
+# The last station is nearly a tie, on an S-curve of half the size.
+request="--start 0 0 0 --end 50 15 0 $limits --station -52.646674@$inflection"
+expect_same_extra 0 "$request" 6 7 "${even[@]}"
+expect_same_extra 0 "$request" 6 7 "${round[@]}"
+
+# An offset point is nearly a tie in the first row or the last, or the curvature is nearly the limit.
+for request in \
+  "--start 0 0 45 --end 100 30 10 $limits --offsets 7.0710678@${sine}e-7" \
+  "--start 0 0 10 --end 100 30 45 $limits --offsets 7.0710678@${sine}e-7" \
+  "--start 0 0 -45 --end 200 0 45 --tolerance 0.001 --max-curvature 0.0070710678@${sine}9"
+do
+  expect_same_extra 0 "$request" 1 2 "${even[@]}"
+  expect_same_extra 0 "$request" 1 2 "${round[@]}"
+done
