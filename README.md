@@ -120,7 +120,7 @@ or y that's exactly halfway between two roundings can't always be settled. Here 
 
 prints
 
-    clothoid: refused: the curve couldn't be worked out precisely enough to be sure of it
+    clothoid: refused: the curve couldn't be worked out precisely enough to be sure of it. A --tolerance that's fine enough to print another decimal place may get the table
 
 That's slow to find out in a long table, and took 16 seconds with 1001 stations. A tolerance that's
 fine enough to add a place, here 1e-7, gets the table.

@@ -48,7 +48,8 @@ pub fn Refusal.reason(self) -> Text {
       "station {station} is outside the ramp, which runs from {start.fixed()} to {end.fixed()}"
     :too_many_rows => "the table would have more than 100000 rows"
     :diverged => "Newton iteration didn't converge"
-    :undecided => "the curve couldn't be worked out precisely enough to be sure of it"
+    :undecided => "the curve couldn't be worked out precisely enough to be sure of it. "
+      + "A --tolerance that's fine enough to print another decimal place may get the table"
   }
 }
 

@@ -71,6 +71,7 @@ expect_text out ' 3.60000e-2796'
 tie="--start 0 0.0000005 -60 --end 60 0.0000005 60 --max-curvature 1 --points 5 --offsets 20"
 expect_exit 1 $tie --tolerance 0.001
 expect_text err 'precisely enough'
+expect_text err --tolerance
 test ! -s out
 expect_exit 0 $tie --tolerance 1e-7
 expect_text out ' -29.9999995 '
