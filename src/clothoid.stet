@@ -174,6 +174,17 @@ pub fn fit(ramp_ends: Ends, bits: Bits) -> Clothoid {
   }
 }
 
+// Returns true if this only narrows the bounds of a rougher fit to the same ends.
+pub fn Clothoid.is_within(self, rough: Clothoid) -> Bool {
+  @facts == rough.facts
+    and @bend.is_within(rough.bend)
+    and @length.is_within(rough.length)
+    and @degree.is_within(rough.degree)
+    and @start_direction.x.is_within(rough.start_direction.x)
+    and @start_direction.y.is_within(rough.start_direction.y)
+    and @tangent.size() >= rough.tangent.size()
+}
+
 fn Clothoid.around(self, x: Fraction) -> Interval { interval.around(x, @degree.bits) }
 
 fn Clothoid.share_at(self, spot: Spot) -> Interval {

@@ -87,6 +87,12 @@ test "a rough fit holds the precise one" (start: i8, end: i8, rise: i8, few: u8)
   expect encloses(rough.curvature(spot), precise.curvature(spot))
 }
 
+test "a fit is only within a rougher one to the same ends" {
+  (rough, precise) = (curve("0 0 0", "100 30 40", bits: 128), curve("0 0 0", "100 30 40"))
+  expect precise.is_within(rough) and not rough.is_within(precise)
+  expect not curve("1 0 0", "101 30 40").is_within(rough)
+}
+
 test "a bracket has to have the root in it" {
   family = Family(ends_at("0 0 0", "100 30 40"), 128)
   expect family.bracket(number("19.64"), number("0.01")).is_above(whole(19))

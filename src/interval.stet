@@ -103,6 +103,10 @@ pub fn Interval.is_above(self, limit: Fraction) -> Bool {
   false
 }
 
+pub fn Interval.is_within(self, outer: Interval) -> Bool {
+  not outer.low().is_above(@low()) and not @high().is_above(outer.high())
+}
+
 // Returns true if the number is at most one step from zero. A series is cut off at such terms.
 pub fn Interval.is_negligible(self) -> Bool {
   claim every x: Rational {

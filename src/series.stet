@@ -151,7 +151,7 @@ spec fn Series.shrinks_at(self, n: Int) -> Bool {
 // The first terms of a series, as many as it takes for the rest to be negligible.
 pub type Tangent { terms: List<Point>, bits: Bits }
 
-pub spec fn Tangent.size(self) -> Int { @terms.size }
+pub fn Tangent.size(self) -> Int { @terms.size }
 
 // A Tangent holds a series of any count from its own size up, and so it holds their limit.
 pub spec fn Tangent.holds(self, series: Series) -> Bool {

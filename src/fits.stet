@@ -1,0 +1,59 @@
+// One ramp's curve at several precisions, so that each part of a table only pays for the bits that
+// it needs. Each fit is within those before it, so all that any of them shows is true of the
+// finest.
+import ./clothoid { Clothoid, Diverged }
+import ./ends { Ends }
+import ./interval { Bits, Imprecise }
+import ./refusal { Refusal }
+
+// An ordinary ramp needs only the first of these. The last is some 4,900 digits. Of the inputs that
+// `fraction.max_digits` allows, the hardest that's known has a curvature near 1e-1605.
+const precisions: List<Bits> = [128, 256, 512, 1024, 2048, 4096, 8192, 16_384]
+
+pub type Fits {
+  pub readonly curves: List<Clothoid>,  // The roughest is first.
+  latest: Size = 0,                     // This is the index of the curve that gave the last answer,
+  streak: Size = 0,                     // and this is how many it has given in a row.
+} where latest < curves.size
+
+// The ends mustn't coincide.
+pub fn Fits.new(ramp_ends: Ends) -> Fits { Fits { curves: [next_fit(ramp_ends, [])] } }
+
+pub fn Fits.finest(self) -> read Clothoid { @curves[@curves.size - 1] }
+
+fn next_fit(ramp_ends: Ends, rougher: [Clothoid]) -> Clothoid {
+  for bits in precisions {
+    if rougher.any(rough => rough.length.bits >= bits) { continue }
+
+    curve = clothoid.fit(ramp_ends, bits) catch e {
+      if e is Diverged(_) { fail Refusal.diverged }
+      continue
+    }
+
+    if rougher.all(rough => curve.is_within(rough)) { return curve }
+  }
+
+  fail Refusal.undecided
+}
+
+pub fn Fits.refine(edit self) { @curves.push(next_fit(@finest().facts.ends, @curves)) }
+
+// Returns the answer from the first curve that's precise enough, and fits finer ones if it has to.
+//
+// A hard row mustn't slow down the next, so the search begins with the roughest curve. But that's
+// wasted if every row is hard, so it's only done after 1, 2, 4, 8... answers from the same curve.
+pub fn Fits.settle<T: Owned>(edit self, work: pure fn(Clothoid) -> T fails Imprecise) -> T {
+  var at = if @streak.is_power_of_two() { 0 } else { @latest }
+  loop {
+    if at == @curves.size { @refine() }
+
+    answer = work(@curves[at]) catch Imprecise(_) {
+      at += 1
+      continue
+    }
+
+    @streak = if at == @latest { @streak + 1 } else { 1 }
+    @latest = at
+    return answer
+  }
+}
