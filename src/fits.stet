@@ -42,7 +42,10 @@ pub fn Fits.refine(edit self) { @curves.push(next_fit(@finest().facts.ends, @cur
 //
 // A hard row mustn't slow down the next, so the search begins with the roughest curve. But that's
 // wasted if every row is hard, so it's only done after 1, 2, 4, 8... answers from the same curve.
-pub fn Fits.settle<T: Owned>(edit self, work: pure fn(Clothoid) -> T fails Imprecise) -> T {
+pub fn Fits.settle<T: Owned>(
+  edit self,
+  work: pure fn(Clothoid) -> T fails Imprecise | Refusal,
+) -> T {
   var at = if @streak.is_power_of_two() { 0 } else { @latest }
   loop {
     if at == @curves.size { @refine() }

@@ -2,13 +2,13 @@
 // verdict and each digit.
 part proofs/ramp
 
-import ./clothoid { Clothoid, Diverged }
+import ./clothoid { Clothoid }
 import ./digits { Rounded }
 import ./ends { Ends, Pose }
 import ./estimate
 import ./exact { Facts }
+import ./fits { Fits }
 import ./fraction { Fraction }
-import ./interval { Bits, Imprecise }
 import ./numeral { Number }
 import ./offset_line { own_curvature }
 import ./proofs/algebra { keep_order, magnitude, product_is_within, sum_is_within }
@@ -17,10 +17,6 @@ import ./refusal { Limits, Refusal }
 import ./shape { Shape }
 import ./spot { Spot }
 import ./stations { Spacing, Station }
-
-// An ordinary ramp needs only the first of these. The last is some 4,900 digits. Of the inputs that
-// `fraction.max_digits` allows, the hardest that's known has a curvature near 1e-1605.
-const precisions: List<Bits> = [128, 256, 512, 1024, 2048, 4096, 8192, 16_384]
 
 const usual_places = 6
 
@@ -220,19 +216,19 @@ fn rows_at(curve: Clothoid, station: Station, offsets: [Fraction], places: Size)
   rows
 }
 
-fn tabulate(curve: Clothoid, chosen: [Station], offsets: [Fraction], places: Size) -> List<Row> {
+fn tabulate(edit curves: Fits, chosen: [Station], offsets: [Fraction], places: Size) -> List<Row> {
   proved require offsets.size > 0, every station in chosen { station.shown.exponent == -places }
 
-  claim if succeeds { is_table(result, curve, chosen, offsets, places) }
+  claim if succeeds { is_table(result, curves.finest(), chosen, offsets, places) }
 
   var rows = List<Row>()
   for i, station in chosen {
     invariant rows.size == i * offsets.size
     invariant every done, row in rows {
-      row.is_for(curve, chosen[done / offsets.size], offsets[done % offsets.size], places)
+      row.is_for(curves.finest(), chosen[done / offsets.size], offsets[done % offsets.size], places)
     }
 
-    rows.append(rows_at(curve, station, offsets, places))
+    rows.append(curves.settle(curve => rows_at(curve, station, offsets, places)))
   }
 
   rows
@@ -287,35 +283,6 @@ spec fn fitted_outside(request: Request, named: Text, start: Rounded, end: Round
     )
 }
 
-fn design_with(request: Request, bits: Bits) -> Ramp {
-  claim if succeeds { result.answers(request) }
-  claim if fails Refusal.too_sharp(named, shows_excess) {
-    fitted_too_sharp(request, named, shows_excess)
-  }
-
-  claim if fails Refusal.folds(named) { fitted_folds(request, named) }
-  claim if fails Refusal.outside(named, start, end) { fitted_outside(request, named, start, end) }
-
-  curve = clothoid.fit(request.ends, bits) catch Diverged(_) { fail Refusal.diverged }
-  refusal.check_curve(curve, request.ends, request.limits)
-  refusal.check_offsets(curve, request.offsets)
-
-  offsets = request.row_offsets()
-  places = places_for(request.limits.tolerance)
-  chosen = stations.choose(curve, request.start_station(), request.spacing, offsets.size, places)
-  accepted = Ramp {
-    length: digits.to_places(curve.distance(:share(fraction.whole(1))), places),
-    rows: tabulate(curve, chosen, offsets, places),
-    shows_stations: request.shows_stations(),
-    shows_offsets: not request.offsets.is_empty(),
-    curve: proof_only(curve),
-    stations: proof_only(chosen),
-  }
-
-  proof table_joins_ends(accepted, request.start_station(), offsets, request.limits.tolerance)
-  accepted
-}
-
 pub fn design(request: Request) -> Ramp {
   claim if succeeds { result.answers(request) }
   claim if fails Refusal.too_sharp(named, shows_excess) {
@@ -331,9 +298,26 @@ pub fn design(request: Request) -> Ramp {
   }
 
   refusal.check_ends(request.ends)
-  for bits in precisions {
-    return design_with(request, bits) catch Imprecise(_) { continue }
+  var curves = Fits(request.ends)
+  curves.settle(curve => refusal.check_curve(curve, request.ends, request.limits))
+  curves.settle(curve => refusal.check_offsets(curve, request.offsets))
+
+  (start, offsets) = (request.start_station(), request.row_offsets())
+  places = places_for(request.limits.tolerance)
+  chosen =
+    curves.settle(curve => stations.choose(curve, start, request.spacing, offsets.size, places))
+  length =
+    curves.settle(curve => digits.to_places(curve.distance(:share(fraction.whole(1))), places))
+  rows = tabulate(edit curves, chosen, offsets, places)
+  accepted = Ramp {
+    length,
+    rows,
+    shows_stations: request.shows_stations(),
+    shows_offsets: not request.offsets.is_empty(),
+    curve: proof_only(curves.finest()),
+    stations: proof_only(chosen),
   }
 
-  fail Refusal.undecided
+  proof table_joins_ends(accepted, start, offsets, request.limits.tolerance)
+  accepted
 }
