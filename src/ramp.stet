@@ -304,8 +304,7 @@ pub fn design(request: Request) -> Ramp {
 
   (start, offsets) = (request.start_station(), request.row_offsets())
   places = places_for(request.limits.tolerance)
-  chosen =
-    curves.settle(curve => stations.choose(curve, start, request.spacing, offsets.size, places))
+  chosen = stations.choose(edit curves, start, request.spacing, offsets.size, places)
   length =
     curves.settle(curve => digits.to_places(curve.distance(:share(fraction.whole(1))), places))
   rows = tabulate(edit curves, chosen, offsets, places)

@@ -4,6 +4,7 @@ part proofs/stations
 import big { Integer }
 import ./clothoid { Clothoid }
 import ./digits { Rounded, printed }
+import ./fits { Fits }
 import ./fraction { Fraction, ratio, whole }
 import ./numeral { Number }
 import ./proofs/algebra { add_nothing, equal_sums, multiply_inequality }
@@ -196,32 +197,34 @@ pub spec fn are_spaced(
   }
 }
 
-fn at_share(curve: Clothoid, start: Fraction, t: Fraction, places: Size) -> Station {
+fn at_share(edit curves: Fits, start: Fraction, t: Fraction, places: Size) -> Station {
   claim if succeeds { result.spot == :share(t) }
-  claim if succeeds and t.value().is_share() { result.is_on(curve, start, places) }
+  claim if succeeds and t.value().is_share() { result.is_on(curves.finest(), start, places) }
 
   spot = Spot.share(t)
-  Station { spot, shown: digits.to_places(curve.distance(spot).after(start), places) }
+  shown = curves.settle(curve => digits.to_places(curve.distance(spot).after(start), places))
+  Station { spot, shown }
 }
 
 fn evenly_spaced(
-  curve: Clothoid,
+  edit curves: Fits,
   start: Fraction,
   points: PointCount,
   places: Size,
 ) -> List<Station> {
   claim if succeeds {
-    span(result, curve, start, places) and are_even(result, points)
+    span(result, curves.finest(), start, places) and are_even(result, points)
   }
 
   var stations = List<Station>()
   for i in 0..points {
     invariant stations.size == i
     invariant every done, station in stations {
-      station.spot == :share(ratio(done, points - 1)) and station.is_on(curve, start, places)
+      station.spot == :share(ratio(done, points - 1))
+        and station.is_on(curves.finest(), start, places)
     }
 
-    stations.push(at_share(curve, start, ratio(i, points - 1), places))
+    stations.push(at_share(edit curves, start, ratio(i, points - 1), places))
   }
 
   stations
@@ -369,7 +372,7 @@ fn add_listed(edit stations: List<Station>, station: Station) {
 // The multiples that are wanted are those that print between the two ends. So the ends' digits
 // settle them, and they're counted before any is worked out.
 fn at_round_stations(
-  curve: Clothoid,
+  edit curves: Fits,
   start: Fraction,
   step: Step,
   listed: [Number],
@@ -380,17 +383,20 @@ fn at_round_stations(
 
   claim if succeeds {
     result.size <= max_count
-      and span(result, curve, start, places)
-      and are_spaced(result, curve, start, :round(step, listed), places)
+      and span(result, curves.finest(), start, places)
+      and are_spaced(result, curves.finest(), start, :round(step, listed), places)
   }
 
-  claim if fails Refusal(refused) { refused is :outside(_, _, _) | :too_many_rows }
+  claim if fails Refusal(refused) {
+    refused is :outside(_, _, _) | :too_many_rows | :diverged | :undecided
+  }
+
   claim if fails Refusal.outside(named, at_start, at_end) {
-    is_first_outside(curve, start, :round(step, listed), places, named, at_start, at_end)
+    is_first_outside(curves.finest(), start, :round(step, listed), places, named, at_start, at_end)
   }
 
-  first = at_share(curve, start, whole(0), places)
-  last = at_share(curve, start, whole(1), places)
+  first = at_share(edit curves, start, whole(0), places)
+  last = at_share(edit curves, start, whole(1), places)
   check_inside(listed, first.shown, last.shown, places)
 
   lowest = first_past(first.shown, step)
@@ -406,19 +412,29 @@ fn at_round_stations(
     stations[i].is_at(nth(step, from.times + i - 1), start, places)
   }
 
-  proof multiples_are_staked(stations, curve, start, step, listed, from, places)
+  proof multiples_are_staked(stations, curves.finest(), start, step, listed, from, places)
 
   for i, number in listed {
     // The ends and the round stations stay, and each listed station so far is shown.
     invariant (stations[0], stations[stations.size - 1]) == both_ends
-    invariant span(stations, curve, start, places)
-    invariant are_staked(stations, curve, start, step, listed, places)
+    invariant span(stations, curves.finest(), start, places)
+    invariant are_staked(stations, curves.finest(), start, step, listed, places)
     invariant every done in 0..i { show(stations, listed[done]) }
 
     spec before = stations
     station = at_station(start, number.exact, places)
     add_listed(edit stations, station)
-    proof adding_keeps_stakes(before, station, stations, curve, start, step, listed, i, places)
+    proof adding_keeps_stakes(
+      before,
+      station,
+      stations,
+      curves.finest(),
+      start,
+      step,
+      listed,
+      i,
+      places,
+    )
   }
 
   if stations.size > max_count { fail Refusal.too_many_rows }
@@ -427,7 +443,7 @@ fn at_round_stations(
 }
 
 pub fn choose(
-  curve: Clothoid,
+  edit curves: Fits,
   start: Fraction,
   spacing: Spacing,
   rows_each: Size,
@@ -436,19 +452,22 @@ pub fn choose(
   require rows_each > 0, places >= 6
 
   claim if succeeds {
-    span(result, curve, start, places) and result.size * rows_each <= 100_000
+    span(result, curves.finest(), start, places) and result.size * rows_each <= 100_000
   }
 
-  claim if succeeds { are_spaced(result, curve, start, spacing, places) }
-  claim if fails Refusal(refused) { refused is :outside(_, _, _) | :too_many_rows }
+  claim if succeeds { are_spaced(result, curves.finest(), start, spacing, places) }
+  claim if fails Refusal(refused) {
+    refused is :outside(_, _, _) | :too_many_rows | :diverged | :undecided
+  }
+
   claim if fails Refusal.outside(named, first, last) {
-    is_first_outside(curve, start, spacing, places, named, first, last)
+    is_first_outside(curves.finest(), start, spacing, places, named, first, last)
   }
 
   max_count = max_rows / rows_each
   match spacing {
     :even(points) if points > max_count => fail Refusal.too_many_rows
-    :even(points) => evenly_spaced(curve, start, points, places)
-    :round(step, listed) => at_round_stations(curve, start, step, listed, max_count, places)
+    :even(points) => evenly_spaced(edit curves, start, points, places)
+    :round(step, listed) => at_round_stations(edit curves, start, step, listed, max_count, places)
   }
 }

@@ -1,15 +1,22 @@
 import ./helpers { ends_at, number, numbers }
 
-fn curve_to(end: Str) -> Clothoid { clothoid.fit(ends_at("0 0 0", end), 256) }
+fn choose_to(
+  end: Str,
+  start: Fraction,
+  spacing: Spacing,
+  rows_each: Size,
+  places: Size,
+) -> List<Station> {
+  var curves = Fits(ends_at("0 0 0", end))
+  choose(edit curves, start, spacing, rows_each, places)
+}
 
 fn listed(stations: [Station]) -> Text { stations.map(station => station.shown.fixed()).join(" ") }
 
-fn even(end: Str, start: Str) -> Text {
-  listed(choose(curve_to(end), number(start), :even(3), 1, 6))
-}
+fn even(end: Str, start: Str) -> Text { listed(choose_to(end, number(start), :even(3), 1, 6)) }
 
 fn round(end: Str, start: Str, step: Str, places: Size = 6) -> List<Station> {
-  choose(curve_to(end), number(start), :round(number(step), []), 1, places)
+  choose_to(end, number(start), :round(number(step), []), 1, places)
 }
 
 test "a station is rounded once, after its distance is added" {
@@ -20,6 +27,13 @@ test "a station is rounded once, after its distance is added" {
 test "a station that's a tie goes away from zero" {
   expect even("100 30 40", "-0.0000005") == "-0.000001 53.294085 106.588171"
   expect even("100 0 0", "-50.0000005") == "-50.000001 -0.000001 50.000000"
+}
+
+// The middle is at the distance 52.646674178037100822815438705689655300326023879895783198999504.
+test "a station that's too close to a tie for the first fit goes to the nearer side" {
+  (last_digit, middle) = each((5, "0.000001"), (6, "0.000000"))
+  start = "-52.646673678037100822815438705689655300326023879895783198999{last_digit}"
+  expect even("100 30 0", start) == "-52.646674 {middle} 52.646675"
 }
 
 test "round stations lie between the two ends, which always stay" {
@@ -64,7 +78,7 @@ test "listed stations agree with trying each printed station" (
   at = picks.map(pick => Int(start) - 15 + Int(pick) % (end - start + 31))
   outside = at.first_where(one => not (in_places(start) <= in_places(one) <= in_places(end)))
   spacing = Spacing.round(number("{step}e-7"), at.flat_map(one => numbers("{one}e-7")))
-  found = choose(curve_to("{end - start}e-7 0 0"), number("{start}e-7"), spacing, 1, 6) catch e {
+  found = choose_to("{end - start}e-7 0 0", number("{start}e-7"), spacing, 1, 6) catch e {
     expect outside is some(first) and e is Refusal(:outside(named, _, _)) and named == "{first}e-7"
     return
   }
@@ -91,16 +105,16 @@ test "there may be 100000 round stations, and no more" {
 }
 
 test "the limit counts a row for each offset at each station" {
-  (line, zero) = (curve_to("4999 0 0"), whole(0))
-  expect choose(line, zero, each(Spacing.even(5000), Spacing.round(whole(1), [])), 20, 6).size
+  (line, zero) = ("4999 0 0", whole(0))
+  expect choose_to(line, zero, each(Spacing.even(5000), Spacing.round(whole(1), [])), 20, 6).size
     == 5000
-  expect choose(line, zero, :even(5001), 20, 6) fails Refusal.too_many_rows
-  expect choose(line, ratio(1, 2), :round(whole(1), []), 20, 6) fails Refusal.too_many_rows
-  expect choose(line, zero, :even(33_334), 3, 6) fails Refusal.too_many_rows
+  expect choose_to(line, zero, :even(5001), 20, 6) fails Refusal.too_many_rows
+  expect choose_to(line, ratio(1, 2), :round(whole(1), []), 20, 6) fails Refusal.too_many_rows
+  expect choose_to(line, zero, :even(33_334), 3, 6) fails Refusal.too_many_rows
 }
 
 fn with_listed(end: Str, start: Str, step: Str, at: Str, places: Size = 6) -> List<Station> {
-  choose(curve_to(end), number(start), :round(number(step), numbers(at)), 1, places)
+  choose_to(end, number(start), :round(number(step), numbers(at)), 1, places)
 }
 
 // The end's station is 1341.0881714.
@@ -142,7 +156,14 @@ test "with another place, it has a row of its own" {
 }
 
 test "the limit only counts a listed station that has rows of its own" {
-  (line, zero) = (curve_to("4998 0 0"), whole(0))
-  expect choose(line, zero, :round(whole(1), numbers("0,7,7.5,8.0000001,4998")), 20, 6).size == 5000
-  expect choose(line, zero, :round(whole(1), numbers("7.5,8.5")), 20, 6) fails Refusal.too_many_rows
+  (line, zero) = ("4998 0 0", whole(0))
+  expect choose_to(line, zero, :round(whole(1), numbers("0,7,7.5,8.0000001,4998")), 20, 6).size
+    == 5000
+  expect choose_to(
+    line,
+    zero,
+    :round(whole(1), numbers("7.5,8.5")),
+    20,
+    6,
+  ) fails Refusal.too_many_rows
 }
