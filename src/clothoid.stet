@@ -174,8 +174,19 @@ pub fn fit(ramp_ends: Ends, bits: Bits) -> Clothoid {
   }
 }
 
+// Says that whatever holds of every shape that a rougher fit may be, holds of this one's too.
+pub spec fn Clothoid.narrows(self, rough: Clothoid) -> Bool {
+  opaque
+
+  @facts == rough.facts and every shape: Shape {
+    if @may_be(shape) { rough.may_be(shape) }
+  }
+}
+
 // Returns true if this only narrows the bounds of a rougher fit to the same ends.
 pub fn Clothoid.is_within(self, rough: Clothoid) -> Bool {
+  claim if result { @narrows(rough) }
+
   @facts == rough.facts
     and @bend.is_within(rough.bend)
     and @length.is_within(rough.length)

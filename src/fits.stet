@@ -15,13 +15,37 @@ pub type Fits {
   latest: Size = 0,                     // This is the index of the curve that gave the last answer,
   streak: Size = 0,                     // and this is how many it has given in a row.
 } where latest < curves.size
+  claim every i in 0..@curves.size {
+    every j in 0..i + 1 { @curves[i].narrows(@curves[j]) }
+  }
 
 // The ends mustn't coincide.
-pub fn Fits.new(ramp_ends: Ends) -> Fits { Fits { curves: [next_fit(ramp_ends, [])] } }
+pub fn Fits.new(ramp_ends: Ends) -> Fits {
+  claim if succeeds { result.finest().facts.ends == ramp_ends }
+
+  claim if fails Refusal(refused) { refused is :diverged | :undecided }
+
+  Fits { curves: [next_fit(ramp_ends, [])] }
+}
+
+// Says that curves have only been added since `before`.
+pub spec fn Fits.extends(self, before: Fits) -> Bool {
+  @curves.size >= before.curves.size and every i, curve in before.curves { @curves[i] == curve }
+}
+
+// The curve that gave the last answer.
+pub spec fn Fits.used(self) -> Clothoid { @curves[@latest] }
 
 pub fn Fits.finest(self) -> read Clothoid { @curves[@curves.size - 1] }
 
 fn next_fit(ramp_ends: Ends, rougher: [Clothoid]) -> Clothoid {
+  claim if succeeds { result.facts.ends == ramp_ends }
+  claim if succeeds {
+    every rough in rougher { result.narrows(rough) }
+  }
+
+  claim if fails Refusal(refused) { refused is :diverged | :undecided }
+
   for bits in precisions {
     if rougher.any(rough => rough.length.bits >= bits) { continue }
 
@@ -36,7 +60,14 @@ fn next_fit(ramp_ends: Ends, rougher: [Clothoid]) -> Clothoid {
   fail Refusal.undecided
 }
 
-pub fn Fits.refine(edit self) { @curves.push(next_fit(@finest().facts.ends, @curves)) }
+fn Fits.refine(edit self) {
+  claim if succeeds { @curves == old @curves + [@finest()] }
+
+  claim if fails { @curves == old @curves }
+  claim if fails Refusal(refused) { refused is :diverged | :undecided }
+
+  @curves.push(next_fit(@finest().facts.ends, @curves))
+}
 
 // Returns the answer from the first curve that's precise enough, and fits finer ones if it has to.
 //
@@ -46,8 +77,20 @@ pub fn Fits.settle<T: Owned>(
   edit self,
   work: pure fn(Clothoid) -> T fails Imprecise | Refusal,
 ) -> T {
+  claim @extends(old self) and @finest().narrows((old self).finest())
+  claim if succeeds { @finest().narrows(@used()) }
+  claim if succeeds { work(@used()) returns answer and identical(answer, result) }
+  claim if fails Refusal(refused) {
+    refused is :diverged | :undecided or any curve in @curves {
+      @finest().narrows(curve) and work(curve) fails Refusal(refused)
+    }
+  }
+
   var at = if @streak.is_power_of_two() { 0 } else { @latest }
   loop {
+    invariant @extends(old self)
+    invariant at <= @curves.size and @finest().narrows((old self).finest())
+
     if at == @curves.size { @refine() }
 
     answer = work(@curves[at]) catch Imprecise(_) {

@@ -104,6 +104,13 @@ pub fn Interval.is_above(self, limit: Fraction) -> Bool {
 }
 
 pub fn Interval.is_within(self, outer: Interval) -> Bool {
+  claim every x: Rational {
+    if result and @holds(x) { outer.holds(x) }
+  } by {
+    keep_order(outer.low().value(), @low().value(), x)
+    keep_order(x, @high().value(), outer.high().value())
+  }
+
   not outer.low().is_above(@low()) and not @high().is_above(outer.high())
 }
 

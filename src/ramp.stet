@@ -142,9 +142,9 @@ pub spec fn is_table(
   }
 }
 
-pub spec fn Ramp.has_length_of_curve(self) -> Bool {
+pub spec fn is_length_of(length: Rounded, curve: Clothoid) -> Bool {
   every shape: Shape {
-    if @curve.may_be(shape) { @length.is_rounding_of(shape.distance(rational.of(1))) }
+    if curve.may_be(shape) { length.is_rounding_of(shape.distance(rational.of(1))) }
   }
 }
 
@@ -220,15 +220,41 @@ fn tabulate(edit curves: Fits, chosen: [Station], offsets: [Fraction], places: S
   proved require offsets.size > 0, every station in chosen { station.shown.exponent == -places }
 
   claim if succeeds { is_table(result, curves.finest(), chosen, offsets, places) }
+  claim curves.finest().narrows((old curves).finest())
+  claim if fails Refusal(refused) { refused is :diverged | :undecided }
+
+  // A row may come from a rougher fit than the given one, or a finer, but one is within the other.
+  spec given = (old curves).finest()
+  claim before rows_at(curve, _, _, _) { curve.narrows(given) or given.narrows(curve) }
 
   var rows = List<Row>()
   for i, station in chosen {
-    invariant rows.size == i * offsets.size
+    invariant curves.extends(old curves)
+    invariant rows.size == i * offsets.size and curves.finest().narrows((old curves).finest())
     invariant every done, row in rows {
       row.is_for(curves.finest(), chosen[done / offsets.size], offsets[done % offsets.size], places)
     }
 
-    rows.append(curves.settle(curve => rows_at(curve, station, offsets, places)))
+    spec rough = curves.finest()
+    added = curves.settle(curve => rows_at(curve, station, offsets, places))
+    prove every done, row in rows {
+      row.is_for(curves.finest(), chosen[done / offsets.size], offsets[done % offsets.size], places)
+    } by {
+      stays_for(
+        row,
+        rough,
+        curves.finest(),
+        chosen[done / offsets.size],
+        offsets[done % offsets.size],
+        places,
+      )
+    }
+
+    prove every j, row in added { row.is_for(curves.finest(), station, offsets[j], places) } by {
+      stays_for(row, curves.used(), curves.finest(), station, offsets[j], places)
+    }
+
+    rows.append(added)
   }
 
   rows
@@ -243,7 +269,7 @@ pub spec fn Ramp.answers(self, request: Request) -> Bool {
     and refusal.keeps_rules(@curve, request.ends.end, request.limits)
     and (every offset in request.offsets { refusal.never_folds(@curve, offset.exact) })
     and are_places_for(places, request.limits.tolerance)
-    and @has_length_of_curve()
+    and is_length_of(@length, @curve)
     and stations.span(@stations, @curve, request.start_station(), places)
     and stations.are_spaced(@stations, @curve, request.start_station(), request.spacing, places)
     and is_table(@rows, @curve, @stations, request.row_offsets(), places)
@@ -252,35 +278,95 @@ pub spec fn Ramp.answers(self, request: Request) -> Bool {
     and @shows_offsets == (request.offsets.size > 0)
 }
 
-// Says that the latest curve was fitted to the designer's ends, and is above the designer's limit.
+// Says that the finest curve was fitted to the designer's ends, and is above the designer's limit.
 spec fn fitted_too_sharp(request: Request, named: Rounded, shows_excess: Bool) -> Bool {
-  last clothoid.fit returned curve
-    and curve.facts.ends == request.ends
-    and refusal.is_too_sharp(curve, request.limits.max_curvature, named, shows_excess)
+  any judge(curves, _) failed _ {
+    curves.finest().facts.ends == request.ends
+      and refusal.is_too_sharp(curves.finest(), request.limits.max_curvature, named, shows_excess)
+  }
 }
 
 // Says the same of the first offset that folds.
 spec fn fitted_folds(request: Request, named: Text) -> Bool {
-  last clothoid.fit returned curve
-    and curve.facts.ends == request.ends
-    and refusal.is_first_to_fold(curve, request.offsets, named)
+  any judge(curves, _) failed _ {
+    curves.finest().facts.ends == request.ends
+      and refusal.is_first_to_fold(curves.finest(), request.offsets, named)
+  }
 }
 
 // Says the same of the first listed station that's outside it.
 spec fn fitted_outside(request: Request, named: Text, start: Rounded, end: Rounded) -> Bool {
   places = -start.exponent
-  last clothoid.fit returned curve
-    and curve.facts.ends == request.ends
-    and are_places_for(places, request.limits.tolerance)
-    and stations.is_first_outside(
-      curve,
-      request.start_station(),
-      request.spacing,
-      places,
-      named,
-      start,
-      end,
-    )
+  any stations.choose(curves, _, _, _, _) failed _ {
+    curves.finest().facts.ends == request.ends
+      and are_places_for(places, request.limits.tolerance)
+      and stations.is_first_outside(
+        curves.finest(),
+        request.start_station(),
+        request.spacing,
+        places,
+        named,
+        start,
+        end,
+      )
+  }
+}
+
+// Refuses a curve that breaks a rule, or an offset line that folds.
+fn judge(edit curves: Fits, request: Request) {
+  claim if succeeds {
+    refusal.check_curve(_, request.ends, request.limits) returned _
+  }
+
+  claim if succeeds {
+    refusal.keeps_rules(curves.finest(), request.ends.end, request.limits)
+  }
+
+  claim if succeeds {
+    every offset in request.offsets { refusal.never_folds(curves.finest(), offset.exact) }
+  }
+
+  claim if fails Refusal.too_sharp(named, shows_excess) {
+    refusal.is_too_sharp(curves.finest(), request.limits.max_curvature, named, shows_excess)
+  }
+
+  claim if fails Refusal.folds(named) {
+    refusal.is_first_to_fold(curves.finest(), request.offsets, named)
+  } by {
+    // The refusal may have come from any of the fits.
+    prove every rough in curves.curves {
+      every named: Text {
+        if refusal.is_first_to_fold(rough, request.offsets, named) {
+          refusal.is_first_to_fold(curves.finest(), request.offsets, named)
+        }
+      }
+    } by {
+      refusal.stays_first_to_fold(rough, curves.finest(), request.offsets)
+    }
+  }
+
+  claim never fails Refusal.outside(_, _, _)
+  claim curves.finest().narrows((old curves).finest())
+
+  curves.settle(curve => refusal.check_curve(curve, request.ends, request.limits))
+  spec checked = curves.used()
+  prove refusal.keeps_rules(checked, request.ends.end, request.limits)
+  curves.settle(curve => refusal.check_offsets(curve, request.offsets))
+  prove every offset in request.offsets { refusal.never_folds(curves.used(), offset.exact) }
+  prove curves.finest().narrows(checked)
+  proof refusal.stays_fit(checked, curves.finest(), request.ends.end, request.limits)
+  proof refusal.stay_unfolded(curves.used(), curves.finest(), request.offsets)
+}
+
+fn length_of(edit curves: Fits, places: Size) -> Rounded {
+  claim if succeeds {
+    result.exponent == -places and is_length_of(result, curves.finest())
+  }
+
+  claim curves.finest().narrows((old curves).finest())
+  claim if fails Refusal(refused) { refused is :diverged | :undecided }
+
+  curves.settle(curve => digits.to_places(curve.distance(:share(fraction.whole(1))), places))
 }
 
 pub fn design(request: Request) -> Ramp {
@@ -293,21 +379,32 @@ pub fn design(request: Request) -> Ramp {
   claim if fails Refusal.outside(named, start, end) { fitted_outside(request, named, start, end) }
 
   // Each row comes from a curve that has passed the checks, against the designer's ends and limits.
-  claim before rows_at(curve, _, _, _) {
-    refusal.check_curve(curve, request.ends, request.limits) returned _
+  claim never uses rows_at except [tabulate]
+  claim before tabulate(checked, _, _, _) {
+    refusal.check_curve(_, request.ends, request.limits) returned _
+      and refusal.keeps_rules(checked.finest(), request.ends.end, request.limits)
   }
 
   refusal.check_ends(request.ends)
   var curves = Fits(request.ends)
-  curves.settle(curve => refusal.check_curve(curve, request.ends, request.limits))
-  curves.settle(curve => refusal.check_offsets(curve, request.offsets))
+  judge(edit curves, request)
+  spec judged = curves.finest()
 
   (start, offsets) = (request.start_station(), request.row_offsets())
   places = places_for(request.limits.tolerance)
   chosen = stations.choose(edit curves, start, request.spacing, offsets.size, places)
-  length =
-    curves.settle(curve => digits.to_places(curve.distance(:share(fraction.whole(1))), places))
+  spec staked = curves.finest()
+  length = length_of(edit curves, places)
+  spec measured = curves.finest()
+  proof refusal.stays_fit(judged, measured, request.ends.end, request.limits)
   rows = tabulate(edit curves, chosen, offsets, places)
+  prove curves.finest().narrows(measured)
+    and curves.finest().narrows(staked)
+    and curves.finest().narrows(judged)
+  proof stations.stay_spaced(chosen, staked, curves.finest(), start, request.spacing, places)
+  prove is_length_of(length, curves.finest())
+  prove refusal.keeps_rules(curves.finest(), request.ends.end, request.limits)
+  prove every offset in request.offsets { refusal.never_folds(curves.finest(), offset.exact) }
   accepted = Ramp {
     length,
     rows,

@@ -200,10 +200,15 @@ pub spec fn are_spaced(
 fn at_share(edit curves: Fits, start: Fraction, t: Fraction, places: Size) -> Station {
   claim if succeeds { result.spot == :share(t) }
   claim if succeeds and t.value().is_share() { result.is_on(curves.finest(), start, places) }
+  claim curves.finest().narrows((old curves).finest())
+  claim if fails Refusal(refused) { refused is :diverged | :undecided }
 
   spot = Spot.share(t)
   shown = curves.settle(curve => digits.to_places(curve.distance(spot).after(start), places))
-  Station { spot, shown }
+  station = Station { spot, shown }
+  prove if t.value().is_share() { station.is_on(curves.used(), start, places) }
+  proof stays_on(station, curves.used(), curves.finest(), start, places)
+  station
 }
 
 fn evenly_spaced(
@@ -216,15 +221,21 @@ fn evenly_spaced(
     span(result, curves.finest(), start, places) and are_even(result, points)
   }
 
+  claim curves.finest().narrows((old curves).finest())
+  claim if fails Refusal(refused) { refused is :diverged | :undecided }
+
   var stations = List<Station>()
   for i in 0..points {
-    invariant stations.size == i
+    invariant stations.size == i and curves.finest().narrows((old curves).finest())
     invariant every done, station in stations {
       station.spot == :share(ratio(done, points - 1))
         and station.is_on(curves.finest(), start, places)
     }
 
-    stations.push(at_share(edit curves, start, ratio(i, points - 1), places))
+    spec rough = curves.finest()
+    station = at_share(edit curves, start, ratio(i, points - 1), places)
+    proof all_stay_on(stations, rough, curves.finest(), start, places)
+    stations.push(station)
   }
 
   stations
@@ -395,8 +406,13 @@ fn at_round_stations(
     is_first_outside(curves.finest(), start, :round(step, listed), places, named, at_start, at_end)
   }
 
+  claim curves.finest().narrows((old curves).finest())
+
   first = at_share(edit curves, start, whole(0), places)
+  spec rough = curves.finest()
   last = at_share(edit curves, start, whole(1), places)
+  spec curve = curves.finest()
+  proof stays_on(first, rough, curve, start, places)
   check_inside(listed, first.shown, last.shown, places)
 
   lowest = first_past(first.shown, step)
@@ -412,29 +428,19 @@ fn at_round_stations(
     stations[i].is_at(nth(step, from.times + i - 1), start, places)
   }
 
-  proof multiples_are_staked(stations, curves.finest(), start, step, listed, from, places)
+  proof multiples_are_staked(stations, curve, start, step, listed, from, places)
 
   for i, number in listed {
     // The ends and the round stations stay, and each listed station so far is shown.
     invariant (stations[0], stations[stations.size - 1]) == both_ends
-    invariant span(stations, curves.finest(), start, places)
-    invariant are_staked(stations, curves.finest(), start, step, listed, places)
+    invariant span(stations, curve, start, places)
+    invariant are_staked(stations, curve, start, step, listed, places)
     invariant every done in 0..i { show(stations, listed[done]) }
 
     spec before = stations
     station = at_station(start, number.exact, places)
     add_listed(edit stations, station)
-    proof adding_keeps_stakes(
-      before,
-      station,
-      stations,
-      curves.finest(),
-      start,
-      step,
-      listed,
-      i,
-      places,
-    )
+    proof adding_keeps_stakes(before, station, stations, curve, start, step, listed, i, places)
   }
 
   if stations.size > max_count { fail Refusal.too_many_rows }
@@ -463,6 +469,8 @@ pub fn choose(
   claim if fails Refusal.outside(named, first, last) {
     is_first_outside(curves.finest(), start, spacing, places, named, first, last)
   }
+
+  claim curves.finest().narrows((old curves).finest())
 
   max_count = max_rows / rows_each
   match spacing {
