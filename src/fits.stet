@@ -22,15 +22,9 @@ pub type Fits {
 // The ends mustn't coincide.
 pub fn Fits.new(ramp_ends: Ends) -> Fits {
   claim if succeeds { result.finest().facts.ends == ramp_ends }
-
   claim if fails Refusal(refused) { refused is :diverged | :undecided }
 
   Fits { curves: [next_fit(ramp_ends, [])] }
-}
-
-// Says that curves have only been added since `before`.
-pub spec fn Fits.extends(self, before: Fits) -> Bool {
-  @curves.size >= before.curves.size and every i, curve in before.curves { @curves[i] == curve }
 }
 
 // The curve that gave the last answer.
@@ -62,7 +56,6 @@ fn next_fit(ramp_ends: Ends, rougher: [Clothoid]) -> Clothoid {
 
 fn Fits.refine(edit self) {
   claim if succeeds { @curves == old @curves + [@finest()] }
-
   claim if fails { @curves == old @curves }
   claim if fails Refusal(refused) { refused is :diverged | :undecided }
 
@@ -77,7 +70,7 @@ pub fn Fits.settle<T: Owned>(
   edit self,
   work: pure fn(Clothoid) -> T fails Imprecise | Refusal,
 ) -> T {
-  claim @extends(old self) and @finest().narrows((old self).finest())
+  claim @finest().narrows((old self).finest())
   claim if succeeds { @finest().narrows(@used()) }
   claim if succeeds { work(@used()) returns answer and identical(answer, result) }
   claim if fails Refusal(refused) {
@@ -88,7 +81,6 @@ pub fn Fits.settle<T: Owned>(
 
   var at = if @streak.is_power_of_two() { 0 } else { @latest }
   loop {
-    invariant @extends(old self)
     invariant at <= @curves.size and @finest().narrows((old self).finest())
 
     if at == @curves.size { @refine() }

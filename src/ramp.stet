@@ -229,8 +229,9 @@ fn tabulate(edit curves: Fits, chosen: [Station], offsets: [Fraction], places: S
 
   var rows = List<Row>()
   for i, station in chosen {
-    invariant curves.extends(old curves)
     invariant rows.size == i * offsets.size and curves.finest().narrows((old curves).finest())
+
+    // The rows so far are right for the finest fit, whichever fits they came from.
     invariant every done, row in rows {
       row.is_for(curves.finest(), chosen[done / offsets.size], offsets[done % offsets.size], places)
     }
@@ -378,6 +379,9 @@ pub fn design(request: Request) -> Ramp {
   claim if fails Refusal.folds(named) { fitted_folds(request, named) }
   claim if fails Refusal.outside(named, start, end) { fitted_outside(request, named, start, end) }
 
+  // No table that's too long is begun.
+  claim before tabulate(_, chosen, offsets, _) { chosen.size * offsets.size <= 100_000 }
+
   // Each row comes from a curve that has passed the checks, against the designer's ends and limits.
   claim never uses rows_at except [tabulate]
   claim before tabulate(checked, _, _, _) {
@@ -398,13 +402,17 @@ pub fn design(request: Request) -> Ramp {
   spec measured = curves.finest()
   proof refusal.stays_fit(judged, measured, request.ends.end, request.limits)
   rows = tabulate(edit curves, chosen, offsets, places)
-  prove curves.finest().narrows(measured)
-    and curves.finest().narrows(staked)
-    and curves.finest().narrows(judged)
-  proof stations.stay_spaced(chosen, staked, curves.finest(), start, request.spacing, places)
-  prove is_length_of(length, curves.finest())
-  prove refusal.keeps_rules(curves.finest(), request.ends.end, request.limits)
-  prove every offset in request.offsets { refusal.never_folds(curves.finest(), offset.exact) }
+
+  // All that was settled along the way is true of the finest fit.
+  proof {
+    spec finest = curves.finest()
+    prove finest.narrows(measured) and finest.narrows(staked) and finest.narrows(judged)
+    stations.stay_spaced(chosen, staked, finest, start, request.spacing, places)
+    prove is_length_of(length, finest)
+    prove refusal.keeps_rules(finest, request.ends.end, request.limits)
+    prove every offset in request.offsets { refusal.never_folds(finest, offset.exact) }
+  }
+
   accepted = Ramp {
     length,
     rows,

@@ -205,10 +205,7 @@ fn at_share(edit curves: Fits, start: Fraction, t: Fraction, places: Size) -> St
 
   spot = Spot.share(t)
   shown = curves.settle(curve => digits.to_places(curve.distance(spot).after(start), places))
-  station = Station { spot, shown }
-  prove if t.value().is_share() { station.is_on(curves.used(), start, places) }
-  proof stays_on(station, curves.used(), curves.finest(), start, places)
-  station
+  Station { spot, shown }
 }
 
 fn evenly_spaced(
@@ -409,10 +406,8 @@ fn at_round_stations(
   claim curves.finest().narrows((old curves).finest())
 
   first = at_share(edit curves, start, whole(0), places)
-  spec rough = curves.finest()
   last = at_share(edit curves, start, whole(1), places)
   spec curve = curves.finest()
-  proof stays_on(first, rough, curve, start, places)
   check_inside(listed, first.shown, last.shown, places)
 
   lowest = first_past(first.shown, step)

@@ -76,5 +76,4 @@ proof fn stays_for(
   claim row.is_for(fine, station, offset, places)
 
   prove row.is_at(rough, station.spot, offset)
-  prove row.is_at(fine, station.spot, offset)
 }

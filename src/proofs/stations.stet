@@ -256,13 +256,7 @@ pub proof fn listed_has_own_station(
   prove if 0 < at < stations.size - 1 { stations[at].is_wanted(start, step, listed, places) }
 }
 
-// A station that was settled by a rough fit is on a finer one too.
-proof fn stays_on(station: Station, rough: Clothoid, fine: Clothoid, start: Fraction, places: Int) {
-  require fine.narrows(rough)
-
-  claim if station.is_on(rough, start, places) { station.is_on(fine, start, places) }
-}
-
+// Stations that were settled by a rough fit are on a finer one too.
 proof fn all_stay_on(
   stations: [Station],
   rough: Clothoid,
@@ -272,9 +266,7 @@ proof fn all_stay_on(
 ) {
   require fine.narrows(rough), every station in stations { station.is_on(rough, start, places) }
 
-  claim every station in stations { station.is_on(fine, start, places) } by {
-    stays_on(station, rough, fine, start, places)
-  }
+  claim every station in stations { station.is_on(fine, start, places) }
 }
 
 pub proof fn stay_spaced(
@@ -293,8 +285,6 @@ pub proof fn stay_spaced(
   all_stay_on(stations, rough, fine, start, places)
   if spacing is :round(step, listed) {
     prove are_staked(stations, rough, start, step, listed, places)
-    prove skip_none(stations, rough, start, step)
     prove skip_none(stations, fine, start, step)
-    prove are_staked(stations, fine, start, step, listed, places)
   }
 }
