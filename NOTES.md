@@ -29,6 +29,8 @@
 13. I'm never given a row for a point before the ramp's start or past its end. A listed station that
     would print below the start's station, or above the end's, is refused.
 14. I'm never told that an option is needed when I gave it properly.
+15. One row that's hard to settle costs about as much extra time in a long table as in a short one,
+    wherever it is in the table.
 
 ## Other rules
 - A mistake in the command line comes before any refusal. If there are several, just one is named.

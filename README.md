@@ -122,8 +122,7 @@ prints
 
     clothoid: refused: the curve couldn't be worked out precisely enough to be sure of it. A --tolerance that's fine enough to print another decimal place may get the table
 
-That's slow to find out in a long table, and took 16 seconds with 1001 stations. A tolerance that's
-fine enough to add a place, here 1e-7, gets the table.
+A tolerance that's fine enough to add a place, here 1e-7, gets the table.
 
 **Leave a little room in the limit.** Only the curve that meets your endpoint exactly is judged, and
 the tolerance isn't used to find a gentler one. So a ramp that's drawn at exactly the smallest radius
@@ -148,11 +147,13 @@ Your numbers are read exactly, so large survey coordinates lose nothing. The cos
 heading are integrated by their power series, with a bound on the part that's cut off. Newton
 iteration starts from the small-angle solution, and its root is then bracketed by a change of sign.
 Each result is an interval around the true value. If one is too wide to settle a digit or a refusal,
-the work is done again with twice the bits. No interval can settle a number that's exactly halfway
-between two roundings, so the numbers that could be are worked out as exact fractions: those at the
-two ends, on straight lines, at the middle of an S-curve and at a few points of circular arcs. The
-same goes for offset points at the two ends and beside straight lines, and for an offset line's
-curvature on an arc.
+the curve is fitted again with twice the bits. Only that check, or that station and its rows, is then
+done again, so one hard row doesn't slow down the rest of the table.
+
+No interval can settle a number that's exactly halfway between two roundings, so the numbers that
+could be are worked out as exact fractions: those at the two ends, on straight lines, at the middle of
+an S-curve and at a few points of circular arcs. The same goes for offset points at the two ends and
+beside straight lines, and for an offset line's curvature on an arc.
 
 Doubling also refines the curve until it meets the tolerance, however fine. The miss is still measured
 on every run, but no input is known that's refused for it.
@@ -161,7 +162,7 @@ on every run, but no input is known that's refused for it.
 The proofs below share three gaps:
 - **Finding the true curve is only tested.** The fit finds narrow bounds on a curve's numbers, such as
   its length. What's proved of "the curve" holds for every clothoid whose numbers are fractions within
-  those bounds. That the true ramp is within them is only tested.
+  the finest fit's bounds. That the true ramp is within them is only tested.
 - **Some x and y values are checked on every run, and not proved.** They're the ones that are worked
   out as exact fractions (see above), such as offset points beside a straight ramp or at an end. Their
   rounding is proved. But their values, and so their side of the road, are only checked against the
@@ -207,7 +208,8 @@ Proved, in the order that a run goes:
     does. The two ends' stations are those that a table would print.
 
 Also checked on every run: that there's a solution within the bounds that Newton iteration gives. An
-exact arc or line needs no iteration.
+exact arc or line needs no iteration. So is that each finer fit's bounds are within the rougher ones',
+and from that it's proved that rows from different fits belong to the one curve.
 
 Only tested:
 - The mathematics behind the bounds: pi, the start's cosine and sine, the equation that Newton
@@ -218,11 +220,12 @@ Only tested:
 - Noticing that a number is an exact tie. One that's missed gets the ramp refused as undecided, but
   can't give a wrong digit.
 - That a table is only refused for its size if it has more than 100000 rows, and that this is quick.
+- That a hard row adds about as much time to a long table as to a short one.
 - That a ramp which joins your ends exactly and keeps the rules is always found, and so that a
   refusal for looping or missing is deserved. A gentler curve that only ends within the tolerance
   isn't looked for.
 - Splitting the command line into options, and which name each option has. So it's only tested that
-  a good command line is accepted, that every value you type counts, and that a repeated option is
-  rejected.
+  a good command line is accepted, that every value you type counts, that a repeated option is
+  rejected, and that an option is only said to be needed if it's missing.
 - Rejecting too many offsets, too many listed stations or equal offsets.
 - The text of messages, the order of refusals, and that the columns line up.
