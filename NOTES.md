@@ -1,9 +1,9 @@
 # Notes
 
 ## Rules that must always hold
-1. Every digit that I'm shown is right, even on a nearly straight ramp or beside an inflection. A
-   curvature's six digits are six significant digits. That goes for a staking table too, whose rows
-   are worked out from their true stations and offsets, and not the printed ones.
+1. Every digit that I'm shown is right, in every row of every table, even on a nearly straight ramp or
+   beside an inflection. A curvature's six digits are six significant digits. A row is worked out from
+   its true station and offset, and not the printed ones.
 2. I'm never given a ramp that loops, which is one whose heading swings through more than 180 degrees.
 3. I'm never given a ramp that's sharper than my limit anywhere, even between the table's rows. The
    limit is on the centerline, so an inner edge may be sharper.
@@ -11,8 +11,7 @@
    miss is that of the fitted curve, and not of one that's rebuilt from the printed numbers.
 5. If a clothoid that keeps those rules joins my two ends exactly, I get it. That's the only curve
    that's judged, so the tolerance isn't used to keep the curvature limit. Only the staking table
-   that I ask for can still get it refused: by rule 7, 9 or 13, or for a tie that can't be
-   settled.
+   that I ask for can still get it refused: by rule 7, 9 or 12, or for a tie that can't be settled.
 6. A refusal tells me why, and prints no table.
 7. No command line makes the program start on a table of more than 100000 rows, counting a row for
    each offset at each station.
@@ -20,16 +19,14 @@
    of another.
 9. I'm never given an offset line that folds back on itself anywhere along the ramp. One does if it's
    on the inside of a turn, and its offset equals or exceeds the radius.
-10. With an interval, no round station on the ramp is skipped or shown twice. One that would print
-    the same as an end's station is shown by that end's row.
+10. With an interval, my table shows every round station on the ramp and every station that I listed,
+    and none of them twice. Of those that would print the same, an end has the row before a round
+    station, and a round station before a listed one. The digits are right for the one that has it.
 11. Each offset point is on the side that I asked for: the driver's right if it's positive.
-12. If I get a table, every station that I listed is in it, with every digit of its rows right. One
-    that would print the same as an end's station, or as a round one, is shown by that station's row,
-    whose digits are right for the end or the round station.
-13. I'm never given a row for a point before the ramp's start or past its end. A listed station that
+12. I'm never given a row for a point before the ramp's start or past its end. A listed station that
     would print below the start's station, or above the end's, is refused.
-14. I'm never told that an option is needed when I gave it properly.
-15. One row that's hard to settle costs about as much extra time in a long table as in a short one,
+13. I'm never told that an option is needed when I gave it properly.
+14. One row that's hard to settle costs about as much extra time in a long table as in a short one,
     wherever it is in the table.
 
 ## Other rules
@@ -38,29 +35,20 @@
   taking three numbers. So is one that's joined to a value by `=`. Of two such ends, the first is
   named. Here an option is `-h` or a word that starts with `--`, so `-.5` is a value.
 - An option that's repeated before `--help` is still a mistake. What comes after it isn't read.
+- A number may have 400 digits on each side of its point, when it's written out in full, counting
+  any zeros that were typed.
+- Offsets are compared by their exact values. So `0,-0` is a mistake, and two that only print the
+  same aren't.
 - A curvature that's exactly the limit is allowed. The limit may be 0, and the tolerance has to be
   above 0.
 - The limit is compared with the true curvature, and not with its six digits. So a refusal says when
   its curvature rounds to the limit or below, and a table's curvature may round to just above it.
 - Ends at the same place are refused, whatever their headings.
-- A curve that breaks several rules is refused for the first of looping, sharpness, missing, folding,
-  a listed station that's outside it, and too many rows. Of several offsets that fold, or stations
-  that are outside, the first that was typed is named.
+- A ramp is also refused if Newton iteration doesn't converge, or if 16,384 bits don't settle a digit
+  or a check. No input is known to do either, except for the ties that README.md describes.
 - A listed station only counts toward the 100000 rows if it has rows of its own.
 - The two ends always have their rows, even on a ramp so short that their stations print the same.
-- Offsets are compared by their exact values. So `0,-0` is a mistake, and two that only print the
-  same aren't. Listed stations are compared as they'd print, so that depends on the tolerance. In
-  either list, a space beside a comma is a mistake.
 - Whole turns in a heading make no difference. The table's headings carry on from the start's with no
-  jump, so the last may differ from the one that was given by a multiple of 360.
+  jump.
 - Headings have six decimal places. So do lengths, positions, stations and offsets, unless the
   tolerance is finer than 1e-6, when they have enough for the last place to be within it.
-- A number that's exactly halfway between two roundings goes away from zero. Any other goes to the
-  nearer one, however close to halfway it is. A curvature is printed as zero only if it's exactly
-  zero.
-- A number may have 400 digits on each side of its point, when it's written out in full, counting
-  any zeros that were typed. The spec gives no limit, but without one an exponent could use up the
-  memory.
-- A ramp is also refused if Newton iteration doesn't converge, or if 16,384 bits don't settle a digit
-  or a check. That may happen to an x or y that's exactly a tie, on a curved ramp, between its ends
-  and off its centerline. No other input is known to do either.
