@@ -51,6 +51,8 @@ pub type Clothoid {
 
 // Returns true if a shape agrees with all that's known of this curve.
 pub spec fn Clothoid.may_be(self, curve: Shape) -> Bool {
+  opaque
+
   curve.start == @facts.ends.start.point()
     and curve.start_heading == @facts.ends.start.heading.value()
     and curve.turn == @facts.turn.value()
@@ -176,8 +178,6 @@ pub fn fit(ramp_ends: Ends, bits: Bits) -> Clothoid {
 
 // Says that whatever holds of every shape that a rougher fit may be, holds of this one's too.
 pub spec fn Clothoid.narrows(self, rough: Clothoid) -> Bool {
-  opaque
-
   @facts == rough.facts and every shape: Shape {
     if @may_be(shape) { rough.may_be(shape) }
   }

@@ -1,6 +1,12 @@
 // One ramp's curve at several precisions, so that each part of a table only pays for the bits that
-// it needs. Each fit is within those before it, so all that any of them shows is true of the
-// finest.
+// it needs.
+//
+// A fit is a set of bounds, and a finer one only rules out more of the shapes that the curve may
+// be. So what has been settled stays true of the finest fit, whichever fit settled it and however
+// many come later. The claims on Fits say so once, and other code only speaks of `finest()`.
+//
+// To have a new fact carried along like that, write it as `every shape: Shape { if
+// curve.may_be(shape) { … } }`, and put what it says of each shape in an opaque spec function.
 import ./clothoid { Clothoid, Diverged }
 import ./ends { Ends }
 import ./interval { Bits, Imprecise }
@@ -18,6 +24,7 @@ pub type Fits {
   claim every i in 0..@curves.size {
     every j in 0..i + 1 { @curves[i].narrows(@curves[j]) }
   }
+  claim every method { @finest().narrows((old self).finest()) }
 
 // The ends mustn't coincide.
 pub fn Fits.new(ramp_ends: Ends) -> Fits {
@@ -70,7 +77,6 @@ pub fn Fits.settle<T: Owned>(
   edit self,
   work: pure fn(Clothoid) -> T fails Imprecise | Refusal,
 ) -> T {
-  claim @finest().narrows((old self).finest())
   claim if succeeds { @finest().narrows(@used()) }
   claim if succeeds { work(@used()) returns answer and identical(answer, result) }
   claim if fails Refusal(refused) {

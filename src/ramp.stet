@@ -67,20 +67,18 @@ pub data Ramp {
   stations: ProofOnly<List<Station>>,
 }
 
-// Says that a row is the curve's at an offset from a spot, to the last digit.
-pub spec fn Row.is_at(self, curve: Clothoid, spot: Spot, offset: Fraction) -> Bool {
+// Says that a row is a shape's at an offset from a spot, to the last digit.
+pub spec fn Row.is_at(self, shape: Shape, facts: Facts, spot: Spot, offset: Fraction) -> Bool {
   opaque
 
-  @offset.is_rounding_of(offset.value()) and every shape: Shape {
-    if curve.may_be(shape) and spot.is_on(shape) {
-      t = spot.share_of(shape)
-      point = shape.beside(t, offset.value())
-      @x.is_rounding_of(exact_or(curve.facts.x(spot, offset), point.x))
-        and @y.is_rounding_of(exact_or(curve.facts.y(spot, offset), point.y))
-        and @heading.is_rounding_of(shape.heading(t))
-        and @curvature.is_six_digits_of(own_curvature(shape.curvature(t), offset.value()))
-    }
-  }
+  if not spot.is_on(shape) { return true }
+
+  t = spot.share_of(shape)
+  point = shape.beside(t, offset.value())
+  @x.is_rounding_of(exact_or(facts.x(spot, offset), point.x))
+    and @y.is_rounding_of(exact_or(facts.y(spot, offset), point.y))
+    and @heading.is_rounding_of(shape.heading(t))
+    and @curvature.is_six_digits_of(own_curvature(shape.curvature(t), offset.value()))
 }
 
 // No partial sum of a series is exactly its limit, so it may round the other way at a tie.
@@ -114,9 +112,10 @@ pub spec fn Row.keeps_ends(self, facts: Facts, spot: Spot, offset: Fraction) -> 
       and (not spot.is_end() or @shows(end.point(), last_heading)))
 }
 
-pub spec fn Row.is_for(
+// Says all that's claimed of a row without looking at the curve's shape.
+pub spec fn Row.is_placed(
   self,
-  curve: Clothoid,
+  facts: Facts,
   station: Station,
   offset: Fraction,
   places: Int,
@@ -124,9 +123,21 @@ pub spec fn Row.is_for(
   opaque
 
   @station == station.shown
-    and @is_at(curve, station.spot, offset)
+    and @offset.is_rounding_of(offset.value())
     and @has_places(places)
-    and @keeps_ends(curve.facts, station.spot, offset)
+    and @keeps_ends(facts, station.spot, offset)
+}
+
+pub spec fn Row.is_for(
+  self,
+  curve: Clothoid,
+  station: Station,
+  offset: Fraction,
+  places: Int,
+) -> Bool {
+  @is_placed(curve.facts, station, offset, places) and every shape: Shape {
+    if curve.may_be(shape) { @is_at(shape, curve.facts, station.spot, offset) }
+  }
 }
 
 // Says that each station in turn has a row for each offset, in their order.
@@ -208,7 +219,10 @@ fn rows_at(curve: Clothoid, station: Station, offsets: [Fraction], places: Size)
       curvature: digits.to_six_digits(offset_line.curvature(curvature, offset)),
     })
 
-    prove rows[i].is_at(curve, spot, offset)
+    prove every shape: Shape {
+      if curve.may_be(shape) { rows[i].is_at(shape, curve.facts, spot, offset) }
+    }
+
     prove rows[i].keeps_ends(curve.facts, spot, offset)
     prove if station.shown.exponent == -places { rows[i].is_for(curve, station, offset, places) }
   }
@@ -220,7 +234,6 @@ fn tabulate(edit curves: Fits, chosen: [Station], offsets: [Fraction], places: S
   proved require offsets.size > 0, every station in chosen { station.shown.exponent == -places }
 
   claim if succeeds { is_table(result, curves.finest(), chosen, offsets, places) }
-  claim curves.finest().narrows((old curves).finest())
   claim if fails Refusal(refused) { refused is :diverged | :undecided }
 
   // A row may come from a rougher fit than the given one, or a finer, but one is within the other.
@@ -229,33 +242,12 @@ fn tabulate(edit curves: Fits, chosen: [Station], offsets: [Fraction], places: S
 
   var rows = List<Row>()
   for i, station in chosen {
-    invariant rows.size == i * offsets.size and curves.finest().narrows((old curves).finest())
-
-    // The rows so far are right for the finest fit, whichever fits they came from.
+    invariant rows.size == i * offsets.size
     invariant every done, row in rows {
       row.is_for(curves.finest(), chosen[done / offsets.size], offsets[done % offsets.size], places)
     }
 
-    spec rough = curves.finest()
-    added = curves.settle(curve => rows_at(curve, station, offsets, places))
-    prove every done, row in rows {
-      row.is_for(curves.finest(), chosen[done / offsets.size], offsets[done % offsets.size], places)
-    } by {
-      stays_for(
-        row,
-        rough,
-        curves.finest(),
-        chosen[done / offsets.size],
-        offsets[done % offsets.size],
-        places,
-      )
-    }
-
-    prove every j, row in added { row.is_for(curves.finest(), station, offsets[j], places) } by {
-      stays_for(row, curves.used(), curves.finest(), station, offsets[j], places)
-    }
-
-    rows.append(added)
+    rows.append(curves.settle(curve => rows_at(curve, station, offsets, places)))
   }
 
   rows
@@ -265,16 +257,24 @@ fn tabulate(edit curves: Fits, chosen: [Station], offsets: [Fraction], places: S
 pub spec fn Ramp.answers(self, request: Request) -> Bool {
   opaque
 
-  places = -@length.exponent
   @curve.facts.ends == request.ends
     and refusal.keeps_rules(@curve, request.ends.end, request.limits)
     and (every offset in request.offsets { refusal.never_folds(@curve, offset.exact) })
-    and are_places_for(places, request.limits.tolerance)
+    and @is_staked_for(request)
+}
+
+// Says that the length and the table are the curve's, at the stations and offsets that were asked
+// for.
+pub spec fn Ramp.is_staked_for(self, request: Request) -> Bool {
+  opaque
+
+  places = -@length.exponent
+  are_places_for(places, request.limits.tolerance)
     and is_length_of(@length, @curve)
     and stations.span(@stations, @curve, request.start_station(), places)
     and stations.are_spaced(@stations, @curve, request.start_station(), request.spacing, places)
     and is_table(@rows, @curve, @stations, request.row_offsets(), places)
-    and @joins(request.ends, request.row_offsets(), request.limits.tolerance)
+    and @joins(@curve.facts.ends, request.row_offsets(), request.limits.tolerance)
     and @shows_stations == (request.station is not none or request.spacing is :round(_, _))
     and @shows_offsets == (request.offsets.size > 0)
 }
@@ -298,7 +298,7 @@ spec fn fitted_folds(request: Request, named: Text) -> Bool {
 // Says the same of the first listed station that's outside it.
 spec fn fitted_outside(request: Request, named: Text, start: Rounded, end: Rounded) -> Bool {
   places = -start.exponent
-  any stations.choose(curves, _, _, _, _) failed _ {
+  any stake(curves, _) failed _ {
     curves.finest().facts.ends == request.ends
       and are_places_for(places, request.limits.tolerance)
       and stations.is_first_outside(
@@ -333,30 +333,12 @@ fn judge(edit curves: Fits, request: Request) {
 
   claim if fails Refusal.folds(named) {
     refusal.is_first_to_fold(curves.finest(), request.offsets, named)
-  } by {
-    // The refusal may have come from any of the fits.
-    prove every rough in curves.curves {
-      every named: Text {
-        if refusal.is_first_to_fold(rough, request.offsets, named) {
-          refusal.is_first_to_fold(curves.finest(), request.offsets, named)
-        }
-      }
-    } by {
-      refusal.stays_first_to_fold(rough, curves.finest(), request.offsets)
-    }
   }
 
   claim never fails Refusal.outside(_, _, _)
-  claim curves.finest().narrows((old curves).finest())
 
   curves.settle(curve => refusal.check_curve(curve, request.ends, request.limits))
-  spec checked = curves.used()
-  prove refusal.keeps_rules(checked, request.ends.end, request.limits)
   curves.settle(curve => refusal.check_offsets(curve, request.offsets))
-  prove every offset in request.offsets { refusal.never_folds(curves.used(), offset.exact) }
-  prove curves.finest().narrows(checked)
-  proof refusal.stays_fit(checked, curves.finest(), request.ends.end, request.limits)
-  proof refusal.stay_unfolded(curves.used(), curves.finest(), request.offsets)
 }
 
 fn length_of(edit curves: Fits, places: Size) -> Rounded {
@@ -364,7 +346,6 @@ fn length_of(edit curves: Fits, places: Size) -> Rounded {
     result.exponent == -places and is_length_of(result, curves.finest())
   }
 
-  claim curves.finest().narrows((old curves).finest())
   claim if fails Refusal(refused) { refused is :diverged | :undecided }
 
   curves.settle(curve => digits.to_places(curve.distance(:share(fraction.whole(1))), places))
@@ -392,26 +373,37 @@ pub fn design(request: Request) -> Ramp {
   refusal.check_ends(request.ends)
   var curves = Fits(request.ends)
   judge(edit curves, request)
-  spec judged = curves.finest()
+  stake(edit curves, request)
+}
+
+// Works out the length and the table of a curve that has been judged.
+fn stake(edit curves: Fits, request: Request) -> Ramp {
+  claim if succeeds {
+    result.curve == curves.finest() and result.is_staked_for(request)
+  }
+
+  claim if fails Refusal(refused) {
+    refused is :outside(_, _, _) | :too_many_rows | :diverged | :undecided
+  }
+
+  claim if fails Refusal.outside(named, first, last) {
+    are_places_for(-first.exponent, request.limits.tolerance)
+      and stations.is_first_outside(
+        curves.finest(),
+        request.start_station(),
+        request.spacing,
+        -first.exponent,
+        named,
+        first,
+        last,
+      )
+  }
 
   (start, offsets) = (request.start_station(), request.row_offsets())
   places = places_for(request.limits.tolerance)
   chosen = stations.choose(edit curves, start, request.spacing, offsets.size, places)
-  spec staked = curves.finest()
   length = length_of(edit curves, places)
-  spec measured = curves.finest()
-  proof refusal.stays_fit(judged, measured, request.ends.end, request.limits)
   rows = tabulate(edit curves, chosen, offsets, places)
-
-  // All that was settled along the way is true of the finest fit.
-  proof {
-    spec finest = curves.finest()
-    prove finest.narrows(measured) and finest.narrows(staked) and finest.narrows(judged)
-    stations.stay_spaced(chosen, staked, finest, start, request.spacing, places)
-    prove is_length_of(length, finest)
-    prove refusal.keeps_rules(finest, request.ends.end, request.limits)
-    prove every offset in request.offsets { refusal.never_folds(finest, offset.exact) }
-  }
 
   accepted = Ramp {
     length,

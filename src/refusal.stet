@@ -192,14 +192,22 @@ pub fn check_ends(ramp_ends: Ends) {
   if ends_swing_too_far(ramp_ends.turn()) { fail Refusal.loops }
 }
 
-// Says that no shape that the curve may be loops, is too sharp anywhere or misses the target.
-pub spec fn keeps_rules(curve: Clothoid, target: Pose, limits: Limits) -> Bool {
-  every shape: Shape, t: Rational, other: Rational {
-    if curve.may_be(shape) and t.is_share() and other.is_share() {
+// Says that a shape doesn't loop, isn't too sharp anywhere and doesn't miss the target.
+pub spec fn is_allowed(shape: Shape, target: Pose, limits: Limits) -> Bool {
+  opaque
+
+  every t: Rational, other: Rational {
+    if t.is_share() and other.is_share() {
       not shape.heading(t).minus(shape.heading(other)).exceeds(rational.of(180))
         and shape.curvature(t).is_within(limits.max_curvature.value())
         and shape.position(rational.of(1)).is_near(target.point(), limits.tolerance.value())
     }
+  }
+}
+
+pub spec fn keeps_rules(curve: Clothoid, target: Pose, limits: Limits) -> Bool {
+  every shape: Shape {
+    if curve.may_be(shape) { is_allowed(shape, target, limits) }
   }
 }
 
@@ -218,10 +226,18 @@ pub fn check_curve(curve: Clothoid, ramp_ends: Ends, limits: Limits) {
   if misses(far_end, ramp_ends.end, limits.tolerance) { fail Refusal.misses }
 }
 
-// Says that an offset line goes forward all along every shape that the curve may be.
+// Says that an offset line goes forward all along a shape.
+pub spec fn goes_forward(shape: Shape, offset: Fraction) -> Bool {
+  opaque
+
+  every t: Rational {
+    if t.is_share() { stretch(shape.curvature(t), offset.value()).top > 0 }
+  }
+}
+
 pub spec fn never_folds(curve: Clothoid, offset: Fraction) -> Bool {
-  every shape: Shape, t: Rational {
-    if curve.may_be(shape) and t.is_share() { stretch(shape.curvature(t), offset.value()).top > 0 }
+  every shape: Shape {
+    if curve.may_be(shape) { goes_forward(shape, offset) }
   }
 }
 

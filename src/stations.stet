@@ -54,14 +54,16 @@ pub fn print_apart(listed: [Number], places: Size) -> Bool {
 // Rows are worked out from the spot, and never from the number that's shown.
 pub data Station { spot: Spot, shown: Rounded }
 
-// Says that this is on the curve, and shows the start's station plus its distance along it.
-pub spec fn Station.is_on(self, curve: Clothoid, start: Fraction, places: Int) -> Bool {
+// Says that this is on a shape, and shows the start's station plus its distance along it.
+pub spec fn Station.is_along(self, shape: Shape, start: Fraction) -> Bool {
   opaque
 
+  @spot.is_on(shape) and @shown.is_rounding_of(start.value().plus(@spot.distance_on(shape)))
+}
+
+pub spec fn Station.is_on(self, curve: Clothoid, start: Fraction, places: Int) -> Bool {
   @shown.exponent == -places and every shape: Shape {
-    if curve.may_be(shape) {
-      @spot.is_on(shape) and @shown.is_rounding_of(start.value().plus(@spot.distance_on(shape)))
-    }
+    if curve.may_be(shape) { @is_along(shape, start) }
   }
 }
 
@@ -123,12 +125,20 @@ spec fn is_on_ramp(station: Rational, start: Fraction, shape: Shape) -> Bool {
   not start.value().exceeds(station) and not station.exceeds(start.value().plus(shape.length))
 }
 
-// Says that a crew finds each round station on the ramp in the table.
-spec fn skip_none(stations: [Station], curve: Clothoid, start: Fraction, step: Fraction) -> Bool {
-  every shape: Shape, n: Count {
-    if curve.may_be(shape) and is_on_ramp(nth(step, n.times), start, shape) {
+// Says that a crew finds each of a shape's round stations in the table.
+spec fn show_round(stations: [Station], shape: Shape, start: Fraction, step: Fraction) -> Bool {
+  opaque
+
+  every n: Count {
+    if is_on_ramp(nth(step, n.times), start, shape) {
       any station in stations { station.shown.is_rounding_of(nth(step, n.times)) }
     }
+  }
+}
+
+spec fn skip_none(stations: [Station], curve: Clothoid, start: Fraction, step: Fraction) -> Bool {
+  every shape: Shape {
+    if curve.may_be(shape) { show_round(stations, shape, start, step) }
   }
 }
 
@@ -159,10 +169,10 @@ spec fn Station.is_wanted(
     or any number in listed { @is_at(number.exact.value(), start, places) }
 }
 
-// Says that the round stations are all there, in order, and that any others were listed.
-spec fn are_staked(
+// Says that the multiples between the ends are all there, in order, and that any others were
+// listed.
+spec fn are_as_wanted(
   stations: [Station],
-  curve: Clothoid,
   start: Fraction,
   step: Fraction,
   listed: [Number],
@@ -172,12 +182,24 @@ spec fn are_staked(
 
   have_multiples(stations, start, step, places)
     and (every i in 1..stations.size - 1 { stations[i].is_wanted(start, step, listed, places) })
-    and skip_none(stations, curve, start, step)
     and repeat_none(stations)
+}
+
+spec fn are_staked(
+  stations: [Station],
+  curve: Clothoid,
+  start: Fraction,
+  step: Fraction,
+  listed: [Number],
+  places: Int,
+) -> Bool {
+  are_as_wanted(stations, start, step, listed, places) and skip_none(stations, curve, start, step)
 }
 
 // Says that a crew finds a station in the table.
 spec fn show(stations: [Station], wanted: Number) -> Bool {
+  opaque
+
   any station in stations { station.shown.is_rounding_of(wanted.exact.value()) }
 }
 
@@ -188,8 +210,6 @@ pub spec fn are_spaced(
   spacing: Spacing,
   places: Int,
 ) -> Bool {
-  opaque
-
   match spacing {
     :even(points) => are_even(stations, points)
     :round(step, listed) => are_staked(stations, curve, start, step, listed, places)
@@ -200,7 +220,6 @@ pub spec fn are_spaced(
 fn at_share(edit curves: Fits, start: Fraction, t: Fraction, places: Size) -> Station {
   claim if succeeds { result.spot == :share(t) }
   claim if succeeds and t.value().is_share() { result.is_on(curves.finest(), start, places) }
-  claim curves.finest().narrows((old curves).finest())
   claim if fails Refusal(refused) { refused is :diverged | :undecided }
 
   spot = Spot.share(t)
@@ -218,21 +237,17 @@ fn evenly_spaced(
     span(result, curves.finest(), start, places) and are_even(result, points)
   }
 
-  claim curves.finest().narrows((old curves).finest())
   claim if fails Refusal(refused) { refused is :diverged | :undecided }
 
   var stations = List<Station>()
   for i in 0..points {
-    invariant stations.size == i and curves.finest().narrows((old curves).finest())
+    invariant stations.size == i
     invariant every done, station in stations {
       station.spot == :share(ratio(done, points - 1))
         and station.is_on(curves.finest(), start, places)
     }
 
-    spec rough = curves.finest()
-    station = at_share(edit curves, start, ratio(i, points - 1), places)
-    proof all_stay_on(stations, rough, curves.finest(), start, places)
-    stations.push(station)
+    stations.push(at_share(edit curves, start, ratio(i, points - 1), places))
   }
 
   stations
@@ -403,8 +418,6 @@ fn at_round_stations(
     is_first_outside(curves.finest(), start, :round(step, listed), places, named, at_start, at_end)
   }
 
-  claim curves.finest().narrows((old curves).finest())
-
   first = at_share(edit curves, start, whole(0), places)
   last = at_share(edit curves, start, whole(1), places)
   spec curve = curves.finest()
@@ -464,8 +477,6 @@ pub fn choose(
   claim if fails Refusal.outside(named, first, last) {
     is_first_outside(curves.finest(), start, spacing, places, named, first, last)
   }
-
-  claim curves.finest().narrows((old curves).finest())
 
   max_count = max_rows / rows_each
   match spacing {

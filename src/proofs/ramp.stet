@@ -61,19 +61,3 @@ proof fn table_joins_ends(
     rounding_stays_near(last.x, last.y, given.end.point(), tolerance.value())
   }
 }
-
-// A row that was settled by a rough fit is right for a finer one too.
-proof fn stays_for(
-  row: Row,
-  rough: Clothoid,
-  fine: Clothoid,
-  station: Station,
-  offset: Fraction,
-  places: Int,
-) {
-  require fine.narrows(rough), row.is_for(rough, station, offset, places)
-
-  claim row.is_for(fine, station, offset, places)
-
-  prove row.is_at(rough, station.spot, offset)
-}

@@ -255,29 +255,3 @@ proof fn ends_settle_folding(shape: Shape, t: Rational, offset: Rational) {
     stretch_is_between(first, shape.curvature(t), last, offset)
   }
 }
-
-// What a rough fit shows to be safe is safe on a finer one too.
-pub proof fn stays_fit(rough: Clothoid, fine: Clothoid, target: Pose, limits: Limits) {
-  require fine.narrows(rough), keeps_rules(rough, target, limits)
-
-  claim keeps_rules(fine, target, limits)
-}
-
-pub proof fn stay_unfolded(rough: Clothoid, fine: Clothoid, offsets: [Number]) {
-  require fine.narrows(rough), every offset in offsets { never_folds(rough, offset.exact) }
-
-  claim every offset in offsets { never_folds(fine, offset.exact) }
-}
-
-pub proof fn stays_first_to_fold(rough: Clothoid, fine: Clothoid, offsets: [Number]) {
-  require fine.narrows(rough)
-
-  claim every named: Text {
-    if is_first_to_fold(rough, offsets, named) { is_first_to_fold(fine, offsets, named) }
-  }
-
-  prove every offset in offsets {
-    (if never_folds(rough, offset.exact) { never_folds(fine, offset.exact) })
-      and if folds_at_an_end(rough, offset.exact) { folds_at_an_end(fine, offset.exact) }
-  }
-}

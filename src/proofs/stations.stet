@@ -255,36 +255,3 @@ pub proof fn listed_has_own_station(
   digits.is_what_prints(stations[at].shown, wanted, places)
   prove if 0 < at < stations.size - 1 { stations[at].is_wanted(start, step, listed, places) }
 }
-
-// Stations that were settled by a rough fit are on a finer one too.
-proof fn all_stay_on(
-  stations: [Station],
-  rough: Clothoid,
-  fine: Clothoid,
-  start: Fraction,
-  places: Int,
-) {
-  require fine.narrows(rough), every station in stations { station.is_on(rough, start, places) }
-
-  claim every station in stations { station.is_on(fine, start, places) }
-}
-
-pub proof fn stay_spaced(
-  stations: [Station],
-  rough: Clothoid,
-  fine: Clothoid,
-  start: Fraction,
-  spacing: Spacing,
-  places: Int,
-) {
-  require fine.narrows(rough), span(stations, rough, start, places)
-  require are_spaced(stations, rough, start, spacing, places)
-
-  claim span(stations, fine, start, places) and are_spaced(stations, fine, start, spacing, places)
-
-  all_stay_on(stations, rough, fine, start, places)
-  if spacing is :round(step, listed) {
-    prove are_staked(stations, rough, start, step, listed, places)
-    prove skip_none(stations, fine, start, step)
-  }
-}
