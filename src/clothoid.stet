@@ -36,13 +36,13 @@ pub type Clothoid {
   degree: Interval,
 }
   // Positions come from the same turn and bend as headings and curvatures do.
-  claim every curve: Shape {
-    if curve.turn == @facts.turn.value()
-        and @bend.holds(curve.bend)
-        and @degree.holds(curve.degree)
-        and @start_direction.holds(curve.direction)
-        and curve.count >= @tangent.size() {
-      @tangent.holds(curve.tangent())
+  claim every shape: Shape {
+    if shape.turn == @facts.turn.value()
+        and @bend.holds(shape.bend)
+        and @degree.holds(shape.degree)
+        and @start_direction.holds(shape.direction)
+        and shape.count >= @tangent.size() {
+      @tangent.holds(shape.tangent())
     }
   }
   claim every bend: Rational {
@@ -50,19 +50,19 @@ pub type Clothoid {
   }
 
 // Returns true if a shape agrees with all that's known of this curve.
-pub spec fn Clothoid.may_be(self, curve: Shape) -> Bool {
+pub spec fn Clothoid.may_be(self, shape: Shape) -> Bool {
   opaque
 
-  curve.start == @facts.ends.start.point()
-    and curve.start_heading == @facts.ends.start.heading.value()
-    and curve.turn == @facts.turn.value()
-    and @start_direction.holds(curve.direction)
-    and @bend.holds(curve.bend)
-    and @length.holds(curve.length)
-    and @degree.holds(curve.degree)
-    and curve.count >= @tangent.size()
-    and agrees(curve.length, @facts.length)
-    and agrees(curve.curvature(rational.of(0)), @facts.curvature)
+  shape.start == @facts.ends.start.point()
+    and shape.start_heading == @facts.ends.start.heading.value()
+    and shape.turn == @facts.turn.value()
+    and @start_direction.holds(shape.direction)
+    and @bend.holds(shape.bend)
+    and @length.holds(shape.length)
+    and @degree.holds(shape.degree)
+    and shape.count >= @tangent.size()
+    and agrees(shape.length, @facts.length)
+    and agrees(shape.curvature(rational.of(0)), @facts.curvature)
 }
 
 pub spec fn agrees(x: Rational, exact: Fraction?) -> Bool {
@@ -81,13 +81,13 @@ fn Family.new(ramp_ends: Ends, bits: Bits) -> Family {
 fn Family.around(self, x: Fraction) -> Interval { interval.around(x, @degree.bits) }
 
 fn Family.tangent(self, bend: Interval) -> Tangent {
-  claim every curve: Shape {
-    if curve.turn == @turn.value()
-        and bend.holds(curve.bend)
-        and @degree.holds(curve.degree)
-        and @start_direction.holds(curve.direction)
-        and curve.count >= result.size() {
-      result.holds(curve.tangent())
+  claim every shape: Shape {
+    if shape.turn == @turn.value()
+        and bend.holds(shape.bend)
+        and @degree.holds(shape.degree)
+        and @start_direction.holds(shape.direction)
+        and shape.count >= result.size() {
+      result.holds(shape.tangent())
     }
   }
 
@@ -100,7 +100,7 @@ fn Family.across(self, point: Point) -> Interval {
 }
 
 // Returns the far end's `across`, which the right bend makes zero.
-fn Family.offset(self, bend: Fraction) -> Interval {
+fn Family.miss(self, bend: Fraction) -> Interval {
   @across(@tangent(@around(bend)).integral(:exactly(whole(1))))
 }
 
@@ -115,16 +115,16 @@ fn Family.solve(self, guess: Fraction) -> Interval {
     tangent = @tangent(@around(bend))
 
     // allow(slow-guard): it takes one comparison for each sum of a series
-    offset = @across(tangent.integral(:exactly(whole(1))))
+    miss = @across(tangent.integral(:exactly(whole(1))))
     slope = @across(tangent.response_to_bend()).times(@degree).middle()
     if slope.sign() == 0 { break }
 
-    // Once the offset is lost in its own rounding error, another step wouldn't help.
-    if not offset.middle().abs().is_above(offset.width()) {
-      return @bracket(bend, offset.width().times(whole(4)).over(slope.abs()))
+    // Once the miss is lost in its own rounding error, another step wouldn't help.
+    if not miss.middle().abs().is_above(miss.width()) {
+      return @bracket(bend, miss.width().times(whole(4)).over(slope.abs()))
     }
 
-    bend = @around(bend.minus(offset.middle().over(slope))).middle()
+    bend = @around(bend.minus(miss.middle().over(slope))).middle()
     if bend.abs().is_above(whole(max_bend)) { break }
   }
 
@@ -144,7 +144,7 @@ fn Family.bracket(self, bend: Fraction, margin: Fraction) -> Interval {
   }
 
   (low, high) = (bend.minus(margin), bend.plus(margin))
-  if @offset(low).is_above(whole(0)) == @offset(high).is_above(whole(0)) { fail Imprecise {} }
+  if @miss(low).is_above(whole(0)) == @miss(high).is_above(whole(0)) { fail Imprecise {} }
 
   interval.between(low, high, @degree.bits)
 }
@@ -199,8 +199,8 @@ pub fn Clothoid.is_within(self, rough: Clothoid) -> Bool {
 fn Clothoid.around(self, x: Fraction) -> Interval { interval.around(x, @degree.bits) }
 
 fn Clothoid.share_at(self, spot: Spot) -> Interval {
-  claim every curve: Shape {
-    if succeeds and @may_be(curve) { result.holds(spot.share_of(curve)) }
+  claim every shape: Shape {
+    if succeeds and @may_be(shape) { result.holds(spot.share_of(shape)) }
   }
 
   match spot {
@@ -210,17 +210,17 @@ fn Clothoid.share_at(self, spot: Spot) -> Interval {
 }
 
 fn Clothoid.best_share(self, spot: Spot) -> Share {
-  claim every curve: Shape {
-    if succeeds and @may_be(curve) and spot.is_on(curve) { result.holds(spot.share_of(curve)) }
+  claim every shape: Shape {
+    if succeeds and @may_be(shape) and spot.is_on(shape) { result.holds(spot.share_of(shape)) }
   }
 
   if spot is :share(t) { :exactly(t) } else { :within(@share_at(spot)) }
 }
 
 pub fn Clothoid.position(self, spot: Spot) -> Point {
-  claim every curve: Shape {
-    if succeeds and @may_be(curve) and spot.is_on(curve) {
-      result.holds(curve.position(spot.share_of(curve)))
+  claim every shape: Shape {
+    if succeeds and @may_be(shape) and spot.is_on(shape) {
+      result.holds(shape.position(spot.share_of(shape)))
     }
   }
 
@@ -231,10 +231,10 @@ pub fn Clothoid.position(self, spot: Spot) -> Point {
 // Returns the point at each offset from a spot. They share the sums of the series, which are slow.
 pub fn Clothoid.points_beside(self, spot: Spot, offsets: [Fraction]) -> List<Point> {
   claim if succeeds { result.size == offsets.size }
-  claim every curve: Shape {
-    if succeeds and @may_be(curve) and spot.is_on(curve) {
+  claim every shape: Shape {
+    if succeeds and @may_be(shape) and spot.is_on(shape) {
       every i, offset in offsets {
-        result[i].holds(curve.beside(spot.share_of(curve), offset.value()))
+        result[i].holds(shape.beside(spot.share_of(shape), offset.value()))
       }
     }
   }
@@ -255,11 +255,11 @@ fn moved(point: Point, way: Point, distance: Fraction) -> Point {
 }
 
 pub fn Clothoid.distance(self, spot: Spot) -> Estimate {
-  claim every curve: Shape {
-    if @may_be(curve) { result.holds(spot.distance_on(curve)) }
+  claim every shape: Shape {
+    if @may_be(shape) { result.holds(spot.distance_on(shape)) }
   } by {
     if spot is :share(t) and @facts.length is some(length) {
-      equal_products(curve.length, length.value(), t.value())
+      equal_products(shape.length, length.value(), t.value())
     }
   }
 
@@ -271,11 +271,11 @@ pub fn Clothoid.distance(self, spot: Spot) -> Estimate {
 
 pub fn Clothoid.heading(self, spot: Spot) -> Estimate {
   spec first = @facts.ends.start.heading.value()
-  claim every curve: Shape {
-    if succeeds and @may_be(curve) { result.holds(curve.heading(spot.share_of(curve))) }
+  claim every shape: Shape {
+    if succeeds and @may_be(shape) { result.holds(shape.heading(spot.share_of(shape))) }
   } by {
-    spec t = spot.share_of(curve)
-    add_nothing(first.plus(curve.turn.times(t)), curve.bend.times(t.squared().minus(t)))
+    spec t = spot.share_of(shape)
+    add_nothing(first.plus(shape.turn.times(t)), shape.bend.times(t.squared().minus(t)))
   }
 
   claim if succeeds and spot.is_start() { result.holds(first) }
@@ -286,11 +286,11 @@ pub fn Clothoid.heading(self, spot: Spot) -> Estimate {
   estimate.of(on_arc.plus(@bend.times(t.times(t).minus(t))), @facts.heading(spot))
 }
 
-// This is positive in a left turn. It's exactly zero halfway along an S-curve between parallel
-// ends.
-pub fn Clothoid.curvature(self, spot: Spot) -> Interval {
-  claim every curve: Shape {
-    if succeeds and @may_be(curve) { result.holds(curve.curvature(spot.share_of(curve))) }
+// These are all that the fit knows, and leave out an arc's exact value, which `curvature` has.
+// They're exactly zero halfway along an S-curve between parallel ends.
+pub fn Clothoid.curvature_bounds(self, spot: Spot) -> Interval {
+  claim every shape: Shape {
+    if succeeds and @may_be(shape) { result.holds(shape.curvature(spot.share_of(shape))) }
   }
 
   from_middle = @share_at(spot).scaled(whole(2)).minus(@around(whole(1)))
@@ -298,17 +298,19 @@ pub fn Clothoid.curvature(self, spot: Spot) -> Interval {
   degrees_per_share.times(@degree).times(@length.reciprocal())
 }
 
-// This is the curvature again, with its exact value if it has one.
-pub fn Clothoid.best_curvature(self, spot: Spot) -> Estimate {
-  claim every curve: Shape {
-    if succeeds and @may_be(curve) { result.holds(curve.curvature(spot.share_of(curve))) }
+// This is positive in a left turn.
+pub fn Clothoid.curvature(self, spot: Spot) -> Estimate {
+  claim every shape: Shape {
+    if succeeds and @may_be(shape) { result.holds(shape.curvature(spot.share_of(shape))) }
   } by {
     if @facts.curvature is some(exact) {
-      spec t = spot.share_of(curve)
-      arc_has_one_curvature(curve, t)
-      chain_equals(curve.curvature(t), curve.curvature(rational.of(0)), exact.value())
+      spec t = spot.share_of(shape)
+      arc_has_one_curvature(shape, t)
+      chain_equals(shape.curvature(t), shape.curvature(rational.of(0)), exact.value())
     }
   }
 
-  estimate.of(@curvature(spot), @facts.curvature)
+  claim if succeeds and @facts.curvature is some(exact) { result.holds(exact.value()) }
+
+  estimate.of(@curvature_bounds(spot), @facts.curvature)
 }

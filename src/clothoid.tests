@@ -8,7 +8,9 @@ fn curve(start: Str, end: Str, bits: Bits = 256) -> Clothoid { fit(ends_at(start
 fn Clothoid.curvatures(self) -> Text {
   var texts = List<Text>()
   for half in 0..=2 {
-    texts.push(digits.to_six_digits(estimate.of(@curvature(:share(ratio(half, 2))))).scientific())
+    texts.push(
+      digits.to_six_digits(estimate.of(@curvature_bounds(:share(ratio(half, 2))))).scientific()
+    )
   }
 
   texts.join(" ")
@@ -32,7 +34,7 @@ test "a spot can be given by its distance" {
   expect digits.to_places(estimate.of(ramp.position(spot).x), 6).fixed() == "64.413206"
   expect digits.to_places(estimate.of(ramp.position(spot).y), 6).fixed() == "9.885385"
   expect digits.to_places(ramp.heading(spot), 6).fixed() == "19.927554"
-  expect digits.to_six_digits(ramp.best_curvature(spot)).scientific() == "7.28645e-03"
+  expect digits.to_six_digits(ramp.curvature(spot)).scientific() == "7.28645e-03"
 }
 
 test "a positive offset is on the driver's right, whichever way the ramp runs" {
@@ -84,7 +86,7 @@ test "a rough fit holds the precise one" (start: i8, end: i8, rise: i8, few: u8)
   spot = each(Spot.share(ratio(2, 7)), Spot.distance(ratio(400, 7)))
   expect encloses(rough.position(spot).x, precise.position(spot).x)
   expect encloses(rough.position(spot).y, precise.position(spot).y)
-  expect encloses(rough.curvature(spot), precise.curvature(spot))
+  expect encloses(rough.curvature_bounds(spot), precise.curvature_bounds(spot))
 }
 
 test "a fit is only within a rougher one to the same ends" {
@@ -100,7 +102,7 @@ test "a bracket has to have the root in it" {
 }
 
 test "an iteration that runs away is given up" {
-  // The offset is at its peak near this guess, so the first step is huge.
+  // The miss is at its peak near this guess, so the first step is huge.
   expect Family(ends_at("0 0 0", "1 0 0"), 128).solve(whole(446)) fails Diverged {}
 }
 

@@ -1,5 +1,5 @@
 // What's known of a number that's about to be printed, or compared with a limit.
-import ./fraction { Fraction }
+import ./fraction { Fraction, whole }
 import ./interval { Imprecise, Interval }
 import ./proofs/algebra { keep_order }
 import ./rational { Rational }
@@ -45,6 +45,30 @@ pub fn Estimate.after(self, start: Fraction) -> Estimate {
   }
 
   Estimate { low: start.plus(@low), high: start.plus(@high) }
+}
+
+pub fn Estimate.abs(self) -> Estimate {
+  claim every x: Rational {
+    if @holds(x) { result.holds(x.abs()) }
+  } by {
+    keep_order(x, @high.value(), result.high.value())
+    keep_order(x.negated(), @low.value().negated(), result.high.value())
+  }
+
+  if @low.sign() >= 0 { return self }
+  if @high.sign() <= 0 {
+    return Estimate { low: @high.negated(), high: @low.negated() }
+  }
+
+  Estimate { low: whole(0), high: fraction.larger(@low.negated(), @high) }
+}
+
+pub fn Estimate.larger(self, other: Estimate) -> Estimate {
+  claim every x: Rational, y: Rational {
+    if @holds(x) and other.holds(y) { result.holds(x.larger(y)) }
+  }
+
+  Estimate { low: fraction.larger(@low, other.low), high: fraction.larger(@high, other.high) }
 }
 
 // Fails if there are numbers on both sides of the question.

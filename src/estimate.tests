@@ -21,3 +21,21 @@ test "an exact value that's outside its interval is never used" {
   sim.allow_panics(1)
   expect tasks.isolated(() => of(zero_to_one(), wrong)) fails tasks.StopReport { .. }
 }
+
+// Returns an estimate that reaches this many sevenths to each side of x.
+fn around(x: Fraction, margins: (u8, u8)) -> Estimate {
+  between(x.minus(ratio(margins.0, 7)), x.plus(ratio(margins.1, 7)))
+}
+
+fn Estimate.has(self, x: Fraction) -> Bool { not @low.is_above(x) and not x.is_above(@high) }
+
+test "a number's size, and the larger of two, stay within their estimates" (
+  a: i8,
+  b: i8,
+  a_margins: (u8, u8),
+  b_margins: (u8, u8),
+) {
+  (x, y) = (ratio(a, 3), ratio(b, 5))
+  expect around(x, a_margins).abs().has(x.abs())
+  expect around(x, a_margins).larger(around(y, b_margins)).has(fraction.larger(x, y))
+}

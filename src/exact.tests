@@ -16,7 +16,7 @@ fn expect_all_that_is_exact(exact: Fraction?, bounds: Interval) {
 fn expect_facts(ramp_ends: Ends, steps: Int) {
   (facts, curve) = (Facts(ramp_ends), clothoid.fit(ramp_ends, 64))
   expect_all_that_is_exact(facts.length, curve.length)
-  expect_all_that_is_exact(facts.curvature, curve.curvature(:share(whole(0))))
+  expect_all_that_is_exact(facts.curvature, curve.curvature_bounds(:share(whole(0))))
   offsets = [whole(0), ratio(1, 2), ratio(-1, 2), ratio(2, 7)]
   shares = List.filled_by(steps + 1, step => Spot.share(ratio(step, steps)))
   for spot in shares + [Spot.distance(ratio(1, 2)), Spot.distance(whole(2))] {

@@ -12,8 +12,8 @@ import ./ends { Ends }
 import ./interval { Bits, Imprecise }
 import ./refusal { Refusal }
 
-// An ordinary ramp needs only the first of these. The last is some 4,900 digits. Of the inputs that
-// `fraction.max_digits` allows, the hardest that's known has a curvature near 1e-1605.
+// An ordinary ramp needs only the first of these. The last is some 4,900 digits, which is enough
+// for the hardest inputs that are known within `fraction.max_digits`. Those are in test/run.sh.
 const precisions: List<Bits> = [128, 256, 512, 1024, 2048, 4096, 8192, 16_384]
 
 pub type Fits {

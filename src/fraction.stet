@@ -160,6 +160,8 @@ pub fn Fraction.equals(self, other: Fraction) -> Bool {
 }
 
 pub fn larger(a: Fraction, b: Fraction) -> Fraction {
+  claim result.value() == a.value().larger(b.value())
+
   if a.is_above(b) { a } else { b }
 }
 

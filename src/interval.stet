@@ -152,22 +152,6 @@ pub fn Interval.abs(self) -> Interval {
   }
 }
 
-pub fn Interval.larger(self, other: Interval) -> Interval {
-  require @bits == other.bits
-
-  claim every x: Rational, y: Rational {
-    if @holds(x) and other.holds(y) { result.holds(x.larger(y)) }
-  } by {
-    larger_holds(self, other, x, y)
-  }
-
-  Interval {
-    low_steps: greatest(@low_steps, other.low_steps),
-    high_steps: greatest(@high_steps, other.high_steps),
-    bits: @bits,
-  }
-}
-
 pub fn Interval.plus(self, other: Interval) -> Interval {
   require @bits == other.bits
 

@@ -20,7 +20,6 @@ test "each operation keeps the true answer between its bounds" (a: Sample, b: Sa
   expect a.bounds().has(a.bounds().middle())
   expect a.bounds().negated().has(x.negated())
   expect a.bounds().abs().has(x.abs())
-  expect a.bounds().larger(b.bounds()).has(fraction.larger(x, y))
   expect a.bounds().plus(b.bounds()).has(x.plus(y))
   expect a.bounds().minus(b.bounds()).has(x.minus(y))
   expect a.bounds().times(b.bounds()).has(x.times(y))

@@ -15,7 +15,7 @@ import ./stations { PointCount, Spacing }
 
 type Curvature = Number where it.exact.sign() >= 0, "can't be negative"
 type Tolerance = Number where it.exact.sign() > 0, "has to be above 0"
-type Step = Number where stations.is_long_enough(it.exact), "has to be at least 0.000001"
+type TypedStep = Number where stations.is_long_enough(it.exact), "has to be at least 0.000001"
 
 type Offsets = Numbers
   where it.items.size <= 20, "takes at most 20 numbers",
@@ -32,7 +32,7 @@ data Options {
   tolerance: Tolerance,  // how far the curve may end from the endpoint
   points: PointCount?,  // the number of evenly spaced stations (11 by default)
   station: Number?,  // the station at the ramp's start (0 by default)
-  interval: Step?,  // put rows at the ends and at each station that's a multiple of D
+  interval: TypedStep?,  // put rows at the ends and at each station that's a multiple of D
   at: Listed?,  // with --interval, put rows at these stations too
   offsets: Offsets?,  // give each station a row at each offset, positive to the right
 }

@@ -201,7 +201,7 @@ fn rows_at(curve: Clothoid, station: Station, offsets: [Fraction], places: Size)
   spot = station.spot
   points = curve.points_beside(spot, offsets)
   heading = digits.to_places(curve.heading(spot), usual_places)
-  curvature = curve.best_curvature(spot)
+  curvature = curve.curvature(spot)
 
   var rows = List<Row>()
   for i, offset in offsets {
@@ -230,24 +230,24 @@ fn rows_at(curve: Clothoid, station: Station, offsets: [Fraction], places: Size)
   rows
 }
 
-fn tabulate(edit curves: Fits, chosen: [Station], offsets: [Fraction], places: Size) -> List<Row> {
+fn tabulate(edit fits: Fits, chosen: [Station], offsets: [Fraction], places: Size) -> List<Row> {
   proved require offsets.size > 0, every station in chosen { station.shown.exponent == -places }
 
-  claim if succeeds { is_table(result, curves.finest(), chosen, offsets, places) }
+  claim if succeeds { is_table(result, fits.finest(), chosen, offsets, places) }
   claim if fails Refusal(refused) { refused is :diverged | :undecided }
 
   // A row may come from a rougher fit than the given one, or a finer, but one is within the other.
-  spec given = (old curves).finest()
+  spec given = (old fits).finest()
   claim before rows_at(curve, _, _, _) { curve.narrows(given) or given.narrows(curve) }
 
   var rows = List<Row>()
   for i, station in chosen {
     invariant rows.size == i * offsets.size
     invariant every done, row in rows {
-      row.is_for(curves.finest(), chosen[done / offsets.size], offsets[done % offsets.size], places)
+      row.is_for(fits.finest(), chosen[done / offsets.size], offsets[done % offsets.size], places)
     }
 
-    rows.append(curves.settle(curve => rows_at(curve, station, offsets, places)))
+    rows.append(fits.settle(curve => rows_at(curve, station, offsets, places)))
   }
 
   rows
@@ -281,28 +281,28 @@ pub spec fn Ramp.is_staked_for(self, request: Request) -> Bool {
 
 // Says that the finest curve was fitted to the designer's ends, and is above the designer's limit.
 spec fn fitted_too_sharp(request: Request, named: Rounded, shows_excess: Bool) -> Bool {
-  any judge(curves, _) failed _ {
-    curves.finest().facts.ends == request.ends
-      and refusal.is_too_sharp(curves.finest(), request.limits.max_curvature, named, shows_excess)
+  any judge(fits, _) failed _ {
+    fits.finest().facts.ends == request.ends
+      and refusal.is_too_sharp(fits.finest(), request.limits.max_curvature, named, shows_excess)
   }
 }
 
 // Says the same of the first offset that folds.
 spec fn fitted_folds(request: Request, named: Text) -> Bool {
-  any judge(curves, _) failed _ {
-    curves.finest().facts.ends == request.ends
-      and refusal.is_first_to_fold(curves.finest(), request.offsets, named)
+  any judge(fits, _) failed _ {
+    fits.finest().facts.ends == request.ends
+      and refusal.is_first_to_fold(fits.finest(), request.offsets, named)
   }
 }
 
 // Says the same of the first listed station that's outside it.
 spec fn fitted_outside(request: Request, named: Text, start: Rounded, end: Rounded) -> Bool {
   places = -start.exponent
-  any stake(curves, _) failed _ {
-    curves.finest().facts.ends == request.ends
+  any stake(fits, _) failed _ {
+    fits.finest().facts.ends == request.ends
       and are_places_for(places, request.limits.tolerance)
       and stations.is_first_outside(
-        curves.finest(),
+        fits.finest(),
         request.start_station(),
         request.spacing,
         places,
@@ -314,41 +314,41 @@ spec fn fitted_outside(request: Request, named: Text, start: Rounded, end: Round
 }
 
 // Refuses a curve that breaks a rule, or an offset line that folds.
-fn judge(edit curves: Fits, request: Request) {
+fn judge(edit fits: Fits, request: Request) {
   claim if succeeds {
     refusal.check_curve(_, request.ends, request.limits) returned _
   }
 
   claim if succeeds {
-    refusal.keeps_rules(curves.finest(), request.ends.end, request.limits)
+    refusal.keeps_rules(fits.finest(), request.ends.end, request.limits)
   }
 
   claim if succeeds {
-    every offset in request.offsets { refusal.never_folds(curves.finest(), offset.exact) }
+    every offset in request.offsets { refusal.never_folds(fits.finest(), offset.exact) }
   }
 
   claim if fails Refusal.too_sharp(named, shows_excess) {
-    refusal.is_too_sharp(curves.finest(), request.limits.max_curvature, named, shows_excess)
+    refusal.is_too_sharp(fits.finest(), request.limits.max_curvature, named, shows_excess)
   }
 
   claim if fails Refusal.folds(named) {
-    refusal.is_first_to_fold(curves.finest(), request.offsets, named)
+    refusal.is_first_to_fold(fits.finest(), request.offsets, named)
   }
 
   claim never fails Refusal.outside(_, _, _)
 
-  curves.settle(curve => refusal.check_curve(curve, request.ends, request.limits))
-  curves.settle(curve => refusal.check_offsets(curve, request.offsets))
+  fits.settle(curve => refusal.check_curve(curve, request.ends, request.limits))
+  fits.settle(curve => refusal.check_offsets(curve, request.offsets))
 }
 
-fn length_of(edit curves: Fits, places: Size) -> Rounded {
+fn length_of(edit fits: Fits, places: Size) -> Rounded {
   claim if succeeds {
-    result.exponent == -places and is_length_of(result, curves.finest())
+    result.exponent == -places and is_length_of(result, fits.finest())
   }
 
   claim if fails Refusal(refused) { refused is :diverged | :undecided }
 
-  curves.settle(curve => digits.to_places(curve.distance(:share(fraction.whole(1))), places))
+  fits.settle(curve => digits.to_places(curve.distance(:share(fraction.whole(1))), places))
 }
 
 pub fn design(request: Request) -> Ramp {
@@ -371,15 +371,15 @@ pub fn design(request: Request) -> Ramp {
   }
 
   refusal.check_ends(request.ends)
-  var curves = Fits(request.ends)
-  judge(edit curves, request)
-  stake(edit curves, request)
+  var fits = Fits(request.ends)
+  judge(edit fits, request)
+  stake(edit fits, request)
 }
 
 // Works out the length and the table of a curve that has been judged.
-fn stake(edit curves: Fits, request: Request) -> Ramp {
+fn stake(edit fits: Fits, request: Request) -> Ramp {
   claim if succeeds {
-    result.curve == curves.finest() and result.is_staked_for(request)
+    result.curve == fits.finest() and result.is_staked_for(request)
   }
 
   claim if fails Refusal(refused) {
@@ -389,7 +389,7 @@ fn stake(edit curves: Fits, request: Request) -> Ramp {
   claim if fails Refusal.outside(named, first, last) {
     are_places_for(-first.exponent, request.limits.tolerance)
       and stations.is_first_outside(
-        curves.finest(),
+        fits.finest(),
         request.start_station(),
         request.spacing,
         -first.exponent,
@@ -401,16 +401,16 @@ fn stake(edit curves: Fits, request: Request) -> Ramp {
 
   (start, offsets) = (request.start_station(), request.row_offsets())
   places = places_for(request.limits.tolerance)
-  chosen = stations.choose(edit curves, start, request.spacing, offsets.size, places)
-  length = length_of(edit curves, places)
-  rows = tabulate(edit curves, chosen, offsets, places)
+  chosen = stations.choose(edit fits, start, request.spacing, offsets.size, places)
+  length = length_of(edit fits, places)
+  rows = tabulate(edit fits, chosen, offsets, places)
 
   accepted = Ramp {
     length,
     rows,
     shows_stations: request.shows_stations(),
     shows_offsets: not request.offsets.is_empty(),
-    curve: proof_only(curves.finest()),
+    curve: proof_only(fits.finest()),
     stations: proof_only(chosen),
   }
 

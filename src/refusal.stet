@@ -105,14 +105,11 @@ fn loops(turn: Fraction, bend: Interval) -> Bool {
 fn peak_curvature(curve: Clothoid) -> Estimate {
   claim every shape: Shape {
     if succeeds and curve.may_be(shape) { result.holds(sharper_end(shape)) }
-  } by {
-    if curve.facts.curvature is some(exact) { arc_is_steady(shape, exact.value()) }
   }
 
   claim if succeeds and curve.facts.curvature is some(exact) { result.holds(exact.value().abs()) }
 
-  bounds = curve.curvature(:share(whole(0))).abs().larger(curve.curvature(:share(whole(1))).abs())
-  estimate.of(bounds, curve.facts.curvature.map(exact => exact.abs()))
+  curve.curvature(:share(whole(0))).abs().larger(curve.curvature(:share(whole(1))).abs())
 }
 
 fn check_curvature(curve: Clothoid, limit: Fraction) {
@@ -272,8 +269,8 @@ fn folds(curve: Clothoid, offset: Fraction) -> Bool {
     }
   }
 
-  offset_line.folds(curve.best_curvature(:share(whole(0))), offset)
-    or offset_line.folds(curve.best_curvature(:share(whole(1))), offset)
+  offset_line.folds(curve.curvature(:share(whole(0))), offset)
+    or offset_line.folds(curve.curvature(:share(whole(1))), offset)
 }
 
 pub fn check_offsets(curve: Clothoid, offsets: [Number]) {

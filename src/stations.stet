@@ -217,24 +217,24 @@ pub spec fn are_spaced(
   }
 }
 
-fn at_share(edit curves: Fits, start: Fraction, t: Fraction, places: Size) -> Station {
+fn at_share(edit fits: Fits, start: Fraction, t: Fraction, places: Size) -> Station {
   claim if succeeds { result.spot == :share(t) }
-  claim if succeeds and t.value().is_share() { result.is_on(curves.finest(), start, places) }
+  claim if succeeds and t.value().is_share() { result.is_on(fits.finest(), start, places) }
   claim if fails Refusal(refused) { refused is :diverged | :undecided }
 
   spot = Spot.share(t)
-  shown = curves.settle(curve => digits.to_places(curve.distance(spot).after(start), places))
+  shown = fits.settle(curve => digits.to_places(curve.distance(spot).after(start), places))
   Station { spot, shown }
 }
 
 fn evenly_spaced(
-  edit curves: Fits,
+  edit fits: Fits,
   start: Fraction,
   points: PointCount,
   places: Size,
 ) -> List<Station> {
   claim if succeeds {
-    span(result, curves.finest(), start, places) and are_even(result, points)
+    span(result, fits.finest(), start, places) and are_even(result, points)
   }
 
   claim if fails Refusal(refused) { refused is :diverged | :undecided }
@@ -244,10 +244,10 @@ fn evenly_spaced(
     invariant stations.size == i
     invariant every done, station in stations {
       station.spot == :share(ratio(done, points - 1))
-        and station.is_on(curves.finest(), start, places)
+        and station.is_on(fits.finest(), start, places)
     }
 
-    stations.push(at_share(edit curves, start, ratio(i, points - 1), places))
+    stations.push(at_share(edit fits, start, ratio(i, points - 1), places))
   }
 
   stations
@@ -395,7 +395,7 @@ fn add_listed(edit stations: List<Station>, station: Station) {
 // The multiples that are wanted are those that print between the two ends. So the ends' digits
 // settle them, and they're counted before any is worked out.
 fn at_round_stations(
-  edit curves: Fits,
+  edit fits: Fits,
   start: Fraction,
   step: Step,
   listed: [Number],
@@ -406,8 +406,8 @@ fn at_round_stations(
 
   claim if succeeds {
     result.size <= max_count
-      and span(result, curves.finest(), start, places)
-      and are_spaced(result, curves.finest(), start, :round(step, listed), places)
+      and span(result, fits.finest(), start, places)
+      and are_spaced(result, fits.finest(), start, :round(step, listed), places)
   }
 
   claim if fails Refusal(refused) {
@@ -415,12 +415,12 @@ fn at_round_stations(
   }
 
   claim if fails Refusal.outside(named, at_start, at_end) {
-    is_first_outside(curves.finest(), start, :round(step, listed), places, named, at_start, at_end)
+    is_first_outside(fits.finest(), start, :round(step, listed), places, named, at_start, at_end)
   }
 
-  first = at_share(edit curves, start, whole(0), places)
-  last = at_share(edit curves, start, whole(1), places)
-  spec curve = curves.finest()
+  first = at_share(edit fits, start, whole(0), places)
+  last = at_share(edit fits, start, whole(1), places)
+  spec curve = fits.finest()
   check_inside(listed, first.shown, last.shown, places)
 
   lowest = first_past(first.shown, step)
@@ -457,7 +457,7 @@ fn at_round_stations(
 }
 
 pub fn choose(
-  edit curves: Fits,
+  edit fits: Fits,
   start: Fraction,
   spacing: Spacing,
   rows_each: Size,
@@ -466,22 +466,22 @@ pub fn choose(
   require rows_each > 0, places >= 6
 
   claim if succeeds {
-    span(result, curves.finest(), start, places) and result.size * rows_each <= 100_000
+    span(result, fits.finest(), start, places) and result.size * rows_each <= 100_000
   }
 
-  claim if succeeds { are_spaced(result, curves.finest(), start, spacing, places) }
+  claim if succeeds { are_spaced(result, fits.finest(), start, spacing, places) }
   claim if fails Refusal(refused) {
     refused is :outside(_, _, _) | :too_many_rows | :diverged | :undecided
   }
 
   claim if fails Refusal.outside(named, first, last) {
-    is_first_outside(curves.finest(), start, spacing, places, named, first, last)
+    is_first_outside(fits.finest(), start, spacing, places, named, first, last)
   }
 
   max_count = max_rows / rows_each
   match spacing {
     :even(points) if points > max_count => fail Refusal.too_many_rows
-    :even(points) => evenly_spaced(edit curves, start, points, places)
-    :round(step, listed) => at_round_stations(edit curves, start, step, listed, max_count, places)
+    :even(points) => evenly_spaced(edit fits, start, points, places)
+    :round(step, listed) => at_round_stations(edit fits, start, step, listed, max_count, places)
   }
 }

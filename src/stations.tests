@@ -7,8 +7,8 @@ fn choose_to(
   rows_each: Size,
   places: Size,
 ) -> List<Station> {
-  var curves = Fits(ends_at("0 0 0", end))
-  choose(edit curves, start, spacing, rows_each, places)
+  var fits = Fits(ends_at("0 0 0", end))
+  choose(edit fits, start, spacing, rows_each, places)
 }
 
 fn listed(stations: [Station]) -> Text { stations.map(station => station.shown.fixed()).join(" ") }

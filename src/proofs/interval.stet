@@ -19,21 +19,6 @@ proof fn comparison_holds(bounds: Interval, x: Rational, limit: Rational) {
   }
 }
 
-proof fn larger_holds(a: Interval, b: Interval, x: Rational, y: Rational) {
-  require a.bits == b.bits, a.holds(x), b.holds(y)
-
-  spec one = big.power(2, a.bits)
-  spec low = max(a.low_steps.value(), b.low_steps.value())
-  spec high = max(a.high_steps.value(), b.high_steps.value())
-  claim if x.top * y.bottom > y.top * x.bottom {
-    brackets(low, high, one, x.top, x.bottom)
-  } else {
-    brackets(low, high, one, y.top, y.bottom)
-  }
-
-  multiply_inequality(b.high_steps.value(), high, y.bottom)
-}
-
 proof fn sum_holds(a: Interval, b: Interval, x: Rational, y: Rational) {
   require a.bits == b.bits, a.holds(x), b.holds(y)
 

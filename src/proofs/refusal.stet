@@ -83,7 +83,7 @@ proof fn swing_is_bounded(
   product_is_bounded(bend.top * b, (to - from) * (to + from - steps), e * b, by_bend)
 }
 
-proof fn cancel_start(start: Rational, a: Rational, b: Rational) {
+proof fn start_drops_from_difference(start: Rational, a: Rational, b: Rational) {
   claim a.minus(start).minus(b.minus(start)).equals(a.minus(b))
 }
 
@@ -148,7 +148,7 @@ proof fn headings_are_close(shape: Shape, largest: Rational, from: Rational, to:
     early.minus(start).negated(),
     degrees_turned(shape, from).negated(),
   )
-  cancel_start(start, late, early)
+  start_drops_from_difference(start, late, early)
   chain_equals(late.minus(early), from_start, by_shares)
   keep_order(late.minus(early), in_steps, rational.of(180))
 }
@@ -190,12 +190,6 @@ proof fn ends_bound_the_rest(shape: Shape, t: Rational, limit: Rational) {
     t,
     limit,
   )
-}
-
-proof fn arc_is_steady(shape: Shape, exact: Rational) {
-  require shape.bend.top == 0, shape.curvature(rational.of(0)).equals(exact)
-
-  claim sharper_end(shape).equals(exact.abs())
 }
 
 proof fn squares_keep_order(a: Rational, b: Rational) {

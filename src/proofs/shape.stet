@@ -20,7 +20,7 @@ proof fn scale_mixture(
   )
 }
 
-proof fn cancel_start(start: Rational, a: Rational, b: Rational) {
+proof fn start_drops_from_sum(start: Rational, a: Rational, b: Rational) {
   claim start.plus(a).plus(b).minus(start).equals(a.plus(b))
 }
 
@@ -38,7 +38,7 @@ pub proof fn heading_rises_by(shape: Shape, t: Rational) {
   claim turned.equals(degrees_turned(shape, t))
 
   spec (by_turn, by_bend) = (shape.turn.times(t), shape.bend.times(t.squared().minus(t)))
-  cancel_start(shape.start_heading, by_turn, by_bend)
+  start_drops_from_sum(shape.start_heading, by_turn, by_bend)
   cancel_common(by_turn.plus(by_bend), degrees_turned(shape, t), t.bottom * t.bottom)
   chain_equals(turned, by_turn.plus(by_bend), degrees_turned(shape, t))
 }
