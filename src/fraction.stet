@@ -5,7 +5,8 @@ import ./rational { Rational }
 import ./spelling { Spelling }
 
 // How many digits a number may have on each side of its point, when it's written out in full. This
-// covers any float, and keeps an exponent such as 1e999999999 from using up the memory.
+// covers any float, and keeps an exponent such as 1e999999999 from using up the memory. The claim
+// on `parse`, the tests and NOTES.md spell it out, so change them too.
 pub const max_digits = 400
 
 // Fractions aren't reduced, so compare them with `equals` and not with `==`.

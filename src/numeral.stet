@@ -1,12 +1,11 @@
 // A number from the command line, which a message can quote as it was typed.
-import ./fraction { Fraction }
+import ./fraction { Fraction, max_digits }
 
 pub type Number { pub readonly as_typed: Text, pub readonly exact: Fraction }
   claim fraction.parse(@as_typed) == @exact
 
 pub Number is Shown, FromText {
-  misfit =
-    "has to be a number such as -12.5 or 1e-6, with at most 400 digits on each side of its point"
+  misfit = "has to be a number such as -12.5 or 1e-6, with at most {max_digits} digits on each side of its point"
 
   fn text(self) -> Text { @as_typed }
 
@@ -25,7 +24,7 @@ pub Number is Shown, FromText {
 pub type Numbers { pub readonly items: List<Number> }
 
 pub Numbers is Shown, FromText {
-  misfit = "has to be numbers with commas between them, such as -3.6,0,3.6, and at most 400 digits on each side of each point"
+  misfit = "has to be numbers with commas between them, such as -3.6,0,3.6, and at most {max_digits} digits on each side of each point"
 
   fn text(self) -> Text { @items.map(number => number.as_typed).join(",") }
 

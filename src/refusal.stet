@@ -18,6 +18,15 @@ import ./rational { Rational, Vector }
 import ./series { Point }
 import ./shape { Shape, curvature_changes_steadily, degrees_turned, heading_rises_by }
 
+// Claims, tests, README.md and NOTES.md spell out these two limits, so change them there too.
+
+// The most that the headings at two points of a ramp may differ by, in degrees.
+const max_swing = 180
+
+// This counts a row for each offset at each station. The message of `stations.PointCount` spells it
+// out as well.
+pub const max_rows = 100_000
+
 pub data Limits { max_curvature: Fraction, tolerance: Fraction }
   where max_curvature.sign() >= 0, tolerance.sign() > 0
 
@@ -35,7 +44,7 @@ pub type Refusal =
 pub fn Refusal.reason(self) -> Text {
   match self {
     :ends_coincide => "the two ends are at the same place, so any curve between them is a loop"
-    :loops => "the curve loops: its heading swings through more than 180 degrees"
+    :loops => "the curve loops: its heading swings through more than {max_swing} degrees"
     :too_sharp(curvature, true) =>
       "the curve turns too sharply: its curvature reaches {curvature.scientific()}, above the limit"
     :too_sharp(curvature, false) =>
@@ -46,15 +55,12 @@ pub fn Refusal.reason(self) -> Text {
       "the line at offset {offset} folds back on itself: it reaches the center of the turn"
     :outside(station, start, end) =>
       "station {station} is outside the ramp, which runs from {start.fixed()} to {end.fixed()}"
-    :too_many_rows => "the table would have more than 100000 rows"
+    :too_many_rows => "the table would have more than {max_rows} rows"
     :diverged => "Newton iteration didn't converge"
     :undecided => "the curve couldn't be worked out precisely enough to be sure of it. "
       + "A --tolerance that's fine enough to print another decimal place may get the table"
   }
 }
-
-// The most that the headings at two points of a ramp may differ by, in degrees.
-const max_swing = 180
 
 fn ends_swing_too_far(turn: Fraction) -> Bool { turn.abs().is_above(whole(max_swing)) }
 

@@ -9,16 +9,16 @@ import ./fraction { Fraction, ratio, whole }
 import ./numeral { Number }
 import ./proofs/algebra { add_nothing, equal_sums, multiply_inequality }
 import ./rational { Rational }
-import ./refusal { Refusal }
+import ./refusal { Refusal, max_rows }
 import ./shape { Shape }
 import ./spot { Spot }
 
-const max_rows = 100_000
-
+// A condition's message can't name a constant, so this one spells out `max_rows`.
 pub type PointCount = Int
-  where it >= 2, "has to be at least 2", it <= 100_000, "has to be at most 100000"
+  where it >= 2, "has to be at least 2", it <= max_rows, "has to be at most 100000"
 
-// Stations have at least six places, so no two multiples of such a step print the same.
+// Stations have at least six places, so no two multiples of such a step print the same. The
+// message of main's `TypedStep` spells out the shortest one.
 pub type Step = Fraction where is_long_enough(it)
 
 pub fn is_long_enough(step: Fraction) -> Bool { not ratio(1, 1_000_000).is_above(step) }
