@@ -12,6 +12,7 @@ import ./ramp { Request }
 import ./refusal { Limits }
 import ./report
 import ./stations { PointCount, Spacing }
+import ./usage
 
 type Curvature = Number where it.exact.sign() >= 0, "can't be negative"
 type Tolerance = Number where it.exact.sign() > 0, "has to be above 0"
@@ -90,51 +91,6 @@ fn Options.request(self) -> Request {
   }
 }
 
-table what_lists_take(has_at: Bool, has_offsets: Bool) -> LogLine {
-  false | false => ""
-  false | true  => "--offsets a list with commas and no spaces, "
-  true  | false => "--at a list with commas and no spaces, "
-  true  | true  => "--at and --offsets a list with commas and no spaces, "
-}
-
-// Any other word with a dash, such as -.5, is meant as a value.
-fn is_option(word: Str) -> Bool { word.starts_with("--") or word == "-h" }
-
-// Returns the first end that isn't followed by three values, each as a word of its own.
-fn short_end(words: [Text]) -> LogLine? {
-  for i, word in words {
-    (name, joined) = word.cut('=')
-    if name != "--start" and name != "--end" { continue }
-
-    values = words[i + 1..].first_items(3).count(next => not is_option(next))
-    if joined is not none or values < 3 { return system.unquoted_line(name) }
-  }
-
-  none
-}
-
-// An end with too few numbers swallows the next option, so cli may blame that one. An end with too
-// many, or a space in a list, only shows as a stray operand. So this says what went wrong.
-fn report_usage(error: cli.Error) -> u8 {
-  if error.reason is :repeated | :unknown_option { return cli.report(error) }
-
-  words: List<Text> = Env.args().map(word => "{word}")
-  if short_end(words) is some(name) {
-    return cli.report(
-      cli.invalid("clothoid", "{name} takes three numbers, each after a space: X Y HEADING")
-    )
-  }
-
-  if error.reason is not :no_operands { return cli.report(error) }
-
-  has_at = words.any(word => word == "--at" or word.starts_with("--at="))
-  has_offsets = words.any(word => word.starts_with("--offsets"))
-  lists = what_lists_take(has_at, has_offsets)
-  cli.report(
-    cli.invalid("clothoid", "--start and --end take three numbers, {lists}and other options one")
-  )
-}
-
 // Prints the table, or else why there's none.
 fn run(request: Request) -> u8 {
   claim if result == 0 {
@@ -167,15 +123,15 @@ fn main() -> u8 {
 
   // Once the options are read, the exit code and all of the output are those of one `run`.
   claim cli.read<Options> failed _
-    or (last run returned code and result == code and report_usage never called)
+    or (last run returned code and result == code and usage.report never called)
   claim run.calls.size <= 1
 
   // No command line makes it start on a table that's too long.
   claim before ramp.tabulate(_, chosen, offsets, _) { chosen.size * offsets.size <= 100_000 }
 
   claim never uses report.text except [run]
-  claim never uses Stdout except [run, cli.read, report_usage]
+  claim never uses Stdout except [run, cli.read, usage.report]
 
-  options = cli.read<Options>("clothoid", reject_repeats: true) catch e { return report_usage(e) }
+  options = cli.read<Options>("clothoid", reject_repeats: true) catch e { return usage.report(e) }
   run(options.request())
 }

@@ -577,6 +577,15 @@ test "a space among the listed stations is put down to them" with scenarios {
   })
 }
 
+test "after `--`, a word that starts with --offsets is taken for it, but not so for --at"
+    with scenarios {
+  with_tool(() => {
+    expect run_to("100 30 40", "-- --offsets3.6 --attach") == rejected(
+      "--start and --end take three numbers, --offsets a list with commas and no spaces, and other options one"
+    )
+  })
+}
+
 test "the help lists the staking options" with scenarios {
   option = each("--station S", "--interval D", "--at A,B,...", "--offsets A,B,...")
   with_tool(() => { expect run_command("--help").stdout.contains(option) })
