@@ -8,9 +8,12 @@ import io
 import system
 import ./ends { Ends, Pose }
 import ./numeral { Number, Numbers }
-import ./ramp { Request }
+import ./places { places_for }
+import ./ramp
 import ./refusal { Limits }
 import ./report
+import ./request { Request }
+import ./row
 import ./stations { PointCount, Spacing }
 import ./usage
 
@@ -39,7 +42,7 @@ data Options {
 }
   where points is none or interval is none, "--interval and --points can't be given together",
     at is none or interval is not none, "--at needs --interval",
-    stations.print_apart(at?.items else [], ramp.places_for(tolerance.exact)),
+    stations.print_apart(at?.items else [], places_for(tolerance.exact)),
     "--at: two stations would print the same"
 
 Options is cli.Cli {
@@ -73,7 +76,7 @@ fn Options.request(self) -> Request {
   }
 
   claim if result.spacing is :round(_, listed) {
-    stations.are_apart(listed, ramp.places_for(result.limits.tolerance))
+    stations.are_apart(listed, places_for(result.limits.tolerance))
   }
 
   claim result.station == @station?.exact and result.offsets == (@offsets?.items else [])
@@ -127,7 +130,7 @@ fn main() -> u8 {
   claim run.calls.size <= 1
 
   // No command line makes it start on a table that's too long.
-  claim before ramp.tabulate(_, chosen, offsets, _) { chosen.size * offsets.size <= 100_000 }
+  claim before row.tabulate(_, chosen, offsets, _) { chosen.size * offsets.size <= 100_000 }
 
   claim never uses report.text except [run]
   claim never uses Stdout except [run, cli.read, usage.report]

@@ -2,8 +2,9 @@
 // mathematics with it.
 import ./digits { Rounded }
 import ./helpers { ends_at, number, numbers }
-import ./ramp { Ramp, Request }
+import ./ramp { Ramp }
 import ./refusal { Limits, Refusal }
+import ./request { Request }
 
 // A clothoid from the origin. The heading is in radians.
 data Road { heading: F64, start_curvature: F64, end_curvature: F64, length: F64 }

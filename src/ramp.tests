@@ -1,4 +1,5 @@
 import ./helpers { ends_at, number, numbers }
+import ./refusal { Limits }
 import ./stations { PointCount, Spacing }
 
 fn ramp(start: Str, end: Str, tolerance: Str = "0.001", points: PointCount = 3) -> Ramp {

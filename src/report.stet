@@ -1,6 +1,7 @@
 // Lays out a ramp as text.
 import ./digits { Rounded }
-import ./ramp { Ramp, Row }
+import ./ramp { Ramp }
+import ./row { Row }
 import ./spelling { is_fixed, is_scientific }
 
 type Cells = List<Text>
