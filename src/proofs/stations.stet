@@ -16,22 +16,6 @@ proof fn multiples_print_in_order(step: Fraction, a: Int, b: Int, places: Int) {
   }
 }
 
-proof fn at_the_ends(
-  stations: [Station],
-  curve: Clothoid,
-  start: Fraction,
-  shape: Shape,
-  places: Int,
-) {
-  require span(stations, curve, start, places), curve.may_be(shape), places >= 0
-
-  spec (first, last) = (stations[0], stations[stations.size - 1])
-  claim first.shown.units.value() == printed(start.value(), places)
-  claim last.shown.units.value() == printed(start.value().plus(shape.length), places)
-
-  ends_are_shown(first, last, curve, start, shape, places)
-}
-
 proof fn ends_are_shown(
   first: Station,
   last: Station,
@@ -44,8 +28,8 @@ proof fn ends_are_shown(
   require last.spot.is_end(), last.is_on(curve, start, places)
   require curve.may_be(shape), places >= 0
 
-  claim first.shown.units.value() == printed(start.value(), places)
-  claim last.shown.units.value() == printed(start.value().plus(shape.length), places)
+  claim first.units() == printed(start.value(), places)
+  claim last.units() == printed(start.value().plus(shape.length), places)
 
   spec from = start.value().plus(first.spot.distance_on(shape))
   spec to = start.value().plus(last.spot.distance_on(shape))
@@ -77,7 +61,7 @@ proof fn middle_is_on_curve(
   require first.spot.is_start(), first.is_on(curve, start, places)
   require last.spot.is_end(), last.is_on(curve, start, places)
   require places >= 0, middle.is_at(station, start, places)
-  require first.shown.units.value() < printed(station, places) < last.shown.units.value()
+  require first.units() < printed(station, places) < last.units()
 
   claim middle.is_on(curve, start, places)
 
@@ -115,10 +99,10 @@ proof fn none_is_skipped(
     }
   } by {
     spec wanted = nth(step, n.times)
-    at_the_ends(stations, curve, start, shape, places)
+    ends_are_shown(stations[0], stations[stations.size - 1], curve, start, shape, places)
     digits.printing_keeps_order(wanted, start.value(), places)
     digits.printing_keeps_order(wanted, start.value().plus(shape.length), places)
-    spec at = if printed(wanted, places) == stations[0].shown.units.value() {
+    spec at = if printed(wanted, places) == stations[0].units() {
       0
     } else if prints_between(stations[0], n, stations[stations.size - 1], step, places) {
       n.times - lowest.times + 1
@@ -127,7 +111,7 @@ proof fn none_is_skipped(
     }
 
     // It has a row of its own, unless it prints the same as one of the ends.
-    prove stations[at].shown.units.value() == printed(wanted, places)
+    prove stations[at].units() == printed(wanted, places)
     digits.is_what_prints(stations[at].shown, wanted, places)
   }
 }
@@ -145,9 +129,7 @@ proof fn none_is_repeated(
   claim repeat_none(stations)
 
   if stations.size > 2 {
-    prove every i in 1..stations.size {
-      stations[i - 1].shown.units.value() < stations[i].shown.units.value()
-    } by {
+    prove every i in 1..stations.size { stations[i - 1].units() < stations[i].units() } by {
       multiples_print_in_order(step, lowest.times + i - 2, lowest.times + i - 1, places)
     }
   }
