@@ -56,7 +56,7 @@ pub fn choose(
   match spacing {
     :even(points) if points > max_count => fail Refusal.too_many_rows
     :even(points) => evenly_spaced(edit fits, start, points, places)
-    :round(step, listed) => at_round_stations(edit fits, start, step, listed, max_count, places)
+    :round(step, listed) => at_intervals(edit fits, start, step, listed, max_count, places)
   }
 }
 
@@ -86,9 +86,8 @@ fn evenly_spaced(
   stations
 }
 
-// The multiples that are wanted are those that print between the two ends. So the ends' digits
-// settle them, and they're counted before any is worked out.
-fn at_round_stations(
+// A listed station that's outside is refused before the rows are counted.
+fn at_intervals(
   edit fits: Fits,
   start: Fraction,
   step: Step,
@@ -114,37 +113,11 @@ fn at_round_stations(
 
   first = at_share(edit fits, start, whole(0), places)
   last = at_share(edit fits, start, whole(1), places)
-  spec curve = fits.finest()
   check_inside(listed, first.shown, last.shown, places)
 
-  lowest = first_past(first.shown, step)
-  highest = last_short_of(last.shown, step)
-  count = max(highest.sub(lowest).add_int(1).to_int() else fail Refusal.too_many_rows, 0)
-  if count > max_count - 2 { fail Refusal.too_many_rows }
-
-  between = List.filled_by(count, i => at_station(start, multiple(step, lowest.add_int(i)), places))
-  spec both_ends = (first, last)
-  var stations = [first] + between + [last]
-  spec from = Count { times: lowest.value() }
-  prove every i in 1..count + 1 {
-    stations[i].is_at(nth(step, from.times + i - 1), start, places)
-  }
-
-  proof multiples_are_staked(stations, curve, start, step, listed, from, places)
-
-  for i, number in listed {
-    // The ends and the round stations stay, and each listed station so far is shown.
-    invariant (stations[0], stations[stations.size - 1]) == both_ends
-    invariant span(stations, curve, start, places)
-    invariant are_staked(stations, curve, start, step, listed, places)
-    invariant every done in 0..i { show(stations, listed[done]) }
-
-    spec before = stations
-    station = at_station(start, number.exact, places)
-    add_listed(edit stations, station)
-    proof adding_keeps_stakes(before, station, stations, curve, start, step, listed, i, places)
-  }
-
+  var stations = round_stations(first, last, start, step, max_count, places)
+  proof multiples_are_staked(stations, fits.finest(), start, step, listed, places)
+  add_listed(edit stations, listed, start, places, proof_only(fits.finest()), proof_only(step))
   if stations.size > max_count { fail Refusal.too_many_rows }
 
   stations

@@ -141,26 +141,29 @@ proof fn multiples_are_staked(
   start: Fraction,
   step: Step,
   listed: [Number],
-  lowest: Count,
   places: Int,
 ) {
-  require places >= 6, are_multiples_from(stations, lowest, start, step, places)
+  require places >= 6, stations.size >= 2
 
   spec (first, last) = (stations[0], stations[stations.size - 1])
 
   require first.spot.is_start(), first.is_on(curve, start, places)
   require last.spot.is_end(), last.is_on(curve, start, places)
 
-  claim span(stations, curve, start, places)
-  claim are_staked(stations, curve, start, step, listed, places)
+  claim every lowest: Count {
+    if are_multiples_from(stations, lowest, start, step, places) {
+      span(stations, curve, start, places)
+        and are_staked(stations, curve, start, step, listed, places)
+    }
+  } by {
+    prove every i in 1..stations.size - 1 { stations[i].is_on(curve, start, places) } by {
+      spec n = Count { times: lowest.times + i - 1 }
+      middle_is_on_curve(stations[i], nth(step, n.times), first, last, curve, start, places)
+    }
 
-  prove every i in 1..stations.size - 1 { stations[i].is_on(curve, start, places) } by {
-    spec n = Count { times: lowest.times + i - 1 }
-    middle_is_on_curve(stations[i], nth(step, n.times), first, last, curve, start, places)
+    none_is_skipped(stations, curve, start, step, lowest, places)
+    none_is_repeated(stations, start, step, lowest, places)
   }
-
-  none_is_skipped(stations, curve, start, step, lowest, places)
-  none_is_repeated(stations, start, step, lowest, places)
 }
 
 proof fn are_in_order(stations: [Station], i: Int, j: Int) {

@@ -38,8 +38,41 @@ fn check_inside(listed: [Number], first: Rounded, last: Rounded, places: Size) {
   }
 }
 
+// Puts each listed station in its place among the ends and the round ones, which all stay.
+fn add_listed(
+  edit stations: List<Station>,
+  listed: [Number],
+  start: Fraction,
+  places: Size,
+  curve: ProofOnly<Clothoid>,
+  step: ProofOnly<Fraction>,
+) {
+  proved require span(stations, curve, start, places),
+    are_staked(stations, curve, start, step, listed, places),
+    every number in listed {
+      prints_within(number, stations[0].shown, stations[stations.size - 1].shown)
+    }
+
+  claim span(stations, curve, start, places)
+    and are_staked(stations, curve, start, step, listed, places)
+  claim every number in listed { show(stations, number) }
+
+  spec both_ends = (stations[0], stations[stations.size - 1])
+  for i, number in listed {
+    invariant (stations[0], stations[stations.size - 1]) == both_ends
+    invariant span(stations, curve, start, places)
+    invariant are_staked(stations, curve, start, step, listed, places)
+    invariant every done in 0..i { show(stations, listed[done]) }
+
+    spec before = stations
+    station = at_station(start, number.exact, places)
+    insert_if_new(edit stations, station)
+    proof adding_keeps_stakes(before, station, stations, curve, start, step, listed, i, places)
+  }
+}
+
 // A station that prints the same as an end or a round one is already shown, by that one's row.
-fn add_listed(edit stations: List<Station>, station: Station) {
+fn insert_if_new(edit stations: List<Station>, station: Station) {
   proved require stations.size >= 2,
     stations[0].units() <= station.units() <= stations[stations.size - 1].units()
 

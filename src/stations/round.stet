@@ -1,6 +1,42 @@
 // The round stations, which are the multiples of the interval.
 part of stations
 
+// Returns the two ends, and the multiples that print between them. So the ends' digits settle which
+// those are, and they're counted before any is worked out.
+fn round_stations(
+  first: Station,
+  last: Station,
+  start: Fraction,
+  step: Step,
+  max_count: Size,
+  places: Size,
+) -> List<Station> {
+  proved require places >= 6, first.shown.exponent == -places, last.shown.exponent == -places
+
+  claim if succeeds {
+    result[0] == first
+      and result[result.size - 1] == last
+      and any from: Count { are_multiples_from(result, from, start, step, places) }
+  }
+
+  claim if fails Refusal(refused) { refused is :too_many_rows }
+
+  lowest = first_past(first.shown, step)
+  highest = last_short_of(last.shown, step)
+  count = max(highest.sub(lowest).add_int(1).to_int() else fail Refusal.too_many_rows, 0)
+  if count > max_count - 2 { fail Refusal.too_many_rows }
+
+  between = List.filled_by(count, i => at_station(start, multiple(step, lowest.add_int(i)), places))
+  stations = [first] + between + [last]
+  spec from = Count { times: lowest.value() }
+  prove every i in 1..count + 1 {
+    stations[i].is_at(nth(step, from.times + i - 1), start, places)
+  }
+
+  prove are_multiples_from(stations, from, start, step, places)
+  stations
+}
+
 fn multiple(step: Fraction, times: Integer) -> Fraction {
   claim result.value() == nth(step, times.value())
 
