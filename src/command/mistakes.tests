@@ -153,7 +153,8 @@ test "a space among the listed stations is put down to them" with scenarios {
     expect run_to("100 30 40", "--interval 20 {each("--at 5, 7", "--at=5 7")}") == rejected(
       "--start and --end take three numbers, --at a list with commas and no spaces, and other options one"
     )
-    expect run_to("100 30 40", "--interval 20 --offsets 1 --at 5 7") == rejected(
+    both = each("--offsets 1 --at 5 7", "--offsets=-3.6,3.6 --at 5, 7")
+    expect run_to("100 30 40", "--interval 20 {both}") == rejected(
       "--start and --end take three numbers, --at and --offsets a list with commas and no spaces, and other options one"
     )
   })

@@ -21,6 +21,15 @@ test "a refusal gives its reason, and no table" with scenarios {
   })
 }
 
+test "a loop is named before its sharpness, and ends are compared by their values" with scenarios {
+  with_tool(() => {
+    expect run_to("-100 100 270", limit: "0.001")
+      == refused("the curve loops: its heading swings through more than 180 degrees")
+    expect run_command("--start 12.50 7 0 --end 12.5 7.0 90 --max-curvature 0.02 --tolerance 0.001")
+      == refused("the two ends are at the same place, so any curve between them is a loop")
+  })
+}
+
 // The first is an arc whose radius is the smallest allowed, with its end rounded to six places. The
 // second's curvature is 0.00976616424.
 test "a curvature that's above the limit isn't shown as if its six digits were" with scenarios {

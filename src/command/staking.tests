@@ -103,6 +103,25 @@ test "offsets go with evenly spaced rows too, and an inner edge may be above the
   })
 }
 
+test "a finer tolerance gets the table that a tie would have refused" with scenarios {
+  expected = """
+    length 72.5519746
+
+      distance      offset            x            y     heading    curvature
+     0.0000000  20.0000000  -17.3205081   -9.9999995  -60.000000  1.83013e-02
+    18.1379936  20.0000000    2.6794919  -29.9999995  -30.000000  1.83013e-02
+    36.2759873  20.0000000   30.0000000  -37.3205076    0.000000  1.83013e-02
+    54.4139809  20.0000000   57.3205081  -29.9999995   30.000000  1.83013e-02
+    72.5519746  20.0000000   77.3205081   -9.9999995   60.000000  1.83013e-02
+
+    """
+  ends = "--start 0 0.0000005 -60 --end 60 0.0000005 60"
+  options = "--max-curvature 1 --tolerance 1e-7 --points 5 --offsets 20"
+  with_tool(() => {
+    expect run_command("{ends} {options}") == CommandResult { stdout: expected }
+  })
+}
+
 test "a listed station has its row among the round ones" with scenarios {
   expected = """
     length 106.588171
