@@ -1,10 +1,12 @@
 // Compares the fitter with a plain model, which drives along a curve in floats and shares no
 // mathematics with it.
 import ./digits { Rounded }
-import ./helpers { ends_at, number, numbers }
+import ./helpers { number, numbers, request_for }
 import ./ramp { Ramp }
-import ./refusal { Limits, Refusal }
+import ./refusal { Refusal }
 import ./request { Request }
+
+const tolerance = "1e-6"
 
 // A clothoid from the origin. The heading is in radians.
 data Road { heading: F64, start_curvature: F64, end_curvature: F64, length: F64 }
@@ -42,20 +44,12 @@ fn Road.swing(self) -> F64 {
   (highest - lowest).to_degrees()
 }
 
-fn request(start: Str, end: Str, max_curvature: Str) -> Request {
-  limits = Limits { max_curvature: number(max_curvature), tolerance: number("1e-6") }
-  Request { ends: ends_at(start, end), limits, spacing: :even(5) }
-}
-
-fn design(start: Str, end: Str, max_curvature: Str) -> Ramp {
-  ramp.design(request(start, end, max_curvature))
-}
-
 // Asks for the ramp between a road's two ends.
 fn Road.request(self, max_curvature: F64) -> Request {
   (x, y) = @position_at(@length)
   end_heading = @heading_at(@length).to_degrees().floor_mod(360.0)
-  request("0 0 {@heading.to_degrees()}", "{x} {y} {end_heading}", "{max_curvature}")
+  (start, end) = ("0 0 {@heading.to_degrees()}", "{x} {y} {end_heading}")
+  request_for(start, end, tolerance, "{max_curvature}", :even(5))
 }
 
 fn Road.refit(self, max_curvature: F64) -> Ramp { ramp.design(@request(max_curvature)) }
@@ -116,7 +110,8 @@ test "whatever the ends, a ramp that's given joins them, doesn't loop and keeps 
   start_heading: i16,
   end_heading: i16,
 ) {
-  found = design("0 0 {start_heading}", "{x} {y} {end_heading}", "0.2") catch refused {
+  (start, end) = ("0 0 {start_heading}", "{x} {y} {end_heading}")
+  found = ramp.design(request_for(start, end, tolerance, "0.2", :even(5))) catch refused {
     expect refused is :ends_coincide | :loops | :too_sharp(_, _)
     return
   }

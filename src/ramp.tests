@@ -1,16 +1,24 @@
-import ./helpers { ends_at, number, numbers }
-import ./refusal { Limits }
-import ./stations { PointCount, Spacing }
+import ./helpers { number, numbers, request_for }
+import ./stations { Spacing }
 
-fn ramp(start: Str, end: Str, tolerance: Str = "0.001", points: PointCount = 3) -> Ramp {
-  limits = Limits { max_curvature: number("1e399"), tolerance: number(tolerance) }
-  design(Request { ends: ends_at(start, end), limits, spacing: :even(points) })
+fn ramp(
+  start: Str,
+  end: Str,
+  tolerance: Str = "0.001",
+  spacing: Spacing = :even(3),
+  offsets: Str = "",
+) -> Ramp {
+  design(request_for(start, end, tolerance, spacing: spacing, offsets: offsets))
 }
 
 fn Ramp.curvatures(self) -> Text { @rows.map(row => row.curvature.scientific()).join(" ") }
 
+fn Row.written(self) -> Text {
+  [@station, @offset, @x, @y].map(cell => cell.fixed()).join(" ")
+}
+
 test "the rows are evenly spaced, from one end to the other" {
-  line = ramp("10 -5 90", "10 95 90", points: 4)
+  line = ramp("10 -5 90", "10 95 90", spacing: :even(4))
   expect line.length.fixed() == "100.000000"
   expect line.rows.map(row => row.station.fixed()).join(" ")
     == "0.000000 33.333333 66.666667 100.000000"
@@ -74,21 +82,75 @@ test "ties between the ends go away from zero" {
   expect ramp("0 0 0", "100.0000005 0 0").length.fixed() == "100.000001"
   expect ramp("0 0 225", "-3.000001 -3.000001 225").rows[1].y.fixed() == "-1.500001"
   expect ramp("0 0 0", "100 20.000001 0").rows[1].y.fixed() == "10.000001"
-  expect ramp("0 0 0", "100.000001 100.000001 90", points: 4).rows[1].x.fixed() == "50.000001"
-  expect ramp("0 0 0", "100 100 90", points: 257).rows[1].heading.fixed() == "0.351563"
+  expect ramp("0 0 0", "100.000001 100.000001 90", spacing: :even(4)).rows[1].x.fixed()
+    == "50.000001"
+  expect ramp("0 0 0", "100 100 90", spacing: :even(257)).rows[1].heading.fixed() == "0.351563"
 }
 
 // By mpmath, x is 9e-84 past its tie a quarter of the way along, and as far short at three
 // quarters.
 test "a number beside one of those ties goes to the nearer side" {
-  expect ramp("0 0 0", "100.000001 1e-40 0", points: 5).rows[2].station.fixed() == "50.000001"
-  expect ramp("0 0 0", "100.000002 1e-40 0", points: 5).rows[1].x.fixed() == "25.000001"
-  expect ramp("0 0 0", "100.000002 1e-40 0", points: 5).rows[3].x.fixed() == "75.000001"
+  expect ramp("0 0 0", "100.000001 1e-40 0", spacing: :even(5)).rows[2].station.fixed()
+    == "50.000001"
+  expect ramp("0 0 0", "100.000002 1e-40 0", spacing: :even(5)).rows[1].x.fixed() == "25.000001"
+  expect ramp("0 0 0", "100.000002 1e-40 0", spacing: :even(5)).rows[3].x.fixed() == "75.000001"
 }
 
 test "headings carry on from the start's, with no jump" {
   expect ramp("0 0 350", "100 0 10").rows.map(row => row.heading.fixed()).join(" ")
     == "350.000000 360.000000 370.000000"
+}
+
+test "a round station's row comes from its true station, and its ties go away from zero" {
+  row = ramp(
+    "0.0000001 -0.0000005 0",
+    "30 -0.0000005 0",
+    spacing: :round(number("20.0000004"), []),
+  ).rows[1]
+  expect [row.station, row.x, row.y].map(cell => cell.fixed()).join(" ")
+    == "20.000000 20.000001 -0.000001"
+  expect ramp("0 0 0", "512 512 90", spacing: :round(number("500"), [])).curvatures()
+    == "1.95313e-03 1.95313e-03 1.95313e-03"
+}
+
+test "each station has a row for each offset, in their order" {
+  expect ramp("0 0 90", "0 10 90", spacing: :even(2), offsets: "2,-1").rows
+      .map(row => row.written())
+    == [
+      "0.000000 2.000000 2.000000 0.000000",
+      "0.000000 -1.000000 -1.000000 0.000000",
+      "10.000000 2.000000 2.000000 10.000000",
+      "10.000000 -1.000000 -1.000000 10.000000",
+    ]
+}
+
+test "an offset point that's a tie at either end of a curve goes away from zero" {
+  rows = ramp("0 0 30", "100 100 60", offsets: "3.000001,-3.000001").rows
+  expect rows[0].x.fixed() == "1.500001" and rows[1].x.fixed() == "-1.500001"
+  expect rows[4].y.fixed() == "98.500000" and rows[5].y.fixed() == "101.500001"
+}
+
+// A point that's as far to the side of a diagonal as it is along it is level with the start.
+test "so does one beside a diagonal line" {
+  rows = ramp(
+    "0.0000005 -0.0000005 45",
+    "10.0000005 9.9999995 45",
+    spacing: :round(number("5"), []),
+    offsets: "-5,5",
+  ).rows
+  expect rows[2].written() == "5.000000 -5.000000 0.000001 7.071067"
+  expect rows[3].written() == "5.000000 5.000000 7.071068 -0.000001"
+}
+
+test "so does an offset line's curvature" {
+  expect ramp("0 0 0", "500 500 90", spacing: :round(number("500"), []), offsets: "12").curvatures()
+    == "1.95313e-03 1.95313e-03 1.95313e-03"
+}
+
+test "an offset just short of folding has all of its curvature's digits" {
+  expect ramp("0 0 0", "100 100 90", spacing: :even(2), offsets: "-99.{"9".repeat(400)}")
+      .curvatures()
+    == "1.00000e+400 1.00000e+400"
 }
 
 // By mpmath, these swing through 180 degrees where the headings go on with 097 and 169.
@@ -128,8 +190,9 @@ test "a refusal only gives a number as above the limit if it is" (rise: i8, head
 
   for tenths in -5..=5 {
     limit = shown.number().plus(number("{tenths}e{shown.exponent - 1}"))
-    limits = Limits { max_curvature: limit, tolerance: number("0.001") }
-    _ = design(Request { ends: ends_at(start, end), limits, spacing: :even(2) }) catch refused {
+    var request = request_for(start, end, spacing: :even(2))
+    request.limits.max_curvature = limit
+    _ = design(request) catch refused {
       expect tenths < 5 and refused.reason().contains(shown.scientific())
       expect refused.reason().contains("{shown.scientific()}, above the limit") == (tenths < 0)
       continue
@@ -139,73 +202,33 @@ test "a refusal only gives a number as above the limit if it is" (rise: i8, head
   }
 }
 
-fn staked(start: Str, end: Str, step: Str) -> Ramp {
-  limits = Limits { max_curvature: number("1"), tolerance: number("0.001") }
-  design(Request { ends: ends_at(start, end), limits, spacing: :round(number(step), []) })
-}
-
-test "a round station's row comes from its true station, and its ties go away from zero" {
-  row = staked("0.0000001 -0.0000005 0", "30 -0.0000005 0", "20.0000004").rows[1]
-  expect [row.station, row.x, row.y].map(cell => cell.fixed()).join(" ")
-    == "20.000000 20.000001 -0.000001"
-  expect staked("0 0 0", "512 512 90", "500").curvatures() == "1.95313e-03 1.95313e-03 1.95313e-03"
-}
-
-fn with_offsets(start: Str, end: Str, offsets: Str, spacing: Spacing = :even(3)) -> Ramp {
-  limits = Limits { max_curvature: number("1"), tolerance: number("0.001") }
-  design(Request { ends: ends_at(start, end), limits, spacing, offsets: numbers(offsets) })
-}
-
-fn Row.written(self) -> Text {
-  [@station, @offset, @x, @y].map(cell => cell.fixed()).join(" ")
-}
-
-test "each station has a row for each offset, in their order" {
-  expect with_offsets("0 0 90", "0 10 90", "2,-1", :even(2)).rows.map(row => row.written()) == [
-    "0.000000 2.000000 2.000000 0.000000",
-    "0.000000 -1.000000 -1.000000 0.000000",
-    "10.000000 2.000000 2.000000 10.000000",
-    "10.000000 -1.000000 -1.000000 10.000000",
-  ]
-}
-
-test "an offset point that's a tie at either end of a curve goes away from zero" {
-  rows = with_offsets("0 0 30", "100 100 60", "3.000001,-3.000001").rows
-  expect rows[0].x.fixed() == "1.500001" and rows[1].x.fixed() == "-1.500001"
-  expect rows[4].y.fixed() == "98.500000" and rows[5].y.fixed() == "101.500001"
-}
-
-// A point that's as far to the side of a diagonal as it is along it is level with the start.
-test "so does one beside a diagonal line" {
-  rows = with_offsets(
-    "0.0000005 -0.0000005 45",
-    "10.0000005 9.9999995 45",
-    "-5,5",
-    :round(number("5"), []),
-  ).rows
-  expect rows[2].written() == "5.000000 -5.000000 0.000001 7.071067"
-  expect rows[3].written() == "5.000000 5.000000 7.071068 -0.000001"
-}
-
-test "so does an offset line's curvature" {
-  expect with_offsets("0 0 0", "500 500 90", "12", :round(number("500"), [])).curvatures()
-    == "1.95313e-03 1.95313e-03 1.95313e-03"
-}
-
-test "an offset just short of folding has all of its curvature's digits" {
-  expect with_offsets("0 0 0", "100 100 90", "-99.{"9".repeat(400)}", :even(2)).curvatures()
-    == "1.00000e+400 1.00000e+400"
-}
-
 test "a fold is refused before too many rows, and after the curve's own faults" {
-  expect with_offsets("0 0 0", "100 100 90", "1,-100", :even(100_000)) fails Refusal.folds("-100")
-  expect with_offsets("0 0 0", "100 100 90", "1,-1", :even(50_001)) fails Refusal.too_many_rows
-  expect with_offsets("0 0 0", "0.5 0.5 90", "-100") fails Refusal.too_sharp(_, _)
-  expect with_offsets("0 0 0", "-100 10 0", "-1000") fails Refusal.loops
+  expect ramp(
+    "0 0 0",
+    "100 100 90",
+    spacing: :even(100_000),
+    offsets: "1,-100",
+  ) fails Refusal.folds("-100")
+  expect ramp(
+    "0 0 0",
+    "100 100 90",
+    spacing: :even(50_001),
+    offsets: "1,-1",
+  ) fails Refusal.too_many_rows
+  expect design(
+    request_for("0 0 0", "0.5 0.5 90", limit: "1", offsets: "-100")
+  ) fails Refusal.too_sharp(_, _)
+  expect ramp("0 0 0", "-100 10 0", offsets: "-1000") fails Refusal.loops
 }
 
 test "a fold is refused before a station that's outside" {
   spacing = Spacing.round(number("20"), numbers("500"))
-  expect with_offsets("0 0 0", "100 100 90", "1,-100", spacing) fails Refusal.folds("-100")
-  expect with_offsets("0 0 0", "100 100 90", "1,-99", spacing) fails Refusal.outside("500", _, _)
+  expect ramp("0 0 0", "100 100 90", spacing: spacing, offsets: "1,-100") fails Refusal.folds(
+    "-100"
+  )
+  expect ramp("0 0 0", "100 100 90", spacing: spacing, offsets: "1,-99") fails Refusal.outside(
+    "500",
+    _,
+    _,
+  )
 }

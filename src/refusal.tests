@@ -1,30 +1,28 @@
-import ./helpers { ends_at, number, numbers }
+import ./helpers { ends_at, limits_of, number, numbers }
 
-fn limits_of(max_curvature: Str, tolerance: Str) -> Limits {
-  Limits { max_curvature: number(max_curvature), tolerance: number(tolerance) }
-}
-
-// Judges the ramp from the origin, heading along the x axis.
-fn judge(end: Str, max_curvature: Str = "1") {
+// Checks one fit of the ramp from the origin, heading along the x axis.
+fn check_curve_to(end: Str, max_curvature: Str = "1") {
   ramp_ends = ends_at("0 0 0", end)
   check_ends(ramp_ends)
   check_curve(clothoid.fit(ramp_ends, 256), ramp_ends, limits_of(max_curvature, "0.001"))
 }
 
-test "ends at the same place are refused" { expect judge("0 0 {each(0, 90)}") fails :ends_coincide }
+test "ends at the same place are refused" {
+  expect check_curve_to("0 0 {each(0, 90)}") fails :ends_coincide
+}
 
 test "a U-turn doesn't loop, and anything more does" {
-  judge("0 100 180")
-  judge("50 100 180")
-  expect judge("0 100 180.00000000000000000000000001") fails :loops
-  expect judge("-50 50 270") fails :loops
+  check_curve_to("0 100 180")
+  check_curve_to("50 100 180")
+  expect check_curve_to("0 100 180.00000000000000000000000001") fails :loops
+  expect check_curve_to("-50 50 270") fails :loops
 }
 
 test "a curve can loop between two ends that turn very little" {
-  judge("0 100 0")
-  expect judge("-100 10 0") fails :loops
-  expect judge("-100 0 0") fails :loops
-  expect judge("300 100 180") fails :loops
+  check_curve_to("0 100 0")
+  expect check_curve_to("-100 10 0") fails :loops
+  expect check_curve_to("-100 0 0") fails :loops
+  expect check_curve_to("300 100 180") fails :loops
 }
 
 test "the loop rule agrees with sampling the heading" (turn: i16, bend: i16) {
@@ -52,8 +50,8 @@ test "the limit holds at either end, and in either direction" {
     ("100 -30 -15", "0.02", "0.01"),
   )
 
-  judge(end, allowed)
-  expect judge(end, refused) fails :too_sharp(_, _)
+  check_curve_to(end, allowed)
+  expect check_curve_to(end, refused) fails :too_sharp(_, _)
 }
 
 test "a refusal names the curvature at the sharper end" {
@@ -93,13 +91,13 @@ test "an arc whose curvature isn't a fraction is judged to the limit's last digi
 }
 
 test "a refusal can name a curvature that's a tie" {
-  expect judge("512 -512 -90", "0.001") fails :too_sharp(peak, true)
+  expect check_curve_to("512 -512 -90", "0.001") fails :too_sharp(peak, true)
     and peak.scientific() == "1.95313e-03"
 }
 
 test "a limit of zero allows only a straight line" {
-  judge("100 0 0", "0")
-  expect judge("100 1e-20 0", "0") fails :too_sharp(_, _)
+  check_curve_to("100 0 0", "0")
+  expect check_curve_to("100 1e-20 0", "0") fails :too_sharp(_, _)
 }
 
 test "a curve that converged on another point is refused" {
@@ -132,7 +130,7 @@ test "a curve isn't accepted while it may be outside the tolerance" {
   ) fails Imprecise {}
 }
 
-fn judge_offsets(start: Str, end: Str, offsets: Str) {
+fn check_offsets_between(start: Str, end: Str, offsets: Str) {
   ramp_ends = ends_at(start, end)
   check_ends(ramp_ends)
   check_offsets(clothoid.fit(ramp_ends, 256), numbers(offsets))
@@ -140,26 +138,28 @@ fn judge_offsets(start: Str, end: Str, offsets: Str) {
 
 test "an offset folds once it equals the radius on the inside, and never on the outside" {
   (end, inside, outside) = each(("100 100 90", "-", ""), ("100 -100 -90", "", "-"))
-  judge_offsets("0 0 0", end, "0,{outside}100,{outside}1e399,{inside}99.{"9".repeat(400)}")
-  expect judge_offsets("0 0 0", end, "{inside}100") fails :folds(_)
-  judge_offsets("0 0 0", "100 0 0", "1e399,-1e399")
+  check_offsets_between("0 0 0", end, "0,{outside}100,{outside}1e399,{inside}99.{"9".repeat(400)}")
+  expect check_offsets_between("0 0 0", end, "{inside}100") fails :folds(_)
+  check_offsets_between("0 0 0", "100 0 0", "1e399,-1e399")
 }
 
 // The smallest radius is 102.394346.
 test "an offset that only folds at one end is refused, whichever end that is" {
   (start, end, inside) = each(("0 0 0", "100 30 40", "-"), ("100 30 220", "0 0 180", ""))
-  judge_offsets(start, end, "{inside}102.3943")
-  expect judge_offsets(start, end, "{inside}102.3944") fails :folds(_)
+  check_offsets_between(start, end, "{inside}102.3943")
+  expect check_offsets_between(start, end, "{inside}102.3944") fails :folds(_)
 }
 
 // The radius is 336.475 at both ends.
 test "an S-curve has an inside on both sides" {
-  judge_offsets("0 0 0", "200 20 0", "336,-336")
-  expect judge_offsets("0 0 0", "200 20 0", each("337", "-337")) fails :folds(_)
+  check_offsets_between("0 0 0", "200 20 0", "336,-336")
+  expect check_offsets_between("0 0 0", "200 20 0", each("337", "-337")) fails :folds(_)
 }
 
 test "the first offset that folds is named, as it was typed" {
-  expect judge_offsets("0 0 0", "100 -100 -90", "-500,+1.50E2,100,900") fails :folds("+1.50E2")
+  expect check_offsets_between("0 0 0", "100 -100 -90", "-500,+1.50E2,100,900") fails :folds(
+    "+1.50E2"
+  )
 }
 
 test "an offset isn't accepted while it may fold" {

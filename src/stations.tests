@@ -11,9 +11,11 @@ fn choose_to(
   choose(edit fits, start, spacing, rows_each, places)
 }
 
-fn listed(stations: [Station]) -> Text { stations.map(station => station.shown.fixed()).join(" ") }
+fn as_shown(stations: [Station]) -> Text {
+  stations.map(station => station.shown.fixed()).join(" ")
+}
 
-fn even(end: Str, start: Str) -> Text { listed(choose_to(end, number(start), :even(3), 1, 6)) }
+fn even(end: Str, start: Str) -> Text { as_shown(choose_to(end, number(start), :even(3), 1, 6)) }
 
 fn round(end: Str, start: Str, step: Str, places: Size = 6) -> List<Station> {
   choose_to(end, number(start), :round(number(step), []), 1, places)
@@ -37,19 +39,19 @@ test "a station that's too close to a tie for the first fit goes to the nearer s
 }
 
 test "round stations lie between the two ends, which always stay" {
-  expect listed(round("100 30 40", "-55", "50"))
+  expect as_shown(round("100 30 40", "-55", "50"))
     == "-55.000000 -50.000000 0.000000 50.000000 51.588171"
-  expect listed(round("100 30 40", "0", "1e399")) == "0.000000 106.588171"
-  expect listed(round("40 0 0", "20", "20")) == "20.000000 40.000000 60.000000"
-  expect listed(round("1e-7 0 0", "-5e-8", "20")) == "0.000000 0.000000"
+  expect as_shown(round("100 30 40", "0", "1e399")) == "0.000000 106.588171"
+  expect as_shown(round("40 0 0", "20", "20")) == "20.000000 40.000000 60.000000"
+  expect as_shown(round("1e-7 0 0", "-5e-8", "20")) == "0.000000 0.000000"
 }
 
 test "a multiple is only left out if it would print the same as an end" {
-  expect listed(round("20.0000008 0 0", "19.9999996", "20")) == "20.000000 40.000000"
-  expect listed(round("20.0000008 0 0", "19.9999996", "20", places: 7))
+  expect as_shown(round("20.0000008 0 0", "19.9999996", "20")) == "20.000000 40.000000"
+  expect as_shown(round("20.0000008 0 0", "19.9999996", "20", places: 7))
     == "19.9999996 20.0000000 40.0000000 40.0000004"
-  expect listed(round("20.000001 0 0", "19.9999995", "20")) == "20.000000 40.000000 40.000001"
-  expect listed(round("20.000001 0 0", "-40.0000005", "20")) == "-40.000001 -40.000000 -20.000000"
+  expect as_shown(round("20.000001 0 0", "19.9999995", "20")) == "20.000000 40.000000 40.000001"
+  expect as_shown(round("20.000001 0 0", "-40.0000005", "20")) == "-40.000001 -40.000000 -20.000000"
 }
 
 // Everything here is in tenths of the last place, so that ties and near misses are common.
@@ -141,7 +143,7 @@ test "the first station that's outside is named, before the rows are counted" {
 }
 
 test "a listed station goes in its place among the round ones" {
-  expect listed(with_listed("100 30 40", "-55", "50", "51,-54,7,-0.0000005,3"))
+  expect as_shown(with_listed("100 30 40", "-55", "50", "51,-54,7,-0.0000005,3"))
     == "-55.000000 -54.000000 -50.000000 -0.000001 0.000000 3.000000 7.000000 50.000000 51.000000 51.588171"
 }
 
@@ -151,7 +153,7 @@ test "one that prints the same as an end or a round station changes nothing" {
 }
 
 test "with another place, it has a row of its own" {
-  expect listed(with_listed("60 0 0", "0", "50", "50.0000004", places: 7))
+  expect as_shown(with_listed("60 0 0", "0", "50", "50.0000004", places: 7))
     == "0.0000000 50.0000000 50.0000004 60.0000000"
 }
 
