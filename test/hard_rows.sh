@@ -2,18 +2,10 @@
 # Times the built program, $PROGRAM, on long tables that have something that's hard to settle.
 set -eu
 
-# Runs the program, saves what it prints in the files out and err, and checks its exit code. That's
-# 124 if it's too slow. No run here should take much over a second.
-expect_exit() {
-  expected_code=$1
-  shift
-  code=0
-  timeout 20 "$PROGRAM" "$@" > out 2> err || code=$?
-  if [ "$code" != "$expected_code" ]; then
-    echo "$*: expected exit code $expected_code, but got $code: $(cat err)"
-    exit 1
-  fi
-}
+. "$(dirname "$0")/helpers.sh"
+
+# No run here should take much over a second.
+time_limit=20
 
 s_curve="--start 0 0 0 --end 100 30 0 --max-curvature 0.02 --tolerance 0.001"
 
@@ -27,32 +19,37 @@ inflection=\
 
 expect_exit 0 $s_curve --interval 0.01 --at "52.6466741$inflection"
 test "$(wc -l < out)" -eq 10535
-grep -qF ' 52.646674   50.000000  15.000000  25.028557  1.70300e-404' out
+expect_text out ' 52.646674   50.000000  15.000000  25.028557  1.70300e-404'
 
 expect_exit 1 --start 0 0.0000005 -60 --end 60 0.0000005 60 --max-curvature 1 --tolerance 0.001 \
   --points 10001 --offsets 20
-grep -qF 'precisely enough' err
+expect_text err 'precisely enough'
 test ! -s out
 
-# The same, and sets `ms` to the processor time that it took.
+# Does what expect_exit does, and sets `ms` to the processor time that it took.
 timed() {
   TIMEFORMAT=%3U
   { time expect_exit "$@"; } 2> seconds
   ms=$((10#$(tr -cd 0-9 < seconds)))
 }
 
-# Takes an exit code, a request with an @ in it, what the @ is in a hard request and in an easy one,
-# and the options for a short table and a long one. What's hard should add as much time to the long
-# table as to the short one. The bound is twice that, for a noisy machine.
+# What's hard should add as much time to a long table as to a short one. The bound is twice that, for
+# a noisy machine. Each argument is NAME=VALUE:
+#   request      the command line, with an @ in it
+#   hard, easy   what the @ is in a hard request, and in an easy one
+#   short, long  the options for a short table, and for a long one
+#   exit_code    that of the hard request, which is 0 by default
 expect_same_extra() {
-  exit_code=$1 hard=${2//@/$3} easy=${2//@/$4} short=$5 long=$6
-  timed 0 $easy $long
+  local request hard easy short long exit_code=0
+  local "$@"
+  local hard_request=${request//@/$hard} easy_request=${request//@/$easy}
+  timed 0 $easy_request $long
   bound=$((2 * ms + 100))
-  timed "$exit_code" $hard $short
+  timed "$exit_code" $hard_request $short
   bound=$((bound + 2 * ms))
-  timed "$exit_code" $hard $long
+  timed "$exit_code" $hard_request $long
   if [ "$ms" -gt "$bound" ]; then
-    echo "$hard $long: expected at most $bound ms, but it took $ms"
+    echo "$hard_request $long: expected at most $bound ms, but it took $ms"
     exit 1
   fi
 }
@@ -66,18 +63,19 @@ sine=\
 7629176197527372875143879980864917787610168765928505677187301
 
 limits="--max-curvature 1 --tolerance 0.001"
-even=("--points 5" "--points 4001")
-round=("--interval 50" "--interval 0.03")
+even=(short="--points 5" long="--points 4001")
+round=(short="--interval 50" long="--interval 0.03")
 
 # Between the ends, a curvature is nearly zero, a station is nearly a tie, or a y is exactly one.
-expect_same_extra 0 "$s_curve --at 52.646674@$inflection" 1 2 "${round[@]}"
-expect_same_extra 0 "$s_curve --station -52.646674@$inflection" 6 7 "${even[@]}"
-expect_same_extra 1 "--start 0 @ -60 --end 60 @ 60 $limits --offsets 20" 5e-7 4e-7 "${even[@]}"
+expect_same_extra request="$s_curve --at 52.646674@$inflection" hard=1 easy=2 "${round[@]}"
+expect_same_extra request="$s_curve --station -52.646674@$inflection" hard=6 easy=7 "${even[@]}"
+expect_same_extra request="--start 0 @ -60 --end 60 @ 60 $limits --offsets 20" hard=5e-7 easy=4e-7 \
+  exit_code=1 "${even[@]}"
 
 # The last station is nearly a tie, on an S-curve of half the size.
 request="--start 0 0 0 --end 50 15 0 $limits --station -52.646674@$inflection"
-expect_same_extra 0 "$request" 6 7 "${even[@]}"
-expect_same_extra 0 "$request" 6 7 "${round[@]}"
+expect_same_extra request="$request" hard=6 easy=7 "${even[@]}"
+expect_same_extra request="$request" hard=6 easy=7 "${round[@]}"
 
 # An offset point is nearly a tie in the first row or the last, or the curvature is nearly the limit.
 for request in \
@@ -85,6 +83,6 @@ for request in \
   "--start 0 0 10 --end 100 30 45 $limits --offsets 7.0710678@${sine}e-7" \
   "--start 0 0 -45 --end 200 0 45 --tolerance 0.001 --max-curvature 0.0070710678@${sine}9"
 do
-  expect_same_extra 0 "$request" 1 2 "${even[@]}"
-  expect_same_extra 0 "$request" 1 2 "${round[@]}"
+  expect_same_extra request="$request" hard=1 easy=2 "${even[@]}"
+  expect_same_extra request="$request" hard=1 easy=2 "${round[@]}"
 done

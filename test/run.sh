@@ -2,21 +2,7 @@
 # Runs the built program, $PROGRAM, on ordinary ramps and on the largest inputs.
 set -eu
 
-# Runs the program, saves what it prints in the files out and err, and checks its exit code.
-expect_exit() {
-  expected_code=$1
-  shift
-  code=0
-  "$PROGRAM" "$@" > out 2> err || code=$?
-  if [ "$code" != "$expected_code" ]; then
-    echo "$*: expected exit code $expected_code, but got $code: $(cat err)"
-    exit 1
-  fi
-}
-
-expect_text() {
-  grep -qF -- "$2" "$1" || { echo "expected '$2' in $1, but got: $(head "$1")"; exit 1; }
-}
+. "$(dirname "$0")/helpers.sh"
 
 limits="--max-curvature 0.02 --tolerance 0.001"
 

@@ -1,0 +1,18 @@
+# What the scripts share. This has no #! line, so it isn't run as a test.
+
+# Runs the program, saves what it prints in the files out and err, and checks its exit code. If a
+# script sets time_limit, a run that takes more seconds than that exits with 124.
+expect_exit() {
+  expected_code=$1
+  shift
+  code=0
+  timeout "${time_limit:-0}" "$PROGRAM" "$@" > out 2> err || code=$?
+  if [ "$code" != "$expected_code" ]; then
+    echo "$*: expected exit code $expected_code, but got $code: $(cat err)"
+    exit 1
+  fi
+}
+
+expect_text() {
+  grep -qF -- "$2" "$1" || { echo "expected '$2' in $1, but got: $(head "$1")"; exit 1; }
+}
