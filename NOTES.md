@@ -39,8 +39,7 @@
   any zeros that were typed.
 - Offsets are compared by their exact values. So `0,-0` is a mistake, and two that only print the
   same aren't.
-- A curvature that's exactly the limit is allowed. The limit may be 0, and the tolerance has to be
-  above 0.
+- A curvature that's exactly the limit is allowed.
 - The limit is compared with the true curvature, and not with its six digits. So a refusal says when
   its curvature rounds to the limit or below, and a table's curvature may round to just above it.
 - Ends at the same place are refused, whatever their headings.
@@ -50,5 +49,3 @@
 - The two ends always have their rows, even on a ramp so short that their stations print the same.
 - Whole turns in a heading make no difference. The table's headings carry on from the start's with no
   jump.
-- Headings have six decimal places. So do lengths, positions, stations and offsets, unless the
-  tolerance is finer than 1e-6, when they have enough for the last place to be within it.

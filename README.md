@@ -1,13 +1,21 @@
 # clothoid
 
-Fits one clothoid between the two ends of a highway ramp, and prints its length and a table of points
-along its centerline, or a staking table of round stations and offsets. It refuses a curve that
-loops, turns too sharply or misses the endpoint.
+This command lays out the centerline of a highway ramp. You give it the position and the heading of
+the ramp's two ends, and it joins them with one clothoid. A clothoid is a curve whose curvature, which
+is one over its turning radius, changes at a steady rate along its length. So a driver can follow it by
+turning the wheel steadily.
+
+The program prints the curve's length and a table of points along it. If the curve loops, turns too
+sharply or misses the endpoint, it refuses, and says why.
+
+## Fitting a ramp
+Build the program, and then fit a ramp that starts at (0, 0) along the x axis, and ends at (100, 30)
+after turning 40 degrees to the left:
 
     stet build -o clothoid
     ./clothoid --start 0 0 0 --end 100 30 40 --max-curvature 0.02 --tolerance 0.001 --points 5
 
-prints
+That prints:
 
     length 106.588171
 
@@ -18,19 +26,35 @@ prints
      79.941129   77.693317  15.539477  26.317036  8.15798e-03
     106.588171  100.000000  30.000000  40.000000  9.76616e-03
 
-- Each end is `X Y HEADING`. Headings are in degrees, **counterclockwise from the x axis**, and not
-  compass bearings. Use one unit for all distances.
-- `--max-curvature` is one over the smallest radius that's allowed, in either direction.
-- `--points` is the number of evenly spaced stations, from 2 to 100000, and 11 by default. Each has a
-  row, or with offsets a row for each offset.
-- Options may come in any order. Giving one more than once is a mistake, even with the same value.
-- Curvature has six significant digits, and is positive in a left turn.
+Each row is a point on the centerline, with its distance from the start along the curve. Its curvature
+has six significant digits, and is positive in a left turn.
+
+The first four options are needed. Use one unit for all distances.
+- `--start` and `--end` each take `X Y HEADING`. Headings are in degrees, **counterclockwise from the
+  x axis**, and not compass bearings.
+- `--max-curvature` is one over the smallest radius that's allowed, in either direction. It may be 0.
+- `--tolerance` is how far the curve may end from your endpoint, and has to be above 0. It also sets
+  the decimal places of every length and position that's printed, along the curve or beside it. They
+  have six, or if the tolerance is finer than 1e-6, enough for the last place to be within it. Headings
+  always have six.
+- `--points` is the number of evenly spaced points, from 2 to 100000, and is 11 by default.
+
+Options may come in any order. Giving one more than once is a mistake, even with the same value.
+
+**Use the table's coordinates.** The miss that's held to your tolerance is that of the fitted curve,
+which is the one in the table. A curve that's rebuilt from the printed length and six-digit
+curvatures can end farther away. From `0 0 0` to `-462 480 100`, it misses by 0.011.
 
 ## Staking tables
+A survey crew marks a ramp on the ground with stakes. It names each point of the centerline by its
+*station*, which is its distance along the road from some agreed zero. Stakes usually go at round
+stations, and at fixed *offsets* to the side, such as the edges of a lane. This ramp starts at station
+1234.5, and is staked every 50, on its centerline and 3.6 to each side:
+
     ./clothoid --start 0 0 0 --end 100 30 40 --max-curvature 0.02 --tolerance 0.001 \
       --station 1234.5 --interval 50 --offsets -3.6,0,3.6
 
-prints
+That prints:
 
     length 106.588171
 
@@ -54,20 +78,21 @@ prints
   multiple that would print the same as an end's station is left out. D has to be at least 0.000001,
   and can't be given with `--points`.
 - `--offsets A,B,...` takes 1 to 20 different numbers, with commas and no spaces. Each station has a
-  row for each, in that order. An offset is square to the centerline, and **positive to the driver's
-  right.** The centerline only has rows if 0 is listed.
+  row for each, in that order, and so does each of the points that `--points` counts. An offset is
+  square to the centerline, and **positive to the driver's right.** The centerline only has rows if 0
+  is listed.
 - Such a row has the offset point's x and y, and the centerline's station and heading. Its curvature
   is the offset line's own, k / (1 + k × offset), where k is the centerline's. The length, the limit
   and the tolerance are the centerline's alone, so **an inner edge may be sharper than the limit.**
 - Each row is worked out from its true station and offset, and not from the printed ones.
 
 ### Odd stations
-To stake a culvert at 1263.42 and a sign at 1311.75 as well,
+To stake a culvert at 1263.42 and a sign at 1311.75 as well, list those stations:
 
     ./clothoid --start 0 0 0 --end 100 30 40 --max-curvature 0.02 --tolerance 0.001 \
       --station 1234.5 --interval 50 --at 1311.75,1263.42
 
-prints
+That prints:
 
     length 106.588171
 
@@ -88,23 +113,26 @@ prints
   digit, and in sign.** From `0 0 0` to `100 0.01 0`, `--interval 50 --at 50.0000004` shows the
   3.60000e-14 of station 50, though the listed station has -1.20000e-14. A tolerance that's fine
   enough to print the two apart, here 1e-7, gets a row for each.
-- Two listed stations that would print the same as each other are a mistake.
+- Two listed stations that would print the same as each other are a mistake. That too depends on the
+  tolerance.
 
 ## Refusals
 A refusal prints its reason on standard error, prints no table, and exits with 1. A mistake in the
 command line exits with 2, and a table that can't be written with 3. If its reader stops early, as
-`head` does, the program may end quietly with 141.
+`head` does, the program may end quietly with 141. This ramp needs a radius of 40, where the limit is
+50:
 
     ./clothoid --start 0 0 0 --end 40 40 90 --max-curvature 0.02 --tolerance 0.001
 
-prints
+It's refused with:
 
     clothoid: refused: the curve turns too sharply: its curvature reaches 2.50000e-02, above the limit
 
 A curve **loops** if its heading swings through more than 180 degrees between any two of its points.
 So a U-turn passes, and a 270-degree cloverleaf doesn't.
 
-After looping, sharpness and missing, there are three refusals for a staking table, in this order:
+A curve that breaks several rules is refused for the first of looping, sharpness and missing. After
+those, there are three refusals for a staking table, in this order:
 1. An offset line **folds** back on itself, because somewhere on the ramp it's on the inside of a turn
    and its offset equals or exceeds the radius. The first such offset is named. On the outside of a
    turn, any offset is fine.
@@ -118,7 +146,7 @@ or y that's exactly halfway between two roundings can't always be settled. Here 
     ./clothoid --start 0 0.0000005 -60 --end 60 0.0000005 60 --max-curvature 1 --tolerance 0.001 \
       --points 5 --offsets 20
 
-prints
+It's refused with:
 
     clothoid: refused: the curve couldn't be worked out precisely enough to be sure of it. A --tolerance that's fine enough to print another decimal place may get the table
 
@@ -130,27 +158,24 @@ is often refused once its ends are rounded to millimeters. Here is a 45-degree a
 
     ./clothoid --start 0 0 0 --end 70.711 29.289 45 --max-curvature 0.01 --tolerance 0.001
 
-prints
+It's refused with:
 
     clothoid: refused: the curve turns too sharply: its curvature reaches 1.00004e-02, above the limit
 
 It passes with `--max-curvature 0.01002`. Of 400 such arcs and spirals, 30 to 120 m long with radii
 of 50 to 500 m, 299 were refused, and none was over by as much as 0.2%.
 
-## Using the table
-**Use the table's coordinates.** The miss that's held to your tolerance is that of the fitted curve,
-which is the one in the table. A curve that's rebuilt from the printed length and six-digit
-curvatures can end farther away. From `0 0 0` to `-462 480 100`, it misses by 0.011.
-
 ## Why the digits can be trusted
 Your numbers are read exactly, so large survey coordinates lose nothing. The cosine and sine of the
 heading are integrated by their power series, with a bound on the part that's cut off. Newton
 iteration starts from the small-angle solution, and its root is then bracketed by a change of sign.
-Each result is an interval around the true value. If one is too wide to settle a digit or a refusal,
-the curve is fitted again with twice the bits. Only that check, or that station and its rows, is then
-done again, so one hard row doesn't slow down the rest of the table.
 
-No interval can settle a number that's exactly halfway between two roundings, so the numbers that
+Each result is a range that holds the true value, and a digit is only printed if the whole range agrees
+on it. If a range is too wide to settle a digit or a refusal, the curve is fitted again with twice the
+precision. Only that check, or that station and its rows, is then done again, so one hard row doesn't
+slow down the rest of the table.
+
+No range can settle a number that's exactly halfway between two roundings, so the numbers that
 could be are worked out as exact fractions: those at the two ends, on straight lines, at the middle of
 an S-curve and at a few points of circular arcs. The same goes for offset points at the two ends and
 beside straight lines, and for an offset line's curvature on an arc.
@@ -159,18 +184,23 @@ Doubling also refines the curve until it meets the tolerance, however fine. The 
 on every run, but no input is known that's refused for it.
 
 ## What's proved, and what's tested
-The proofs below share three gaps:
-- **Finding the true curve is only tested.** The fit finds narrow bounds on a curve's numbers, such as
-  its length. What's proved of "the curve" holds for every clothoid whose numbers are fractions within
-  the finest fit's bounds. That the true ramp is within them is only tested.
+What's called proved here has been checked by the compiler's prover for every input. What's only tested
+has been tried on examples and on random inputs. `stet prove` runs the proofs, and
+`stet test --scripts` runs the tests.
+
+The proofs share three gaps:
+- **Finding the true curve is only tested.** The program never knows the curve exactly. It narrows each
+  of the curve's numbers, such as its length, down to a tiny range. What's proved of "the curve" holds
+  for every clothoid whose numbers are fractions within the narrowest ranges that the run found. That
+  your true ramp is within those ranges is only tested.
 - **Some x and y values are checked on every run, and not proved.** They're the ones that are worked
   out as exact fractions (see above), such as offset points beside a straight ramp or at an end. Their
   rounding is proved. But their values, and so their side of the road, are only checked against the
-  proved bounds, and the program stops with no table if one is outside them. The centerline's two ends
+  proved ranges, and the program stops with no table if one is outside them. The centerline's two ends
   are fully proved.
 - **That the program finishes without crashing is only tested.**
 
-Proved, in the order that a run goes:
+These things are proved, in the order that a run goes:
 - **Reading.** A number that isn't too long is read as exactly what it spells, and no other text is
   taken for a number. Once an option is read, its numbers are used for that option.
 - **The row limit.** No command line makes the program start on a table of more than 100000 rows,
@@ -207,25 +237,25 @@ Proved, in the order that a run goes:
   - *Outside:* the station prints below the start's or above the end's, and none before it in your list
     does. The two ends' stations are those that a table would print.
 
-Also checked on every run: that there's a solution within the bounds that Newton iteration gives. An
-exact arc or line needs no iteration. So is that each finer fit's bounds are within the rougher ones',
-and from that it's proved that rows from different fits belong to the one curve.
+Two more things are checked on every run. One is that there's a solution within the range that Newton
+iteration gives, unless the curve is an exact arc or line, which needs no iteration. The other is that
+fitting the curve again, more precisely, only narrows its ranges. From that it's proved that all of a
+table's rows belong to the one curve.
 
-Only tested:
-- The mathematics behind the bounds: pi, the start's cosine and sine, the equation that Newton
-  iteration solves, the formula for the length, and the power series being that of the cosine and
-  sine. They're compared with values from mpmath, with closed forms for nearly straight ramps, with a
-  plain model that uses Simpson's rule, and with themselves at a higher precision.
-- Telling that two ends make an exact arc or line.
-- Noticing that a number is an exact tie. One that's missed gets the ramp refused as undecided, but
+These things are only tested:
+- The mathematics behind the ranges is compared with values from mpmath, with closed forms for nearly
+  straight ramps, with a plain model that uses Simpson's rule, and with itself at a higher precision.
+  That covers pi, the start's cosine and sine, the equation that Newton iteration solves, the formula
+  for the length, and the power series being that of the cosine and sine.
+- The program can tell that two ends make an exact arc or line.
+- It notices that a number is an exact tie. One that's missed gets the ramp refused as undecided, but
   can't give a wrong digit.
-- That a table is only refused for its size if it has more than 100000 rows, and that this is quick.
-- That a hard row adds about as much time to a long table as to a short one.
-- That a ramp which joins your ends exactly and keeps the rules is always found, and so that a
-  refusal for looping or missing is deserved. A gentler curve that only ends within the tolerance
-  isn't looked for.
-- Splitting the command line into options, and which name each option has. So it's only tested that
-  a good command line is accepted, that every value you type counts, that a repeated option is
+- A table is only refused for its size if it has more than 100000 rows, and that refusal is quick.
+- A hard row adds about as much time to a long table as to a short one.
+- A ramp that joins your ends exactly and keeps the rules is always found, and so a refusal for looping
+  or missing is deserved. A gentler curve that only ends within the tolerance isn't looked for.
+- The command line is split into options correctly, and each has the right name. So it's only tested
+  that a good command line is accepted, that every value you type counts, that a repeated option is
   rejected, and that an option is only said to be needed if it's missing.
-- Rejecting too many offsets, too many listed stations or equal offsets.
-- The text of messages, the order of refusals, and that the columns line up.
+- Too many offsets, too many listed stations and equal offsets are rejected.
+- The messages have the right text, the refusals come in the right order, and the columns line up.
