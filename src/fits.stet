@@ -5,8 +5,8 @@
 // be. So what has been settled stays true of the finest fit, whichever fit settled it and however
 // many come later. The claims on Fits say so once, and other code only speaks of `finest()`.
 //
-// To have a new fact carried along like that, write it as `every shape: Shape { if
-// curve.may_be(shape) { … } }`, and put what it says of each shape in an opaque spec function.
+// To have a new fact carried along like that, say it of every shape that the curve `may_be`, and
+// put what it says of one shape in an opaque spec function, as `refusal.keeps_rules` does.
 import ./clothoid { Clothoid, Diverged }
 import ./ends { Ends }
 import ./interval { Bits, Imprecise }

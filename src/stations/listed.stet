@@ -59,6 +59,7 @@ fn add_listed(
 
   spec both_ends = (stations[0], stations[stations.size - 1])
   for i, number in listed {
+    // The ends and the round stations stay, and each listed station so far is shown.
     invariant (stations[0], stations[stations.size - 1]) == both_ends
     invariant span(stations, curve, start, places)
     invariant are_staked(stations, curve, start, step, listed, places)

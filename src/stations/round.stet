@@ -33,7 +33,6 @@ fn round_stations(
     stations[i].is_at(nth(step, from.times + i - 1), start, places)
   }
 
-  prove are_multiples_from(stations, from, start, step, places)
   stations
 }
 
