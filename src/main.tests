@@ -1,4 +1,4 @@
-// Runs the real main on a simulated machine. Most of the tests that do so are in command/.
+// Runs the real main on a simulated machine. Most of the tests that do so are in main_*.tests.
 import server/scenarios { CommandResult, run_command }
 
 pub fn with_tool(scene: fn()) { scenarios.run(main, autostart: false, scene) }

@@ -1,7 +1,7 @@
 // Staking tables, with round stations, offsets and listed stations.
 // The tables in this file are the owner's examples.
 import server/scenarios { CommandResult, run_command }
-import ../main { run_to, with_tool }
+import ./main { run_to, with_tool }
 
 test "an interval puts rows at round stations" with scenarios {
   expected = """

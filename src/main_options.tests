@@ -1,11 +1,11 @@
 // Command lines that are drawn at random, with their options in any order.
 import server/scenarios { CommandResult, run_command }
-import ../helpers { ends_at, number, numbers }
-import ../main { both_spacings, refused, rejected, too_short, with_tool }
-import ../ramp
-import ../refusal { Limits }
-import ../report
-import ../request { Request }
+import ./helpers { ends_at, number, numbers }
+import ./main { both_spacings, refused, rejected, too_short, with_tool }
+import ./ramp
+import ./refusal { Limits }
+import ./report
+import ./request { Request }
 
 // Each option has two values, which lead to different answers.
 table Option    | flag: Str         | usual: Str  | other: Str   | is_needed: Bool {

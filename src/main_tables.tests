@@ -1,6 +1,6 @@
 // Tables of evenly spaced stations along the centerline.
 import server/scenarios { CommandResult, run_command }
-import ../main { run_to, with_tool }
+import ./main { run_to, with_tool }
 
 // The numbers come from mpmath's quadrature, at 100 digits.
 test "it prints the length and the table" with scenarios {

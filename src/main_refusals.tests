@@ -1,6 +1,6 @@
 // Ramps that are refused, which exit with 1.
 import server/scenarios { CommandResult, run_command }
-import ../main { refused, run_to, with_tool }
+import ./main { refused, run_to, with_tool }
 
 fn folds(offset: Str) -> CommandResult {
   refused("the line at offset {offset} folds back on itself: it reaches the center of the turn")

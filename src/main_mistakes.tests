@@ -1,6 +1,6 @@
 // Mistakes in the command line, which exit with 2.
 import server/scenarios { CommandResult, run_command }
-import ../main { both_spacings, refused, rejected, run_to, too_short, with_tool }
+import ./main { both_spacings, refused, rejected, run_to, too_short, with_tool }
 
 test "mistakes in the command line" with scenarios {
   with_tool(() => {
